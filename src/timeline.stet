@@ -1,0 +1,101 @@
+// Which segments are stored, and where the viewer is among them.
+//
+// The "run" is the unbroken stretch of stored segments that starts at the viewer's. It's what can
+// be played without another download, and it's never given up.
+
+import ./chunks { Chain, Pieces, Pool }
+import ./video { Quality, Span }
+
+// A complete download. A slot has at most one, which is why a segment can't mix qualities.
+type Stored { quality: Quality, chain: Chain }
+
+type Slot { span: Span, stored: Stored? = none }
+
+// `current` is the segment that contains `position`, or the number of segments at the video's end.
+pub type Timeline { slots: List<Slot>, pub readonly current: Size, pub readonly position: Duration }
+
+// A stretch of one segment that the viewer has just been given.
+pub data Stretch { segment: Size, quality: Quality, span: Span }
+
+pub fn Timeline.new(spans: [Span]) -> Timeline {
+  Timeline { slots: spans.map(span => Slot { span }), current: 0, position: 0s }
+}
+
+pub fn Timeline.segment_count(self) -> Size { @slots.size }
+
+// The quality that a segment is stored in, or none if it isn't stored.
+pub fn Timeline.quality(self, segment: Int) -> Quality? { @slots.get(segment)?.stored?.quality }
+
+pub fn Timeline.is_at_end(self) -> Bool { @current == @slots.size }
+
+// Whether the viewer is partway through the current segment.
+pub fn Timeline.is_mid_segment(self) -> Bool {
+  not @is_at_end() and @position > @slots[@current].span.start
+}
+
+// The first segment after the run. If the run reaches the video's end, it's the number of segments.
+pub fn Timeline.run_end(self) -> Size {
+  var segment = @current
+  while segment < @slots.size and @slots[segment].stored is not none { segment += 1 }
+  segment
+}
+
+// How long the run takes to play.
+pub fn Timeline.buffered(self) -> Duration {
+  end = @run_end()
+  if end == @current { 0s } else { @slots[end - 1].span.end - @position }
+}
+
+// Moves the viewer on by at most `limit`, and never past the end of a segment. Returns none, and
+// stays put, if the viewer's segment isn't stored.
+pub fn Timeline.advance(edit self, limit: Duration) -> Stretch? {
+  require limit > 0s
+
+  segment = @current
+  quality = try @quality(segment)
+  start = @position
+  segment_end = @slots[segment].span.end
+  @position = min(start + limit, segment_end)
+  if @position == segment_end { @current += 1 }
+  Stretch { segment, quality, span: Span { start, end: @position } }
+}
+
+pub fn Timeline.pieces(self, pool: Pool, segment: Size) -> Pieces {
+  from pool
+
+  if @slots[segment].stored is some(stored) { pool.pieces(stored.chain) } else { pool.no_pieces() }
+}
+
+// Stores a complete download. Any older copy of the segment is released in the same step.
+pub fn Timeline.store(
+  edit self,
+  edit pool: Pool,
+  segment: Size,
+  quality: Quality,
+  take chain: Chain,
+) {
+  require chain.missing() == 0
+  require segment != @current or not @is_mid_segment()
+
+  @give_up(edit pool, segment)
+  @slots[segment].stored = Stored { quality, chain }
+}
+
+// How many chunks the run takes up.
+pub fn Timeline.chunks_in_run(self) -> Int {
+  var chunks = 0
+  for slot in @slots[@current..@run_end()] { chunks += slot.stored?.chain.chunks else 0 }
+  chunks
+}
+
+// Gives up watched segments, oldest first, until `chunks` are free or none is left.
+pub fn Timeline.make_room(edit self, edit pool: Pool, chunks: Size) {
+  for segment in 0..@current {
+    if pool.free_chunks >= chunks { return }
+    @give_up(edit pool, segment)
+  }
+}
+
+fn Timeline.give_up(edit self, edit pool: Pool, segment: Size) {
+  if @slots[segment].stored.take() is some(stored) { pool.release(take stored.chain) }
+}
