@@ -36,7 +36,7 @@ pub fn Pool.new(chunks: Size, chunk_size: ChunkSize) -> Pool {
   }
 }
 
-pub fn Pool.total_chunks(self) -> Size { @next.size }
+pub fn Pool.capacity(self) -> Size { @bytes.size }
 
 pub fn Pool.chunks_for(self, size: Size) -> Size { size.ceil_div(@chunk_size) }
 
@@ -86,8 +86,6 @@ pub fn Pool.pieces(self, chain: Chain) -> Pieces {
 
   Pieces { pool: self, chunk: chain.first, bytes_left: chain.written }
 }
-
-pub fn Pool.no_pieces(self) -> Pieces { Pieces { pool: self, chunk: 0, bytes_left: 0 } }
 
 pub Pieces is Iterator {
   fn next(edit self) -> [u8]? {

@@ -6,16 +6,26 @@
 import ./chunks { Chain, Pieces, Pool }
 import ./video { Quality, Span }
 
+// Says which download a stored segment came from.
+pub data Source { request_id: Int, quality: Quality }
+
 // A complete download. A slot has at most one, which is why a segment can't mix qualities.
-type Stored { quality: Quality, chain: Chain }
+type Stored { source: Source, chain: Chain }
 
 type Slot { span: Span, stored: Stored? = none }
 
 // `current` is the segment that contains `position`, or the number of segments at the video's end.
 pub type Timeline { slots: List<Slot>, pub readonly current: Size, pub readonly position: Duration }
 
-// A stretch of one segment that the viewer has just been given.
-pub data Stretch { segment: Size, quality: Quality, span: Span }
+// The part of the video from `start` up to `end`, all within one segment.
+pub data Slice {
+  segment: Size,
+  quality: Quality,
+  start: Duration,
+  end: Duration,
+  opens_segment: Bool,  // This is the segment's first slice, so the decoder needs its bytes now.
+  request_id: Int,      // The download that the segment came from.
+}
 
 pub fn Timeline.new(spans: [Span]) -> Timeline {
   Timeline { slots: spans.map(span => Slot { span }), current: 0, position: 0s }
@@ -23,8 +33,10 @@ pub fn Timeline.new(spans: [Span]) -> Timeline {
 
 pub fn Timeline.segment_count(self) -> Size { @slots.size }
 
+pub fn Timeline.source(self, segment: Int) -> Source? { @slots.get(segment)?.stored?.source }
+
 // The quality that a segment is stored in, or none if it isn't stored.
-pub fn Timeline.quality(self, segment: Int) -> Quality? { @slots.get(segment)?.stored?.quality }
+pub fn Timeline.quality(self, segment: Int) -> Quality? { @source(segment)?.quality }
 
 pub fn Timeline.is_at_end(self) -> Bool { @current == @slots.size }
 
@@ -48,22 +60,25 @@ pub fn Timeline.buffered(self) -> Duration {
 
 // Moves the viewer on by at most `limit`, and never past the end of a segment. Returns none, and
 // stays put, if the viewer's segment isn't stored.
-pub fn Timeline.advance(edit self, limit: Duration) -> Stretch? {
+pub fn Timeline.advance(edit self, limit: Duration) -> Slice? {
   require limit > 0s
 
   segment = @current
-  quality = try @quality(segment)
+  Source { request_id, quality } = try @source(segment)
+  span = @slots[segment].span
   start = @position
-  segment_end = @slots[segment].span.end
-  @position = min(start + limit, segment_end)
-  if @position == segment_end { @current += 1 }
-  Stretch { segment, quality, span: Span { start, end: @position } }
+  @position = min(start + limit, span.end)
+  if @position == span.end { @current += 1 }
+  Slice { segment, quality, start, end: @position, opens_segment: start == span.start, request_id }
 }
 
-pub fn Timeline.pieces(self, pool: Pool, segment: Size) -> Pieces {
+// Reads the copy of its segment that a slice was cut from, if that's still stored.
+pub fn Timeline.pieces(self, pool: Pool, slice: Slice) -> Pieces? {
   from pool
 
-  if @slots[segment].stored is some(stored) { pool.pieces(stored.chain) } else { pool.no_pieces() }
+  slot = try @slots.get(slice.segment)
+  stored = try slot.stored
+  if stored.source.request_id == slice.request_id { pool.pieces(stored.chain) } else { none }
 }
 
 // Stores a complete download. Any older copy of the segment is released in the same step.
@@ -71,14 +86,14 @@ pub fn Timeline.store(
   edit self,
   edit pool: Pool,
   segment: Size,
-  quality: Quality,
+  source: Source,
   take chain: Chain,
 ) {
   require chain.missing() == 0
   require segment != @current or not @is_mid_segment()
 
   @give_up(edit pool, segment)
-  @slots[segment].stored = Stored { quality, chain }
+  @slots[segment].stored = Stored { source, chain }
 }
 
 // How many chunks the run takes up.

@@ -11,7 +11,7 @@ fn Fixture.new(segments: Size, chunks: Size) -> Fixture {
 fn Fixture.store(edit self, segment: Size, quality: Quality, bytes: Str) {
   var chain = @pool.reserve(bytes.size)
   @pool.append(edit chain, bytes)
-  @timeline.store(edit @pool, segment, quality, chain)
+  @timeline.store(edit @pool, segment, Source { request_id: quality, quality }, chain)
 }
 
 fn Fixture.stored(self) -> List<Int> {
@@ -20,21 +20,22 @@ fn Fixture.stored(self) -> List<Int> {
     .filter(segment => @timeline.quality(segment) is not none)
 }
 
-fn stretch(segment: Size, quality: Quality, start: Duration, end: Duration) -> Stretch {
-  Stretch { segment, quality, span: Span { start, end } }
+fn Fixture.advance(edit self, limit: Duration) -> (Size, Quality, Duration, Duration)? {
+  slice = try @timeline.advance(limit)
+  (slice.segment, slice.quality, slice.start, slice.end)
 }
 
-test "a stretch stops at its segment's end, and the viewer waits at a gap" {
+test "a slice stops at its segment's end, and the viewer waits at a gap" {
   var f = Fixture.new(4, 8)
   f.store(0, 1, "a")
   f.store(1, 0, "b")
   f.store(3, 2, "d")
   expect f.timeline.buffered() == 4s
 
-  expect f.timeline.advance(1.5s) == stretch(0, 1, 0s, 1.5s)
+  expect f.advance(1.5s) == (0, 1, 0s, 1.5s)
   expect f.timeline.buffered() == 2.5s
-  expect f.timeline.advance(1.5s) == stretch(0, 1, 1.5s, 2s)
-  expect f.timeline.advance(1h) == stretch(1, 0, 2s, 4s)
+  expect f.advance(1.5s) == (0, 1, 1.5s, 2s)
+  expect f.advance(1h) == (1, 0, 2s, 4s)
   expect f.timeline.advance(1s) is none and f.timeline.position == 4s
   expect f.timeline.buffered() == 0s and not f.timeline.is_at_end()
 }
@@ -44,7 +45,8 @@ test "a replacement frees the old copy's chunks" {
   f.store(0, 0, "poor")
   f.store(0, 1, "much better")
   expect f.timeline.quality(0) == 1 and f.pool.free_chunks == 1
-  expect f.timeline.pieces(f.pool, 0).map(piece => piece.utf8_lossy()) == ["much", " bet", "ter"]
+  pieces = try f.timeline.pieces(f.pool, try f.timeline.advance(1s))
+  expect pieces.map(piece => piece.utf8_lossy()) == ["much", " bet", "ter"]
 }
 
 test "room comes from the oldest watched segments, and never from the one being watched" {

@@ -1,0 +1,80 @@
+// Drives a buffer through its public calls, as an app would.
+
+import playbuffer { Buffer, Order, Quality, Request, Settings, Video }
+
+// With 2 s segments, the three qualities take 2,000, 8,000 and 20,000 bytes.
+pub const bitrates: List<Int> = [8_000, 32_000, 80_000]
+
+pub const roomy = Settings { memory: 1_000_000, chunk_size: 500 }
+
+pub fn video_of(segments: Size) -> Video { Video.new(bitrates, List.filled(segments, 2s)) }
+
+pub data Rig { buffer: Buffer, now: MonotonicTime }
+
+// What a call of `play` gave, with the bytes copied out.
+pub data Seen { segment: Size, quality: Quality, start: Duration, end: Duration, bytes: List<u8> }
+
+pub fn Rig.new(segments: Size, settings: Settings = roomy) -> Rig {
+  Rig { buffer: Buffer.new(video_of(segments), settings), now: MonotonicTime.distant_past() }
+}
+
+pub fn Rig.order(edit self) -> Order? { @buffer.next_order(@now) }
+
+pub fn Rig.request(edit self) -> Request {
+  order = @order() else panic("expected an order")
+  :fetch(request) = order else panic("expected a fetch")
+  request
+}
+
+pub fn usual_size(request: Request) -> Size { bitrates[request.quality] / 4 }
+
+// Every download has different bytes.
+pub fn body(request: Request, size: Size) -> List<u8> {
+  List.filled_by(size, at => u8.wrap(at + at / 251 + request.id * 37))
+}
+
+// Answers a request in full, at a speed in bits per second.
+pub fn Rig.deliver(edit self, request: Request, speed: Int) {
+  size = usual_size(request)
+  @buffer.receive_size(request, size)
+  @now += size * 8_000_000 / speed * 1us
+  @buffer.receive(request, body(request, size), @now)
+}
+
+// Carries out the next `count` orders, which have to be fetches. The viewer is paused meanwhile.
+pub fn Rig.fetch(edit self, count: Size, speed: Int) -> ignorable List<Request> {
+  var requests = List<Request>()
+  for _ in 0..count {
+    request = @request()
+    @deliver(request, speed)
+    requests.push(request)
+  }
+
+  requests
+}
+
+pub fn Rig.play(edit self, limit: Duration) -> ignorable Seen? {
+  :show(slice) = @buffer.play(limit, @now) else return none
+  var bytes = List<u8>()
+  if slice.opens_segment {
+    for piece in @buffer.segment_bytes(slice) { bytes.extend(piece) }
+  }
+
+  Seen { segment: slice.segment, quality: slice.quality, start: slice.start, end: slice.end, bytes }
+}
+
+// Moves the viewer on through what's buffered, with the clock stopped.
+pub fn Rig.watch(edit self, time: Duration) {
+  end = @buffer.position() + time
+  while @buffer.position() < end { expect @play(end - @buffer.position()) is not none }
+}
+
+// A digit for the quality of each of the first segments, or a dot where none is stored.
+pub fn Rig.stored(self, segments: Size) -> Text {
+  var text = ""
+  for segment in 0..segments {
+    text.add(if @buffer.stored_quality(segment) is some(quality) { "{quality}" } else { "." })
+  }
+
+  text
+}
