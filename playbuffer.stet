@@ -7,6 +7,8 @@
 pub module
 
 import ./src/chunks { Chain, Pool }
+import ./src/policy { Outlook }
+import ./src/speed { Meter }
 import ./src/timeline { Source, Timeline }
 import ./src/video
 
@@ -74,6 +76,7 @@ pub type Buffer {
   pool: Pool,
   video: Video,
   timeline: Timeline,
+  meter: Meter = Meter.new(),
   download: Download? = none,
   to_cancel: Request? = none,  // A download that was dropped, but that the caller is still running.
   requests_made: Int = 0,
@@ -112,17 +115,21 @@ pub fn Buffer.segment_bytes(self, slice: Slice) -> Pieces fails SliceExpired {
 
 // Says what the downloader should do now. Call it until it returns none, whenever a download ends
 // and several times a second in between. Only one download runs at a time.
-pub fn Buffer.next_order(edit self, _now: MonotonicTime) -> Order? {
+pub fn Buffer.next_order(edit self, now: MonotonicTime) -> Order? {
   if @to_cancel.take() is some(request) { return :cancel(request) }
-  if @download is not none { return none }
+  if @download is not none {
+    @meter.count(0, now)
+    return none
+  }
 
   segment = @timeline.run_end()
   if segment == @timeline.segment_count() or @buffered() >= @settings.full_level { return none }
-  if @buffered() > 0s and @video.size(segment, 0) > @room() { return none }
+  quality = try @outlook().fill_quality(segment, @timeline.quality(segment - 1))
 
   @requests_made += 1
-  request = Request { id: @requests_made, segment, quality: 0 }
+  request = Request { id: @requests_made, segment, quality }
   @download = Download { request }
+  @meter.start(now)
   :fetch(request)
 }
 
@@ -144,7 +151,7 @@ pub fn Buffer.receive_size(edit self, request: Request, size: Size) fails Downlo
 }
 
 // Takes a download's next bytes. The segment becomes playable when the last of them arrives.
-pub fn Buffer.receive(edit self, request: Request, bytes: [u8], _now: MonotonicTime)
+pub fn Buffer.receive(edit self, request: Request, bytes: [u8], now: MonotonicTime)
     fails DownloadError {
   if not @is_running(request) { return }
   edit download = @download else return
@@ -152,7 +159,10 @@ pub fn Buffer.receive(edit self, request: Request, bytes: [u8], _now: MonotonicT
   if bytes.size > chain.missing() { fail @reject(:too_many_bytes) }
 
   @pool.append(edit chain, bytes)
-  if chain.missing() == 0 and @end_download() is some(whole) {
+  if chain.missing() > 0 { return @meter.count(bytes.size, now) }
+
+  @meter.finish(bytes.size, now)
+  if @end_download() is some(whole) {
     source = Source { request_id: request.id, quality: request.quality }
     @timeline.store(edit @pool, request.segment, source, whole)
   }
@@ -164,6 +174,18 @@ pub fn Buffer.report_failure(edit self, request: Request) {
 }
 
 fn Buffer.is_running(self, request: Request) -> Bool { @download?.request == request }
+
+fn Buffer.outlook(self) -> Outlook {
+  Outlook {
+    video: @video,
+    speed: @meter.speed(),
+    buffered: @buffered(),
+    safety_level: @settings.safety_level,
+    full_level: @settings.full_level,
+    memory: @pool.capacity(),
+    room: @room(),
+  }
+}
 
 // The bytes that a download could have, once everything outside the run has been given up.
 fn Buffer.room(self) -> Int {

@@ -1,0 +1,76 @@
+// Decides what's worth downloading. Nothing here changes any state.
+
+import ./video { Quality, Video }
+
+// The share of the connection's speed that a quality's bitrate may take. It grows with the buffer,
+// from `empty_share` to `steady_share` at the safety level, and to `full_share` at the full level.
+const empty_share = 0.5
+const steady_share = 0.8
+const full_share = 1.0
+
+// With nothing buffered, any download is late. This is how long the viewer may be kept waiting for
+// the sake of a better picture.
+const acceptable_wait = 500ms
+
+// The facts that a decision rests on.
+pub data Outlook {
+  video: read Video,
+  speed: F64,  // In bytes per second.
+  buffered: Duration,
+  safety_level: Duration,
+  full_level: Duration,
+  memory: Size,
+  room: Int,  // The bytes that a download could have now.
+}
+
+// The quality for the next missing segment, or none if it's better to wait for room. `previous` is
+// the quality of the segment before it.
+pub fn Outlook.fill_quality(self, segment: Size, previous: Quality?) -> Quality? {
+  for quality in reverse 1..@video.bitrates.size {
+    // A deep buffer can hold a quality that it wouldn't step up to, so the picture doesn't flicker.
+    is_step_up = previous is some(before) and quality > before
+    share = if is_step_up { min(@share(), steady_share) } else { @share() }
+    size = @video.size(segment, quality)
+    if not @can_sustain(segment, quality, share) or not @is_in_time(size) { continue }
+    if size <= @room { return quality }
+
+    // Playback will soon free some memory, and there's time to wait for it.
+    if @is_safe() { return none }
+  }
+
+  // With nothing buffered, waiting would free no memory, and the size may only be an estimate.
+  if @video.size(segment, 0) <= @room or @buffered == 0s { 0 } else { none }
+}
+
+fn Outlook.is_safe(self) -> Bool { @buffered >= @safety_level }
+
+fn Outlook.share(self) -> F64 {
+  if not @is_safe() {
+    return blend(empty_share, steady_share, @buffered, @safety_level)
+  }
+
+  blend(steady_share, full_share, @buffered - @safety_level, @full_level - @safety_level)
+}
+
+fn blend(low: F64, high: F64, part: Duration, whole: Duration) -> F64 {
+  low + (high - low) * min(part, whole).float_seconds() / whole.float_seconds()
+}
+
+// Whether the connection could keep up with a quality, and the memory could hold a safe amount of
+// it beside a segment that's playing and one that's arriving.
+fn Outlook.can_sustain(self, segment: Size, quality: Quality, share: F64) -> Bool {
+  bytes_per_second = F64(@video.bitrates[quality]) / 8.0
+  must_hold = @safety_level + @video.spans[segment].duration() * 2
+  bytes_per_second <= @speed * share
+    and bytes_per_second * must_hold.float_seconds() <= F64(@memory)
+    and @video.size(segment, quality) <= @memory
+}
+
+// Whether this many bytes would arrive before the buffer runs out.
+fn Outlook.is_in_time(self, bytes: Int) -> Bool {
+  @can_fetch(bytes, if @buffered == 0s { acceptable_wait } else { @buffered })
+}
+
+fn Outlook.can_fetch(self, bytes: Int, time: Duration) -> Bool {
+  F64(bytes) <= @speed * time.float_seconds()
+}

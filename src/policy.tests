@@ -1,0 +1,50 @@
+// The qualities take 1,000, 4,000 and 10,000 bytes a second.
+fn sample_video() -> Video { Video.new([8_000, 32_000, 80_000], List.filled(20, 2s)) }
+
+fn outlook(video: Video, speed: F64, buffered: Duration) -> Outlook {
+  memory = 1_000_000
+  Outlook { video, speed, buffered, safety_level: 8s, full_level: 30s, memory, room: memory }
+}
+
+test "the same speed buys a better quality as the buffer fills" {
+  video = sample_video()
+  expect outlook(video, 11_000.0, 0s).fill_quality(5, none) == 0
+  expect outlook(video, 11_000.0, 2s).fill_quality(5, none) == 1
+  expect outlook(video, 11_000.0, 8s).fill_quality(5, none) == 1
+  expect outlook(video, 11_000.0, 28s).fill_quality(5, none) == 2
+}
+
+test "the same buffer buys a better quality as the speed rises" {
+  video = sample_video()
+  qualities = [0.0, 4_999.0, 5_000.0, 12_499.0, 12_500.0].filter_map(
+    speed => outlook(video, speed, 8s).fill_quality(5, none)
+  )
+  expect qualities == [0, 0, 1, 1, 2]
+}
+
+test "a deep buffer holds a quality that it wouldn't step up to" {
+  video = sample_video()
+  expect outlook(video, 11_000.0, 28s).fill_quality(5, 2) == 2
+  expect outlook(video, 11_000.0, 28s).fill_quality(5, 1) == 1
+}
+
+test "a segment that's too large to arrive in time is fetched in a lower quality" {
+  var video = sample_video()
+  video.set_size(5, 2, 200_001)
+  expect outlook(video, 20_000.0, 10s).fill_quality(4, none) == 2
+  expect outlook(video, 20_000.0, 10s).fill_quality(5, none) == 1
+}
+
+test "a small memory rules out a quality that it can't hold a safe amount of" {
+  video = sample_video()
+  fast = outlook(video, 1e9, 10s)
+  expect Outlook { ..fast, memory: 120_000 }.fill_quality(5, none) == 2
+  expect Outlook { ..fast, memory: 119_999 }.fill_quality(5, none) == 1
+}
+
+test "short of room, a safe buffer waits and a low one takes what fits" {
+  video = sample_video()
+  expect Outlook { ..outlook(video, 1e9, 8s), room: 9_000 }.fill_quality(5, none) is none
+  expect Outlook { ..outlook(video, 1e9, 7s), room: 9_000 }.fill_quality(5, none) == 1
+  expect Outlook { ..outlook(video, 1e9, 7s), room: 1_999 }.fill_quality(5, none) is none
+}
