@@ -8,7 +8,7 @@ pub module
 
 import ./src/chunks { Chain, Pool }
 import ./src/policy { Outlook }
-import ./src/speed { Meter }
+import ./src/speed { Meter, sample_period }
 import ./src/timeline { Source, Timeline }
 import ./src/video
 
@@ -69,7 +69,7 @@ SliceExpired is Shown {
 }
 
 // `chain` is none until the size is known.
-type Download { request: Request, chain: Chain? = none }
+type Download { request: Request, started: MonotonicTime, chain: Chain? = none }
 
 pub type Buffer {
   settings: Settings,
@@ -116,11 +116,10 @@ pub fn Buffer.segment_bytes(self, slice: Slice) -> Pieces fails SliceExpired {
 // Says what the downloader should do now. Call it until it returns none, whenever a download ends
 // and several times a second in between. Only one download runs at a time.
 pub fn Buffer.next_order(edit self, now: MonotonicTime) -> Order? {
+  if @download is not none { @meter.count(0, now) }
+  if @download is some(download) and @should_abandon(download, now) { @abandon() }
   if @to_cancel.take() is some(request) { return :cancel(request) }
-  if @download is not none {
-    @meter.count(0, now)
-    return none
-  }
+  if @download is not none { return none }
 
   segment = @timeline.run_end()
   if segment == @timeline.segment_count() or @buffered() >= @settings.full_level { return none }
@@ -128,7 +127,7 @@ pub fn Buffer.next_order(edit self, now: MonotonicTime) -> Order? {
 
   @requests_made += 1
   request = Request { id: @requests_made, segment, quality }
-  @download = Download { request }
+  @download = Download { request, started: now }
   @meter.start(now)
   :fetch(request)
 }
@@ -147,7 +146,7 @@ pub fn Buffer.receive_size(edit self, request: Request, size: Size) fails Downlo
   if size > @room() { return @abandon() }
 
   @timeline.make_room(edit @pool, @pool.chunks_for(size))
-  @download = Download { request, chain: @pool.reserve(size) }
+  if edit @download is some(download) { download.chain = @pool.reserve(size) }
 }
 
 // Takes a download's next bytes. The segment becomes playable when the last of them arrives.
@@ -174,6 +173,20 @@ pub fn Buffer.report_failure(edit self, request: Request) {
 }
 
 fn Buffer.is_running(self, request: Request) -> Bool { @download?.request == request }
+
+fn Buffer.should_abandon(self, download: Download, now: MonotonicTime) -> Bool {
+  Request { segment, quality, .. } = download.request
+
+  // A download isn't judged until its own speed has been measured.
+  if now - download.started < sample_period { return false }
+  missing = if download.chain is some(chain) {
+    chain.missing()
+  } else {
+    @video.size(segment, quality)
+  }
+
+  @outlook().should_abandon_fill(segment, quality, @timeline.quality(segment - 1), missing)
+}
 
 fn Buffer.outlook(self) -> Outlook {
   Outlook {

@@ -42,6 +42,20 @@ pub fn Outlook.fill_quality(self, segment: Size, previous: Quality?) -> Quality?
   if @video.size(segment, 0) <= @room or @buffered == 0s { 0 } else { none }
 }
 
+// Whether to drop the download of the next missing segment, which has `missing` bytes to go. Being
+// late isn't enough: a lower quality has to be able to arrive sooner.
+pub fn Outlook.should_abandon_fill(
+  self,
+  segment: Size,
+  quality: Quality,
+  previous: Quality?,
+  missing: Int,
+) -> Bool {
+  if @is_in_time(missing) { return false }
+  instead = @fill_quality(segment, previous) else return false
+  instead < quality and @video.size(segment, instead) < missing
+}
+
 fn Outlook.is_safe(self) -> Bool { @buffered >= @safety_level }
 
 fn Outlook.share(self) -> F64 {

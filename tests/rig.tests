@@ -41,6 +41,18 @@ pub fn Rig.deliver(edit self, request: Request, speed: Int) {
   @buffer.receive(request, body(request, size), @now)
 }
 
+// Lets a download run at a speed in bits per second, with the viewer paused, and returns the first
+// order that's given within `time`.
+pub fn Rig.trickle(edit self, request: Request, speed: Int, time: Duration) -> Order? {
+  for _ in 0..time / 100ms {
+    @now += 100ms
+    if speed > 0 { @buffer.receive(request, body(request, speed / 80), @now) }
+    if @order() is some(order) { return order }
+  }
+
+  none
+}
+
 // Carries out the next `count` orders, which have to be fetches. The viewer is paused meanwhile.
 pub fn Rig.fetch(edit self, count: Size, speed: Int) -> ignorable List<Request> {
   var requests = List<Request>()

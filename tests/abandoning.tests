@@ -1,0 +1,49 @@
+import playbuffer { Request }
+import ./rig { Rig, body }
+
+// Buffers 6 s on a fast connection, and starts on 20,000 bytes of the best quality.
+fn Rig.start_best(edit self) -> Request {
+  @fetch(3, 900_000)
+  request = @request()
+  expect request.quality == 2
+  request
+}
+
+test "a download that will be late is replaced by a lower quality" {
+  var rig = Rig.new(9)
+  request = rig.start_best()
+  rig.buffer.receive_size(request, 20_000)
+  expect rig.trickle(request, 16_000, 2s) == :cancel(request)
+
+  retry = rig.request()
+  expect retry.segment == request.segment and retry.quality == 0
+}
+
+test "silence counts as being late, even before the size has arrived" {
+  var rig = Rig.new(9)
+  request = rig.start_best()
+  expect rig.trickle(request, 0, 1.4s) is none
+  expect rig.trickle(request, 0, 100ms) == :cancel(request)
+}
+
+test "a download that has slowed is kept if it will still be in time" {
+  var rig = Rig.new(9)
+  request = rig.start_best()
+  rig.buffer.receive_size(request, 20_000)
+  expect rig.trickle(request, 32_000, 5s) is some(:fetch(_))
+  expect rig.stored(4) == "0222"
+}
+
+test "a late download is kept if it has fewer bytes to go than a lower quality has in all" {
+  var rig = Rig.new(9)
+  request = rig.start_best()
+  rig.buffer.receive_size(request, 20_000)
+  rig.buffer.receive(request, body(request, 18_000), rig.now)
+  expect rig.trickle(request, 0, 1m) is none
+}
+
+test "the lowest quality is never abandoned for being late" {
+  var rig = Rig.new(9)
+  request = rig.request()
+  expect rig.trickle(request, 0, 1m) is none
+}
