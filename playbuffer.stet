@@ -7,7 +7,7 @@
 pub module
 
 import ./src/chunks { Chain, Pool }
-import ./src/policy { Outlook }
+import ./src/policy { Choice, Outlook }
 import ./src/speed { Meter, sample_period }
 import ./src/timeline { Source, Timeline }
 import ./src/video
@@ -25,7 +25,7 @@ pub data Settings {
   memory: Size = 16 << 20,
   chunk_size: Size = 16 << 10,
 
-  // With less than this buffered, a stall is a real risk.
+  // With less than this buffered, a stall is a real risk, and no upgrade starts.
   safety_level: Duration = 8s,
 
   // No new segment is fetched while this much is buffered.
@@ -34,7 +34,12 @@ pub data Settings {
 
 // One download. Pass it back with whatever arrives for it, and only to the buffer that it came
 // from.
-pub type Request { pub readonly id: Int, pub readonly segment: Size, pub readonly quality: Quality }
+pub type Request {
+  pub readonly id: Int,
+  pub readonly segment: Size,
+  pub readonly quality: Quality,
+  pub readonly is_upgrade: Bool,
+}
 
 Request is Equal
 
@@ -102,7 +107,11 @@ pub fn Buffer.play(edit self, limit: Duration, _now: MonotonicTime) -> Playback 
   require limit > 0s
 
   if @timeline.is_at_end() { return :ended }
-  :show(@timeline.advance(limit) else return :waiting)
+  slice = @timeline.advance(limit) else return :waiting
+
+  // Once a segment has begun, it's too late to replace it.
+  if @download?.request.segment == slice.segment { @abandon() }
+  :show(slice)
 }
 
 // Lends all the bytes of a slice's segment, a chunk at a time. Segments are opaque, so there's no
@@ -121,12 +130,10 @@ pub fn Buffer.next_order(edit self, now: MonotonicTime) -> Order? {
   if @to_cancel.take() is some(request) { return :cancel(request) }
   if @download is not none { return none }
 
-  segment = @timeline.run_end()
-  if segment == @timeline.segment_count() or @buffered() >= @settings.full_level { return none }
-  quality = try @outlook().fill_quality(segment, @timeline.quality(segment - 1))
-
+  Choice { segment, quality } = try @outlook().choose(@timeline)
   @requests_made += 1
-  request = Request { id: @requests_made, segment, quality }
+  is_upgrade = @timeline.quality(segment) is not none
+  request = Request { id: @requests_made, segment, quality, is_upgrade }
   @download = Download { request, started: now }
   @meter.start(now)
   :fetch(request)
@@ -149,7 +156,8 @@ pub fn Buffer.receive_size(edit self, request: Request, size: Size) fails Downlo
   if edit @download is some(download) { download.chain = @pool.reserve(size) }
 }
 
-// Takes a download's next bytes. The segment becomes playable when the last of them arrives.
+// Takes a download's next bytes. When the last of them arrives, the segment becomes playable, or
+// replaces its older copy.
 pub fn Buffer.receive(edit self, request: Request, bytes: [u8], now: MonotonicTime)
     fails DownloadError {
   if not @is_running(request) { return }
@@ -175,7 +183,7 @@ pub fn Buffer.report_failure(edit self, request: Request) {
 fn Buffer.is_running(self, request: Request) -> Bool { @download?.request == request }
 
 fn Buffer.should_abandon(self, download: Download, now: MonotonicTime) -> Bool {
-  Request { segment, quality, .. } = download.request
+  Request { segment, quality, is_upgrade, .. } = download.request
 
   // A download isn't judged until its own speed has been measured.
   if now - download.started < sample_period { return false }
@@ -185,6 +193,7 @@ fn Buffer.should_abandon(self, download: Download, now: MonotonicTime) -> Bool {
     @video.size(segment, quality)
   }
 
+  if is_upgrade { return @outlook().should_abandon_upgrade(segment, missing) }
   @outlook().should_abandon_fill(segment, quality, @timeline.quality(segment - 1), missing)
 }
 
@@ -192,7 +201,9 @@ fn Buffer.outlook(self) -> Outlook {
   Outlook {
     video: @video,
     speed: @meter.speed(),
+    position: @position(),
     buffered: @buffered(),
+    has_whole_rest: @timeline.run_end() == @timeline.segment_count(),
     safety_level: @settings.safety_level,
     full_level: @settings.full_level,
     memory: @pool.capacity(),

@@ -1,5 +1,6 @@
 // Decides what's worth downloading. Nothing here changes any state.
 
+import ./timeline { Timeline }
 import ./video { Quality, Video }
 
 // The share of the connection's speed that a quality's bitrate may take. It grows with the buffer,
@@ -12,20 +13,67 @@ const full_share = 1.0
 // the sake of a better picture.
 const acceptable_wait = 500ms
 
+// An upgrade that misses its segment is wasted, so it has to be expected this many times sooner.
+const upgrade_margin = 2
+
+pub data Choice { segment: Size, quality: Quality }
+
 // The facts that a decision rests on.
 pub data Outlook {
   video: read Video,
   speed: F64,  // In bytes per second.
+  position: Duration,
   buffered: Duration,
+  has_whole_rest: Bool,  // The buffer reaches the video's end.
   safety_level: Duration,
   full_level: Duration,
   memory: Size,
   room: Int,  // The bytes that a download could have now.
 }
 
+// What to download next, if anything. Upgrades come first, as they only use time that's spare.
+pub fn Outlook.choose(self, timeline: Timeline) -> Choice? {
+  if @is_safe() and @choose_upgrade(timeline) is some(upgrade) { return upgrade }
+  if @has_whole_rest or @buffered >= @full_level { return none }
+  segment = timeline.run_end()
+  Choice { segment, quality: try @fill_quality(segment, timeline.quality(segment - 1)) }
+}
+
+// The nearest segment that there's time to upgrade.
+fn Outlook.choose_upgrade(self, timeline: Timeline) -> Choice? {
+  for segment in timeline.first_unopened()..timeline.run_end() {
+    if timeline.quality(segment) is some(stored)
+        and @upgrade_quality(segment, stored) is some(quality) {
+      return Choice { segment, quality }
+    }
+  }
+
+  none
+}
+
+// The best quality that the connection can sustain, if it beats the stored one and there's time and
+// room for it. Settling for less could mean paying for the segment a third time.
+fn Outlook.upgrade_quality(self, segment: Size, stored: Quality) -> Quality? {
+  for quality in reverse stored + 1..@video.bitrates.size {
+    if not @can_sustain(segment, quality, steady_share) { continue }
+    size = @video.size(segment, quality)
+    has_time = @can_fetch(size, @time_until(segment) / upgrade_margin)
+      and (@has_whole_rest or @can_fetch(size, @buffered - @safety_level))
+    return if has_time and size <= @room { quality } else { none }
+  }
+
+  none
+}
+
+// Whether to drop an upgrade that has `missing` bytes to go, because it will be late or because the
+// connection is needed to keep playback going.
+pub fn Outlook.should_abandon_upgrade(self, segment: Size, missing: Int) -> Bool {
+  not @can_fetch(missing, @time_until(segment)) or not (@is_safe() or @has_whole_rest)
+}
+
 // The quality for the next missing segment, or none if it's better to wait for room. `previous` is
 // the quality of the segment before it.
-pub fn Outlook.fill_quality(self, segment: Size, previous: Quality?) -> Quality? {
+fn Outlook.fill_quality(self, segment: Size, previous: Quality?) -> Quality? {
   for quality in reverse 1..@video.bitrates.size {
     // A deep buffer can hold a quality that it wouldn't step up to, so the picture doesn't flicker.
     is_step_up = previous is some(before) and quality > before
@@ -57,6 +105,8 @@ pub fn Outlook.should_abandon_fill(
 }
 
 fn Outlook.is_safe(self) -> Bool { @buffered >= @safety_level }
+
+fn Outlook.time_until(self, segment: Size) -> Duration { @video.spans[segment].start - @position }
 
 fn Outlook.share(self) -> F64 {
   if not @is_safe() {

@@ -3,7 +3,17 @@ fn sample_video() -> Video { Video.new([8_000, 32_000, 80_000], List.filled(20, 
 
 fn outlook(video: Video, speed: F64, buffered: Duration) -> Outlook {
   memory = 1_000_000
-  Outlook { video, speed, buffered, safety_level: 8s, full_level: 30s, memory, room: memory }
+  Outlook {
+    video,
+    speed,
+    position: 0s,
+    buffered,
+    has_whole_rest: false,
+    safety_level: 8s,
+    full_level: 30s,
+    memory,
+    room: memory,
+  }
 }
 
 test "the same speed buys a better quality as the buffer fills" {
@@ -47,4 +57,33 @@ test "short of room, a safe buffer waits and a low one takes what fits" {
   expect Outlook { ..outlook(video, 1e9, 8s), room: 9_000 }.fill_quality(5, none) is none
   expect Outlook { ..outlook(video, 1e9, 7s), room: 9_000 }.fill_quality(5, none) == 1
   expect Outlook { ..outlook(video, 1e9, 7s), room: 1_999 }.fill_quality(5, none) is none
+}
+
+test "an upgrade goes straight to the best quality that the connection can sustain" {
+  video = sample_video()
+  expect outlook(video, 12_500.0, 20s).upgrade_quality(5, 0) == 2
+  expect outlook(video, 12_499.0, 20s).upgrade_quality(5, 0) == 1
+  expect outlook(video, 12_499.0, 20s).upgrade_quality(5, 1) is none
+  expect Outlook { ..outlook(video, 12_500.0, 20s), room: 19_999 }.upgrade_quality(5, 0) is none
+}
+
+test "an upgrade needs twice the time that it should take, and has to leave the buffer safe" {
+  video = sample_video()
+  expect outlook(video, 20_000.0, 20s).upgrade_quality(1, 0) == 2
+  expect outlook(video, 19_999.0, 20s).upgrade_quality(1, 0) is none
+
+  expect outlook(video, 20_000.0, 9s).upgrade_quality(3, 0) == 2
+  near_safety = outlook(video, 20_000.0, 8.9s)
+  expect near_safety.upgrade_quality(3, 0) is none
+  expect Outlook { ..near_safety, has_whole_rest: true }.upgrade_quality(3, 0) == 2
+}
+
+test "an upgrade gives way when it will be late, or when the buffer is no longer safe" {
+  video = sample_video()
+  expect not outlook(video, 1_000.0, 8s).should_abandon_upgrade(3, 6_000)
+  expect outlook(video, 1_000.0, 8s).should_abandon_upgrade(3, 6_001)
+
+  low = outlook(video, 1_000.0, 7.9s)
+  expect low.should_abandon_upgrade(3, 1)
+  expect not Outlook { ..low, has_whole_rest: true }.should_abandon_upgrade(3, 1)
 }

@@ -45,6 +45,11 @@ pub fn Timeline.is_mid_segment(self) -> Bool {
   not @is_at_end() and @position > @slots[@current].span.start
 }
 
+// The first segment that the viewer has seen nothing of, so the first that may change.
+pub fn Timeline.first_unopened(self) -> Size {
+  if @is_mid_segment() { @current + 1 } else { @current }
+}
+
 // The first segment after the run. If the run reaches the video's end, it's the number of segments.
 pub fn Timeline.run_end(self) -> Size {
   var segment = @current

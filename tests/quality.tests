@@ -4,8 +4,13 @@ test "playback starts in the lowest quality, and climbs to what the connection c
   (speed, expected) =
     each((20_000, "000000"), (60_000, "011111"), (110_000, "011122"), (900_000, "022222"))
   var rig = Rig.new(6)
-  rig.fetch(6, speed)
-  expect rig.stored(6) == expected
+  var first_qualities = ""
+  while rig.order() is some(:fetch(request)) {
+    if not request.is_upgrade { first_qualities.add("{request.quality}") }
+    rig.deliver(request, speed)
+  }
+
+  expect first_qualities == expected
 }
 
 test "the quality drops when the connection slows" {

@@ -1,0 +1,74 @@
+import playbuffer { Request, Settings }
+import ./rig { Rig, body, roomy }
+
+const slow = 16_000
+const fast = 9_000_000
+
+// Buffers 16 s of the lowest quality, and then the connection improves.
+fn Rig.start_upgrade(edit self) -> Request {
+  @fetch(8, slow)
+  expect @stored(8) == "00000000"
+  loop {
+    request = @request()
+    if request.is_upgrade { return request }
+    @deliver(request, fast)
+  }
+}
+
+test "poor segments ahead of the viewer are replaced when the connection improves" {
+  var rig = Rig.new(15)
+  rig.fetch(6, slow)
+  rig.watch(3s)
+  while rig.order() is some(:fetch(request)) { rig.deliver(request, fast) }
+  expect rig.stored(15) == "002222222222222"
+}
+
+test "no upgrade starts below the safety level, even with nothing else to fetch" {
+  safety_level = each(20s, 20.001s)
+  var rig = Rig.new(10, Settings { ..roomy, safety_level })
+  rig.fetch(2, slow)
+  rig.fetch(8, fast)
+  expect rig.stored(2) == "00" and rig.buffer.buffered() == 20s
+  expect (rig.order() is some(:fetch(_))) == (safety_level == 20s)
+}
+
+test "the old segment plays if its replacement is a byte short, and the upgrade is canceled" {
+  var rig = Rig.new(30)
+  upgrade = rig.start_upgrade()
+  bytes = body(upgrade, 5_000)
+  rig.buffer.receive_size(upgrade, bytes.size)
+  rig.buffer.receive(upgrade, bytes[..4_999], rig.now)
+  rig.watch(upgrade.segment * 2s)
+
+  opening = try rig.play(1s)
+  expect opening.segment == upgrade.segment and opening.quality == 0 and opening.bytes.size == 2_000
+  rig.buffer.receive(upgrade, bytes[4_999..], rig.now)
+  expect rig.play(1s)?.quality == 0
+  expect rig.order() == :cancel(upgrade)
+}
+
+test "a replacement that's complete at the last moment is played" {
+  var rig = Rig.new(30)
+  upgrade = rig.start_upgrade()
+  rig.watch(upgrade.segment * 2s)
+  rig.deliver(upgrade, fast)
+  opening = try rig.play(1s)
+  expect opening.quality == upgrade.quality and opening.bytes[..99] == body(upgrade, 99)
+}
+
+test "an upgrade that will be late is abandoned, and nothing is lost" {
+  var rig = Rig.new(30)
+  upgrade = rig.start_upgrade()
+  before = rig.stored(30)
+  rig.buffer.receive_size(upgrade, 20_000)
+  expect rig.trickle(upgrade, 800, 2s) == :cancel(upgrade)
+  expect rig.stored(30) == before
+}
+
+test "an upgrade that has no room beside the old copy is canceled" {
+  var rig = Rig.new(30)
+  upgrade = rig.start_upgrade()
+  before = rig.stored(30)
+  rig.buffer.receive_size(upgrade, roomy.memory)
+  expect rig.order() == :cancel(upgrade) and rig.stored(30) == before
+}
