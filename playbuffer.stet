@@ -85,6 +85,7 @@ pub type Buffer {
   download: Download? = none,
   to_cancel: Request? = none,  // A download that was dropped, but that the caller is still running.
   requests_made: Int = 0,
+  has_played_since_request: Bool = false,
 }
 
 // Allocates all the memory that the buffer will use.
@@ -108,6 +109,7 @@ pub fn Buffer.play(edit self, limit: Duration, _now: MonotonicTime) -> Playback 
 
   if @timeline.is_at_end() { return :ended }
   slice = @timeline.advance(limit) else return :waiting
+  @has_played_since_request = true
 
   // Once a segment has begun, it's too late to replace it.
   if @download?.request.segment == slice.segment { @abandon() }
@@ -130,8 +132,9 @@ pub fn Buffer.next_order(edit self, now: MonotonicTime) -> Order? {
   if @to_cancel.take() is some(request) { return :cancel(request) }
   if @download is not none { return none }
 
-  Choice { segment, quality } = try @outlook().choose(@timeline)
+  Choice { segment, quality } = try @outlook(now).choose(@timeline)
   @requests_made += 1
+  @has_played_since_request = false
   is_upgrade = @timeline.quality(segment) is not none
   request = Request { id: @requests_made, segment, quality, is_upgrade }
   @download = Download { request, started: now }
@@ -193,14 +196,20 @@ fn Buffer.should_abandon(self, download: Download, now: MonotonicTime) -> Bool {
     @video.size(segment, quality)
   }
 
-  if is_upgrade { return @outlook().should_abandon_upgrade(segment, missing) }
-  @outlook().should_abandon_fill(segment, quality, @timeline.quality(segment - 1), missing)
+  if is_upgrade {
+    return @outlook(now).should_abandon_upgrade(segment, missing)
+  }
+
+  @outlook(now).should_abandon_fill(segment, quality, @timeline.quality(segment - 1), missing)
 }
 
-fn Buffer.outlook(self) -> Outlook {
+fn Buffer.outlook(self, now: MonotonicTime) -> Outlook {
   Outlook {
     video: @video,
     speed: @meter.speed(),
+
+    // Probes cost data, so there's no more than one while the viewer is paused.
+    is_probe_due: @meter.is_stale(now) and @has_played_since_request,
     position: @position(),
     buffered: @buffered(),
     has_whole_rest: @timeline.run_end() == @timeline.segment_count(),

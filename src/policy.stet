@@ -16,12 +16,16 @@ const acceptable_wait = 500ms
 // An upgrade that misses its segment is wasted, so it has to be expected this many times sooner.
 const upgrade_margin = 2
 
+// A probe's speed is unknown, so it's only tried on a segment that's at least this far ahead.
+const probe_lead = 4s
+
 pub data Choice { segment: Size, quality: Quality }
 
 // The facts that a decision rests on.
 pub data Outlook {
   video: read Video,
-  speed: F64,  // In bytes per second.
+  speed: F64,          // In bytes per second.
+  is_probe_due: Bool,  // The speed should be measured again.
   position: Duration,
   buffered: Duration,
   has_whole_rest: Bool,  // The buffer reaches the video's end.
@@ -34,7 +38,11 @@ pub data Outlook {
 // What to download next, if anything. Upgrades come first, as they only use time that's spare.
 pub fn Outlook.choose(self, timeline: Timeline) -> Choice? {
   if @is_safe() and @choose_upgrade(timeline) is some(upgrade) { return upgrade }
-  if @has_whole_rest or @buffered >= @full_level { return none }
+  if @has_whole_rest {
+    return if @is_safe() and @is_probe_due { @choose_probe(timeline) } else { none }
+  }
+
+  if @buffered >= @full_level { return none }
   segment = timeline.run_end()
   Choice { segment, quality: try @fill_quality(segment, timeline.quality(segment - 1)) }
 }
@@ -63,6 +71,21 @@ fn Outlook.upgrade_quality(self, segment: Size, stored: Quality) -> Quality? {
   }
 
   none
+}
+
+// Once the rest of a video is stored, no download is left to show that the connection has improved.
+// So this tries one step up for the poorest segment, and among equals the one with the most time.
+fn Outlook.choose_probe(self, timeline: Timeline) -> Choice? {
+  var best: Choice? = none
+  for segment in timeline.first_unopened()..timeline.run_end() {
+    quality = (timeline.quality(segment) else continue) + 1
+    if quality == @video.bitrates.size or @time_until(segment) < probe_lead { continue }
+    if not @can_hold(segment, quality) or @video.size(segment, quality) > @room { continue }
+    if best is some(other) and other.quality < quality { continue }
+    best = Choice { segment, quality }
+  }
+
+  best
 }
 
 // Whether to drop an upgrade that has `missing` bytes to go, because it will be late or because the
@@ -120,15 +143,20 @@ fn blend(low: F64, high: F64, part: Duration, whole: Duration) -> F64 {
   low + (high - low) * min(part, whole).float_seconds() / whole.float_seconds()
 }
 
-// Whether the connection could keep up with a quality, and the memory could hold a safe amount of
-// it beside a segment that's playing and one that's arriving.
+// Whether both the connection and the memory could keep up with a quality.
 fn Outlook.can_sustain(self, segment: Size, quality: Quality, share: F64) -> Bool {
-  bytes_per_second = F64(@video.bitrates[quality]) / 8.0
+  @bytes_per_second(quality) <= @speed * share and @can_hold(segment, quality)
+}
+
+// Whether the memory could hold a safe amount of a quality, beside a segment that's playing and one
+// that's arriving.
+fn Outlook.can_hold(self, segment: Size, quality: Quality) -> Bool {
   must_hold = @safety_level + @video.spans[segment].duration() * 2
-  bytes_per_second <= @speed * share
-    and bytes_per_second * must_hold.float_seconds() <= F64(@memory)
+  @bytes_per_second(quality) * must_hold.float_seconds() <= F64(@memory)
     and @video.size(segment, quality) <= @memory
 }
+
+fn Outlook.bytes_per_second(self, quality: Quality) -> F64 { F64(@video.bitrates[quality]) / 8.0 }
 
 // Whether this many bytes would arrive before the buffer runs out.
 fn Outlook.is_in_time(self, bytes: Int) -> Bool {

@@ -6,6 +6,7 @@ fn outlook(video: Video, speed: F64, buffered: Duration) -> Outlook {
   Outlook {
     video,
     speed,
+    is_probe_due: false,
     position: 0s,
     buffered,
     has_whole_rest: false,

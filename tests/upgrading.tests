@@ -72,3 +72,32 @@ test "an upgrade that has no room beside the old copy is canceled" {
   rig.buffer.receive_size(upgrade, roomy.memory)
   expect rig.order() == :cancel(upgrade) and rig.stored(30) == before
 }
+
+test "with the whole video stored, a probe finds that the connection has improved" {
+  var rig = Rig.new(10)
+  rig.fetch(10, slow)
+  rig.watch(1s)
+  rig.now += 3.9s
+  expect rig.order() is none
+
+  rig.now += 100ms
+  probe = rig.request()
+  expect probe.is_upgrade and probe.segment == 9 and probe.quality == 1
+  rig.deliver(probe, fast)
+  while rig.order() is some(:fetch(request)) { rig.deliver(request, fast) }
+  expect rig.stored(10) == "0222222222"
+}
+
+test "a probe on a dead connection is dropped, and isn't repeated while the viewer is paused" {
+  var rig = Rig.new(10)
+  rig.fetch(10, slow)
+  rig.watch(1s)
+  rig.now += 4s
+  probe = rig.request()
+  expect rig.trickle(probe, 0, 500ms) == :cancel(probe)
+  rig.now += 1h
+  expect rig.order() is none
+
+  rig.watch(1s)
+  expect rig.request().is_upgrade
+}
