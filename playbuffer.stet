@@ -8,6 +8,7 @@ pub module
 
 import ./src/chunks { Chain, Pool }
 import ./src/policy { Choice, Outlook }
+import ./src/record { Record }
 import ./src/speed { Meter, sample_period }
 import ./src/timeline { Source, Timeline }
 import ./src/video
@@ -19,6 +20,10 @@ pub type VideoError = video.VideoError
 pub type Quality = video.Quality
 pub type Slice = timeline.Slice
 pub type Pieces = chunks.Pieces
+pub type Event = record.Event
+pub type Change = record.Change
+pub type Switch = record.Switch
+pub type Totals = record.Totals
 
 pub data Settings {
   // The bytes for video. It's rounded down to a whole number of chunks.
@@ -30,7 +35,10 @@ pub data Settings {
 
   // No new segment is fetched while this much is buffered.
   full_level: Duration = 30s,
-} where 1 <= chunk_size <= memory and 0s <= safety_level < full_level
+
+  // How many unread events are kept.
+  max_events: Size = 256,
+} where 1 <= chunk_size <= memory and 0s <= safety_level < full_level and max_events >= 1
 
 // One download. Pass it back with whatever arrives for it, and only to the buffer that it came
 // from.
@@ -81,6 +89,7 @@ pub type Buffer {
   pool: Pool,
   video: Video,
   timeline: Timeline,
+  record: Record,
   meter: Meter = Meter.new(),
   download: Download? = none,
   to_cancel: Request? = none,  // A download that was dropped, but that the caller is still running.
@@ -91,7 +100,8 @@ pub type Buffer {
 // Allocates all the memory that the buffer will use.
 pub fn Buffer.new(take video: Video, settings: Settings = Settings {}) -> Buffer {
   pool = Pool.new(settings.memory / settings.chunk_size, settings.chunk_size)
-  Buffer { settings, pool, timeline: Timeline.new(video.spans), video }
+  record = Record.new(settings.max_events)
+  Buffer { settings, pool, record, timeline: Timeline.new(video.spans), video }
 }
 
 // How much of the video has been handed to the player.
@@ -103,12 +113,24 @@ pub fn Buffer.buffered(self) -> Duration { @timeline.buffered() }
 // The quality that a segment is stored in, or none if no complete copy of it is.
 pub fn Buffer.stored_quality(self, segment: Int) -> Quality? { @timeline.quality(segment) }
 
-// Hands the player the next part of the video, which lasts `limit` or until its segment ends.
-pub fn Buffer.play(edit self, limit: Duration, _now: MonotonicTime) -> Playback {
+pub fn Buffer.totals(self) -> Totals { @record.totals }
+
+// Removes and returns the oldest unread event.
+pub fn Buffer.next_event(edit self) -> Event? { @record.next_event() }
+
+// Hands the player the next part of the video, which lasts `limit` or until its segment ends. Call
+// it when the player needs more to show, since `waiting` is recorded as a stall. To pause, don't
+// call it.
+pub fn Buffer.play(edit self, limit: Duration, now: MonotonicTime) -> Playback {
   require limit > 0s
 
   if @timeline.is_at_end() { return :ended }
-  slice = @timeline.advance(limit) else return :waiting
+  slice = @timeline.advance(limit) else {
+    @record.note_wait(@position(), now)
+    return :waiting
+  }
+
+  @record.note_slice(slice.start, slice.quality, now)
   @has_played_since_request = true
 
   // Once a segment has begun, it's too late to replace it.
@@ -175,6 +197,7 @@ pub fn Buffer.receive(edit self, request: Request, bytes: [u8], now: MonotonicTi
   if @end_download() is some(whole) {
     source = Source { request_id: request.id, quality: request.quality }
     @timeline.store(edit @pool, request.segment, source, whole)
+    if request.is_upgrade { @record.note_upgrade() }
   }
 }
 
@@ -233,6 +256,7 @@ fn Buffer.reject(edit self, error: DownloadError) -> DownloadError {
 // Drops the running download, if there is one, and has the next order cancel it.
 fn Buffer.abandon(edit self) {
   @to_cancel = @download?.request else return
+  @record.note_abandoned()
   @discard_download()
 }
 

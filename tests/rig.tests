@@ -1,6 +1,6 @@
 // Drives a buffer through its public calls, as an app would.
 
-import playbuffer { Buffer, Order, Quality, Request, Settings, Video }
+import playbuffer { Buffer, Change, Order, Quality, Request, Settings, Video }
 
 // With 2 s segments, the three qualities take 2,000, 8,000 and 20,000 bytes.
 pub const bitrates: List<Int> = [8_000, 32_000, 80_000]
@@ -89,4 +89,11 @@ pub fn Rig.stored(self, segments: Size) -> Text {
   }
 
   text
+}
+
+// Reads all the unread events, and returns each one's position and change.
+pub fn Rig.changes(edit self) -> List<(Duration, Change)> {
+  var changes = List<(Duration, Change)>()
+  while @buffer.next_event() is some(event) { changes.push((event.position, event.change)) }
+  changes
 }

@@ -1,0 +1,104 @@
+// The record of how playback went: the latest events in a fixed ring, and totals that miss nothing.
+
+import ./video { Quality }
+
+// `started` and `resumed` say how long the viewer waited. The wait for the first picture isn't a
+// stall.
+pub type Change = started(Duration) | stalled | resumed(Duration) | switched(Switch)
+
+pub data Switch { before: Quality, after: Quality }
+
+pub data Event { time: MonotonicTime, position: Duration, change: Change }
+
+pub data Totals {
+  stalls: Int = 0,
+  stalled_for: Duration = 0s,  // This includes a stall that's still going on.
+  switches: Int = 0,
+  upgrades: Int = 0,     // The replacements that were completed.
+  abandoned: Int = 0,    // The downloads that the buffer canceled.
+  events_lost: Int = 0,  // The events that were overwritten before anyone read them.
+}
+
+// `starting` has the time that the player first asked for a slice, if it has.
+type Phase = starting(MonotonicTime?) | playing(Quality) | stalled(Stall)
+
+data Stall { quality: Quality, since: MonotonicTime, counted: Duration = 0s }
+
+pub type Record {
+  pub readonly totals: Totals = Totals {},
+  phase: Phase = :starting(none),
+  events: List<Event?>,
+  oldest: Size = 0,
+  unread: Size = 0,
+} where oldest < events.size and unread <= events.size
+
+pub fn Record.new(capacity: Size) -> Record {
+  require capacity > 0
+
+  Record { events: List<Event?>.filled(capacity, none) }
+}
+
+pub fn Record.next_event(edit self) -> Event? {
+  if @unread == 0 { return none }
+  event = @events[@oldest]
+  @oldest = (@oldest + 1) % @events.size
+  @unread -= 1
+  event
+}
+
+// The player asked for a slice, and there was none.
+pub fn Record.note_wait(edit self, position: Duration, now: MonotonicTime) {
+  match @phase {
+    :starting(since) => @phase = :starting(since else now)
+    :playing(quality) => {
+      @phase = :stalled(Stall { quality, since: now })
+      @totals.stalls += 1
+      @add(now, position, :stalled)
+    }
+    :stalled(stall) => @phase = :stalled(@count_stall(stall, now))
+  }
+}
+
+// The player was given a slice that starts at `position`.
+pub fn Record.note_slice(edit self, position: Duration, quality: Quality, now: MonotonicTime) {
+  before = match @phase {
+    :starting(since) => {
+      @add(now, position, :started(max(now - (since else now), 0s)))
+      quality
+    }
+    :playing(shown) => shown
+    :stalled(stall) => {
+      length = @count_stall(stall, now).counted
+      @add(now, position, :resumed(length))
+      stall.quality
+    }
+  }
+
+  if quality != before {
+    @totals.switches += 1
+    @add(now, position, :switched(Switch { before, after: quality }))
+  }
+
+  @phase = :playing(quality)
+}
+
+pub fn Record.note_upgrade(edit self) { @totals.upgrades += 1 }
+
+pub fn Record.note_abandoned(edit self) { @totals.abandoned += 1 }
+
+// Brings the total up to date with a stall's length so far.
+fn Record.count_stall(edit self, stall: Stall, now: MonotonicTime) -> Stall {
+  length = max(now - stall.since, stall.counted)
+  @totals.stalled_for += length - stall.counted
+  Stall { ..stall, counted: length }
+}
+
+fn Record.add(edit self, time: MonotonicTime, position: Duration, change: Change) {
+  if @unread == @events.size {
+    _ = @next_event()
+    @totals.events_lost += 1
+  }
+
+  @events[(@oldest + @unread) % @events.size] = Event { time, position, change }
+  @unread += 1
+}
