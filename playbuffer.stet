@@ -81,6 +81,12 @@ SliceExpired is Shown {
   fn text(self) -> Text { "the slice's segment has since been given up or replaced" }
 }
 
+pub data OutsideVideo {}
+
+OutsideVideo is Shown {
+  fn text(self) -> Text { "the position is outside the video" }
+}
+
 // `chain` is none until the size is known.
 type Download { request: Request, started: MonotonicTime, chain: Chain? = none }
 
@@ -97,7 +103,7 @@ pub type Buffer {
   has_played_since_request: Bool = false,
 }
 
-// Allocates all the memory that the buffer will use.
+// Allocates all the memory that the buffer will use for this video.
 pub fn Buffer.new(take video: Video, settings: Settings = Settings {}) -> Buffer {
   pool = Pool.new(settings.memory / settings.chunk_size, settings.chunk_size)
   record = Record.new(settings.max_events)
@@ -144,6 +150,24 @@ pub fn Buffer.segment_bytes(self, slice: Slice) -> Pieces fails SliceExpired {
   from self
 
   @timeline.pieces(@pool, slice) else fail SliceExpired {}
+}
+
+// Moves playback to the start of the segment that contains `target`, since a segment can only be
+// decoded from there. Whatever is still stored is played without being downloaded again.
+pub fn Buffer.seek(edit self, target: Duration, now: MonotonicTime) fails OutsideVideo {
+  if not 0s <= target <= @video.duration() { fail OutsideVideo {} }
+  @record.note_jump(@position(), now)
+  @timeline.seek(target)
+  if @download is some(download) and not @is_useful(download.request) { @abandon() }
+}
+
+// Moves on to another video. The buffer keeps its memory, its recent speeds and its record.
+pub fn Buffer.load(edit self, take video: Video, now: MonotonicTime) {
+  @record.note_jump(@position(), now)
+  @abandon()
+  @timeline.give_up_all(edit @pool)
+  @timeline = Timeline.new(video.spans)
+  @video = video
 }
 
 // Says what the downloader should do now. Call it until it returns none, whenever a download ends
@@ -207,6 +231,11 @@ pub fn Buffer.report_failure(edit self, request: Request) {
 }
 
 fn Buffer.is_running(self, request: Request) -> Bool { @download?.request == request }
+
+// Whether a download would extend the run, or replace a part of it that hasn't begun.
+fn Buffer.is_useful(self, request: Request) -> Bool {
+  @timeline.first_unopened() <= request.segment <= @timeline.run_end()
+}
 
 fn Buffer.should_abandon(self, download: Download, now: MonotonicTime) -> Bool {
   Request { segment, quality, is_upgrade, .. } = download.request

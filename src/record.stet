@@ -2,9 +2,14 @@
 
 import ./video { Quality }
 
-// `started` and `resumed` say how long the viewer waited. The wait for the first picture isn't a
-// stall.
-pub type Change = started(Duration) | stalled | resumed(Duration) | switched(Switch)
+// Each Duration is how long the viewer waited. The wait for the first picture of a video, or after
+// a seek, isn't a stall. `left_stall` means that they gave up, and went to another place or video.
+pub type Change =
+  | started(Duration)
+  | stalled
+  | resumed(Duration)
+  | left_stall(Duration)
+  | switched(Switch)
 
 pub data Switch { before: Quality, after: Quality }
 
@@ -80,6 +85,16 @@ pub fn Record.note_slice(edit self, position: Duration, quality: Quality, now: M
   }
 
   @phase = :playing(quality)
+}
+
+// The viewer has jumped elsewhere, which ends any stall. What they see next is a new start.
+pub fn Record.note_jump(edit self, position: Duration, now: MonotonicTime) {
+  if @phase is :stalled(stall) {
+    length = @count_stall(stall, now).counted
+    @add(now, position, :left_stall(length))
+  }
+
+  @phase = :starting(none)
 }
 
 pub fn Record.note_upgrade(edit self) { @totals.upgrades += 1 }

@@ -77,6 +77,12 @@ pub fn Timeline.advance(edit self, limit: Duration) -> Slice? {
   Slice { segment, quality, start, end: @position, opens_segment: start == span.start, request_id }
 }
 
+// Moves the viewer to the start of the segment that contains `target`, or to the video's end.
+pub fn Timeline.seek(edit self, target: Duration) {
+  @current = @slots.partition_point(slot => slot.span.end <= target)
+  @position = if @is_at_end() { @slots[@current - 1].span.end } else { @slots[@current].span.start }
+}
+
 // Reads the copy of its segment that a slice was cut from, if that's still stored.
 pub fn Timeline.pieces(self, pool: Pool, slice: Slice) -> Pieces? {
   from pool
@@ -108,12 +114,22 @@ pub fn Timeline.chunks_in_run(self) -> Int {
   chunks
 }
 
-// Gives up watched segments, oldest first, until `chunks` are free or none is left.
+// Gives up segments until `chunks` are free or only the run is left. Watched ones go first, from
+// the oldest. Then go those that a seek has left beyond a gap, from the furthest.
 pub fn Timeline.make_room(edit self, edit pool: Pool, chunks: Size) {
   for segment in 0..@current {
     if pool.free_chunks >= chunks { return }
     @give_up(edit pool, segment)
   }
+
+  for segment in reverse @run_end()..@slots.size {
+    if pool.free_chunks >= chunks { return }
+    @give_up(edit pool, segment)
+  }
+}
+
+pub fn Timeline.give_up_all(edit self, edit pool: Pool) {
+  for segment in 0..@slots.size { @give_up(edit pool, segment) }
 }
 
 fn Timeline.give_up(edit self, edit pool: Pool, segment: Size) {

@@ -60,3 +60,13 @@ test "room comes from the oldest watched segments, and never from the one being 
   f.timeline.make_room(edit f.pool, 4)
   expect f.stored() == [2, 3]
 }
+
+test "segments beyond a gap are given up after the watched ones, from the furthest" {
+  var f = Fixture.new(7, 6)
+  for segment in [0, 1, 2, 3, 5, 6] { f.store(segment, 0, "x") }
+  f.timeline.seek(5s)
+  f.timeline.make_room(edit f.pool, 3)
+  expect f.stored() == [2, 3, 5]
+  f.timeline.make_room(edit f.pool, 6)
+  expect f.stored() == [2, 3]
+}

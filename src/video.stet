@@ -63,6 +63,8 @@ fn estimate_size(bitrate: Int, duration: Duration) -> Size? {
   Size.of(try bitrate.mul_div(duration.micros(), 8_000_000, :ceiling))
 }
 
+pub fn Video.duration(self) -> Duration { @spans[@spans.size - 1].end }
+
 // A segment's real size in bytes if that's known, and otherwise an estimate from the bitrate.
 pub fn Video.size(self, segment: Size, quality: Quality) -> Size { @sizes[@cell(segment, quality)] }
 
