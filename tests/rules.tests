@@ -1,0 +1,268 @@
+// Takes a buffer through arbitrary steps, and checks the rules in NOTES.md after each one. The
+// model is a plain list of what has been downloaded, and calls nothing of the package's.
+
+import playbuffer { Buffer, Request, Settings, Video }
+import random
+import ./rig { body }
+
+const bitrates: List<Int> = [80, 240, 800]
+const chunk_size = 16
+const safety_level = 3s
+
+type Step =
+  | order
+  | answer(u8)  // Gives the size, which may be far from the estimate.
+  | send(u8)
+  | finish
+  | break_off
+  | late_reply
+  | play(u8)
+  | wait(u8)
+  | seek(u8)
+  | load(u8)
+
+data Copy { quality: Int, bytes: List<u8> }
+data Transfer { request: Request, bytes: List<u8> = [], sent: Int = 0 }
+
+type World {
+  buffer: Buffer,
+  memory: Size,
+  now: MonotonicTime = MonotonicTime.distant_past(),
+  bounds: List<Duration>,  // Where each segment starts, and then where the video ends.
+  copies: List<Copy?>,
+  position: Duration = 0s,
+  shown_quality: Int? = none,
+  is_stalled: Bool = false,
+  stalls: Int = 0,
+  switches: Int = 0,
+  transfer: Transfer? = none,
+  is_transfer_dead: Bool = false,  // It can't be used any more, though it's yet to be canceled.
+  ended_request: Request? = none,
+}
+
+fn durations(pick: Int) -> List<Duration> {
+  List.filled_by(pick % 14 + 1, segment => [1s, 2s, 700ms][(segment + pick) % 3])
+}
+
+fn bounds_of(lengths: [Duration]) -> List<Duration> {
+  var bounds: List<Duration> = [0s]
+  for at, length in lengths { bounds.push(bounds[at] + length) }
+  bounds
+}
+
+fn no_copies(count: Size) -> List<Copy?> { List<Copy?>.filled(count, none) }
+
+fn World.new(video: Int, chunks: Size) -> World {
+  lengths = durations(video)
+  memory = chunks * chunk_size
+  settings = Settings { memory, chunk_size, safety_level, full_level: 9s, max_events: 4 }
+  buffer = Buffer.new(Video.new(bitrates, lengths), settings)
+  World { buffer, memory, bounds: bounds_of(lengths), copies: no_copies(lengths.size) }
+}
+
+fn World.segment_at(self, position: Duration) -> Int {
+  @bounds.count(bound => bound <= position) - 1
+}
+
+fn World.first_gap(self) -> Int {
+  var segment = @segment_at(@position)
+  while segment < @copies.size and @copies[segment] is not none { segment += 1 }
+  segment
+}
+
+fn World.buffered(self) -> Duration { max(@bounds[@first_gap()] - @position, 0s) }
+
+fn World.take_step(edit self, step: Step) {
+  match step {
+    :order => @take_orders()
+    :answer(pick) => @answer(pick)
+    :send(count) => @send(count)
+    :finish => {
+      @answer(100)
+      @send(1_000_000)
+    }
+    :break_off => if @transfer is some(transfer) and not @is_transfer_dead {
+      @buffer.report_failure(transfer.request)
+      @end_transfer()
+    }
+    :late_reply => if @ended_request is some(request) {
+      @buffer.receive_size(request, 1)
+      @buffer.receive(request, "x", @now)
+      @buffer.report_failure(request)
+    }
+    :play(pick) => @play((Int(pick) + 1) * 10ms)
+    :wait(pick) => @now += Int(pick) * 10ms
+    :seek(pick) => {
+      target = @bounds[@copies.size] * Int(pick) / 255
+      @buffer.seek(target, @now)
+      @jump(@bounds[@segment_at(target)])
+      if @transfer is some(transfer) {
+        if not @segment_at(@position) <= transfer.request.segment <= @first_gap() {
+          @is_transfer_dead = true
+        }
+      }
+    }
+    :load(pick) => {
+      lengths = durations(pick)
+      @buffer.load(Video.new(bitrates, lengths), @now)
+      (@bounds, @copies) = (bounds_of(lengths), no_copies(lengths.size))
+      @jump(0s)
+      @is_transfer_dead = @transfer is not none
+    }
+  }
+
+  // Only `answer` lets the model lose a segment, so this shows that nothing else does.
+  for segment, stored in @copies { expect @buffer.stored_quality(segment) == stored?.quality }
+  expect @buffer.position() == @position and @buffer.buffered() == @buffered()
+  expect @buffer.totals().stalls == @stalls and @buffer.totals().switches == @switches
+  expect @copies.sum(stored => (stored?.bytes.size else 0).round_up(chunk_size)) <= @memory
+}
+
+fn World.jump(edit self, position: Duration) {
+  (@position, @shown_quality, @is_stalled) = (position, none, false)
+}
+
+fn World.end_transfer(edit self) {
+  @ended_request = @transfer.take()?.request
+  @is_transfer_dead = false
+}
+
+// There's at most a cancel and then a fetch, so a caller's loop over the orders ends.
+fn World.take_orders(edit self) {
+  var order = @buffer.next_order(@now)
+  if order is some(:cancel(request)) {
+    expect request == @transfer?.request
+    @end_transfer()
+    order = @buffer.next_order(@now)
+  }
+
+  expect not @is_transfer_dead
+  if order is none { return }
+  :fetch(request) = order else panic("expected a fetch")
+  expect @transfer is none and @buffer.next_order(@now) is none
+  if @copies[request.segment] is some(stored) {
+    expect request.is_upgrade and request.quality > stored.quality
+    expect @buffered() >= safety_level and @bounds[request.segment] > @position
+  } else {
+    expect not request.is_upgrade and request.segment == @first_gap()
+  }
+
+  @transfer = Transfer { request }
+}
+
+fn World.answer(edit self, pick: Int) {
+  transfer = @transfer else return
+  if not transfer.bytes.is_empty() { return }
+  request = transfer.request
+  size = min(
+    bitrates[request.quality] * pick / 500 + 1,
+    if request.quality == 0 { @memory } else { 999 },
+  )
+  @buffer.receive_size(request, size)
+  @transfer = Transfer { request, bytes: body(request, size) }
+  if @is_transfer_dead { return }
+
+  // What could be played without a download is never given up, so the rest has to be enough.
+  current = @segment_at(@position)
+  gap = @first_gap()
+  needed = @copies[current..gap].sum(stored => (stored?.bytes.size else 0).round_up(chunk_size))
+  if needed + size > @memory {
+    @is_transfer_dead = true
+    return
+  }
+
+  // Watched segments go from the oldest, then others from the furthest, and only as many as needed.
+  for segment in 0..current { @give_up_if_short(segment, size) }
+  for segment in reverse gap..@copies.size { @give_up_if_short(segment, size) }
+}
+
+fn World.give_up_if_short(edit self, segment: Int, size: Int) {
+  used = @copies.sum(stored => (stored?.bytes.size else 0).round_up(chunk_size))
+  if used + size > @memory { @copies[segment] = none }
+}
+
+fn World.send(edit self, most: Int) {
+  Transfer { request, bytes, sent } = copy @transfer else return
+  if bytes.is_empty() { return }
+  end = min(sent + most, bytes.size)
+  @buffer.receive(request, bytes[sent..end], @now)
+  @transfer = Transfer { request, bytes, sent: end }
+  if end < bytes.size or @is_transfer_dead { return }
+
+  @copies[request.segment] = Copy { quality: request.quality, bytes }
+  @end_transfer()
+}
+
+fn World.play(edit self, limit: Duration) {
+  playback = @buffer.play(limit, @now)
+  segment = @segment_at(@position)
+  if segment == @copies.size {
+    expect playback is :ended
+    return
+  }
+
+  stored = @copies[segment] else {
+    expect playback is :waiting
+    if @shown_quality is not none and not @is_stalled { @stalls += 1 }
+    @is_stalled = true
+    return
+  }
+
+  :show(slice) = playback else panic("expected a slice")
+  expect slice.segment == segment and slice.quality == stored.quality
+  expect slice.start == @position and slice.end == min(@position + limit, @bounds[segment + 1])
+  expect slice.opens_segment == (@position == @bounds[segment])
+  expect slice.opens_segment or slice.quality == @shown_quality
+  expect @buffer.segment_bytes(slice).list().flat_map(piece => copy piece) == stored.bytes
+
+  if @shown_quality is some(before) and before != slice.quality { @switches += 1 }
+  (@position, @shown_quality, @is_stalled) = (slice.end, slice.quality, false)
+  if @transfer?.request.segment == segment { @is_transfer_dead = true }
+}
+
+// Whatever has happened, a working connection gets the viewer to the end.
+fn World.play_out(edit self) {
+  for _ in 0..200 {
+    if @position == @bounds[@copies.size] { return }
+    for step in [Step.order, :finish, :wait(5), :play(50)] { @take_step(step) }
+  }
+
+  panic("playback is stuck")
+}
+
+test "the rules hold after any steps" (video: u8, chunks: u8, steps: List<Step>) {
+  var world = World.new(video, Int(chunks) + 1)
+  for step in steps { world.take_step(step) }
+  world.play_out()
+}
+
+// Arbitrary steps seldom fill the buffer, so these are weighted like a real session.
+fn likely_step(edit rng: random.Rng, is_signal_good: Bool) -> Step {
+  pick = u8(rng.below(256))
+  match rng.below(200) {
+    0 => :load(pick)
+    1..=2 => :seek(pick)
+    3..=4 => :break_off
+    5..=9 => :late_reply
+    10..=64 => :order
+    65..=94 => :answer(pick)
+    95..=144 => if is_signal_good { :finish } else { :send(pick / 8) }
+    145..=169 => :play(pick / 3)
+    else => :wait(if is_signal_good { pick / 50 } else { pick / 3 })
+  }
+}
+
+test "the rules hold through long sessions, as the signal comes and goes" {
+  var upgrades = 0, abandoned = 0, stalls = 0
+  for seed in 0..60 {
+    var rng = random.new(seed), world = World.new(13, [3, 12, 50, 80, 250][seed % 5])
+    for at in 0..1_500 { world.take_step(likely_step(edit rng, at / 100 % 2 == 1)) }
+    world.play_out()
+    totals = world.buffer.totals()
+    (upgrades, abandoned, stalls) =
+      (upgrades + totals.upgrades, abandoned + totals.abandoned, stalls + totals.stalls)
+  }
+
+  // The sessions have to reach the cases that the rules are about.
+  expect upgrades > 100 and abandoned > 100 and stalls > 100
+}
