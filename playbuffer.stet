@@ -225,9 +225,14 @@ pub fn Buffer.receive(edit self, request: Request, bytes: [u8], now: MonotonicTi
   }
 }
 
-// Says that a download broke off or timed out. The next order may ask for its segment again.
-pub fn Buffer.report_failure(edit self, request: Request) {
-  if @is_running(request) { @discard_download() }
+// Says that a download broke off or timed out. The next order may ask for its segment again, so to
+// back off, wait before you call this.
+pub fn Buffer.report_failure(edit self, request: Request, now: MonotonicTime) {
+  if not @is_running(request) { return }
+
+  // Even a quick failure is a sample, or a broken quality would be asked for forever.
+  @meter.finish(0, now)
+  @discard_download()
 }
 
 fn Buffer.is_running(self, request: Request) -> Bool { @download?.request == request }

@@ -54,13 +54,13 @@ test "a failed download is asked for again, and what's left of it is ignored" {
   broken = rig.request()
   rig.buffer.receive_size(broken, 2_000)
   rig.buffer.receive(broken, "old", rig.now)
-  rig.buffer.report_failure(broken)
+  rig.buffer.report_failure(broken, rig.now)
 
   retry = rig.request()
   rig.buffer.receive_size(broken, 9)
   rig.buffer.receive_size(retry, 3)
   rig.buffer.receive(broken, "old", rig.now)
-  rig.buffer.report_failure(broken)
+  rig.buffer.report_failure(broken, rig.now)
   rig.buffer.receive(retry, "new", rig.now)
   expect rig.play(1s)?.bytes == copy "new".bytes
 }

@@ -19,3 +19,15 @@ test "the quality drops when the connection slows" {
   rig.fetch(3, 10_000)
   expect rig.stored(6) == "022200"
 }
+
+test "downloads that keep failing at once bring the quality down, so playback goes on" {
+  var rig = Rig.new(6)
+  rig.fetch(1, 900_000)
+  for _ in 0..3 {
+    request = rig.request()
+    expect request.quality == 2
+    rig.buffer.report_failure(request, rig.now)
+  }
+
+  expect rig.request().quality == 0
+}

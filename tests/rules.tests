@@ -82,13 +82,13 @@ fn World.take_step(edit self, step: Step) {
       @send(1_000_000)
     }
     :break_off => if @transfer is some(transfer) and not @is_transfer_dead {
-      @buffer.report_failure(transfer.request)
+      @buffer.report_failure(transfer.request, @now)
       @end_transfer()
     }
     :late_reply => if @ended_request is some(request) {
       @buffer.receive_size(request, 1)
       @buffer.receive(request, "x", @now)
-      @buffer.report_failure(request)
+      @buffer.report_failure(request, @now)
     }
     :play(pick) => @play((Int(pick) + 1) * 10ms)
     :wait(pick) => @now += Int(pick) * 10ms
