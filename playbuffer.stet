@@ -102,6 +102,8 @@ pub type Buffer {
   requests_made: Int = 0,
   has_played_since_request: Bool = false,
 }
+  // Nothing else moves the viewer, so each slice starts where the last one ended.
+  claim every pub method except [play, seek, load] { @position() == (old self).position() }
 
 // Allocates all the memory that the buffer will use for this video.
 pub fn Buffer.new(take video: Video, settings: Settings = Settings {}) -> Buffer {
@@ -122,13 +124,38 @@ pub fn Buffer.stored_quality(self, segment: Int) -> Quality? { @timeline.quality
 pub fn Buffer.totals(self) -> Totals { @record.totals }
 
 // Removes and returns the oldest unread event.
-pub fn Buffer.next_event(edit self) -> Event? { @record.next_event() }
+pub fn Buffer.next_event(edit self) -> Event? {
+  claim never allocates
+
+  @record.next_event()
+}
 
 // Hands the player the next part of the video, which lasts `limit` or until its segment ends. Call
 // it when the player needs more to show, since `waiting` is recorded as a stall. To pause, don't
 // call it.
 pub fn Buffer.play(edit self, limit: Duration, now: MonotonicTime) -> Playback {
   require limit > 0s
+  spec before = old @timeline
+
+  claim never allocates
+
+  // A slice is given whenever the viewer's segment is stored, and it carries on from the last one.
+  claim (result is :show(_)) == (before.source(before.current) is not none)
+  claim (result is :ended) == before.is_at_end()
+  claim if result is :show(slice) {
+    slice.start == before.position and slice.start < slice.end and slice.end == @position()
+  } else {
+    @position() == before.position
+  }
+
+  // It lies within one segment, and comes from the copy of it that's stored.
+  claim if result is :show(slice) {
+    slice.segment == before.current
+      and before.span(slice.segment).start <= slice.start
+      and slice.end <= before.span(slice.segment).end
+      and before.source(slice.segment)
+        == Source { request_id: slice.request_id, quality: slice.quality }
+  }
 
   if @timeline.is_at_end() { return :ended }
   slice = @timeline.advance(limit) else {
@@ -148,6 +175,7 @@ pub fn Buffer.play(edit self, limit: Duration, now: MonotonicTime) -> Playback {
 // telling which of them belong to the slice. It can't fail if you call it straight after `play`.
 pub fn Buffer.segment_bytes(self, slice: Slice) -> Pieces fails SliceExpired {
   from self
+  claim never allocates
 
   @timeline.pieces(@pool, slice) else fail SliceExpired {}
 }
@@ -155,6 +183,8 @@ pub fn Buffer.segment_bytes(self, slice: Slice) -> Pieces fails SliceExpired {
 // Moves playback to the start of the segment that contains `target`, since a segment can only be
 // decoded from there. Whatever is still stored is played without being downloaded again.
 pub fn Buffer.seek(edit self, target: Duration, now: MonotonicTime) fails OutsideVideo {
+  claim never allocates
+
   if not 0s <= target <= @video.duration() { fail OutsideVideo {} }
   @record.note_jump(@position(), now)
   @timeline.seek(target)
@@ -173,6 +203,8 @@ pub fn Buffer.load(edit self, take video: Video, now: MonotonicTime) {
 // Says what the downloader should do now. Call it until it returns none, whenever a download ends
 // and several times a second in between. Only one download runs at a time.
 pub fn Buffer.next_order(edit self, now: MonotonicTime) -> Order? {
+  claim never allocates
+
   if @download is not none { @meter.count(0, now) }
   if @download is some(download) and @should_abandon(download, now) { @abandon() }
   if @to_cancel.take() is some(request) { return :cancel(request) }
@@ -193,6 +225,8 @@ pub fn Buffer.next_order(edit self, now: MonotonicTime) -> Order? {
 //
 // Like the calls below, it ignores a request that has ended, since a cancel can cross with a reply.
 pub fn Buffer.receive_size(edit self, request: Request, size: Size) fails DownloadError {
+  claim never allocates
+
   if not @is_running(request) { return }
   if @download?.chain is not none { fail @reject(:size_given_twice) }
   if size == 0 { fail @reject(:empty_segment) }
@@ -209,6 +243,8 @@ pub fn Buffer.receive_size(edit self, request: Request, size: Size) fails Downlo
 // replaces its older copy.
 pub fn Buffer.receive(edit self, request: Request, bytes: [u8], now: MonotonicTime)
     fails DownloadError {
+  claim never allocates
+
   if not @is_running(request) { return }
   edit download = @download else return
   edit chain = download.chain else fail @reject(:no_size)
@@ -228,6 +264,8 @@ pub fn Buffer.receive(edit self, request: Request, bytes: [u8], now: MonotonicTi
 // Says that a download broke off or timed out. The next order may ask for its segment again, so to
 // back off, wait before you call this.
 pub fn Buffer.report_failure(edit self, request: Request, now: MonotonicTime) {
+  claim never allocates
+
   if not @is_running(request) { return }
 
   // Even a quick failure is a sample, or a broken quality would be asked for forever.

@@ -4,7 +4,7 @@
 // be played without another download, and it's never given up.
 
 import ./chunks { Chain, Pieces, Pool }
-import ./video { Quality, Span }
+import ./video { Quality, Span, are_consecutive }
 
 // Says which download a stored segment came from.
 pub data Source { request_id: Int, quality: Quality }
@@ -16,6 +16,12 @@ type Slot { span: Span, stored: Stored? = none }
 
 // `current` is the segment that contains `position`, or the number of segments at the video's end.
 pub type Timeline { slots: List<Slot>, pub readonly current: Size, pub readonly position: Duration }
+  claim @current <= @slots.size
+  claim every slot in @slots { 0s <= slot.span.start < slot.span.end }
+  claim every at in 1..@slots.size { @slots[at].span.start == @slots[at - 1].span.end }
+  claim if @current < @slots.size {
+    @slots[@current].span.start <= @position < @slots[@current].span.end
+  }
 
 // The part of the video from `start` up to `end`, all within one segment.
 pub data Slice {
@@ -28,6 +34,8 @@ pub data Slice {
 }
 
 pub fn Timeline.new(spans: [Span]) -> Timeline {
+  proved require are_consecutive(spans)
+
   Timeline { slots: spans.map(span => Slot { span }), current: 0, position: 0s }
 }
 
@@ -52,13 +60,20 @@ pub fn Timeline.first_unopened(self) -> Size {
 
 // The first segment after the run. If the run reaches the video's end, it's the number of segments.
 pub fn Timeline.run_end(self) -> Size {
+  claim @current <= result <= @segment_count() and @source(result) is none
+  claim every segment in @current..result { @source(segment) is not none }
+
   var segment = @current
   while segment < @slots.size and @slots[segment].stored is not none { segment += 1 }
   segment
 }
 
+pub spec fn Timeline.span(self, segment: Int) -> Span { @slots[segment].span }
+
 // How long the run takes to play.
 pub fn Timeline.buffered(self) -> Duration {
+  claim result == if @source(@current) is none { 0s } else { @span(@run_end() - 1).end - @position }
+
   end = @run_end()
   if end == @current { 0s } else { @slots[end - 1].span.end - @position }
 }
@@ -79,8 +94,14 @@ pub fn Timeline.advance(edit self, limit: Duration) -> Slice? {
 
 // Moves the viewer to the start of the segment that contains `target`, or to the video's end.
 pub fn Timeline.seek(edit self, target: Duration) {
-  @current = @slots.partition_point(slot => slot.span.end <= target)
-  @position = if @is_at_end() { @slots[@current - 1].span.end } else { @slots[@current].span.start }
+  segment = @slots.partition_point(slot => slot.span.end <= target)
+  @position = if segment < @slots.size {
+    @slots[segment].span.start
+  } else {
+    @slots[segment - 1].span.end
+  }
+
+  @current = segment
 }
 
 // Reads the copy of its segment that a slice was cut from, if that's still stored.

@@ -27,12 +27,20 @@ pub data Span { start: Duration, end: Duration }
 
 pub fn Span.duration(self) -> Duration { @end - @start }
 
+// Whether spans cover a video from its beginning, with no gap or overlap.
+pub spec fn are_consecutive(spans: [Span]) -> Bool {
+  every at, span in spans {
+    0s <= span.start < span.end and span.start == if at == 0 { 0s } else { spans[at - 1].end }
+  }
+}
+
 // `sizes` has a row for each segment, with its bytes in each quality. They start as estimates.
 pub type Video {
   pub readonly bitrates: List<Int>,
   pub readonly spans: List<Span>,
   sizes: List<Size>,
 }
+  claim @spans.size > 0 and are_consecutive(@spans)
 
 // Takes what an HLS or DASH manifest lists: each quality's bits per second, from lowest to highest,
 // and each segment's duration.
@@ -46,6 +54,9 @@ pub fn Video.new(bitrates: [Int], durations: [Duration]) -> Video fails VideoErr
 
   var spans = List<Span>(), sizes = List<Size>(), start = 0s
   for segment, duration in durations {
+    invariant spans.size == segment and are_consecutive(spans)
+    invariant start == if segment == 0 { 0s } else { spans[segment - 1].end }
+
     if duration <= 0s { fail :empty_segment(segment) }
     end = Duration.checked_from_micros(start.micros() + duration.micros()) else fail :too_large
     spans.push(Span { start, end })
