@@ -105,6 +105,19 @@ pub type Buffer {
   // Nothing else moves the viewer, so each slice starts where the last one ended.
   claim every pub method except [play, seek, load] { @position() == (old self).position() }
 
+  // The segment that's being shown is never downloaded, replaced or given up.
+  claim if @download is some(download) { not @timeline.is_showing(download.request.segment) }
+  claim every pub method except [load] {
+    if (old @timeline).is_mid_segment() {
+      @timeline.source(old @timeline.current) == (old @timeline).source(old @timeline.current)
+    }
+  }
+
+  // The three exceptions have their own claims about what's stored, or start another video.
+  claim every pub method except [receive_size, receive, load] {
+    every segment: Int { @timeline.source(segment) == (old @timeline).source(segment) }
+  }
+
 // Allocates all the memory that the buffer will use for this video.
 pub fn Buffer.new(take video: Video, settings: Settings = Settings {}) -> Buffer {
   pool = Pool.new(settings.memory / settings.chunk_size, settings.chunk_size)
@@ -158,6 +171,9 @@ pub fn Buffer.play(edit self, limit: Duration, now: MonotonicTime) -> Playback {
   }
 
   if @timeline.is_at_end() { return :ended }
+
+  // Once a segment begins, it's too late to replace it.
+  if @download?.request.segment == @timeline.current and @buffered() > 0s { @abandon() }
   slice = @timeline.advance(limit) else {
     @record.note_wait(@position(), now)
     return :waiting
@@ -165,9 +181,6 @@ pub fn Buffer.play(edit self, limit: Duration, now: MonotonicTime) -> Playback {
 
   @record.note_slice(slice.start, slice.quality, now)
   @has_played_since_request = true
-
-  // Once a segment has begun, it's too late to replace it.
-  if @download?.request.segment == slice.segment { @abandon() }
   :show(slice)
 }
 
@@ -195,8 +208,7 @@ pub fn Buffer.seek(edit self, target: Duration, now: MonotonicTime) fails Outsid
 pub fn Buffer.load(edit self, take video: Video, now: MonotonicTime) {
   @record.note_jump(@position(), now)
   @abandon()
-  @timeline.give_up_all(edit @pool)
-  @timeline = Timeline.new(video.spans)
+  @timeline.reset(edit @pool, video.spans)
   @video = video
 }
 
@@ -226,6 +238,7 @@ pub fn Buffer.next_order(edit self, now: MonotonicTime) -> Order? {
 // Like the calls below, it ignores a request that has ended, since a cancel can cross with a reply.
 pub fn Buffer.receive_size(edit self, request: Request, size: Size) fails DownloadError {
   claim never allocates
+  claim @timeline.keeps_run(old @timeline) and @timeline.gave_up_watched_first(old @timeline)
 
   if not @is_running(request) { return }
   if @download?.chain is not none { fail @reject(:size_given_twice) }
@@ -243,7 +256,22 @@ pub fn Buffer.receive_size(edit self, request: Request, size: Size) fails Downlo
 // replaces its older copy.
 pub fn Buffer.receive(edit self, request: Request, bytes: [u8], now: MonotonicTime)
     fails DownloadError {
+  spec completes = old @download is some(running)
+    and running.request == request
+    and running.chain is some(partial)
+    and partial.written + bytes.size == partial.size
+
   claim never allocates
+
+  // A download's last byte stores its segment, and nothing else here changes what's stored.
+  claim every segment: Int {
+    @timeline.source(segment)
+      == if completes and segment == request.segment {
+        some(Source { request_id: request.id, quality: request.quality })
+      } else {
+        (old @timeline).source(segment)
+      }
+  }
 
   if not @is_running(request) { return }
   edit download = @download else return

@@ -37,6 +37,8 @@ pub data Outlook {
 
 // What to download next, if anything. Upgrades come first, as they only use time that's spare.
 pub fn Outlook.choose(self, timeline: Timeline) -> Choice? {
+  claim if result is some(choice) { not timeline.is_showing(choice.segment) }
+
   if @is_safe() and @choose_upgrade(timeline) is some(upgrade) { return upgrade }
   if @has_whole_rest {
     return if @is_safe() and @is_probe_due { @choose_probe(timeline) } else { none }

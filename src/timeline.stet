@@ -21,6 +21,7 @@ pub type Timeline { slots: List<Slot>, pub readonly current: Size, pub readonly 
   claim every at in 1..@slots.size { @slots[at].span.start == @slots[at - 1].span.end }
   claim if @current < @slots.size {
     @slots[@current].span.start <= @position < @slots[@current].span.end
+      and (@position == @slots[@current].span.start or @slots[@current].stored is not none)
   }
 
 // The part of the video from `start` up to `end`, all within one segment.
@@ -51,6 +52,29 @@ pub fn Timeline.is_at_end(self) -> Bool { @current == @slots.size }
 // Whether the viewer is partway through the current segment.
 pub fn Timeline.is_mid_segment(self) -> Bool {
   not @is_at_end() and @position > @slots[@current].span.start
+}
+
+pub spec fn Timeline.is_showing(self, segment: Int) -> Bool {
+  segment == @current and @is_mid_segment()
+}
+
+// Whether only what's stored differs from `before`.
+pub spec fn Timeline.has_same_place(self, before: Timeline) -> Bool {
+  @position == before.position
+    and @current == before.current
+    and @slots.size == before.slots.size
+    and every segment in 0..@slots.size { @span(segment) == before.span(segment) }
+}
+
+// Whether everything in the run of `before` is still stored, as the same copy.
+pub spec fn Timeline.keeps_run(self, before: Timeline) -> Bool {
+  every segment in before.current..before.run_end() { @source(segment) == before.source(segment) }
+}
+
+// Whether nothing ahead of the viewer has been lost since `before`, unless all that's behind has.
+pub spec fn Timeline.gave_up_watched_first(self, before: Timeline) -> Bool {
+  (every segment in @current..@slots.size { @source(segment) == before.source(segment) })
+    or every segment in 0..@current { @source(segment) is none }
 }
 
 // The first segment that the viewer has seen nothing of, so the first that may change.
@@ -122,9 +146,13 @@ pub fn Timeline.store(
   take chain: Chain,
 ) {
   require chain.missing() == 0
-  require segment != @current or not @is_mid_segment()
+  proved require not @is_showing(segment)
+  claim @source(segment) == source and @has_same_place(old self)
+  claim every other: Int {
+    other == segment or @source(other) == (old self).source(other)
+  }
 
-  @give_up(edit pool, segment)
+  @slots[segment].give_up(edit pool)
   @slots[segment].stored = Stored { source, chain }
 }
 
@@ -138,21 +166,35 @@ pub fn Timeline.chunks_in_run(self) -> Int {
 // Gives up segments until `chunks` are free or only the run is left. Watched ones go first, from
 // the oldest. Then go those that a seek has left beyond a gap, from the furthest.
 pub fn Timeline.make_room(edit self, edit pool: Pool, chunks: Size) {
+  claim @has_same_place(old self) and @keeps_run(old self) and @gave_up_watched_first(old self)
+
+  run_end = @run_end()
   for segment in 0..@current {
+    invariant @has_same_place(old self)
+    invariant every done in 0..segment { @source(done) is none }
+    invariant every ahead in @current..@slots.size { @source(ahead) == (old self).source(ahead) }
+
     if pool.free_chunks >= chunks { return }
-    @give_up(edit pool, segment)
+    @slots[segment].give_up(edit pool)
   }
 
-  for segment in reverse @run_end()..@slots.size {
+  for segment in reverse run_end..@slots.size {
+    invariant @has_same_place(old self) and @keeps_run(old self)
+    invariant every watched in 0..@current { @source(watched) is none }
+
     if pool.free_chunks >= chunks { return }
-    @give_up(edit pool, segment)
+    @slots[segment].give_up(edit pool)
   }
 }
 
-pub fn Timeline.give_up_all(edit self, edit pool: Pool) {
-  for segment in 0..@slots.size { @give_up(edit pool, segment) }
+// Gives up everything, and starts over with another video.
+pub fn Timeline.reset(edit self, edit pool: Pool, spans: [Span]) {
+  proved require are_consecutive(spans)
+
+  for edit slot in @slots { slot.give_up(edit pool) }
+  self = Timeline.new(spans)
 }
 
-fn Timeline.give_up(edit self, edit pool: Pool, segment: Size) {
-  if @slots[segment].stored.take() is some(stored) { pool.release(take stored.chain) }
+fn Slot.give_up(edit self, edit pool: Pool) {
+  if @stored.take() is some(stored) { pool.release(take stored.chain) }
 }
