@@ -217,6 +217,15 @@ pub fn Buffer.load(edit self, take video: Video, now: MonotonicTime) {
 pub fn Buffer.next_order(edit self, now: MonotonicTime) -> Order? {
   claim never allocates
 
+  // A stored segment is only fetched again in a better quality, and while the buffer is safe.
+  claim if result is some(:fetch(asked)) {
+    if @stored_quality(asked.segment) is some(stored) {
+      asked.is_upgrade and asked.quality > stored and @buffered() >= @settings.safety_level
+    } else {
+      not asked.is_upgrade and asked.segment == @timeline.run_end()
+    }
+  }
+
   if @download is not none { @meter.count(0, now) }
   if @download is some(download) and @should_abandon(download, now) { @abandon() }
   if @to_cancel.take() is some(request) { return :cancel(request) }

@@ -38,6 +38,13 @@ pub data Outlook {
 // What to download next, if anything. Upgrades come first, as they only use time that's spare.
 pub fn Outlook.choose(self, timeline: Timeline) -> Choice? {
   claim if result is some(choice) { not timeline.is_showing(choice.segment) }
+  claim if result is some(choice) {
+    if timeline.quality(choice.segment) is some(stored) {
+      choice.quality > stored and @buffered >= @safety_level
+    } else {
+      choice.segment == timeline.run_end()
+    }
+  }
 
   if @is_safe() and @choose_upgrade(timeline) is some(upgrade) { return upgrade }
   if @has_whole_rest {
