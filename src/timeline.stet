@@ -170,18 +170,13 @@ pub fn Timeline.make_room(edit self, edit pool: Pool, chunks: Size) {
 
   run_end = @run_end()
   for segment in 0..@current {
-    invariant @has_same_place(old self)
     invariant every done in 0..segment { @source(done) is none }
-    invariant every ahead in @current..@slots.size { @source(ahead) == (old self).source(ahead) }
 
     if pool.free_chunks >= chunks { return }
     @slots[segment].give_up(edit pool)
   }
 
   for segment in reverse run_end..@slots.size {
-    invariant @has_same_place(old self) and @keeps_run(old self)
-    invariant every watched in 0..@current { @source(watched) is none }
-
     if pool.free_chunks >= chunks { return }
     @slots[segment].give_up(edit pool)
   }

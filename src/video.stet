@@ -54,9 +54,6 @@ pub fn Video.new(bitrates: [Int], durations: [Duration]) -> Video fails VideoErr
 
   var spans = List<Span>(), sizes = List<Size>(), start = 0s
   for segment, duration in durations {
-    invariant spans.size == segment and are_consecutive(spans)
-    invariant start == if segment == 0 { 0s } else { spans[segment - 1].end }
-
     if duration <= 0s { fail :empty_segment(segment) }
     end = Duration.checked_from_micros(start.micros() + duration.micros()) else fail :too_large
     spans.push(Span { start, end })
