@@ -13,10 +13,9 @@ import ./src/speed { Meter, sample_period }
 import ./src/timeline { Source, Timeline }
 import ./src/video
 
-pub type Span = video.Span
-
 pub type Video = video.Video
 pub type VideoError = video.VideoError
+pub type Span = video.Span
 pub type Quality = video.Quality
 pub type Slice = timeline.Slice
 pub type Pieces = chunks.Pieces
@@ -54,17 +53,12 @@ Request is Equal
 pub type Order = fetch(Request) | cancel(Request)
 
 // Each of these also ends the download, and nothing of it is played.
-pub type DownloadError =
-  | empty_segment
-  | no_size
-  | size_given_twice
-  | too_many_bytes
-  | larger_than_memory
+pub type DownloadError = bad_size | no_size | size_given_twice | too_many_bytes | larger_than_memory
 
 DownloadError is Shown {
   fn text(self) -> Text {
     match self {
-      :empty_segment => "a segment's size has to be positive"
+      :bad_size => "a segment's size has to be from 1 to 2^56 bytes"
       :no_size => "a segment's bytes arrived before its size"
       :size_given_twice => "a download's size was given twice"
       :too_many_bytes => "more bytes arrived than the segment's size"
@@ -245,13 +239,14 @@ pub fn Buffer.next_order(edit self, now: MonotonicTime) -> Order? {
 // there's no room for it yet, the download is canceled.
 //
 // Like the calls below, it ignores a request that has ended, since a cancel can cross with a reply.
-pub fn Buffer.receive_size(edit self, request: Request, size: Size) fails DownloadError {
+pub fn Buffer.receive_size(edit self, request: Request, length: Int) fails DownloadError {
   claim never allocates
   claim @timeline.keeps_run(old @timeline) and @timeline.gave_up_watched_first(old @timeline)
 
   if not @is_running(request) { return }
   if @download?.chain is not none { fail @reject(:size_given_twice) }
-  if size == 0 { fail @reject(:empty_segment) }
+  size = Size.of(length) else fail @reject(:bad_size)
+  if size == 0 { fail @reject(:bad_size) }
 
   @video.set_size(request.segment, request.quality, size)
   if request.quality == 0 and size > @pool.capacity() { fail @reject(:larger_than_memory) }

@@ -69,7 +69,7 @@ test "a download that goes wrong is refused and canceled" {
   var rig = Rig.new(1)
   request = rig.request()
   match each(0..5) {
-    0 => expect rig.buffer.receive_size(request, 0) fails :empty_segment
+    0 => expect rig.buffer.receive_size(request, each(0, -1, Int.max_value())) fails :bad_size
     1 => expect rig.buffer.receive_size(request, 1 << 56) fails :larger_than_memory
     2 => expect rig.buffer.receive(request, "ab", rig.now) fails :no_size
     3 => {
