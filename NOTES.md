@@ -5,6 +5,8 @@
   left is already buffered? SPEC.md makes no exception, so it does.
 - **May the viewer go back?** SPEC.md doesn't say, but watched material is only worth keeping if
   they may. So the player can seek, and "each moment once" holds from one seek to the next.
+- **Does every server give a segment's size before its bytes?** This assumes so. A reply with no
+  Content-Length has to be collected by the caller first.
 
 ## Rules that must always hold
 1. I see every moment of the video once and in order, unless I seek.
@@ -12,5 +14,32 @@
    download.
 3. What I could have watched stays playable until its replacement is complete.
 4. No upgrade starts while the buffer is below its safety level.
-5. What I've watched is given up before anything that I'm still to watch.
-6. The buffer never uses more memory than it was given.
+5. What's behind me is given up before anything that's ahead of me.
+6. The video's bytes never take more memory than the buffer was given.
+
+## Other rules
+- Playback starts, and resumes, as soon as the viewer's segment is complete.
+- The speed is the lower of the averages of the last 3 and the last 8 samples. A sample ends after
+  500 ms, or when its download completes or fails. After 4 s with no download, the next sample
+  replaces them all.
+- A quality's bitrate may take 50% of the speed with an empty buffer, 80% at the safety level and
+  100% at the full level. A step up, or an upgrade, never takes more than 80%.
+- A new segment has to be expected before the buffer runs out, or within 500 ms if it's empty.
+  Otherwise, or if no speed is known, it's fetched in the lowest quality.
+- A quality above the lowest isn't used if the memory couldn't hold the safety level and two
+  segments of it.
+- When memory is short, a safe buffer waits for room, and a low one takes a quality that fits.
+- A new segment's download is abandoned if it will be late, and a lower quality has fewer bytes than
+  it has to go. So the lowest quality is never abandoned for lateness. No download is judged by its
+  speed in its first 500 ms.
+- Upgrades come before new segments, from the nearest. One has to be expected in half the time until
+  its segment plays, and to leave the buffer safe unless the rest of the video is stored.
+- An upgrade is abandoned when it will be late, when its segment begins, or when the buffer is below
+  the safety level with segments still missing.
+- With the rest of the video stored, no download for 4 s and the viewer not paused, the poorest
+  segment that's at least 4 s ahead is upgraded by one step, to find out the speed.
+- Segments behind the viewer are given up from the earliest, whether they were watched or skipped.
+  Then go those beyond a gap, from the furthest.
+- A seek goes to the start of its segment, and cancels a download that's no longer of use there.
+- The wait after a start, a seek or a load isn't a stall, and a new quality there isn't a switch.
+- When the ring of events is full, the oldest is lost and counted. Totals run on across videos.
