@@ -1,3 +1,6 @@
+import ./chunks { Pool }
+import ./timeline { Source }
+
 // The qualities take 1,000, 4,000 and 10,000 bytes a second.
 fn sample_video() -> Video { Video.new([8_000, 32_000, 80_000], List.filled(20, 2s)) }
 
@@ -87,4 +90,49 @@ test "an upgrade gives way when it will be late, or when the buffer is no longer
   low = outlook(video, 1_000.0, 7.9s)
   expect low.should_abandon_upgrade(3, 1)
   expect not Outlook { ..low, has_whole_rest: true }.should_abandon_upgrade(3, 1)
+}
+
+// Has a segment stored for each digit, in that quality.
+fn timeline_of(video: Video, qualities: Str) -> Timeline {
+  var timeline = Timeline.new(video.spans), pool = Pool.new(qualities.size, 1)
+  for segment, digit in qualities.bytes {
+    var chain = pool.reserve(1)
+    pool.append(edit chain, "x")
+    timeline.store(edit pool, segment, Source { request_id: segment, quality: digit - '0' }, chain)
+  }
+
+  timeline
+}
+
+test "a probe takes the poorest segment one step up, and the furthest among equals" {
+  video = sample_video()
+  (stored, expected) = each(
+    ("00000", some(Choice { segment: 4, quality: 1 })),
+    ("11011", Choice { segment: 2, quality: 1 }),
+    ("11102", Choice { segment: 3, quality: 1 }),
+    ("22112", Choice { segment: 3, quality: 2 }),
+    ("22222", none),
+  )
+  expect outlook(video, 0.0, 10s).choose_probe(timeline_of(video, stored)) == expected
+}
+
+test "a probe leaves alone a segment that's less than 4 s ahead" {
+  video = sample_video()
+  timeline = timeline_of(video, "00012")
+  probing = outlook(video, 0.0, 10s)
+  expect probing.choose_probe(timeline)?.segment == 2
+  expect Outlook { ..probing, position: 1us }.choose_probe(timeline)?.segment == 3
+}
+
+test "a probe needs room for its segment, and memory for a safe amount of its quality" {
+  var video = sample_video()
+  video.set_size(3, 1, 8_001)
+  timeline = timeline_of(video, "0000")
+  probing = outlook(video, 0.0, 8s)
+  expect Outlook { ..probing, room: 8_001 }.choose_probe(timeline)?.segment == 3
+  expect Outlook { ..probing, room: 8_000 }.choose_probe(timeline)?.segment == 2
+  expect Outlook { ..probing, room: 7_999 }.choose_probe(timeline) is none
+
+  expect Outlook { ..probing, memory: 48_000 }.choose_probe(timeline)?.segment == 3
+  expect Outlook { ..probing, memory: 47_999 }.choose_probe(timeline) is none
 }

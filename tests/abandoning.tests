@@ -47,3 +47,14 @@ test "the lowest quality is never abandoned for being late" {
   request = rig.request()
   expect rig.trickle(request, 0, 1m) is none
 }
+
+test "a download isn't judged in its first 500 ms, however late it looks" {
+  var rig = Rig.new(9)
+  rig.fetch(1, 900_000)
+  request = rig.request()
+  rig.buffer.receive_size(request, 900_000)
+  rig.now += 500ms - 1us
+  expect rig.order() is none
+  rig.now += 1us
+  expect rig.order() == :cancel(request)
+}

@@ -1,5 +1,5 @@
-import playbuffer { OutsideVideo, Settings, Totals }
-import ./rig { Rig, body, roomy, video_of }
+import playbuffer { OutsideVideo, Settings, Totals, Video }
+import ./rig { Rig, bitrates, body, roomy, video_of }
 
 const slow = 16_000
 
@@ -76,4 +76,33 @@ test "leaving during a stall ends it, and the wait that follows isn't one" {
 
   expect rig.changes() == [(0s, :started(0s)), (2s, :stalled), (2s, :left_stall(3s))]
   expect rig.buffer.totals() == Totals { stalls: 1, stalled_for: 3s }
+}
+
+test "the next video has its own bitrates and sizes, even if its segments are as long" {
+  lengths = List.filled(3, 2s)
+  var heavy = Video.new(bitrates, lengths)
+  heavy.set_size(0, 2, 900_000)
+  (video, quality) = each(
+    (video_of(3), 2),
+    (Video.new([8_000], lengths), 0),
+    (Video.new([8_000, 16_000, 24_000, 32_000], lengths), 3),
+    (heavy, 1),
+  )
+  var rig = Rig.new(3)
+  rig.fetch(1, 900_000)
+  rig.buffer.load(video, rig.now)
+  expect rig.request().quality == quality
+}
+
+test "a seek that's refused leaves the stall and the download going" {
+  var rig = Rig.new(3)
+  rig.fetch(1, slow)
+  rig.watch(2s)
+  request = rig.request()
+  expect rig.play(1s) is none
+  expect rig.buffer.seek(each(-1us, 6.001s), rig.now) fails OutsideVideo {}
+
+  rig.deliver(request, slow)
+  rig.watch(1s)
+  expect rig.changes() == [(0s, :started(0s)), (2s, :stalled), (2s, :resumed(1s))]
 }

@@ -1,5 +1,5 @@
 import playbuffer { Settings, SliceExpired }
-import ./rig { Rig, Seen, body, roomy }
+import ./rig { Rig, Seen, body, roomy, video_of }
 
 const slow = 10_000
 
@@ -93,4 +93,33 @@ test "a slice that's kept too long can't read what took its segment's place" {
   expect rig.buffer.segment_bytes(slice).count() == 4
   rig.fetch(1, slow)
   expect rig.buffer.segment_bytes(slice) fails SliceExpired {}
+}
+
+test "a slice can't read a later download of its segment, even in the same quality" {
+  var rig = Rig.new(2, Settings { ..roomy, memory: 2_000 })
+  rig.fetch(1, slow)
+  :show(slice) = rig.buffer.play(2s, rig.now) else panic("expected a slice")
+  if each(true, false) {
+    rig.fetch(1, slow)
+    rig.buffer.seek(0s, rig.now)
+  } else {
+    rig.buffer.load(video_of(2), rig.now)
+  }
+
+  rig.fetch(1, slow)
+  expect rig.buffer.stored_quality(slice.segment) == slice.quality
+  expect rig.buffer.segment_bytes(slice) fails SliceExpired {}
+}
+
+test "memory that doesn't make a whole chunk isn't used" {
+  (memory, usable) = each((500, 500), (999, 500), (2_000, 2_000), (2_001, 2_000), (2_499, 2_000))
+  var rig = Rig.new(1, Settings { ..roomy, memory })
+  too_large = rig.request()
+  expect rig.buffer.receive_size(too_large, usable + 1) fails :larger_than_memory
+  expect rig.order() == :cancel(too_large)
+
+  request = rig.request()
+  rig.buffer.receive_size(request, usable)
+  rig.buffer.receive(request, body(request, usable), rig.now)
+  expect rig.play(1s)?.bytes == body(request, usable)
 }

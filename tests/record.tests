@@ -56,3 +56,19 @@ test "upgrades count once they're complete, and abandoned downloads count too" {
   expect rig.trickle(upgrade, 0, 2s) == :cancel(upgrade)
   expect rig.buffer.totals() == Totals { upgrades: 2, abandoned: 1 }
 }
+
+test "a stall doesn't shrink when a call's time is earlier than the one before" {
+  var rig = Rig.new(2)
+  rig.fetch(1, 16_000)
+  rig.watch(2s)
+  expect rig.play(1s) is none
+  rig.now += 3s
+  expect rig.play(1s) is none
+
+  rig.now -= each(2s, 4s)
+  expect rig.play(1s) is none
+  expect rig.buffer.totals().stalled_for == 3s
+  rig.fetch(1, 16_000)
+  rig.watch(1s)
+  expect rig.changes().last() == (2s, :resumed(3s)) and rig.buffer.totals().stalled_for == 3s
+}
