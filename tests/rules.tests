@@ -1,13 +1,16 @@
 // Takes a buffer through arbitrary steps, and checks the rules in NOTES.md after each one. The
 // model is a plain list of what has been downloaded, and calls nothing of the package's.
 
-import playbuffer { Buffer, Request, Settings, Video }
+import playbuffer {
+  Buffer, Change, Event, OutsideVideo, Request, Settings, Slice, SliceExpired, Switch, Video,
+}
 import random
 import ./rig { body }
 
 const bitrates: List<Int> = [80, 240, 800]
 const chunk_size = 16
 const safety_level = 3s
+const max_events = 4
 
 type Step =
   | order
@@ -15,26 +18,37 @@ type Step =
   | send(u8)
   | finish
   | break_off
+  | bad_reply(Bool)
   | late_reply
   | play(u8)
   | wait(u8)
+  | turn_clock_back(u8)
   | seek(u8)
+  | seek_outside(Bool)
   | load(u8)
+  | read_event
+  | read_old_slice(u8)
 
-data Copy { quality: Int, bytes: List<u8> }
+data Copy { request_id: Int, quality: Int, bytes: List<u8> }
 data Transfer { request: Request, bytes: List<u8> = [], sent: Int = 0 }
 
 type World {
   buffer: Buffer,
   memory: Size,
-  now: MonotonicTime = MonotonicTime.distant_past(),
+  now: MonotonicTime = MonotonicTime.distant_past() + 1h,
   bounds: List<Duration>,  // Where each segment starts, and then where the video ends.
   copies: List<Copy?>,
   position: Duration = 0s,
   shown_quality: Int? = none,
-  is_stalled: Bool = false,
+  slices: List<Slice> = [],
+  waits: List<MonotonicTime> = [],  // When the player has asked in vain, since its last slice.
+  past_stalls: Duration = 0s,
+  events: List<Event> = [],  // Those that haven't been read.
+  events_lost: Int = 0,
   stalls: Int = 0,
   switches: Int = 0,
+  upgrades: Int = 0,
+  cancels: Int = 0,
   transfer: Transfer? = none,
   is_transfer_dead: Bool = false,  // It can't be used any more, though it's yet to be canceled.
   ended_request: Request? = none,
@@ -55,7 +69,15 @@ fn no_copies(count: Size) -> List<Copy?> { List<Copy?>.filled(count, none) }
 fn World.new(video: Int, chunks: Size) -> World {
   lengths = durations(video)
   memory = chunks * chunk_size
-  settings = Settings { memory, chunk_size, safety_level, full_level: 9s, max_events: 4 }
+  spare = (video + chunks) % chunk_size  // This is less than a chunk, so it's of no use.
+  settings = Settings {
+    memory: memory + spare,
+    chunk_size,
+    safety_level,
+    full_level: 9s,
+    max_events,
+  }
+
   buffer = Buffer.new(Video.new(bitrates, lengths), settings)
   World { buffer, memory, bounds: bounds_of(lengths), copies: no_copies(lengths.size) }
 }
@@ -85,6 +107,7 @@ fn World.take_step(edit self, step: Step) {
       @buffer.report_failure(transfer.request, @now)
       @end_transfer()
     }
+    :bad_reply(is_size) => @reply_badly(is_size)
     :late_reply => if @ended_request is some(request) {
       @buffer.receive_size(request, 1)
       @buffer.receive(request, "x", @now)
@@ -92,6 +115,7 @@ fn World.take_step(edit self, step: Step) {
     }
     :play(pick) => @play((Int(pick) + 1) * 10ms)
     :wait(pick) => @now += Int(pick) * 10ms
+    :turn_clock_back(pick) => @now -= Int(pick) * 10ms
     :seek(pick) => {
       target = @bounds[@copies.size] * Int(pick) / 255
       @buffer.seek(target, @now)
@@ -102,6 +126,10 @@ fn World.take_step(edit self, step: Step) {
         }
       }
     }
+    :seek_outside(is_before) => {
+      target = if is_before { -1us } else { @bounds[@copies.size] + 1us }
+      expect @buffer.seek(target, @now) fails OutsideVideo {}
+    }
     :load(pick) => {
       lengths = durations(pick)
       @buffer.load(Video.new(bitrates, lengths), @now)
@@ -109,17 +137,59 @@ fn World.take_step(edit self, step: Step) {
       @jump(0s)
       @is_transfer_dead = @transfer is not none
     }
+    :read_event => {
+      expect @buffer.next_event() == @events.first()
+      if not @events.is_empty() { _ = @events.remove(0) }
+    }
+    :read_old_slice(pick) => if not @slices.is_empty() {
+      @check_bytes(@slices[@slices.size - 1 - Int(pick) % @slices.size])
+    }
   }
 
   // Only `answer` lets the model lose a segment, so this shows that nothing else does.
   for segment, stored in @copies { expect @buffer.stored_quality(segment) == stored?.quality }
   expect @buffer.position() == @position and @buffer.buffered() == @buffered()
-  expect @buffer.totals().stalls == @stalls and @buffer.totals().switches == @switches
+  totals = @buffer.totals()
+  expect totals.stalls == @stalls and totals.switches == @switches and totals.upgrades == @upgrades
+  expect totals.stalled_for == @past_stalls + @stall_length() and totals.events_lost == @events_lost
+  expect totals.abandoned == @cancels + if @is_transfer_dead { 1 } else { 0 }
   expect @copies.sum(stored => (stored?.bytes.size else 0).round_up(chunk_size)) <= @memory
 }
 
 fn World.jump(edit self, position: Duration) {
-  (@position, @shown_quality, @is_stalled) = (position, none, false)
+  if @is_stalled() { @end_stall(is_resumed: false) }
+  (@position, @shown_quality, @waits) = (position, none, [])
+}
+
+fn World.is_stalled(self) -> Bool { @shown_quality is not none and not @waits.is_empty() }
+
+// A stall lasts until the latest time that was given during it.
+fn World.stall_length(self) -> Duration {
+  if @is_stalled() { (@waits.max() else @now) - @waits[0] } else { 0s }
+}
+
+fn World.end_stall(edit self, is_resumed: Bool) {
+  @waits.push(@now)
+  length = @stall_length()
+  @past_stalls += length
+  @add_event(if is_resumed { :resumed(length) } else { :left_stall(length) })
+}
+
+fn World.add_event(edit self, change: Change) {
+  @events.push(Event { time: @now, position: @position, change })
+  if @events.size > max_events {
+    _ = @events.remove(0)
+    @events_lost += 1
+  }
+}
+
+// A slice reads the download that it was cut from, or else nothing.
+fn World.check_bytes(self, slice: Slice) {
+  if @copies.get(slice.segment) is some(some(stored)) and stored.request_id == slice.request_id {
+    expect @buffer.segment_bytes(slice).list().flat_map(piece => copy piece) == stored.bytes
+  } else {
+    expect @buffer.segment_bytes(slice) fails SliceExpired {}
+  }
 }
 
 fn World.end_transfer(edit self) {
@@ -132,6 +202,7 @@ fn World.take_orders(edit self) {
   var order = @buffer.next_order(@now)
   if order is some(:cancel(request)) {
     expect request == @transfer?.request
+    @cancels += 1
     @end_transfer()
     order = @buffer.next_order(@now)
   }
@@ -176,6 +247,21 @@ fn World.answer(edit self, pick: Int) {
   for segment in reverse gap..@copies.size { @give_up_if_short(segment, size) }
 }
 
+// Gives a size or bytes that the download can't take, which ends it.
+fn World.reply_badly(edit self, is_size: Bool) {
+  Transfer { request, bytes, sent } = copy @transfer else return
+  if @is_transfer_dead { return }
+  one_too_many = body(request, bytes.size - sent + 1)
+  match (is_size, bytes.is_empty()) {
+    (true, true) => expect @buffer.receive_size(request, 0) fails :bad_size
+    (true, false) => expect @buffer.receive_size(request, bytes.size) fails :size_given_twice
+    (false, true) => expect @buffer.receive(request, one_too_many, @now) fails :no_size
+    (false, false) => expect @buffer.receive(request, one_too_many, @now) fails :too_many_bytes
+  }
+
+  @is_transfer_dead = true
+}
+
 fn World.give_up_if_short(edit self, segment: Int, size: Int) {
   used = @copies.sum(stored => (stored?.bytes.size else 0).round_up(chunk_size))
   if used + size > @memory { @copies[segment] = none }
@@ -189,7 +275,8 @@ fn World.send(edit self, most: Int) {
   @transfer = Transfer { request, bytes, sent: end }
   if end < bytes.size or @is_transfer_dead { return }
 
-  @copies[request.segment] = Copy { quality: request.quality, bytes }
+  if @copies[request.segment] is not none { @upgrades += 1 }
+  @copies[request.segment] = Copy { request_id: request.id, quality: request.quality, bytes }
   @end_transfer()
 }
 
@@ -203,8 +290,12 @@ fn World.play(edit self, limit: Duration) {
 
   stored = @copies[segment] else {
     expect playback is :waiting
-    if @shown_quality is not none and not @is_stalled { @stalls += 1 }
-    @is_stalled = true
+    if @shown_quality is not none and not @is_stalled() {
+      @stalls += 1
+      @add_event(:stalled)
+    }
+
+    @waits.push(@now)
     return
   }
 
@@ -213,10 +304,21 @@ fn World.play(edit self, limit: Duration) {
   expect slice.start == @position and slice.end == min(@position + limit, @bounds[segment + 1])
   expect slice.opens_segment == (@position == @bounds[segment])
   expect slice.opens_segment or slice.quality == @shown_quality
-  expect @buffer.segment_bytes(slice).list().flat_map(piece => copy piece) == stored.bytes
+  expect slice.request_id == stored.request_id
+  @check_bytes(slice)
+  @slices.push(slice)
 
-  if @shown_quality is some(before) and before != slice.quality { @switches += 1 }
-  (@position, @shown_quality, @is_stalled) = (slice.end, slice.quality, false)
+  if @shown_quality is none {
+    @add_event(:started(max(@now - (@waits.first() else @now), 0s)))
+  }
+
+  if @is_stalled() { @end_stall(is_resumed: true) }
+  if @shown_quality is some(before) and before != slice.quality {
+    @switches += 1
+    @add_event(:switched(Switch { before, after: slice.quality }))
+  }
+
+  (@position, @shown_quality, @waits) = (slice.end, slice.quality, [])
   if @transfer?.request.segment == segment { @is_transfer_dead = true }
 }
 
@@ -239,7 +341,7 @@ test "the rules hold after any steps" (video: u8, chunks: u8, steps: List<Step>)
 // Arbitrary steps seldom fill the buffer, so these are weighted like a real session.
 fn likely_step(edit rng: random.Rng, is_signal_good: Bool) -> Step {
   pick = u8(rng.below(256))
-  match rng.below(200) {
+  match rng.below(216) {
     0 => :load(pick)
     1..=2 => :seek(pick)
     3..=4 => :break_off
@@ -248,7 +350,12 @@ fn likely_step(edit rng: random.Rng, is_signal_good: Bool) -> Step {
     65..=94 => :answer(pick)
     95..=144 => if is_signal_good { :finish } else { :send(pick / 8) }
     145..=169 => :play(pick / 3)
-    else => :wait(if is_signal_good { pick / 50 } else { pick / 3 })
+    170..=199 => :wait(if is_signal_good { pick / 50 } else { pick / 3 })
+    200 => :bad_reply(pick < 128)
+    201 => :seek_outside(pick < 128)
+    202..=203 => :turn_clock_back(pick / 8)
+    204..=209 => :read_event
+    else => :read_old_slice(pick)
   }
 }
 
