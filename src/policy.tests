@@ -92,13 +92,13 @@ test "an upgrade gives way when it will be late, or when the buffer is no longer
   expect not Outlook { ..low, has_whole_rest: true }.should_abandon_upgrade(3, 1)
 }
 
-// Has a segment stored for each digit, in that quality.
-fn timeline_of(video: Video, qualities: Str) -> Timeline {
+// Has its first segments stored in these qualities.
+fn timeline_of(video: Video, qualities: [Int]) -> Timeline {
   var timeline = Timeline.new(video.spans), pool = Pool.new(qualities.size, 1)
-  for segment, digit in qualities.bytes {
+  for segment, quality in qualities {
     var chain = pool.reserve(1)
     pool.append(edit chain, "x")
-    timeline.store(edit pool, segment, Source { request_id: segment, quality: digit - '0' }, chain)
+    timeline.store(edit pool, segment, Source { request_id: segment, quality }, chain)
   }
 
   timeline
@@ -107,18 +107,18 @@ fn timeline_of(video: Video, qualities: Str) -> Timeline {
 test "a probe takes the poorest segment one step up, and the furthest among equals" {
   video = sample_video()
   (stored, expected) = each(
-    ("00000", some(Choice { segment: 4, quality: 1 })),
-    ("11011", Choice { segment: 2, quality: 1 }),
-    ("11102", Choice { segment: 3, quality: 1 }),
-    ("22112", Choice { segment: 3, quality: 2 }),
-    ("22222", none),
+    ([0, 0, 0, 0, 0], some(Choice { segment: 4, quality: 1 })),
+    ([1, 1, 0, 1, 1], Choice { segment: 2, quality: 1 }),
+    ([1, 1, 1, 0, 2], Choice { segment: 3, quality: 1 }),
+    ([2, 2, 1, 1, 2], Choice { segment: 3, quality: 2 }),
+    ([2, 2, 2, 2, 2], none),
   )
   expect outlook(video, 0.0, 10s).choose_probe(timeline_of(video, stored)) == expected
 }
 
 test "a probe leaves alone a segment that's less than 4 s ahead" {
   video = sample_video()
-  timeline = timeline_of(video, "00012")
+  timeline = timeline_of(video, [0, 0, 0, 1, 2])
   probing = outlook(video, 0.0, 10s)
   expect probing.choose_probe(timeline)?.segment == 2
   expect Outlook { ..probing, position: 1us }.choose_probe(timeline)?.segment == 3
@@ -127,7 +127,7 @@ test "a probe leaves alone a segment that's less than 4 s ahead" {
 test "a probe needs room for its segment, and memory for a safe amount of its quality" {
   var video = sample_video()
   video.set_size(3, 1, 8_001)
-  timeline = timeline_of(video, "0000")
+  timeline = timeline_of(video, [0, 0, 0, 0])
   probing = outlook(video, 0.0, 8s)
   expect Outlook { ..probing, room: 8_001 }.choose_probe(timeline)?.segment == 3
   expect Outlook { ..probing, room: 8_000 }.choose_probe(timeline)?.segment == 2
