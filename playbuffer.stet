@@ -107,6 +107,20 @@ pub type Buffer {
     }
   }
 
+  // The pool is the memory that was given, less any part of a chunk.
+  claim @pool.chunk_size == @settings.chunk_size
+  claim @pool.capacity() <= @settings.memory < @pool.capacity() + @settings.chunk_size
+  claim every pub method { @settings == old @settings }
+
+  // Each chunk is in just one place: a stored segment, the download or the free chain.
+  claim if @download is some(download) and download.chain is some(chain) {
+    @pool.holds(chain)
+      and @timeline.is_apart_from(chain)
+      and @timeline.accounts_for(@pool, chain.chunks)
+  } else {
+    @timeline.accounts_for(@pool, 0)
+  }
+
   // The three exceptions have their own claims about what's stored, or start another video.
   claim every pub method except [receive_size, receive, load] {
     every segment: Int { @timeline.source(segment) == (old @timeline).source(segment) }
@@ -114,6 +128,8 @@ pub type Buffer {
 
 // Allocates all the memory that the buffer will use for this video.
 pub fn Buffer.new(take video: Video, settings: Settings = Settings {}) -> Buffer {
+  claim result.settings == settings
+
   pool = Pool.new(settings.memory / settings.chunk_size, settings.chunk_size)
   record = Record.new(settings.max_events)
   Buffer { settings, pool, record, timeline: Timeline.new(video.spans), video }
@@ -286,7 +302,7 @@ pub fn Buffer.receive(edit self, request: Request, bytes: [u8], now: MonotonicTi
   if chain.missing() > 0 { return @meter.count(bytes.size, now) }
 
   @meter.finish(bytes.size, now)
-  if @end_download() is some(whole) {
+  if take_chain(edit @download) is some(whole) {
     source = Source { request_id: request.id, quality: request.quality }
     @timeline.store(edit @pool, request.segment, source, whole)
     if request.is_upgrade { @record.note_upgrade() }
@@ -365,10 +381,11 @@ fn Buffer.abandon(edit self) {
 }
 
 fn Buffer.discard_download(edit self) {
-  if @end_download() is some(chain) { @pool.release(chain) }
+  if take_chain(edit @download) is some(chain) { @pool.release(chain) }
 }
 
-fn Buffer.end_download(edit self) -> Chain? {
-  download = try @download.take()
+// Ends a download. Its chain has to be stored or released.
+fn take_chain(edit running: Download?) -> Chain? {
+  download = try running.take()
   take download.chain
 }

@@ -11,6 +11,7 @@ pub data Source { request_id: Int, quality: Quality }
 
 // A complete download. A slot has at most one, which is why a segment can't mix qualities.
 type Stored { source: Source, chain: Chain }
+  claim @chain.written == @chain.size
 
 type Slot { span: Span, stored: Stored? = none }
 
@@ -22,6 +23,13 @@ pub type Timeline { slots: List<Slot>, pub readonly current: Size, pub readonly 
   claim if @current < @slots.size {
     @slots[@current].span.start <= @position < @slots[@current].span.end
       and (@position == @slots[@current].span.start or @slots[@current].stored is not none)
+  }
+
+  // No chunk is in two segments.
+  claim every i in 0..@slots.size {
+    every j in 0..@slots.size {
+      if i != j and @slots[j].stored is some(stored) { @slots[i].is_apart_from(stored.chain) }
+    }
   }
 
 // The part of the video from `start` up to `end`, all within one segment.
@@ -75,6 +83,23 @@ pub spec fn Timeline.keeps_run(self, before: Timeline) -> Bool {
 pub spec fn Timeline.gave_up_watched_first(self, before: Timeline) -> Bool {
   (every segment in @current..@slots.size { @source(segment) == before.source(segment) })
     or every segment in 0..@current { @source(segment) is none }
+}
+
+// Whether the pool has every stored segment's chunks and bytes.
+pub spec fn Timeline.is_held_by(self, pool: Pool) -> Bool {
+  every slot in @slots { slot.is_held_by(pool) }
+}
+
+// Whether no stored segment has any of a chain's chunks.
+pub spec fn Timeline.is_apart_from(self, chain: Chain) -> Bool {
+  every slot in @slots { slot.is_apart_from(chain) }
+}
+
+pub spec fn Timeline.chunks_stored(self) -> Int { @slots.sum(slot => slot.chunks()) }
+
+// Whether each of the pool's chunks is either free or in a stored segment, but for `others`.
+pub spec fn Timeline.accounts_for(self, pool: Pool, others: Int) -> Bool {
+  @is_held_by(pool) and pool.free_chunks + @chunks_stored() + others == pool.chunk_count()
 }
 
 // The first segment that the viewer has seen nothing of, so the first that may change.
@@ -131,6 +156,7 @@ pub fn Timeline.seek(edit self, target: Duration) {
 // Reads the copy of its segment that a slice was cut from, if that's still stored.
 pub fn Timeline.pieces(self, pool: Pool, slice: Slice) -> Pieces? {
   from pool
+  proved require @is_held_by(pool)
 
   slot = try @slots.get(slice.segment)
   stored = try slot.stored
@@ -147,6 +173,8 @@ pub fn Timeline.store(
 ) {
   require chain.missing() == 0
   proved require not @is_showing(segment)
+  proved require pool.holds(chain) and @is_apart_from(chain) and @accounts_for(pool, chain.chunks)
+  claim @accounts_for(pool, 0) and pool.has_same_shape(old pool)
   claim @source(segment) == source and @has_same_place(old self)
   claim every other: Int {
     other == segment or @source(other) == (old self).source(other)
@@ -158,14 +186,18 @@ pub fn Timeline.store(
 
 // How many chunks the run takes up.
 pub fn Timeline.chunks_in_run(self) -> Int {
+  claim result == @slots[@current..@run_end()].sum(slot => slot.chunks())
+
   var chunks = 0
-  for slot in @slots[@current..@run_end()] { chunks += slot.stored?.chain.chunks else 0 }
+  for slot in @slots[@current..@run_end()] { chunks += slot.chunks() }
   chunks
 }
 
 // Gives up segments until `chunks` are free or only the run is left. Watched ones go first, from
 // the oldest. Then go those that a seek has left beyond a gap, from the furthest.
 pub fn Timeline.make_room(edit self, edit pool: Pool, chunks: Size) {
+  proved require @accounts_for(pool, 0)
+  claim @accounts_for(pool, 0) and pool.has_same_shape(old pool)
   claim @has_same_place(old self) and @keeps_run(old self) and @gave_up_watched_first(old self)
 
   run_end = @run_end()
@@ -184,12 +216,25 @@ pub fn Timeline.make_room(edit self, edit pool: Pool, chunks: Size) {
 
 // Gives up everything, and starts over with another video.
 pub fn Timeline.reset(edit self, edit pool: Pool, spans: [Span]) {
-  proved require are_consecutive(spans)
+  proved require are_consecutive(spans) and @accounts_for(pool, 0)
+  claim @accounts_for(pool, 0) and pool.has_same_shape(old pool)
 
   for edit slot in @slots { slot.give_up(edit pool) }
   self = Timeline.new(spans)
 }
 
+fn Slot.chunks(self) -> Size { @stored?.chain.chunks else 0 }
+
+spec fn Slot.is_held_by(self, pool: Pool) -> Bool {
+  if @stored is some(stored) { pool.holds(stored.chain) } else { true }
+}
+
+spec fn Slot.is_apart_from(self, chain: Chain) -> Bool {
+  if @stored is some(stored) { stored.chain.is_apart_from(chain) } else { true }
+}
+
 fn Slot.give_up(edit self, edit pool: Pool) {
+  proved require @is_held_by(pool)
+
   if @stored.take() is some(stored) { pool.release(take stored.chain) }
 }
