@@ -84,6 +84,9 @@ OutsideVideo is Shown {
 // `chain` is none until the size is known.
 type Download { request: Request, started: MonotonicTime, chain: Chain? = none }
 
+// What the caller has given for one request: its size, or 0 until that's known, and its bytes.
+pub spec data Reply { size: Int = 0, bytes: List<u8> = [] }
+
 pub type Buffer {
   settings: Settings,
   pool: Pool,
@@ -95,6 +98,7 @@ pub type Buffer {
   to_cancel: Request? = none,  // A download that was dropped, but that the caller is still running.
   requests_made: Int = 0,
   has_played_since_request: Bool = false,
+  replies: ProofOnly<SpecMap<Int, Reply>> = proof_only(SpecMap<Int, Reply>()),
 }
   // Nothing else moves the viewer, so each slice starts where the last one ended.
   claim every pub method except [play, seek, load] { @position() == (old self).position() }
@@ -121,10 +125,36 @@ pub type Buffer {
     @timeline.accounts_for(@pool, 0)
   }
 
+  // A stored segment is the whole of one reply, and the download has all of its own so far.
+  claim every segment: Int {
+    if @timeline.source(segment) is some(source) {
+      @reply(source.request_id).is_whole(@timeline.contents(segment))
+        and source.request_id <= @requests_made
+        and source.request_id != @download?.request.id
+    }
+  }
+  claim if @download is some(download) {
+    download.request.id == @requests_made and @reply(download.request.id) == download.so_far()
+  }
+  claim every id: Int { id <= @requests_made or @reply(id) == Reply {} }
+  claim every pub method except [receive_size, receive] { @replies == old @replies }
+
+  claim every pub method { @requests_made >= old @requests_made }
+
   // The three exceptions have their own claims about what's stored, or start another video.
   claim every pub method except [receive_size, receive, load] {
     every segment: Int { @timeline.source(segment) == (old @timeline).source(segment) }
   }
+
+// What has been accepted for the request with this id.
+pub spec fn Buffer.reply(self, id: Int) -> Reply { @replies.get(id) else Reply {} }
+
+// Whether these are the reply's bytes, and none is missing.
+pub spec fn Reply.is_whole(self, bytes: [u8]) -> Bool { @bytes == bytes and @size == bytes.size }
+
+spec fn Download.so_far(self) -> Reply {
+  if @chain is some(chain) { Reply { size: chain.size, bytes: chain.contents } } else { Reply {} }
+}
 
 // Allocates all the memory that the buffer will use for this video.
 pub fn Buffer.new(take video: Video, settings: Settings = Settings {}) -> Buffer {
@@ -200,6 +230,10 @@ pub fn Buffer.segment_bytes(self, slice: Slice) -> Pieces fails SliceExpired {
   from self
   claim never allocates
 
+  // A slice reads all of the download that it was cut from while that's stored, and never another.
+  claim succeeds == (@timeline.source(slice.segment)?.request_id == slice.request_id)
+  claim if succeeds { @reply(slice.request_id).is_whole(result.unread) }
+
   @timeline.pieces(@pool, slice) else fail SliceExpired {}
 }
 
@@ -236,6 +270,11 @@ pub fn Buffer.next_order(edit self, now: MonotonicTime) -> Order? {
     }
   }
 
+  // No two requests have the same id, so a late reply or an old slice can't pass for a new one.
+  claim if result is some(:fetch(asked)) {
+    old @requests_made < asked.id <= @requests_made and @download?.request == asked
+  }
+
   if @download is not none { @meter.count(0, now) }
   if @download is some(download) and @should_abandon(download, now) { @abandon() }
   if @to_cancel.take() is some(request) { return :cancel(request) }
@@ -259,6 +298,16 @@ pub fn Buffer.receive_size(edit self, request: Request, length: Int) fails Downl
   claim never allocates
   claim @timeline.keeps_run(old @timeline) and @timeline.gave_up_watched_first(old @timeline)
 
+  // If the download goes on, this is its size.
+  claim every id: Int {
+    @reply(id)
+      == if id == request.id and @is_running(request) {
+        Reply { size: length }
+      } else {
+        (old self).reply(id)
+      }
+  }
+
   if not @is_running(request) { return }
   if @download?.chain is not none { fail @reject(:size_given_twice) }
   size = Size.of(length) else fail @reject(:bad_size)
@@ -270,12 +319,15 @@ pub fn Buffer.receive_size(edit self, request: Request, length: Int) fails Downl
 
   @timeline.make_room(edit @pool, @pool.chunks_for(size))
   if edit @download is some(download) { download.chain = @pool.reserve(size) }
+  @replies = proof_only(@replies.with_entry(request.id, Reply { size }))
 }
 
 // Takes a download's next bytes. When the last of them arrives, the segment becomes playable, or
 // replaces its older copy.
 pub fn Buffer.receive(edit self, request: Request, bytes: [u8], now: MonotonicTime)
     fails DownloadError {
+  spec was_running = (old self).is_running(request)
+  spec reply = (old self).reply(request.id)
   spec completes = old @download is some(running)
     and running.request == request
     and running.chain is some(partial)
@@ -293,12 +345,25 @@ pub fn Buffer.receive(edit self, request: Request, bytes: [u8], now: MonotonicTi
       }
   }
 
+  // The bytes are added to their own request's reply, unless it has ended or they don't fit it.
+  claim fails == (was_running and (reply.size == 0 or reply.bytes.size + bytes.size > reply.size))
+  claim every id: Int {
+    @reply(id)
+      == if id == request.id and was_running and succeeds {
+        Reply { ..reply, bytes: reply.bytes + bytes }
+      } else {
+        (old self).reply(id)
+      }
+  }
+
   if not @is_running(request) { return }
   edit download = @download else return
   edit chain = download.chain else fail @reject(:no_size)
   if bytes.size > chain.missing() { fail @reject(:too_many_bytes) }
 
   @pool.append(edit chain, bytes)
+  @replies =
+    proof_only(@replies.with_entry(request.id, Reply { ..reply, bytes: reply.bytes + bytes }))
   if chain.missing() > 0 { return @meter.count(bytes.size, now) }
 
   @meter.finish(bytes.size, now)

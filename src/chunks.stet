@@ -31,7 +31,7 @@ pub unique type Chain {
   order: ProofOnly<List<Int>>,
   pub readonly contents: ProofOnly<List<u8>>,
 }
-  claim @contents.size == @written and @written <= @size
+  claim @contents.size == @written and @written <= @size and @size > 0
   claim @order.size == @chunks
     and @chunks > 0
     and @order[0] == @first

@@ -52,6 +52,11 @@ pub fn Timeline.segment_count(self) -> Size { @slots.size }
 
 pub fn Timeline.source(self, segment: Int) -> Source? { @slots.get(segment)?.stored?.source }
 
+// The bytes that a segment was stored with, which is none of them if it isn't stored.
+pub spec fn Timeline.contents(self, segment: Int) -> [u8] {
+  if @slots.get(segment)?.stored is some(stored) { stored.chain.contents } else { [] }
+}
+
 // The quality that a segment is stored in, or none if it isn't stored.
 pub fn Timeline.quality(self, segment: Int) -> Quality? { @source(segment)?.quality }
 
@@ -72,6 +77,10 @@ pub spec fn Timeline.has_same_place(self, before: Timeline) -> Bool {
     and @current == before.current
     and @slots.size == before.slots.size
     and every segment in 0..@slots.size { @span(segment) == before.span(segment) }
+}
+
+pub spec fn Timeline.has_same_copy(self, before: Timeline, segment: Int) -> Bool {
+  @source(segment) == before.source(segment) and @contents(segment) == before.contents(segment)
 }
 
 // Whether everything in the run of `before` is still stored, as the same copy.
@@ -157,6 +166,8 @@ pub fn Timeline.seek(edit self, target: Duration) {
 pub fn Timeline.pieces(self, pool: Pool, slice: Slice) -> Pieces? {
   from pool
   proved require @is_held_by(pool)
+  claim (result is not none) == (@source(slice.segment)?.request_id == slice.request_id)
+  claim if result is some(pieces) { pieces.unread == @contents(slice.segment) }
 
   slot = try @slots.get(slice.segment)
   stored = try slot.stored
@@ -175,10 +186,9 @@ pub fn Timeline.store(
   proved require not @is_showing(segment)
   proved require pool.holds(chain) and @is_apart_from(chain) and @accounts_for(pool, chain.chunks)
   claim @accounts_for(pool, 0) and pool.has_same_shape(old pool)
-  claim @source(segment) == source and @has_same_place(old self)
-  claim every other: Int {
-    other == segment or @source(other) == (old self).source(other)
-  }
+  claim @source(segment) == source and @contents(segment) == chain.contents
+  claim @has_same_place(old self)
+  claim every other: Int { other == segment or @has_same_copy(old self, other) }
 
   @slots[segment].give_up(edit pool)
   @slots[segment].stored = Stored { source, chain }
@@ -199,6 +209,9 @@ pub fn Timeline.make_room(edit self, edit pool: Pool, chunks: Size) {
   proved require @accounts_for(pool, 0)
   claim @accounts_for(pool, 0) and pool.has_same_shape(old pool)
   claim @has_same_place(old self) and @keeps_run(old self) and @gave_up_watched_first(old self)
+  claim every segment: Int {
+    @source(segment) is none or @has_same_copy(old self, segment)
+  }
 
   run_end = @run_end()
   for segment in 0..@current {
