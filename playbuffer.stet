@@ -6,6 +6,9 @@
 
 pub module
 
+// Every index, sum and `require` is proved, here and in src/. Only a count could overflow, at 2^63.
+must only panic explicitly
+
 import ./src/chunks { Chain, Pool }
 import ./src/policy { Choice, Outlook }
 import ./src/record { Record }
@@ -111,6 +114,15 @@ pub type Buffer {
     }
   }
 
+  // What's stored or being downloaded is a segment and a quality of this video.
+  claim @timeline.is_of(@video)
+  claim if @download is some(download) {
+    @video.has(download.request.segment, download.request.quality)
+  }
+
+  // The meter's open sample is a part of the download, so it can't overflow.
+  claim if @download is some(download) { 0 <= @meter.bytes <= download.so_far().bytes.size }
+
   // The pool is the memory that was given, less any part of a chunk.
   claim @pool.chunk_size == @settings.chunk_size
   claim @pool.capacity() <= @settings.memory < @pool.capacity() + @settings.chunk_size
@@ -158,6 +170,7 @@ spec fn Download.so_far(self) -> Reply {
 
 // Allocates all the memory that the buffer will use for this video.
 pub fn Buffer.new(take video: Video, settings: Settings = Settings {}) -> Buffer {
+  claim terminates
   claim result.settings == settings
 
   pool = Pool.new(settings.memory / settings.chunk_size, settings.chunk_size)
@@ -179,6 +192,7 @@ pub fn Buffer.totals(self) -> Totals { @record.totals }
 // Removes and returns the oldest unread event.
 pub fn Buffer.next_event(edit self) -> Event? {
   claim never allocates
+  claim terminates
 
   @record.next_event()
 }
@@ -191,6 +205,7 @@ pub fn Buffer.play(edit self, limit: Duration, now: MonotonicTime) -> Playback {
   spec before = old @timeline
 
   claim never allocates
+  claim terminates
 
   // A slice is given whenever the viewer's segment is stored, and it carries on from the last one.
   claim (result is :show(_)) == (before.source(before.current) is not none)
@@ -229,6 +244,7 @@ pub fn Buffer.play(edit self, limit: Duration, now: MonotonicTime) -> Playback {
 pub fn Buffer.segment_bytes(self, slice: Slice) -> Pieces fails SliceExpired {
   from self
   claim never allocates
+  claim terminates
 
   // A slice reads all of the download that it was cut from while that's stored, and never another.
   claim succeeds == (@timeline.source(slice.segment)?.request_id == slice.request_id)
@@ -241,6 +257,7 @@ pub fn Buffer.segment_bytes(self, slice: Slice) -> Pieces fails SliceExpired {
 // decoded from there. Whatever is still stored is played without being downloaded again.
 pub fn Buffer.seek(edit self, target: Duration, now: MonotonicTime) fails OutsideVideo {
   claim never allocates
+  claim terminates
 
   if not 0s <= target <= @video.duration() { fail OutsideVideo {} }
   @record.note_jump(@position(), now)
@@ -250,6 +267,8 @@ pub fn Buffer.seek(edit self, target: Duration, now: MonotonicTime) fails Outsid
 
 // Moves on to another video. The buffer keeps its memory, its recent speeds and its record.
 pub fn Buffer.load(edit self, take video: Video, now: MonotonicTime) {
+  claim terminates
+
   @record.note_jump(@position(), now)
   @abandon()
   @timeline.reset(edit @pool, video.spans)
@@ -260,6 +279,7 @@ pub fn Buffer.load(edit self, take video: Video, now: MonotonicTime) {
 // and several times a second in between. Only one download runs at a time.
 pub fn Buffer.next_order(edit self, now: MonotonicTime) -> Order? {
   claim never allocates
+  claim terminates
 
   // A stored segment is only fetched again in a better quality, and while the buffer is safe.
   claim if result is some(:fetch(asked)) {
@@ -296,6 +316,7 @@ pub fn Buffer.next_order(edit self, now: MonotonicTime) -> Order? {
 // Like the calls below, it ignores a request that has ended, since a cancel can cross with a reply.
 pub fn Buffer.receive_size(edit self, request: Request, length: Int) fails DownloadError {
   claim never allocates
+  claim terminates
   claim @timeline.keeps_run(old @timeline) and @timeline.gave_up_watched_first(old @timeline)
 
   // If the download goes on, this is its size.
@@ -334,6 +355,7 @@ pub fn Buffer.receive(edit self, request: Request, bytes: [u8], now: MonotonicTi
     and partial.written + bytes.size == partial.size
 
   claim never allocates
+  claim terminates
 
   // A download's last byte stores its segment, and nothing else here changes what's stored.
   claim every segment: Int {
@@ -378,6 +400,7 @@ pub fn Buffer.receive(edit self, request: Request, bytes: [u8], now: MonotonicTi
 // back off, wait before you call this.
 pub fn Buffer.report_failure(edit self, request: Request, now: MonotonicTime) {
   claim never allocates
+  claim terminates
 
   if not @is_running(request) { return }
 
@@ -394,6 +417,8 @@ fn Buffer.is_useful(self, request: Request) -> Bool {
 }
 
 fn Buffer.should_abandon(self, download: Download, now: MonotonicTime) -> Bool {
+  proved require @video.has(download.request.segment, download.request.quality)
+
   Request { segment, quality, is_upgrade, .. } = download.request
 
   // A download isn't judged until its own speed has been measured.

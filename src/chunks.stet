@@ -112,6 +112,7 @@ pub spec fn Pool.has_same_shape(self, before: Pool) -> Bool {
 }
 
 pub fn Pool.new(chunks: Size, chunk_size: ChunkSize) -> Pool {
+  proved require chunks * chunk_size <= 1 << 56
   claim result.chunk_size == chunk_size
     and result.chunk_count() == chunks
     and result.free_chunks == chunks
@@ -168,7 +169,7 @@ pub fn Pool.reserve(edit self, size: Size) -> Chain {
 
 // Takes constant time, since the whole chain is spliced onto the free one.
 pub fn Pool.release(edit self, take chain: Chain) {
-  proved require @holds(chain)
+  proved require @holds(chain) and @free_chunks + chain.chunks <= @chunk_count()
   claim @free_chunks == old @free_chunks + chain.chunks and @has_same_shape(old self)
   claim every other: Chain {
     if (old self).holds(other) and other.is_apart_from(chain) { @holds(other) }

@@ -37,7 +37,12 @@ pub data Outlook {
 
 // What to download next, if anything. Upgrades come first, as they only use time that's spare.
 pub fn Outlook.choose(self, timeline: Timeline) -> Choice? {
-  claim if result is some(choice) { not timeline.is_showing(choice.segment) }
+  proved require timeline.is_of(@video)
+  proved require @has_whole_rest == (timeline.run_end() == timeline.segment_count())
+  claim if result is some(choice) {
+    @video.has(choice.segment, choice.quality) and not timeline.is_showing(choice.segment)
+  }
+
   claim if result is some(choice) {
     if timeline.quality(choice.segment) is some(stored) {
       choice.quality > stored and @buffered >= @safety_level
@@ -58,6 +63,8 @@ pub fn Outlook.choose(self, timeline: Timeline) -> Choice? {
 
 // The nearest segment that there's time to upgrade.
 fn Outlook.choose_upgrade(self, timeline: Timeline) -> Choice? {
+  proved require timeline.is_of(@video)
+
   for segment in timeline.first_unopened()..timeline.run_end() {
     if timeline.quality(segment) is some(stored)
         and @upgrade_quality(segment, stored) is some(quality) {
@@ -71,6 +78,8 @@ fn Outlook.choose_upgrade(self, timeline: Timeline) -> Choice? {
 // The best quality that the connection can sustain, if it beats the stored one and there's time and
 // room for it. Settling for less could mean paying for the segment a third time.
 fn Outlook.upgrade_quality(self, segment: Size, stored: Quality) -> Quality? {
+  proved require segment < @video.spans.size
+
   for quality in reverse stored + 1..@video.bitrates.size {
     if not @can_sustain(segment, quality, steady_share) { continue }
     size = @video.size(segment, quality)
@@ -85,6 +94,8 @@ fn Outlook.upgrade_quality(self, segment: Size, stored: Quality) -> Quality? {
 // Once the rest of a video is stored, no download is left to show that the connection has improved.
 // So this tries one step up for the poorest segment, and among equals the one with the most time.
 fn Outlook.choose_probe(self, timeline: Timeline) -> Choice? {
+  proved require timeline.is_of(@video)
+
   var best: Choice? = none
   for segment in timeline.first_unopened()..timeline.run_end() {
     quality = (timeline.quality(segment) else continue) + 1
@@ -100,12 +111,16 @@ fn Outlook.choose_probe(self, timeline: Timeline) -> Choice? {
 // Whether to drop an upgrade that has `missing` bytes to go, because it will be late or because the
 // connection is needed to keep playback going.
 pub fn Outlook.should_abandon_upgrade(self, segment: Size, missing: Int) -> Bool {
+  proved require segment < @video.spans.size
+
   not @can_fetch(missing, @time_until(segment)) or not (@is_safe() or @has_whole_rest)
 }
 
 // The quality for the next missing segment, or none if it's better to wait for room. `previous` is
 // the quality of the segment before it.
 fn Outlook.fill_quality(self, segment: Size, previous: Quality?) -> Quality? {
+  proved require segment < @video.spans.size
+
   for quality in reverse 1..@video.bitrates.size {
     // A deep buffer can hold a quality that it wouldn't step up to, so the picture doesn't flicker.
     is_step_up = previous is some(before) and quality > before
@@ -131,6 +146,8 @@ pub fn Outlook.should_abandon_fill(
   previous: Quality?,
   missing: Int,
 ) -> Bool {
+  proved require segment < @video.spans.size
+
   if @is_in_time(missing) { return false }
   instead = @fill_quality(segment, previous) else return false
   instead < quality and @video.size(segment, instead) < missing
@@ -138,7 +155,11 @@ pub fn Outlook.should_abandon_fill(
 
 fn Outlook.is_safe(self) -> Bool { @buffered >= @safety_level }
 
-fn Outlook.time_until(self, segment: Size) -> Duration { @video.spans[segment].start - @position }
+fn Outlook.time_until(self, segment: Size) -> Duration {
+  proved require segment < @video.spans.size
+
+  @video.spans[segment].start - @position
+}
 
 fn Outlook.share(self) -> F64 {
   if not @is_safe() {
@@ -154,18 +175,26 @@ fn blend(low: F64, high: F64, part: Duration, whole: Duration) -> F64 {
 
 // Whether both the connection and the memory could keep up with a quality.
 fn Outlook.can_sustain(self, segment: Size, quality: Quality, share: F64) -> Bool {
+  proved require @video.has(segment, quality)
+
   @bytes_per_second(quality) <= @speed * share and @can_hold(segment, quality)
 }
 
 // Whether the memory could hold a safe amount of a quality, beside a segment that's playing and one
 // that's arriving.
 fn Outlook.can_hold(self, segment: Size, quality: Quality) -> Bool {
+  proved require @video.has(segment, quality)
+
   must_hold = @safety_level + @video.spans[segment].duration() * 2
   @bytes_per_second(quality) * must_hold.float_seconds() <= F64(@memory)
     and @video.size(segment, quality) <= @memory
 }
 
-fn Outlook.bytes_per_second(self, quality: Quality) -> F64 { F64(@video.bitrates[quality]) / 8.0 }
+fn Outlook.bytes_per_second(self, quality: Quality) -> F64 {
+  proved require quality < @video.bitrates.size
+
+  F64(@video.bitrates[quality]) / 8.0
+}
 
 // Whether this many bytes would arrive before the buffer runs out.
 fn Outlook.is_in_time(self, bytes: Int) -> Bool {

@@ -16,7 +16,7 @@ data Sample { bytes: Int = 0, time: Duration = 0s }
 pub type Meter {
   samples: [Sample; window] = [Sample {}; window],
   since: MonotonicTime = MonotonicTime.distant_past(),
-  bytes: Int = 0,
+  pub readonly bytes: Int = 0,
   replaces_samples: Bool = false,
 }
 
@@ -49,12 +49,16 @@ pub fn Meter.start(edit self, now: MonotonicTime) {
 
 // Counts bytes that have arrived. Pass 0 when none have, so that silence is measured too.
 pub fn Meter.count(edit self, bytes: Size, now: MonotonicTime) {
+  proved require @bytes + bytes <= Int.max_value()
+
   @bytes += bytes
   if now - @since >= sample_period { @end_sample(now) }
 }
 
 // Counts a download's last bytes.
 pub fn Meter.finish(edit self, bytes: Size, now: MonotonicTime) {
+  proved require @bytes + bytes <= Int.max_value()
+
   @bytes += bytes
   @end_sample(now)
 }

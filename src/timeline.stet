@@ -4,7 +4,7 @@
 // be played without another download, and it's never given up.
 
 import ./chunks { Chain, Pieces, Pool }
-import ./video { Quality, Span, are_consecutive }
+import ./video { Quality, Span, Video, are_consecutive }
 
 // Says which download a stored segment came from.
 pub data Source { request_id: Int, quality: Quality }
@@ -17,7 +17,7 @@ type Slot { span: Span, stored: Stored? = none }
 
 // `current` is the segment that contains `position`, or the number of segments at the video's end.
 pub type Timeline { slots: List<Slot>, pub readonly current: Size, pub readonly position: Duration }
-  claim @current <= @slots.size
+  claim @current <= @slots.size and @slots.size > 0
   claim every slot in @slots { 0s <= slot.span.start < slot.span.end }
   claim every at in 1..@slots.size { @slots[at].span.start == @slots[at - 1].span.end }
   claim if @current < @slots.size {
@@ -43,7 +43,7 @@ pub data Slice {
 }
 
 pub fn Timeline.new(spans: [Span]) -> Timeline {
-  proved require are_consecutive(spans)
+  proved require spans.size > 0 and are_consecutive(spans)
 
   Timeline { slots: spans.map(span => Slot { span }), current: 0, position: 0s }
 }
@@ -94,6 +94,15 @@ pub spec fn Timeline.gave_up_watched_first(self, before: Timeline) -> Bool {
     or every segment in 0..@current { @source(segment) is none }
 }
 
+// Whether these are a video's segments, and each is stored only in a quality that the video has.
+pub spec fn Timeline.is_of(self, video: Video) -> Bool {
+  @slots.size == video.spans.size
+    and (every segment in 0..@slots.size { @span(segment) == video.spans[segment] })
+    and every segment: Int {
+      if @quality(segment) is some(quality) { video.has(segment, quality) }
+    }
+}
+
 // Whether the pool has every stored segment's chunks and bytes.
 pub spec fn Timeline.is_held_by(self, pool: Pool) -> Bool {
   every slot in @slots { slot.is_held_by(pool) }
@@ -104,7 +113,12 @@ pub spec fn Timeline.is_apart_from(self, chain: Chain) -> Bool {
   every slot in @slots { slot.is_apart_from(chain) }
 }
 
-pub spec fn Timeline.chunks_stored(self) -> Int { @slots.sum(slot => slot.chunks()) }
+pub spec fn Timeline.chunks_stored(self) -> Int { chunks_in(@slots) }
+
+// The chunks of the run, which can't be given up.
+pub spec fn Timeline.chunks_needed(self) -> Int { chunks_in(@slots[@current..@run_end()]) }
+
+spec fn chunks_in(slots: [Slot]) -> Int { slots.sum(slot => slot.chunks()) }
 
 // Whether each of the pool's chunks is either free or in a stored segment, but for `others`.
 pub spec fn Timeline.accounts_for(self, pool: Pool, others: Int) -> Bool {
@@ -183,7 +197,7 @@ pub fn Timeline.store(
   take chain: Chain,
 ) {
   require chain.missing() == 0
-  proved require not @is_showing(segment)
+  proved require segment < @segment_count() and not @is_showing(segment)
   proved require pool.holds(chain) and @is_apart_from(chain) and @accounts_for(pool, chain.chunks)
   claim @accounts_for(pool, 0) and pool.has_same_shape(old pool)
   claim @source(segment) == source and @contents(segment) == chain.contents
@@ -196,7 +210,8 @@ pub fn Timeline.store(
 
 // How many chunks the run takes up.
 pub fn Timeline.chunks_in_run(self) -> Int {
-  claim result == @slots[@current..@run_end()].sum(slot => slot.chunks())
+  proved require @chunks_stored() <= Int.max_value()
+  claim result == @chunks_needed() and 0 <= result <= @chunks_stored()
 
   var chunks = 0
   for slot in @slots[@current..@run_end()] { chunks += slot.chunks() }
@@ -209,6 +224,9 @@ pub fn Timeline.make_room(edit self, edit pool: Pool, chunks: Size) {
   proved require @accounts_for(pool, 0)
   claim @accounts_for(pool, 0) and pool.has_same_shape(old pool)
   claim @has_same_place(old self) and @keeps_run(old self) and @gave_up_watched_first(old self)
+
+  // Room is found whenever there's enough outside the run.
+  claim if chunks <= pool.chunk_count() - (old self).chunks_needed() { chunks <= pool.free_chunks }
   claim every segment: Int {
     @source(segment) is none or @has_same_copy(old self, segment)
   }
@@ -222,14 +240,25 @@ pub fn Timeline.make_room(edit self, edit pool: Pool, chunks: Size) {
   }
 
   for segment in reverse run_end..@slots.size {
+    invariant every done in segment..@slots.size { @slots[done].stored is none }
+
     if pool.free_chunks >= chunks { return }
     @slots[segment].give_up(edit pool)
   }
+
+  // Only the run is left.
+  prove chunks_in(@slots[..@current]) == 0 and chunks_in(@slots[run_end..]) == 0
+  prove every segment in @current..run_end {
+    @slots[segment].chunks() == (old @slots)[segment].chunks()
+  }
+
+  prove chunks_in(@slots[@current..run_end]) == (old self).chunks_needed()
+  prove @chunks_stored() == (old self).chunks_needed()
 }
 
 // Gives up everything, and starts over with another video.
 pub fn Timeline.reset(edit self, edit pool: Pool, spans: [Span]) {
-  proved require are_consecutive(spans) and @accounts_for(pool, 0)
+  proved require spans.size > 0 and are_consecutive(spans) and @accounts_for(pool, 0)
   claim @accounts_for(pool, 0) and pool.has_same_shape(old pool)
 
   for edit slot in @slots { slot.give_up(edit pool) }
@@ -247,7 +276,7 @@ spec fn Slot.is_apart_from(self, chain: Chain) -> Bool {
 }
 
 fn Slot.give_up(edit self, edit pool: Pool) {
-  proved require @is_held_by(pool)
+  proved require @is_held_by(pool) and pool.free_chunks + @chunks() <= pool.chunk_count()
 
   if @stored.take() is some(stored) { pool.release(take stored.chain) }
 }

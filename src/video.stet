@@ -41,10 +41,13 @@ pub type Video {
   sizes: List<Size>,
 }
   claim @spans.size > 0 and are_consecutive(@spans)
+  claim @bitrates.size > 0 and @sizes.size == @spans.size * @bitrates.size
 
 // Takes what an HLS or DASH manifest lists: each quality's bits per second, from lowest to highest,
 // and each segment's duration.
 pub fn Video.new(bitrates: [Int], durations: [Duration]) -> Video fails VideoError {
+  claim terminates
+
   if bitrates.is_empty() { fail :no_qualities }
   if durations.is_empty() { fail :no_segments }
   for quality, bitrate in bitrates {
@@ -73,12 +76,20 @@ fn estimate_size(bitrate: Int, duration: Duration) -> Size? {
 
 pub fn Video.duration(self) -> Duration { @spans[@spans.size - 1].end }
 
+pub spec fn Video.has(self, segment: Int, quality: Int) -> Bool {
+  0 <= segment < @spans.size and 0 <= quality < @bitrates.size
+}
+
 // A segment's real size in bytes if that's known, and otherwise an estimate from the bitrate.
-pub fn Video.size(self, segment: Size, quality: Quality) -> Size { @sizes[@cell(segment, quality)] }
+pub fn Video.size(self, segment: Size, quality: Quality) -> Size {
+  require segment < @spans.size, quality < @bitrates.size
+
+  @sizes[@cell(segment, quality)]
+}
 
 // Replaces an estimate. If your manifest has exact sizes, giving them leads to better choices.
 pub fn Video.set_size(edit self, segment: Size, quality: Quality, size: Size) {
-  require size > 0
+  require segment < @spans.size, quality < @bitrates.size, size > 0
 
   @sizes[@cell(segment, quality)] = size
 }
