@@ -116,6 +116,9 @@ pub type Buffer {
 
   // What's stored or being downloaded is a segment and a quality of this video.
   claim @timeline.is_of(@video)
+  claim every pub method except [load] {
+    @video.spans == old @video.spans and @video.bitrates == old @video.bitrates
+  }
   claim if @download is some(download) {
     @video.has(download.request.segment, download.request.quality)
   }
@@ -153,10 +156,21 @@ pub type Buffer {
 
   claim every pub method { @requests_made >= old @requests_made }
 
+  // No total ever goes down, even if the caller's clock does.
+  claim every pub method { @totals().is_at_least((old self).totals()) }
+
   // The three exceptions have their own claims about what's stored, or start another video.
   claim every pub method except [receive_size, receive, load] {
     every segment: Int { @timeline.source(segment) == (old @timeline).source(segment) }
   }
+
+// Whether this is the video, with the viewer at its start and nothing of it stored or on its way.
+pub spec fn Buffer.is_at_start_of(self, video: Video) -> Bool {
+  identical(@video, video)
+    and @position() == 0s
+    and @download is none
+    and every segment: Int { @stored_quality(segment) is none }
+}
 
 // What has been accepted for the request with this id.
 pub spec fn Buffer.reply(self, id: Int) -> Reply { @replies.get(id) else Reply {} }
@@ -171,7 +185,7 @@ spec fn Download.so_far(self) -> Reply {
 // Allocates all the memory that the buffer will use for this video.
 pub fn Buffer.new(take video: Video, settings: Settings = Settings {}) -> Buffer {
   claim terminates
-  claim result.settings == settings
+  claim result.settings == settings and result.is_at_start_of(video)
 
   pool = Pool.new(settings.memory / settings.chunk_size, settings.chunk_size)
   record = Record.new(settings.max_events)
@@ -210,6 +224,7 @@ pub fn Buffer.play(edit self, limit: Duration, now: MonotonicTime) -> Playback {
   // A slice is given whenever the viewer's segment is stored, and it carries on from the last one.
   claim (result is :show(_)) == (before.source(before.current) is not none)
   claim (result is :ended) == before.is_at_end()
+  claim (result is :ended) == (before.position == @video.duration())
   claim if result is :show(slice) {
     slice.start == before.position and slice.start < slice.end and slice.end == @position()
   } else {
@@ -223,6 +238,12 @@ pub fn Buffer.play(edit self, limit: Duration, now: MonotonicTime) -> Playback {
       and slice.end <= before.span(slice.segment).end
       and before.source(slice.segment)
         == Source { request_id: slice.request_id, quality: slice.quality }
+  }
+
+  // It's as long as it can be, and tells the decoder when it needs the next segment's bytes.
+  claim if result is :show(slice) {
+    slice.end == min(slice.start + limit, @video.spans[slice.segment].end)
+      and slice.opens_segment == (slice.start == @video.spans[slice.segment].start)
   }
 
   if @timeline.is_at_end() { return :ended }
@@ -259,6 +280,14 @@ pub fn Buffer.seek(edit self, target: Duration, now: MonotonicTime) fails Outsid
   claim never allocates
   claim terminates
 
+  // Only a target outside the video is refused, and then nothing changes.
+  claim succeeds == (0s <= target <= @video.duration())
+  claim if fails { identical(self, old self) }
+  claim if target == @video.duration() { @position() == target }
+  claim every span in @video.spans {
+    if span.start <= target < span.end { @position() == span.start }
+  }
+
   if not 0s <= target <= @video.duration() { fail OutsideVideo {} }
   @record.note_jump(@position(), now)
   @timeline.seek(target)
@@ -268,6 +297,7 @@ pub fn Buffer.seek(edit self, target: Duration, now: MonotonicTime) fails Outsid
 // Moves on to another video. The buffer keeps its memory, its recent speeds and its record.
 pub fn Buffer.load(edit self, take video: Video, now: MonotonicTime) {
   claim terminates
+  claim @is_at_start_of(video)
 
   @record.note_jump(@position(), now)
   @abandon()

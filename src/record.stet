@@ -24,6 +24,15 @@ pub data Totals {
   events_lost: Int = 0,  // The events that were overwritten before anyone read them.
 }
 
+pub spec fn Totals.is_at_least(self, before: Totals) -> Bool {
+  @stalls >= before.stalls
+    and @stalled_for >= before.stalled_for
+    and @switches >= before.switches
+    and @upgrades >= before.upgrades
+    and @abandoned >= before.abandoned
+    and @events_lost >= before.events_lost
+}
+
 // `starting` has the time that the player first asked for a slice, if it has.
 type Phase = starting(MonotonicTime?) | playing(Quality) | stalled(Stall)
 

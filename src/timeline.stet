@@ -23,6 +23,8 @@ pub type Timeline { slots: List<Slot>, pub readonly current: Size, pub readonly 
   claim if @current < @slots.size {
     @slots[@current].span.start <= @position < @slots[@current].span.end
       and (@position == @slots[@current].span.start or @slots[@current].stored is not none)
+  } else {
+    @position == @slots[@slots.size - 1].span.end
   }
 
   // No chunk is in two segments.
