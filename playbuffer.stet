@@ -156,6 +156,12 @@ pub type Buffer {
 
   claim every pub method { @requests_made >= old @requests_made }
 
+  // The buffer only drains when the viewer moves.
+  claim every pub method except [play, seek, load] { @buffered() >= (old self).buffered() }
+
+  // A cancel comes before the next fetch, so it can't be overwritten by another.
+  claim @download is none or @to_cancel is none
+
   // No total ever goes down, even if the caller's clock does.
   claim every pub method { @totals().is_at_least((old self).totals()) }
 
@@ -325,6 +331,19 @@ pub fn Buffer.next_order(edit self, now: MonotonicTime) -> Order? {
     old @requests_made < asked.id <= @requests_made and @download?.request == asked
   }
 
+  // A viewer with nothing to watch is never left without a download.
+  claim if result is none and @position() < @video.duration() and @buffered() == 0s {
+    @download is not none
+  }
+
+  // A download isn't judged in its first 500 ms, or at all if it's in the lowest quality.
+  claim if old @download is some(running) {
+    if now - running.started < 500ms
+        or (running.request.quality == 0 and not running.request.is_upgrade) {
+      result is none and @is_running(running.request)
+    }
+  }
+
   if @download is not none { @meter.count(0, now) }
   if @download is some(download) and @should_abandon(download, now) { @abandon() }
   if @to_cancel.take() is some(request) { return :cancel(request) }
@@ -349,7 +368,16 @@ pub fn Buffer.receive_size(edit self, request: Request, length: Int) fails Downl
   claim terminates
   claim @timeline.keeps_run(old @timeline) and @timeline.gave_up_watched_first(old @timeline)
 
-  // If the download goes on, this is its size.
+  // A download goes on if its size is given once, and fits beside what can be played now.
+  claim if old @download is some(running) and running.request == request {
+    (succeeds and @is_running(request))
+      == (running.chain is none
+        and 0 < length <= @pool.capacity() - (old @timeline).chunks_needed() * @settings.chunk_size)
+  } else {
+    succeeds and identical(self, old self)
+  }
+
+  // If it goes on, this is its size.
   claim every id: Int {
     @reply(id)
       == if id == request.id and @is_running(request) {
@@ -495,9 +523,10 @@ fn Buffer.reject(edit self, error: DownloadError) -> DownloadError {
 
 // Drops the running download, if there is one, and has the next order cancel it.
 fn Buffer.abandon(edit self) {
-  @to_cancel = @download?.request else return
-  @record.note_abandoned()
+  request = @download?.request else return
   @discard_download()
+  @record.note_abandoned()
+  @to_cancel = request
 }
 
 fn Buffer.discard_download(edit self) {

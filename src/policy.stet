@@ -51,6 +51,11 @@ pub fn Outlook.choose(self, timeline: Timeline) -> Choice? {
     }
   }
 
+  // An empty buffer, which has all the memory to use, never waits.
+  claim if @buffered == 0s and @full_level > 0s and @room == @memory and not @has_whole_rest {
+    result is not none
+  }
+
   if @is_safe() and @choose_upgrade(timeline) is some(upgrade) { return upgrade }
   if @has_whole_rest {
     return if @is_safe() and @is_probe_due { @choose_probe(timeline) } else { none }
@@ -95,6 +100,19 @@ fn Outlook.upgrade_quality(self, segment: Size, stored: Quality) -> Quality? {
 // So this tries one step up for the poorest segment, and among equals the one with the most time.
 fn Outlook.choose_probe(self, timeline: Timeline) -> Choice? {
   proved require timeline.is_of(@video)
+  claim if result is some(probe) {
+    timeline.first_unopened() <= probe.segment < timeline.run_end()
+      and @may_probe(timeline, probe.segment, probe.quality)
+  }
+
+  claim every segment in timeline.first_unopened()..timeline.run_end() {
+    every quality: Quality {
+      if @may_probe(timeline, segment, quality) {
+        result is some(probe)
+          and (probe.quality < quality or (probe.quality == quality and probe.segment >= segment))
+      }
+    }
+  }
 
   var best: Choice? = none
   for segment in timeline.first_unopened()..timeline.run_end() {
@@ -106,6 +124,16 @@ fn Outlook.choose_probe(self, timeline: Timeline) -> Choice? {
   }
 
   best
+}
+
+// Whether a quality is one step up for a segment that's 4 s ahead or more, and would fit.
+spec fn Outlook.may_probe(self, timeline: Timeline, segment: Size, quality: Quality) -> Bool {
+  @video.has(segment, quality)
+    and timeline.quality(segment) is some(stored)
+    and quality == stored + 1
+    and @video.spans[segment].start - @position >= 4s
+    and @video.size(segment, quality) <= @room
+    and @can_hold(segment, quality)
 }
 
 // Whether to drop an upgrade that has `missing` bytes to go, because it will be late or because the

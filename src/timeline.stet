@@ -147,6 +147,7 @@ pub spec fn Timeline.span(self, segment: Int) -> Span { @slots[segment].span }
 // How long the run takes to play.
 pub fn Timeline.buffered(self) -> Duration {
   claim result == if @source(@current) is none { 0s } else { @span(@run_end() - 1).end - @position }
+  claim (result > 0s) == (@source(@current) is not none)
 
   end = @run_end()
   if end == @current { 0s } else { @slots[end - 1].span.end - @position }
