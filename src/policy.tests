@@ -42,6 +42,37 @@ test "a deep buffer holds a quality that it wouldn't step up to" {
   expect outlook(video, 11_000.0, 28s).fill_quality(5, 1) == 1
 }
 
+test "a bitrate may take half the speed with an empty buffer, and all of it with a full one" {
+  var video = sample_video()
+  video.set_size(5, 2, 1)
+  (buffered, needed) = each((0s, 20_000.0), (8s, 12_500.0), (30s, 10_000.0), (1h, 10_000.0))
+  expect outlook(video, needed, buffered).fill_quality(5, none) == 2
+  expect outlook(video, needed - 1.0, buffered).fill_quality(5, none) != 2
+}
+
+test "an empty buffer waits up to 500 ms for a better quality" {
+  video = sample_video()
+  expect outlook(video, 40_000.0, 0s).fill_quality(5, none) == 2
+  expect outlook(video, 39_999.0, 0s).fill_quality(5, none) == 1
+}
+
+test "a segment may take all of the memory, or all of the room, but no more" {
+  var video = sample_video()
+  video.set_size(5, 2, 1_000_000)
+  expect outlook(video, 1e9, 10s).fill_quality(5, none) == 2
+  expect outlook(video, 1e9, 10s).upgrade_quality(5, 0) == 2
+
+  video.set_size(5, 2, 1_000_001)
+  expect outlook(video, 1e9, 10s).fill_quality(5, none) == 1
+  expect outlook(video, 1e9, 10s).upgrade_quality(5, 0) == 1
+}
+
+test "a late download isn't dropped for the same quality" {
+  video = sample_video()
+  expect not outlook(video, 5_000.0, 8s).should_abandon_fill(5, 1, none, 50_000)
+  expect outlook(video, 5_000.0, 8s).should_abandon_fill(5, 2, none, 50_000)
+}
+
 test "a segment that's too large to arrive in time is fetched in a lower quality" {
   var video = sample_video()
   video.set_size(5, 2, 200_001)
@@ -135,4 +166,11 @@ test "a probe needs room for its segment, and memory for a safe amount of its qu
 
   expect Outlook { ..probing, memory: 48_000 }.choose_probe(timeline)?.segment == 3
   expect Outlook { ..probing, memory: 47_999 }.choose_probe(timeline) is none
+}
+
+test "a step up is judged from the quality of the segment before" {
+  video = sample_video()
+  deep = outlook(video, 11_000.0, 28s)
+  expect deep.choose(timeline_of(video, [1, 2])) == Choice { segment: 2, quality: 2 }
+  expect deep.choose(timeline_of(video, [2, 1])) == Choice { segment: 2, quality: 1 }
 }

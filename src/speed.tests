@@ -43,3 +43,10 @@ test "a download that takes no time, or less, has a finite speed" {
   meter.finish(50, at(each(1s, 0.9s)))
   expect meter.speed() == 50_000.0
 }
+
+test "the last bytes of an abandoned download aren't counted toward the next" {
+  var meter = Meter.new()
+  meter.run(9_000, 0s, 400ms)
+  meter.run(1_000, 1s, 1.5s)
+  expect meter.speed() == 1_000.0
+}

@@ -22,3 +22,8 @@ test "no manifest causes a panic" (bitrates: List<Int>, durations: List<Duration
   video = Video.new(bitrates, durations) catch _ { return }
   expect video.spans.map(span => span.duration()) == durations
 }
+
+test "an estimate is rounded up, so it's never 0" {
+  video = Video.new([1, 9], [1s])
+  expect video.size(0, 0) == 1 and video.size(0, 1) == 2
+}

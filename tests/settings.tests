@@ -1,0 +1,44 @@
+import playbuffer { Settings }
+import sim
+import tasks
+import ./rig { Rig, body, roomy }
+
+test "the defaults are those in the README" {
+  expect Settings {} == Settings {
+    memory: 16_777_216,
+    chunk_size: 16_384,
+    safety_level: 8s,
+    full_level: 30s,
+    max_events: 256,
+  }
+}
+
+test "the smallest settings still play a video" {
+  var rig = Rig.new(2, Settings {
+    memory: 1,
+    chunk_size: 1,
+    safety_level: 0s,
+    full_level: 1us,
+    max_events: 1,
+  })
+
+  for _ in 0..2 {
+    request = rig.request()
+    rig.buffer.receive_size(request, 1)
+    rig.buffer.receive(request, body(request, 1), rig.now)
+    expect rig.order() is none and rig.play(2s)?.bytes == body(request, 1)
+  }
+
+  expect rig.buffer.play(1s, rig.now) is :ended
+}
+
+fn settings_of(chunk_size: Size, safety_level: Duration, max_events: Size) -> Settings {
+  Settings { ..roomy, chunk_size, safety_level, max_events }
+}
+
+test "settings that make no sense are refused" {
+  (chunk_size, safety_level, max_events) =
+    each((0, 8s, 1), (roomy.memory + 1, 8s, 1), (1, -1us, 1), (1, roomy.full_level, 1), (1, 8s, 0))
+  sim.allow_panics(1)
+  expect tasks.isolated(() => settings_of(chunk_size, safety_level, max_events)) fails _
+}
