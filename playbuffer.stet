@@ -101,7 +101,7 @@ pub type Buffer {
   to_cancel: Request? = none,  // A download that was dropped, but that the caller is still running.
   requests_made: Int = 0,
   has_played_since_request: Bool = false,
-  replies: ProofOnly<SpecMap<Int, Reply>> = proof_only(SpecMap<Int, Reply>()),
+  replies: ProofOnly<SpecMap<Int, Reply>> = proof_only(SpecMap<Int, Reply>()),  // By request id.
 }
   // Nothing else moves the viewer, so each slice starts where the last one ended.
   claim every pub method except [play, seek, load] { @position() == (old self).position() }
@@ -151,10 +151,11 @@ pub type Buffer {
   claim if @download is some(download) {
     download.request.id == @requests_made and @reply(download.request.id) == download.so_far()
   }
-  claim every id: Int { id <= @requests_made or @reply(id) == Reply {} }
   claim every pub method except [receive_size, receive] { @replies == old @replies }
 
+  // Ids only go up, so a new request has no reply yet.
   claim every pub method { @requests_made >= old @requests_made }
+  claim every id: Int { id <= @requests_made or @reply(id) == Reply {} }
 
   // The buffer only drains when the viewer moves.
   claim every pub method except [play, seek, load] { @buffered() >= (old self).buffered() }

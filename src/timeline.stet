@@ -28,11 +28,7 @@ pub type Timeline { slots: List<Slot>, pub readonly current: Size, pub readonly 
   }
 
   // No chunk is in two segments.
-  claim every i in 0..@slots.size {
-    every j in 0..@slots.size {
-      if i != j and @slots[j].stored is some(stored) { @slots[i].is_apart_from(stored.chain) }
-    }
-  }
+  claim are_apart(@slots)
 
 // The part of the video from `start` up to `end`, all within one segment.
 pub data Slice {
@@ -119,6 +115,14 @@ pub spec fn Timeline.chunks_stored(self) -> Int { chunks_in(@slots) }
 
 // The chunks of the run, which can't be given up.
 pub spec fn Timeline.chunks_needed(self) -> Int { chunks_in(@slots[@current..@run_end()]) }
+
+spec fn are_apart(slots: [Slot]) -> Bool {
+  every i in 0..slots.size {
+    every j in 0..slots.size {
+      if i != j and slots[j].stored is some(stored) { slots[i].is_apart_from(stored.chain) }
+    }
+  }
+}
 
 spec fn chunks_in(slots: [Slot]) -> Int { slots.sum(slot => slot.chunks()) }
 
@@ -264,7 +268,15 @@ pub fn Timeline.reset(edit self, edit pool: Pool, spans: [Span]) {
   proved require spans.size > 0 and are_consecutive(spans) and @accounts_for(pool, 0)
   claim @accounts_for(pool, 0) and pool.has_same_shape(old pool)
 
-  for edit slot in @slots { slot.give_up(edit pool) }
+  for segment in 0..@slots.size {
+    // The prover only sometimes finds these by itself.
+    invariant @is_held_by(pool) and are_apart(@slots)
+    invariant pool.free_chunks + @chunks_stored() == pool.chunk_count()
+    invariant every done in 0..segment { @slots[done].stored is none }
+
+    @slots[segment].give_up(edit pool)
+  }
+
   self = Timeline.new(spans)
 }
 
