@@ -203,7 +203,11 @@ pub fn Buffer.new(take video: Video, settings: Settings = Settings {}) -> Buffer
 pub fn Buffer.position(self) -> Duration { @timeline.position }
 
 // How long playback could go on without another download.
-pub fn Buffer.buffered(self) -> Duration { @timeline.buffered() }
+pub fn Buffer.buffered(self) -> Duration {
+  claim terminates
+
+  @timeline.buffered()
+}
 
 // The quality that a segment is stored in, or none if no complete copy of it is.
 pub fn Buffer.stored_quality(self, segment: Int) -> Quality? { @timeline.quality(segment) }

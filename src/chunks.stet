@@ -202,6 +202,8 @@ pub fn Pool.append(edit self, edit chain: Chain, bytes: [u8]) {
     invariant rest.is_empty() or offset == contents.size % @chunk_size
     invariant contents.size == chain.size or chain.order.get(index) == chain.current
     invariant @bytes.size == old @bytes.size and spells(@bytes, @chunk_size, chain.order, contents)
+
+    // No other chain's bytes are touched.
     invariant every chunk in 0..@next.size {
       every o in 0..@chunk_size {
         chain.order.has(chunk)

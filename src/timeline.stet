@@ -272,6 +272,8 @@ pub fn Timeline.reset(edit self, edit pool: Pool, spans: [Span]) {
     // The prover only sometimes finds these by itself.
     invariant @is_held_by(pool) and are_apart(@slots)
     invariant pool.free_chunks + @chunks_stored() == pool.chunk_count()
+
+    // So in the end every chunk is free.
     invariant every done in 0..segment { @slots[done].stored is none }
 
     @slots[segment].give_up(edit pool)
