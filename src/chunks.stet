@@ -127,7 +127,11 @@ pub fn Pool.new(chunks: Size, chunk_size: ChunkSize) -> Pool {
   }
 }
 
-pub fn Pool.capacity(self) -> Size { @bytes.size }
+pub fn Pool.capacity(self) -> Size {
+  claim result == @bytes.size and result == @chunk_count() * @chunk_size
+
+  @bytes.size
+}
 
 pub fn Pool.chunks_for(self, size: Size) -> Size { size.ceil_div(@chunk_size) }
 
