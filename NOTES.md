@@ -7,6 +7,8 @@
   they may. So the player can seek, and "each moment once" holds from one seek to the next.
 - **Does every server give a segment's size before its bytes?** This assumes so. A reply with no
   Content-Length has to be collected by the caller first.
+- **Should an upgrade give way at once if the buffer falls below the safety level?** SPEC.md only
+  says that none starts there. One that's running keeps its first 500 ms, like any download.
 
 ## Rules that must always hold
 1. I see every moment of the video once and in order, unless I seek.
@@ -35,11 +37,12 @@
 - Upgrades come before new segments, from the nearest. One has to be expected in half the time until
   its segment plays, and to leave the buffer safe unless the rest of the video is stored.
 - An upgrade is abandoned when it will be late, when its segment begins, or when the buffer is below
-  the safety level with segments still missing.
+  the safety level with segments still missing. In its first 500 ms, only the second counts.
 - With the rest of the video stored, no download for 4 s and the viewer not paused, the poorest
   segment that's at least 4 s ahead is upgraded by one step, to find out the speed.
 - Segments behind the viewer are given up from the earliest, whether they were watched or skipped.
   Then go those beyond a gap, from the furthest.
 - A seek goes to the start of its segment, and cancels a download that's no longer of use there.
+- A stall lasts until the latest time that was given during it, so an earlier one can't shorten it.
 - The wait after a start, a seek or a load isn't a stall, and a new quality there isn't a switch.
 - When the ring of events is full, the oldest is lost and counted. Totals run on across videos.
