@@ -1,4 +1,5 @@
-import ./rig { Rig, video_of }
+import playbuffer { Request }
+import ./rig { Rig, body, usual_size, video_of }
 
 const fast = 9_000_000
 
@@ -14,4 +15,47 @@ test "a video starts even if its best quality always comes with a bad size" {
   }
 
   expect rig.request().quality == 1
+}
+
+type Fault = not_found | cut_short | bad_size | no_size | size_given_twice | too_many_bytes
+
+// Answers a request quickly, but in a way that makes it fail.
+fn Rig.spoil(edit self, request: Request, fault: Fault) {
+  size = usual_size(request)
+  @now += 20ms
+  if fault is :cut_short | :size_given_twice | :too_many_bytes {
+    @buffer.receive_size(request, size)
+    @buffer.receive(request, body(request, size - 1), @now)
+  }
+
+  match fault {
+    :not_found | :cut_short => @buffer.report_failure(request, @now)
+    :bad_size | :size_given_twice => expect @buffer.receive_size(request, 0) fails _
+    :no_size | :too_many_bytes => expect @buffer.receive(request, "ab", @now) fails _
+  }
+}
+
+// `faults` has a row for each segment, with what's wrong with its two better qualities.
+test "broken qualities get a few tries each, and the video plays" (faults: [[Fault?; 2]; 8]) {
+  var rig = Rig.new(faults.size), asked = List<(Int, Int)>()
+  is_viewer_waiting = each(true, false)
+  loop {
+    while rig.order() is some(order) {
+      :fetch(request) = order else continue
+      Request { segment, quality, .. } = request
+      asked.push((segment, quality))
+      expect asked.count(other => other == (segment, quality)) <= 5
+      if quality > 0 and faults[segment][quality - 1] is some(fault) {
+        rig.spoil(request, fault)
+      } else {
+        rig.deliver(request, fast)
+      }
+
+      if is_viewer_waiting { rig.watch(rig.buffer.buffered()) }
+    }
+
+    if rig.play(2s) is none { break }
+  }
+
+  expect rig.buffer.play(2s, rig.now) is :ended
 }
