@@ -30,6 +30,8 @@
   Otherwise, or if no speed is known, it's fetched in the lowest quality.
 - A quality above the lowest isn't used if the memory couldn't hold the safety level and two
   segments of it.
+- A quality above the lowest that has failed five times for a segment isn't asked for again there,
+  until the next `load`. A reply that's refused counts as a failure.
 - When memory is short, a safe buffer waits for room, and a low one takes a quality that fits.
 - A new segment's download is abandoned if it will be late, and a lower quality has fewer bytes than
   it has to go. So the lowest quality is never abandoned for lateness. No download is judged by its

@@ -10,6 +10,7 @@ pub module
 must only panic explicitly
 
 import ./src/chunks { Chain, Pool }
+import ./src/failures { Failures }
 import ./src/policy { Choice, Outlook }
 import ./src/record { Record }
 import ./src/speed { Meter, sample_period }
@@ -95,6 +96,7 @@ pub type Buffer {
   pool: Pool,
   video: Video,
   timeline: Timeline,
+  failures: Failures,
   record: Record,
   meter: Meter = Meter.new(),
   download: Download? = none,
@@ -115,7 +117,7 @@ pub type Buffer {
   }
 
   // What's stored or being downloaded is a segment and a quality of this video.
-  claim @timeline.is_of(@video)
+  claim @timeline.is_of(@video) and @failures.is_of(@video)
   claim every pub method except [load] {
     @video.spans == old @video.spans and @video.bitrates == old @video.bitrates
   }
@@ -196,7 +198,8 @@ pub fn Buffer.new(take video: Video, settings: Settings = Settings {}) -> Buffer
 
   pool = Pool.new(settings.memory / settings.chunk_size, settings.chunk_size)
   record = Record.new(settings.max_events)
-  Buffer { settings, pool, record, timeline: Timeline.new(video.spans), video }
+  failures = Failures.new(video)
+  Buffer { settings, pool, record, failures, timeline: Timeline.new(video.spans), video }
 }
 
 // How much of the video has been handed to the player.
@@ -313,6 +316,7 @@ pub fn Buffer.load(edit self, take video: Video, now: MonotonicTime) {
   @record.note_jump(@position(), now)
   @abandon()
   @timeline.reset(edit @pool, video.spans)
+  @failures = Failures.new(video)
   @video = video
 }
 
@@ -467,8 +471,9 @@ pub fn Buffer.report_failure(edit self, request: Request, now: MonotonicTime) {
 
   if not @is_running(request) { return }
 
-  // Even a quick failure is a sample, or a broken quality would be asked for forever.
+  // Even a quick failure is a sample, since it often means that the signal has gone.
   @meter.finish(0, now)
+  @count_failure()
   @discard_download()
 }
 
@@ -502,6 +507,7 @@ fn Buffer.should_abandon(self, download: Download, now: MonotonicTime) -> Bool {
 fn Buffer.outlook(self, now: MonotonicTime) -> Outlook {
   Outlook {
     video: @video,
+    failures: @failures,
     speed: @meter.speed(),
 
     // Probes cost data, so there's no more than one while the viewer is paused.
@@ -522,8 +528,13 @@ fn Buffer.room(self) -> Int {
 }
 
 fn Buffer.reject(edit self, error: DownloadError) -> DownloadError {
+  @count_failure()
   @abandon()
   error
+}
+
+fn Buffer.count_failure(edit self) {
+  if @download?.request is some(request) { @failures.add(request.segment, request.quality) }
 }
 
 // Drops the running download, if there is one, and has the next order cancel it.

@@ -1,5 +1,6 @@
 // Decides what's worth downloading. Nothing here changes any state.
 
+import ./failures { Failures }
 import ./timeline { Timeline }
 import ./video { Quality, Video }
 
@@ -24,6 +25,7 @@ pub data Choice { segment: Size, quality: Quality }
 // The facts that a decision rests on.
 pub data Outlook {
   video: read Video,
+  failures: read Failures,
   speed: F64,          // In bytes per second.
   is_probe_due: Bool,  // The speed should be measured again.
   position: Duration,
@@ -33,7 +35,7 @@ pub data Outlook {
   full_level: Duration,
   memory: Size,
   room: Int,  // The bytes that a download could have now.
-}
+} where failures.is_of(video)
 
 // What to download next, if anything. Upgrades come first, as they only use time that's spare.
 pub fn Outlook.choose(self, timeline: Timeline) -> Choice? {
@@ -118,7 +120,7 @@ fn Outlook.choose_probe(self, timeline: Timeline) -> Choice? {
   for segment in timeline.first_unopened()..timeline.run_end() {
     quality = (timeline.quality(segment) else continue) + 1
     if quality == @video.bitrates.size or @time_until(segment) < probe_lead { continue }
-    if not @can_hold(segment, quality) or @video.size(segment, quality) > @room { continue }
+    if not @can_use(segment, quality) or @video.size(segment, quality) > @room { continue }
     if best is some(other) and other.quality < quality { continue }
     best = Choice { segment, quality }
   }
@@ -133,7 +135,7 @@ spec fn Outlook.may_probe(self, timeline: Timeline, segment: Size, quality: Qual
     and quality == stored + 1
     and @video.spans[segment].start - @position >= 4s
     and @video.size(segment, quality) <= @room
-    and @can_hold(segment, quality)
+    and @can_use(segment, quality)
 }
 
 // Whether to drop an upgrade that has `missing` bytes to go, because it will be late or because the
@@ -201,11 +203,18 @@ fn blend(low: F64, high: F64, part: Duration, whole: Duration) -> F64 {
   low + (high - low) * min(part, whole).float_seconds() / whole.float_seconds()
 }
 
-// Whether both the connection and the memory could keep up with a quality.
+// Whether a quality can be used, and the connection could keep up with it.
 fn Outlook.can_sustain(self, segment: Size, quality: Quality, share: F64) -> Bool {
   proved require @video.has(segment, quality)
 
-  @bytes_per_second(quality) <= @speed * share and @can_hold(segment, quality)
+  @bytes_per_second(quality) <= @speed * share and @can_use(segment, quality)
+}
+
+// Whether a quality above the lowest is worth asking for, at any speed.
+fn Outlook.can_use(self, segment: Size, quality: Quality) -> Bool {
+  proved require @video.has(segment, quality)
+
+  @can_hold(segment, quality) and not @failures.is_broken(segment, quality)
 }
 
 // Whether the memory could hold a safe amount of a quality, beside a segment that's playing and one

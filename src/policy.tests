@@ -4,10 +4,13 @@ import ./timeline { Source }
 // The qualities take 1,000, 4,000 and 10,000 bytes a second.
 fn sample_video() -> Video { Video.new([8_000, 32_000, 80_000], List.filled(20, 2s)) }
 
+const no_failures = Failures.new(sample_video())
+
 fn outlook(video: Video, speed: F64, buffered: Duration) -> Outlook {
   memory = 1_000_000
   Outlook {
     video,
+    failures: no_failures,
     speed,
     is_probe_due: false,
     position: 0s,

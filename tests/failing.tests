@@ -14,7 +14,40 @@ test "a video starts even if its best quality always comes with a bad size" {
     expect rig.order() == :cancel(request)
   }
 
-  expect rig.request().quality == 1
+  fallback = rig.request()
+  expect fallback.quality == 1
+  rig.deliver(fallback, fast)
+
+  // The next video isn't blamed for it.
+  rig.buffer.load(video_of(1), rig.now)
+  expect rig.request().quality == 2
+}
+
+test "the lowest quality is asked for however often it fails" {
+  var rig = Rig.new(1)
+  for _ in 0..300 { rig.buffer.report_failure(rig.request(), rig.now) }
+  expect rig.request().quality == 0
+}
+
+test "a quality that failed when the signal was lost is fetched once it's back" {
+  var rig = Rig.new(15)
+  rig.fetch(5, fast)
+  rig.spoil(rig.request(), :cut_short)
+  for _ in 0..20 { rig.spoil(rig.request(), :not_found) }
+  while rig.order() is some(:fetch(request)) { rig.deliver(request, fast) }
+  expect rig.stored(15) == "022222222222222"
+}
+
+test "a probe isn't spent on a broken quality" {
+  var rig = Rig.new(10)
+  rig.fetch(10, 16_000)
+  for segment in [9, 9, 9, 9, 9, 8] {
+    rig.watch(1ms)
+    rig.now += 4s
+    probe = rig.request()
+    expect probe.segment == segment
+    rig.spoil(probe, :not_found)
+  }
 }
 
 type Fault = not_found | cut_short | bad_size | no_size | size_given_twice | too_many_bytes
