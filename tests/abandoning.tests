@@ -58,3 +58,13 @@ test "a download isn't judged in its first 500 ms, however late it looks" {
   rig.now += 1us
   expect rig.order() == :cancel(request)
 }
+
+test "with 28 s buffered, a reply that takes 600 ms to begin is waited for" {
+  var rig = Rig.new(30)
+  rig.fetch(15, 900_000)
+  rig.now += 4s
+  rig.watch(2s)
+  request = rig.request()
+  expect request.quality == 2
+  expect rig.trickle(request, 0, 600ms) is none
+}
