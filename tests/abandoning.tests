@@ -68,3 +68,22 @@ test "with 28 s buffered, a reply that takes 600 ms to begin is waited for" {
   expect request.quality == 2
   expect rig.trickle(request, 0, 600ms) is none
 }
+
+// The viewer watches some of what's buffered, the connection rests, and then a reply is slow.
+data Turn { watched: u8, rest: u8, delay: u8 }
+
+test "no download is abandoned for a delay that it has ample time for" (turns: List<Turn>) {
+  // These lead to new segments, upgrades and probes.
+  (segments, speed) = each((60, 900_000), (60, 16_000), (15, 16_000))
+  var rig = Rig.new(segments)
+  rig.fetch(15, speed)
+  for turn in turns {
+    rig.watch(min(Int(turn.watched) * 20ms, rig.buffer.buffered()))
+    rig.now += Int(turn.rest) * 40ms
+    :fetch(request) = (rig.order() else continue) else panic("expected a fetch")
+    time_left = request.segment * 2s - rig.buffer.position()
+    delay = min(time_left / 4, 3s) * Int(turn.delay) / 256
+    expect rig.trickle(request, 0, delay) is none
+    rig.deliver(request, 900_000)
+  }
+}
