@@ -34,8 +34,9 @@
   until the next `load`. A reply that's refused counts as a failure.
 - When memory is short, a safe buffer waits for room, and a low one takes a quality that fits.
 - A new segment's download is abandoned if it will be late, and a lower quality has fewer bytes than
-  it has to go. So the lowest quality is never abandoned for lateness. No download is judged by its
-  speed in its first 500 ms.
+  it has to go. So the lowest quality is never abandoned for lateness.
+- No download is called late until it has run for a quarter of the time that's left before its
+  segment plays. That wait is at least 500 ms, and at most 3 s.
 - Upgrades come before new segments, from the nearest. One has to be expected in half the time until
   its segment plays, and to leave the buffer safe unless the rest of the video is stored.
 - An upgrade is abandoned when it will be late, when its segment begins, or when the buffer is below

@@ -353,6 +353,15 @@ pub fn Buffer.next_order(edit self, now: MonotonicTime) -> Order? {
     }
   }
 
+  // Nor is one dropped for a delay that it has ample time for, unless it's an unsafe upgrade.
+  claim if old @download is some(running) {
+    if now - running.started < 3s
+        and now - running.started < (@video.spans[running.request.segment].start - @position()) / 4
+        and (not running.request.is_upgrade or @buffered() >= @settings.safety_level) {
+      result is none and @is_running(running.request)
+    }
+  }
+
   if @download is not none { @meter.count(0, now) }
   if @download is some(download) and @should_abandon(download, now) { @abandon() }
   if @to_cancel.take() is some(request) { return :cancel(request) }
@@ -490,7 +499,8 @@ fn Buffer.should_abandon(self, download: Download, now: MonotonicTime) -> Bool {
   Request { segment, quality, is_upgrade, .. } = download.request
 
   // A download isn't judged until its own speed has been measured.
-  if now - download.started < sample_period { return false }
+  age = now - download.started
+  if age < sample_period { return false }
   missing = if download.chain is some(chain) {
     chain.missing()
   } else {
@@ -498,10 +508,10 @@ fn Buffer.should_abandon(self, download: Download, now: MonotonicTime) -> Bool {
   }
 
   if is_upgrade {
-    return @outlook(now).should_abandon_upgrade(segment, missing)
+    return @outlook(now).should_abandon_upgrade(segment, missing, age)
   }
 
-  @outlook(now).should_abandon_fill(segment, quality, @timeline.quality(segment - 1), missing)
+  @outlook(now).should_abandon_fill(segment, quality, @timeline.quality(segment - 1), missing, age)
 }
 
 fn Buffer.outlook(self, now: MonotonicTime) -> Outlook {

@@ -20,6 +20,11 @@ const upgrade_margin = 2
 // A probe's speed is unknown, so it's only tried on a segment that's at least this far ahead.
 const probe_lead = 4s
 
+// A reply can be slow to begin on a fast connection, and until it does, the speed may read as 0. So
+// a download isn't called late until it has run for a part of the time until its segment plays.
+const patience_divisor = 4
+const max_patience = 3s
+
 pub data Choice { segment: Size, quality: Quality }
 
 // The facts that a decision rests on.
@@ -139,11 +144,12 @@ spec fn Outlook.may_probe(self, timeline: Timeline, segment: Size, quality: Qual
 }
 
 // Whether to drop an upgrade that has `missing` bytes to go, because it will be late or because the
-// connection is needed to keep playback going.
-pub fn Outlook.should_abandon_upgrade(self, segment: Size, missing: Int) -> Bool {
+// connection is needed to keep playback going. `age` is how long it has run.
+pub fn Outlook.should_abandon_upgrade(self, segment: Size, missing: Int, age: Duration) -> Bool {
   proved require segment < @video.spans.size
 
-  not @can_fetch(missing, @time_until(segment)) or not (@is_safe() or @has_whole_rest)
+  if not (@is_safe() or @has_whole_rest) { return true }
+  age >= @patience(segment) and not @can_fetch(missing, @time_until(segment))
 }
 
 // The quality for the next missing segment, or none if it's better to wait for room. `previous` is
@@ -175,12 +181,19 @@ pub fn Outlook.should_abandon_fill(
   quality: Quality,
   previous: Quality?,
   missing: Int,
+  age: Duration,
 ) -> Bool {
   proved require segment < @video.spans.size
 
-  if @is_in_time(missing) { return false }
+  if age < @patience(segment) or @is_in_time(missing) { return false }
   instead = @fill_quality(segment, previous) else return false
   instead < quality and @video.size(segment, instead) < missing
+}
+
+fn Outlook.patience(self, segment: Size) -> Duration {
+  proved require segment < @video.spans.size
+
+  min(@time_until(segment) / patience_divisor, max_patience)
 }
 
 fn Outlook.is_safe(self) -> Bool { @buffered >= @safety_level }

@@ -72,8 +72,8 @@ test "a segment may take all of the memory, or all of the room, but no more" {
 
 test "a late download isn't dropped for the same quality" {
   video = sample_video()
-  expect not outlook(video, 5_000.0, 8s).should_abandon_fill(5, 1, none, 50_000)
-  expect outlook(video, 5_000.0, 8s).should_abandon_fill(5, 2, none, 50_000)
+  expect not outlook(video, 5_000.0, 8s).should_abandon_fill(5, 1, none, 50_000, 3s)
+  expect outlook(video, 5_000.0, 8s).should_abandon_fill(5, 2, none, 50_000, 3s)
 }
 
 test "a segment that's too large to arrive in time is fetched in a lower quality" {
@@ -118,12 +118,21 @@ test "an upgrade needs twice the time that it should take, and has to leave the 
 
 test "an upgrade gives way when it will be late, or when the buffer is no longer safe" {
   video = sample_video()
-  expect not outlook(video, 1_000.0, 8s).should_abandon_upgrade(3, 6_000)
-  expect outlook(video, 1_000.0, 8s).should_abandon_upgrade(3, 6_001)
+  expect not outlook(video, 1_000.0, 8s).should_abandon_upgrade(3, 6_000, 3s)
+  expect outlook(video, 1_000.0, 8s).should_abandon_upgrade(3, 6_001, 3s)
 
   low = outlook(video, 1_000.0, 7.9s)
-  expect low.should_abandon_upgrade(3, 1)
-  expect not Outlook { ..low, has_whole_rest: true }.should_abandon_upgrade(3, 1)
+  expect low.should_abandon_upgrade(3, 1, each(500ms, 3s))
+  expect not Outlook { ..low, has_whole_rest: true }.should_abandon_upgrade(3, 1, 3s)
+}
+
+test "a download isn't called late in a quarter of the time that it has, or at most 3 s" {
+  video = sample_video()
+  (segment, patience) = each((2, 1s), (5, 2.5s), (6, 3s), (15, 3s))
+  age = patience - each(0s, 1us)
+  silent = outlook(video, 0.0, 30s)
+  expect silent.should_abandon_upgrade(segment, 9_000, age) == (age == patience)
+  expect silent.should_abandon_fill(segment, 2, none, 9_000, age) == (age == patience)
 }
 
 // Has its first segments stored in these qualities.

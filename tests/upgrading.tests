@@ -94,7 +94,7 @@ test "a probe on a dead connection is dropped, and isn't repeated while the view
   rig.watch(1s)
   rig.now += 4s
   probe = rig.request()
-  expect rig.trickle(probe, 0, 400ms) is none
+  expect rig.trickle(probe, 0, 2.9s) is none
   expect rig.trickle(probe, 0, 100ms) == :cancel(probe)
   rig.now += 1h
   expect rig.order() is none
