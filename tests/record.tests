@@ -72,3 +72,15 @@ test "a stall doesn't shrink when a call's time is earlier than the one before" 
   rig.watch(1s)
   expect rig.changes().last() == (2s, :resumed(3s)) and rig.buffer.totals().stalled_for == 3s
 }
+
+test "a viewer who pauses during a stall is only stalled until the segment arrives" {
+  var rig = Rig.new(3)
+  rig.fetch(1, 16_000)
+  rig.watch(2s)
+  expect rig.play(1s) is none
+  rig.fetch(2, 16_000)
+  rig.now += 10m
+  rig.watch(1s)
+  expect rig.buffer.totals().stalled_for == 1s
+  expect rig.changes().last() == (2s, :resumed(1s))
+}
