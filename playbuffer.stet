@@ -168,6 +168,14 @@ pub type Buffer {
   // No total ever goes down, even if the caller's clock does.
   claim every pub method { @totals().is_at_least((old self).totals()) }
 
+  // No stall or stalled time is recorded while there's something to watch.
+  claim every pub method {
+    if (old self).buffered() > 0s {
+      @totals().stalls == (old self).totals().stalls
+        and @totals().stalled_for == (old self).totals().stalled_for
+    }
+  }
+
   // The three exceptions have their own claims about what's stored, or start another video.
   claim every pub method except [receive_size, receive, load] {
     every segment: Int { @timeline.source(segment) == (old @timeline).source(segment) }

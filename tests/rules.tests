@@ -41,7 +41,7 @@ type World {
   position: Duration = 0s,
   shown_quality: Int? = none,
   slices: List<Slice> = [],
-  waits: List<MonotonicTime> = [],  // When the player has asked in vain, since its last slice.
+  waits: List<MonotonicTime> = [],  // The times given since the player first asked in vain.
   past_stalls: Duration = 0s,
   events: List<Event> = [],  // Those that haven't been read.
   events_lost: Int = 0,
@@ -119,6 +119,7 @@ fn World.take_step(edit self, step: Step) {
     :seek(pick) => {
       target = @bounds[@copies.size] * Int(pick) / 255
       @buffer.seek(target, @now)
+      @extend_wait()
       @jump(@bounds[@segment_at(target)])
       if @transfer is some(transfer) {
         if not @segment_at(@position) <= transfer.request.segment <= @first_gap() {
@@ -133,6 +134,7 @@ fn World.take_step(edit self, step: Step) {
     :load(pick) => {
       lengths = durations(pick)
       @buffer.load(Video.new(bitrates, lengths), @now)
+      @extend_wait()
       (@bounds, @copies) = (bounds_of(lengths), no_copies(lengths.size))
       @jump(0s)
       @is_transfer_dead = @transfer is not none
@@ -163,13 +165,21 @@ fn World.jump(edit self, position: Duration) {
 
 fn World.is_stalled(self) -> Bool { @shown_quality is not none and not @waits.is_empty() }
 
-// A stall lasts until the latest time that was given during it.
+// A wait only goes on while there's nothing to watch.
+fn World.extend_wait(edit self) {
+  if not @waits.is_empty() and @buffered() == 0s { @waits.push(@now) }
+}
+
+// A wait lasts until the latest time that was given during it.
+fn World.wait_length(self) -> Duration {
+  if @waits.max() is some(latest) { latest - @waits[0] } else { 0s }
+}
+
 fn World.stall_length(self) -> Duration {
-  if @is_stalled() { (@waits.max() else @now) - @waits[0] } else { 0s }
+  if @is_stalled() { @wait_length() } else { 0s }
 }
 
 fn World.end_stall(edit self, is_resumed: Bool) {
-  @waits.push(@now)
   length = @stall_length()
   @past_stalls += length
   @add_event(if is_resumed { :resumed(length) } else { :left_stall(length) })
@@ -275,6 +285,7 @@ fn World.send(edit self, most: Int) {
   @transfer = Transfer { request, bytes, sent: end }
   if end < bytes.size or @is_transfer_dead { return }
 
+  @extend_wait()
   if @copies[request.segment] is not none { @upgrades += 1 }
   @copies[request.segment] = Copy { request_id: request.id, quality: request.quality, bytes }
   @end_transfer()
@@ -308,10 +319,7 @@ fn World.play(edit self, limit: Duration) {
   @check_bytes(slice)
   @slices.push(slice)
 
-  if @shown_quality is none {
-    @add_event(:started(max(@now - (@waits.first() else @now), 0s)))
-  }
-
+  if @shown_quality is none { @add_event(:started(@wait_length())) }
   if @is_stalled() { @end_stall(is_resumed: true) }
   if @shown_quality is some(before) and before != slice.quality {
     @switches += 1
