@@ -46,6 +46,7 @@
 - Segments behind the viewer are given up from the earliest, whether they were watched or skipped.
   Then go those beyond a gap, from the furthest.
 - A seek goes to the start of its segment, and cancels a download that's no longer of use there.
-- A stall lasts until the latest time that was given during it, so an earlier one can't shorten it.
+- A stall, or the wait for a first picture, lasts until the viewer's segment is complete or they go
+  elsewhere. A pause only counts while that segment is missing. An earlier time can't shorten it.
 - The wait after a start, a seek or a load isn't a stall, and a new quality there isn't a switch.
 - When the ring of events is full, the oldest is lost and counted. Totals run on across videos.

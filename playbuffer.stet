@@ -311,6 +311,7 @@ pub fn Buffer.seek(edit self, target: Duration, now: MonotonicTime) fails Outsid
   }
 
   if not 0s <= target <= @video.duration() { fail OutsideVideo {} }
+  @count_wait(now)
   @record.note_jump(@position(), now)
   @timeline.seek(target)
   if @download is some(download) and not @is_useful(download.request) { @abandon() }
@@ -321,6 +322,7 @@ pub fn Buffer.load(edit self, take video: Video, now: MonotonicTime) {
   claim terminates
   claim @is_at_start_of(video)
 
+  @count_wait(now)
   @record.note_jump(@position(), now)
   @abandon()
   @timeline.reset(edit @pool, video.spans)
@@ -473,6 +475,7 @@ pub fn Buffer.receive(edit self, request: Request, bytes: [u8], now: MonotonicTi
   if chain.missing() > 0 { return @meter.count(bytes.size, now) }
 
   @meter.finish(bytes.size, now)
+  @count_wait(now)
   if take_chain(edit @download) is some(whole) {
     source = Source { request_id: request.id, quality: request.quality }
     @timeline.store(edit @pool, request.segment, source, whole)
@@ -495,6 +498,12 @@ pub fn Buffer.report_failure(edit self, request: Request, now: MonotonicTime) {
 }
 
 fn Buffer.is_running(self, request: Request) -> Bool { @download?.request == request }
+
+// Call this before anything that may end the viewer's wait. Once their segment is stored, any
+// further time until `play` is a pause.
+fn Buffer.count_wait(edit self, now: MonotonicTime) {
+  if @buffered() == 0s { @record.extend_wait(now) }
+}
 
 // Whether a download would extend the run, or replace a part of it that hasn't begun.
 fn Buffer.is_useful(self, request: Request) -> Bool {

@@ -2,8 +2,9 @@
 
 import ./video { Quality }
 
-// Each Duration is how long the viewer waited. The wait for the first picture of a video, or after
-// a seek, isn't a stall. `left_stall` means that they gave up, and went to another place or video.
+// Each Duration is how long the viewer waited for their segment. The wait for the first picture of
+// a video, or after a seek, isn't a stall. `left_stall` means that they gave up, and went to
+// another place or video.
 pub type Change =
   | started(Duration)
   | stalled
@@ -33,10 +34,16 @@ pub spec fn Totals.is_at_least(self, before: Totals) -> Bool {
     and @events_lost >= before.events_lost
 }
 
-// `starting` has the time that the player first asked for a slice, if it has.
-type Phase = starting(MonotonicTime?) | playing(Quality) | stalled(Stall)
+// `starting` has a wait once the player has asked for a slice.
+type Phase = starting(Wait?) | playing(Quality) | stalled(Stall)
 
-data Stall { quality: Quality, since: MonotonicTime, counted: Duration = 0s }
+data Stall { quality: Quality, wait: Wait }
+
+data Wait { since: MonotonicTime, length: Duration = 0s }
+
+fn Wait.extended_to(self, now: MonotonicTime) -> Wait {
+  Wait { ..self, length: max(now - @since, @length) }
+}
 
 pub type Record {
   pub readonly totals: Totals = Totals {},
@@ -63,27 +70,39 @@ pub fn Record.next_event(edit self) -> Event? {
 // The player asked for a slice, and there was none.
 pub fn Record.note_wait(edit self, position: Duration, now: MonotonicTime) {
   match @phase {
-    :starting(since) => @phase = :starting(since else now)
+    :starting(none) => @phase = :starting(Wait { since: now })
     :playing(quality) => {
-      @phase = :stalled(Stall { quality, since: now })
+      @phase = :stalled(Stall { quality, wait: Wait { since: now } })
       @totals.stalls += 1
       @add(now, position, :stalled)
     }
-    :stalled(stall) => @phase = :stalled(@count_stall(stall, now))
+    :starting(some(_)) | :stalled(_) => @extend_wait(now)
+  }
+}
+
+// The viewer's segment has been missing until now, so any wait for it has lasted that long.
+pub fn Record.extend_wait(edit self, now: MonotonicTime) {
+  match @phase {
+    :starting(wait) => @phase = :starting(wait?.extended_to(now))
+    :playing(_) => {}
+    :stalled(stall) => {
+      wait = stall.wait.extended_to(now)
+      @totals.stalled_for += wait.length - stall.wait.length
+      @phase = :stalled(Stall { ..stall, wait })
+    }
   }
 }
 
 // The player was given a slice that starts at `position`.
 pub fn Record.note_slice(edit self, position: Duration, quality: Quality, now: MonotonicTime) {
   before = match @phase {
-    :starting(since) => {
-      @add(now, position, :started(max(now - (since else now), 0s)))
+    :starting(wait) => {
+      @add(now, position, :started(wait?.length else 0s))
       quality
     }
     :playing(shown) => shown
     :stalled(stall) => {
-      length = @count_stall(stall, now).counted
-      @add(now, position, :resumed(length))
+      @add(now, position, :resumed(stall.wait.length))
       stall.quality
     }
   }
@@ -98,24 +117,13 @@ pub fn Record.note_slice(edit self, position: Duration, quality: Quality, now: M
 
 // The viewer has jumped elsewhere, which ends any stall. What they see next is a new start.
 pub fn Record.note_jump(edit self, position: Duration, now: MonotonicTime) {
-  if @phase is :stalled(stall) {
-    length = @count_stall(stall, now).counted
-    @add(now, position, :left_stall(length))
-  }
-
+  if @phase is :stalled(stall) { @add(now, position, :left_stall(stall.wait.length)) }
   @phase = :starting(none)
 }
 
 pub fn Record.note_upgrade(edit self) { @totals.upgrades += 1 }
 
 pub fn Record.note_abandoned(edit self) { @totals.abandoned += 1 }
-
-// Brings the total up to date with a stall's length so far.
-fn Record.count_stall(edit self, stall: Stall, now: MonotonicTime) -> Stall {
-  length = max(now - stall.since, stall.counted)
-  @totals.stalled_for += length - stall.counted
-  Stall { ..stall, counted: length }
-}
 
 fn Record.add(edit self, time: MonotonicTime, position: Duration, change: Change) {
   if @unread == @events.size {
