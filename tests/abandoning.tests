@@ -87,3 +87,13 @@ test "no download is abandoned for a delay that it has ample time for" (turns: L
     rig.deliver(request, 900_000)
   }
 }
+
+test "a late download is abandoned even if it's larger than a better quality's estimate" {
+  var rig = Rig.new(9)
+  rig.fetch(1, 300_000)
+  rig.watch(2s)
+  request = rig.request()
+  expect request.quality == 1
+  rig.buffer.receive_size(request, 400_000)
+  expect rig.trickle(request, 400_000, 500ms) == :cancel(request)
+}
