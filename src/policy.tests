@@ -76,6 +76,23 @@ test "a late download isn't dropped for the same quality" {
   expect outlook(video, 5_000.0, 8s).should_abandon_fill(5, 2, none, 50_000, 3s)
 }
 
+test "a late download gives way to a smaller one" (sizes: [u8; 3]) {
+  var video = sample_video()
+  for quality, size in sizes { video.set_size(5, quality, Int(size) * 2_000 + 1) }
+  speed = each(0, 6_000, 11_000, 50_000)
+  buffered = each(0s, 2s, 9s, 28s)
+  running = each(1, 2)
+  missing = video.size(5, running).ceil_div(each(1, 2))
+  is_late = missing * 1s > speed * max(buffered, 500ms)
+  facts = outlook(video, F64(speed), buffered)
+  previous: Quality? = each(none, some(0), some(2))
+  if facts.should_abandon_fill(5, running, previous, missing, 3s) {
+    expect is_late and video.size(5, try facts.fill_quality(5, previous)) < missing
+  } else {
+    expect not is_late or missing <= video.size(5, 0)
+  }
+}
+
 test "a segment that's too large to arrive in time is fetched in a lower quality" {
   var video = sample_video()
   video.set_size(5, 2, 200_001)
