@@ -33,8 +33,8 @@
 - A quality above the lowest that has failed five times for a segment isn't asked for again there,
   until the next `load`. A reply that's refused counts as a failure.
 - When memory is short, a safe buffer waits for room, and a low one takes a quality that fits.
-- A new segment's download is abandoned if it will be late, and a lower quality has fewer bytes than
-  it has to go. So the lowest quality is never abandoned for lateness.
+- A new segment's download is abandoned if it will be late, and the quality that would be fetched
+  instead has fewer bytes than it has to go. The lowest quality is never abandoned for lateness.
 - No download is called late until it has run for a quarter of the time that's left before its
   segment plays. That wait is at least 500 ms, and at most 3 s.
 - Upgrades come before new segments, from the nearest. One has to be expected in half the time until

@@ -174,7 +174,8 @@ fn Outlook.fill_quality(self, segment: Size, previous: Quality?) -> Quality? {
 }
 
 // Whether to drop the download of the next missing segment, which has `missing` bytes to go. Being
-// late isn't enough: a lower quality has to be able to arrive sooner.
+// late isn't enough: the quality that would be fetched instead has to be able to arrive sooner.
+// Sizes vary, so that may even be a better one.
 pub fn Outlook.should_abandon_fill(
   self,
   segment: Size,
@@ -185,9 +186,11 @@ pub fn Outlook.should_abandon_fill(
 ) -> Bool {
   proved require segment < @video.spans.size
 
-  if age < @patience(segment) or @is_in_time(missing) { return false }
-  instead = @fill_quality(segment, previous) else return false
-  instead < quality and @video.size(segment, instead) < missing
+  if quality == 0 or age < @patience(segment) or @is_in_time(missing) { return false }
+
+  // While a better quality waits for room, the lowest is still there to fall back on.
+  instead = @fill_quality(segment, previous) else 0
+  @video.size(segment, instead) < missing
 }
 
 fn Outlook.patience(self, segment: Size) -> Duration {

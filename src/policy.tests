@@ -70,10 +70,18 @@ test "a segment may take all of the memory, or all of the room, but no more" {
   expect outlook(video, 1e9, 10s).upgrade_quality(5, 0) == 1
 }
 
-test "a late download isn't dropped for the same quality" {
+test "a late download isn't dropped for the same quality, and the lowest never is" {
   video = sample_video()
-  expect not outlook(video, 5_000.0, 8s).should_abandon_fill(5, 1, none, 50_000, 3s)
+  expect not outlook(video, 0.0, 8s).should_abandon_fill(5, 0, none, 2_000, 3s)
+  expect not outlook(video, 5_000.0, 8s).should_abandon_fill(5, 0, none, 50_000, 3s)
   expect outlook(video, 5_000.0, 8s).should_abandon_fill(5, 2, none, 50_000, 3s)
+}
+
+test "a late download is dropped even if the next choice has to wait for room" {
+  var video = sample_video()
+  video.set_size(5, 2, 50_000)
+  short = Outlook { ..outlook(video, 5_000.0, 8s), room: 7_999 }
+  expect short.fill_quality(5, none) is none and short.should_abandon_fill(5, 2, none, 50_000, 3s)
 }
 
 test "a late download gives way to a smaller one" (sizes: [u8; 3]) {
