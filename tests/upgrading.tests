@@ -23,6 +23,15 @@ test "poor segments ahead of the viewer are replaced when the connection improve
   expect rig.stored(15) == "002222222222222"
 }
 
+test "a segment with no time for the best quality is upgraded to one that there's time for" {
+  (speed, expected) = each((90_000, "011111"), (150_000, "012222"))
+  var rig = Rig.new(30)
+  rig.fetch(6, slow)
+  rig.now += 4s
+  while rig.order() is some(:fetch(request)) { rig.deliver(request, speed) }
+  expect rig.stored(6) == expected
+}
+
 test "no upgrade starts below the safety level, even with nothing else to fetch" {
   safety_level = each(20s, 20.001s)
   var rig = Rig.new(10, Settings { ..roomy, safety_level })
