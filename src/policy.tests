@@ -141,6 +141,18 @@ test "an upgrade needs twice the time that it should take, and has to leave the 
   expect Outlook { ..near_safety, has_whole_rest: true }.upgrade_quality(3, 0) == 2
 }
 
+test "with a deep buffer, a faster connection never makes an upgrade poorer" (sizes: [u8; 2]) {
+  var video = sample_video()
+  segment = each(1, 2, 5)
+  for at, size in sizes { video.set_size(segment, at + 1, (Int(size) + 1) * 2_000) }
+  facts = Outlook { ..outlook(video, 0.0, 20s), has_whole_rest: each(true, false) }
+  qualities = List.filled_by(
+    50,
+    step => Outlook { ..facts, speed: F64(step * 1_000) }.upgrade_quality(segment, 0) else 0,
+  )
+  expect qualities.is_sorted()
+}
+
 test "an upgrade gives way when it will be late, or when the buffer is no longer safe" {
   video = sample_video()
   expect not outlook(video, 1_000.0, 8s).should_abandon_upgrade(3, 6_000, 3s)
