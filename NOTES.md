@@ -37,8 +37,9 @@
   instead has fewer bytes than it has to go. The lowest quality is never abandoned for lateness.
 - No download is called late until it has run for a quarter of the time that's left before its
   segment plays. That wait is at least 500 ms, and at most 3 s.
-- Upgrades come before new segments, from the nearest. One has to be expected in half the time until
-  its segment plays, and to leave the buffer safe unless the rest of the video is stored.
+- Upgrades come before new segments, from the nearest. One takes the best quality that's expected in
+  half the time until its segment plays. It waits until that has room, and would leave the buffer
+  safe unless the rest of the video is stored.
 - An upgrade is abandoned when it will be late, when its segment begins, or when the buffer is below
   the safety level with segments still missing. In its first 500 ms, only the second counts.
 - With the rest of the video stored, no download for 4 s and the viewer not paused, the poorest

@@ -87,17 +87,18 @@ fn Outlook.choose_upgrade(self, timeline: Timeline) -> Choice? {
   none
 }
 
-// The best quality that the connection can sustain, if it beats the stored one and there's time and
-// room for it. Settling for less could mean paying for the segment a third time.
+// The best quality that beats the stored one, and that the connection can sustain and deliver in
+// time. If that needs more buffer or room, it waits for them, since settling for less could mean
+// paying for the segment a third time.
 fn Outlook.upgrade_quality(self, segment: Size, stored: Quality) -> Quality? {
   proved require segment < @video.spans.size
 
   for quality in reverse stored + 1..@video.bitrates.size {
     if not @can_sustain(segment, quality, steady_share) { continue }
     size = @video.size(segment, quality)
-    has_time = @can_fetch(size, @time_until(segment) / upgrade_margin)
-      and (@has_whole_rest or @can_fetch(size, @buffered - @safety_level))
-    return if has_time and size <= @room { quality } else { none }
+    if not @can_fetch(size, @time_until(segment) / upgrade_margin) { continue }
+    stays_safe = @has_whole_rest or @can_fetch(size, @buffered - @safety_level)
+    return if stays_safe and size <= @room { quality } else { none }
   }
 
   none

@@ -133,7 +133,8 @@ test "an upgrade goes straight to the best quality that the connection can susta
 test "an upgrade needs twice the time that it should take, and has to leave the buffer safe" {
   video = sample_video()
   expect outlook(video, 20_000.0, 20s).upgrade_quality(1, 0) == 2
-  expect outlook(video, 19_999.0, 20s).upgrade_quality(1, 0) is none
+  expect outlook(video, 19_999.0, 20s).upgrade_quality(1, 0) == 1
+  expect outlook(video, 7_999.0, 20s).upgrade_quality(1, 0) is none
 
   expect outlook(video, 20_000.0, 9s).upgrade_quality(3, 0) == 2
   near_safety = outlook(video, 20_000.0, 8.9s)
