@@ -165,6 +165,12 @@ pub type Buffer {
   // A cancel comes before the next fetch, so it can't be overwritten by another.
   claim @download is none or @to_cancel is none
 
+  // A download that the buffer drops is always canceled. `next_order` and `receive` say so
+  // themselves, and `report_failure` is told of one that has already ended.
+  claim every pub method except [next_order, receive, report_failure] {
+    @unfinished_request() == (old self).unfinished_request()
+  }
+
   // No total ever goes down, even if the caller's clock does.
   claim every pub method { @totals().is_at_least((old self).totals()) }
 
@@ -189,6 +195,9 @@ pub spec fn Buffer.is_at_start_of(self, video: Video) -> Bool {
     and every segment: Int { @stored_quality(segment) is none }
 }
 
+// The download that the caller has been told to fetch, and hasn't ended or been told to cancel.
+pub spec fn Buffer.unfinished_request(self) -> Request? { @download?.request else @to_cancel }
+
 // What has been accepted for the request with this id.
 pub spec fn Buffer.reply(self, id: Int) -> Reply { @replies.get(id) else Reply {} }
 
@@ -211,17 +220,27 @@ pub fn Buffer.new(take video: Video, settings: Settings = Settings {}) -> Buffer
 }
 
 // How much of the video has been handed to the player.
-pub fn Buffer.position(self) -> Duration { @timeline.position }
+pub fn Buffer.position(self) -> Duration {
+  // Other claims use this reader and the next two, and wouldn't notice a slip in one of them.
+  claim result == @timeline.position
+
+  @timeline.position
+}
 
 // How long playback could go on without another download.
 pub fn Buffer.buffered(self) -> Duration {
   claim terminates
+  claim result == @timeline.buffered()
 
   @timeline.buffered()
 }
 
 // The quality that a segment is stored in, or none if no complete copy of it is.
-pub fn Buffer.stored_quality(self, segment: Int) -> Quality? { @timeline.quality(segment) }
+pub fn Buffer.stored_quality(self, segment: Int) -> Quality? {
+  claim result == @timeline.source(segment)?.quality
+
+  @timeline.quality(segment)
+}
 
 pub fn Buffer.totals(self) -> Totals { @record.totals }
 
@@ -266,6 +285,12 @@ pub fn Buffer.play(edit self, limit: Duration, now: MonotonicTime) -> Playback {
   claim if result is :show(slice) {
     slice.end == min(slice.start + limit, @video.spans[slice.segment].end)
       and slice.opens_segment == (slice.start == @video.spans[slice.segment].start)
+  }
+
+  // It only drops a download that would replace the segment that it shows.
+  claim if old @download is some(running) {
+    (@download?.request != running.request)
+      == (result is :show(slice) and slice.segment == running.request.segment)
   }
 
   if @timeline.is_at_end() { return :ended }
@@ -348,6 +373,14 @@ pub fn Buffer.next_order(edit self, now: MonotonicTime) -> Order? {
   // No two requests have the same id, so a late reply or an old slice can't pass for a new one.
   claim if result is some(:fetch(asked)) {
     old @requests_made < asked.id <= @requests_made and @download?.request == asked
+  }
+
+  // So that only one download runs at a time, the last has ended or been canceled before a fetch.
+  claim match result {
+    some(:fetch(_)) => (old self).unfinished_request() is none
+    some(:cancel(dropped)) =>
+      (old self).unfinished_request() == dropped and @unfinished_request() is none
+    none => @download?.request == (old self).unfinished_request() and @to_cancel is none
   }
 
   // A viewer with nothing to watch is never left without a download.
@@ -453,6 +486,9 @@ pub fn Buffer.receive(edit self, request: Request, bytes: [u8], now: MonotonicTi
       }
   }
 
+  // Short of its last byte, a download either goes on or will be canceled.
+  claim @unfinished_request() == if completes { none } else { (old self).unfinished_request() }
+
   // The bytes are added to their own request's reply, unless it has ended or they don't fit it.
   claim fails == (was_running and (reply.size == 0 or reply.bytes.size + bytes.size > reply.size))
   claim every id: Int {
@@ -488,6 +524,13 @@ pub fn Buffer.receive(edit self, request: Request, bytes: [u8], now: MonotonicTi
 pub fn Buffer.report_failure(edit self, request: Request, now: MonotonicTime) {
   claim never allocates
   claim terminates
+
+  // It ends that download, so that another can be ordered, and no other.
+  claim if (old @download)?.request == request {
+    @unfinished_request() is none
+  } else {
+    identical(self, old self)
+  }
 
   if not @is_running(request) { return }
 

@@ -62,6 +62,8 @@ pub fn Timeline.is_at_end(self) -> Bool { @current == @slots.size }
 
 // Whether the viewer is partway through the current segment.
 pub fn Timeline.is_mid_segment(self) -> Bool {
+  claim result == (@current < @slots.size and @position != @span(@current).start)
+
   not @is_at_end() and @position > @slots[@current].span.start
 }
 
