@@ -1,7 +1,7 @@
 import playbuffer { Settings }
 import sim
 import tasks
-import ./rig { Rig, body, roomy }
+import ./rig { Rig, body, roomy, video_of }
 
 test "the defaults are those in the README" {
   expect Settings {} == Settings {
@@ -41,4 +41,29 @@ test "settings that make no sense are refused" {
     each((0, 8s, 1), (roomy.memory + 1, 8s, 1), (1, -1us, 1), (1, roomy.full_level, 1), (1, 8s, 0))
   sim.allow_panics(1)
   expect tasks.isolated(() => settings_of(chunk_size, safety_level, max_events)) fails _
+}
+
+type Misuse = play(Duration) | size((Size, Size)) | set_size((Size, Size, Size))
+
+fn commit(misuse: Misuse) {
+  var rig = Rig.new(2), video = video_of(2)
+  match misuse {
+    :play(limit) => _ = rig.play(limit)
+    :size((segment, quality)) => _ = video.size(segment, quality)
+    :set_size((segment, quality, size)) => video.set_size(segment, quality, size)
+  }
+}
+
+test "a call that isn't valid panics, and doesn't reach another segment's size" {
+  misuse = each(
+    Misuse.play(0s),
+    :play(-1us),
+    :size((2, 0)),
+    :size((0, 3)),
+    :set_size((2, 0, 1)),
+    :set_size((0, 3, 1)),
+    :set_size((0, 0, 0)),
+  )
+  sim.allow_panics(1)
+  expect tasks.isolated(() => commit(misuse)) fails tasks.StopReport(_)
 }

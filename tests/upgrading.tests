@@ -74,6 +74,21 @@ test "an upgrade that will be late is abandoned, and nothing is lost" {
   expect rig.stored(30) == before
 }
 
+test "an upgrade gives way after its first 500 ms if the buffer is no longer safe" {
+  var rig = Rig.new(30, Settings { ..roomy, safety_level: 13s })
+  rig.fetch(6, slow)
+  rig.now += 4s
+  rig.fetch(1, fast)
+  upgrade = rig.request()
+  expect upgrade.is_upgrade and rig.buffer.buffered() == 14s
+  rig.buffer.receive_size(upgrade, 9_000)
+  rig.buffer.receive(upgrade, body(upgrade, 8_999), rig.now)
+
+  rig.watch(1.001s)
+  expect rig.trickle(upgrade, 0, 400ms) is none
+  expect rig.trickle(upgrade, 0, 100ms) == :cancel(upgrade)
+}
+
 test "an upgrade that has no room beside the old copy is canceled" {
   var rig = Rig.new(30)
   upgrade = rig.start_upgrade()
