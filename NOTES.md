@@ -2,13 +2,23 @@
 
 ## Open questions
 - **Does the safety level still hold back upgrades near the end of a video,** when everything that's
-  left is already buffered? SPEC.md makes no exception, so it does.
+  left is already buffered? SPEC.md makes no exception, so it does. By default, then, a video
+  shorter than 8 s is never upgraded.
 - **May the viewer go back?** SPEC.md doesn't say, but watched material is only worth keeping if
   they may. So the player can seek, and "each moment once" holds from one seek to the next.
+- **After a seek, is "watched" what the viewer has seen, or what's behind them?** It's what's behind
+  them. So after going back, they lose a far segment that they haven't seen before a nearer one that
+  they have, since they'll reach that first.
 - **Does every server give a segment's size before its bytes?** This assumes so. A reply with no
-  Content-Length has to be collected by the caller first.
+  Content-Length has to be collected by the caller first. That looks like silence, so such downloads
+  are often abandoned. The alternative is to let a download grow as its bytes arrive.
 - **Should an upgrade give way at once if the buffer falls below the safety level?** SPEC.md only
   says that none starts there. One that's running keeps its first 500 ms, like any download.
+- **Should the wait for a reply count against the speed?** It does, which is cautious. With 2 s
+  segments and replies that take 600 ms, a 5 Mbit/s connection fetches new ones at 250 kbit/s. The
+  alternative is to estimate the delay and the speed apart.
+- **Will an app use several buffers at once,** as to preload a feed? Each numbers its requests from
+  1, so one accepts another's if the app mixes them up. The alternative is an id for each buffer.
 
 ## Rules that must always hold
 1. I see every moment of the video once and in order, unless I seek.
@@ -29,7 +39,7 @@
 - A new segment has to be expected before the buffer runs out, or within 500 ms if it's empty.
   Otherwise, or if no speed is known, it's fetched in the lowest quality.
 - A quality above the lowest isn't used if the memory couldn't hold the safety level and two
-  segments of it.
+  segments of it. That goes by its bitrate, and leaves out the unused end of a segment's last chunk.
 - A quality above the lowest that has failed five times for a segment isn't asked for again there,
   until the next `load`. A reply that's refused counts as a failure.
 - When memory is short, a safe buffer waits for room, and a low one takes a quality that fits.
@@ -42,8 +52,8 @@
   safe unless the rest of the video is stored.
 - An upgrade is abandoned when it will be late, when its segment begins, or when the buffer is below
   the safety level with segments still missing. In its first 500 ms, only the second counts.
-- With the rest of the video stored, no download for 4 s and the viewer not paused, the poorest
-  segment that's at least 4 s ahead is upgraded by one step, to find out the speed.
+- With the rest of the video stored, no download for 4 s and something played since the last one
+  began, the poorest segment that's at least 4 s ahead is upgraded one step, to find out the speed.
 - Segments behind the viewer are given up from the earliest, whether they were watched or skipped.
   Then go those beyond a gap, from the furthest.
 - A seek goes to the start of its segment, and cancels a download that's no longer of use there.
