@@ -1,27 +1,12 @@
 # Notes
 
 ## Open questions
-- **Does the safety level still hold back upgrades near the end of a video,** when everything that's
-  left is already buffered? SPEC.md makes no exception, so it does. By default, then, a video
-  shorter than 8 s is never upgraded.
-- **May the viewer go back?** SPEC.md doesn't say, but watched material is only worth keeping if
-  they may. So the player can seek, and "each moment once" holds from one seek to the next.
-- **After a seek, is "watched" what the viewer has seen, or what's behind them?** It's what's behind
-  them. So after going back, they lose a far segment that they haven't seen before a nearer one that
-  they have, since they'll reach that first.
-- **Does every server give a segment's size before its bytes?** This assumes so. A reply with no
-  Content-Length has to be collected by the caller first. That looks like silence, so such downloads
-  are often abandoned. The alternative is to let a download grow as its bytes arrive.
-- **Should an upgrade give way at once if the buffer falls below the safety level?** SPEC.md only
-  says that none starts there. One that's running keeps its first 500 ms, like any download.
 - **Should the wait for a reply count against the speed?** It does, which is cautious. With 2 s
   segments and replies that take 600 ms, a 5 Mbit/s connection fetches new ones at 250 kbit/s. The
   alternative is to estimate the delay and the speed apart.
-- **Will an app use several buffers at once,** as to preload a feed? Each numbers its requests from
-  1, so one accepts another's if the app mixes them up. The alternative is an id for each buffer.
 
 ## Rules that must always hold
-1. I see every moment of the video once and in order, unless I seek.
+1. From one seek to the next, I see every moment of the video once and in order.
 2. A segment never changes quality while I'm watching it, and its bytes are those of one complete
    download.
 3. What I could have watched stays playable until its replacement is complete.
@@ -50,14 +35,20 @@
 - Upgrades come before new segments, from the nearest. One takes the best quality that's expected in
   half the time until its segment plays. It waits until that has room, and would leave the buffer
   safe unless the rest of the video is stored.
+- The safety level holds back upgrades near a video's end too, when all that's left is buffered. By
+  default, then, a video shorter than 8 s is never upgraded.
 - An upgrade is abandoned when it will be late, when its segment begins, or when the buffer is below
-  the safety level with segments still missing. In its first 500 ms, only the second counts.
+  the safety level with segments still missing. In its first 500 ms, only the second counts, so it
+  keeps that time when the buffer falls below the safety level.
 - With the rest of the video stored, no download for 4 s and something played since the last one
   began, the poorest segment that's at least 4 s ahead is upgraded one step, to find out the speed.
-- Segments behind the viewer are given up from the earliest, whether they were watched or skipped.
-  Then go those beyond a gap, from the furthest.
-- A seek goes to the start of its segment, and cancels a download that's no longer of use there.
+- "Watched" means behind the viewer, whether it was seen or skipped. Those segments are given up
+  from the earliest. Then go those beyond a gap, from the furthest, seen or not.
+- The viewer may go back as well as forward. A seek goes to the start of its segment, and cancels a
+  download that's no longer of use there.
 - A stall, or the wait for a first picture, lasts until the viewer's segment is complete or they go
   elsewhere. A pause only counts while that segment is missing. An earlier time can't shorten it.
 - The wait after a start, a seek or a load isn't a stall, and a new quality there isn't a switch.
 - When the ring of events is full, the oldest is lost and counted. Totals run on across videos.
+- A reply's size has to come before its bytes. One with no Content-Length isn't supported.
+- A request or a slice goes back only to the buffer that it came from.
