@@ -1,0 +1,51 @@
+import playbuffer { Video }
+import ./ride { Link, ride }
+
+// Its segments take 62,500, 175,000, 375,000 or 750,000 bytes.
+fn two_minutes() -> Video {
+  Video.new([250_000, 700_000, 1_500_000, 3_000_000], List.filled(60, 2s))
+}
+
+test "at 20 Mbit/s with replies of 600 ms, the best quality plays from the tenth segment" {
+  trip = ride(two_minutes(), Link { speed: 20_000_000, wait: 600ms })
+  expect trip.played[9..] == List.filled(51, 3) and trip.stalls == 0
+}
+
+test "at 5 Mbit/s with replies of 600 ms, 1,500 kbit/s plays, and no new segment is better" {
+  trip = ride(two_minutes(), Link { speed: 5_000_000, wait: 600ms })
+  expect trip.played[9..].all(quality => quality >= 2)
+  expect trip.new_qualities().max() == 2 and trip.stalls == 0
+}
+
+test "at 2 Mbit/s with replies of 600 ms, 700 kbit/s plays, and no new segment is better" {
+  trip = ride(two_minutes(), Link { speed: 2_000_000, wait: 600ms })
+  expect trip.played[9..].all(quality => quality >= 1)
+  expect trip.new_qualities().max() == 1 and trip.stalls == 0
+}
+
+test "at 400 kbit/s with replies of 600 ms, every new segment is in the lowest quality" {
+  trip = ride(two_minutes(), Link { speed: 400_000, wait: 600ms })
+  expect trip.new_qualities().max() == 0 and trip.stalls == 0
+}
+
+test "with slow replies, a download gives way when the signal is lost, and the quality recovers" {
+  link = Link { speed: 20_000_000, wait: 600ms, lost_from: 40s, lost_until: 60s }
+  trip = ride(two_minutes(), link)
+
+  // It's the last one to be ordered by 40 s, unless that had ended by then.
+  at = try trip.fetches.find_where(fetch => fetch.ordered + 900ms >= 40s)
+  (caught, retry) = (trip.fetches[at], trip.fetches[at + 1].request)
+  expect caught.canceled is some(time) and time - caught.ordered <= 4s
+  expect retry.segment == caught.request.segment and retry.quality == 0
+  expect trip.played[45..] == List.filled(15, 3) and trip.stalls == 0
+}
+
+test "replies that the app holds back at 400 kbit/s aren't taken for a fast connection" {
+  trip = ride(two_minutes(), Link { speed: 400_000, wait: 0s, holds_replies: true })
+  expect trip.new_qualities().max() == 0 and trip.stalls == 0
+}
+
+test "at 5 Mbit/s with replies that begin at once, the best quality plays from the third segment" {
+  trip = ride(two_minutes(), Link { speed: 5_000_000, wait: 0s })
+  expect trip.played[2..] == List.filled(58, 3) and trip.stalls == 0
+}
