@@ -1,0 +1,55 @@
+// What a viewer gets on any steady connection, however slow its replies are.
+
+import playbuffer { Video }
+import ./ride { Link, ride, tick }
+
+// These are a fiftieth of the usual bitrates, so that there are fewer bytes to copy.
+const bitrates: List<Int> = [5_000, 14_000, 30_000, 60_000]
+const segments = 45
+
+type Seconds = Int where 1 <= it <= 6
+
+// From the lowest bitrate to about 100 times that, in steps of 1.8%.
+fn speed_of(pick: u8) -> Int {
+  (5_000.0 * 1.018.powi(Int(pick))).to_int() else panic("it's small")
+}
+
+fn download_time(link: Link, quality: Int, duration: Duration) -> Duration {
+  link.wait + duration * bitrates[quality] / link.speed
+}
+
+// Only the app's ticks blur what's measured. One tick of a segment is nearly three of the next
+// quality's, and the wait may be a tick out too.
+const blur = tick * 4
+
+fn check_steady_ride(link: Link, duration: Duration) {
+  trip = ride(Video.new(bitrates, List.filled(segments, duration)), link)
+  if download_time(link, 0, duration) <= duration { expect trip.stalls == 0 }
+
+  for quality in 1..bitrates.size {
+    // At 80%, the buffer gains a fifth of each segment. It's safe once it has gained 8 s.
+    if download_time(link, quality, duration) + blur <= duration * 4 / 5 {
+      settled = 8s * 5 / duration + 1
+      expect trip.played[settled..].all(played => played >= quality)
+    }
+
+    if download_time(link, quality, duration) > duration + blur {
+      expect not trip.new_qualities().has(quality)
+    }
+  }
+}
+
+test "a steady connection plays the best quality that's within its share, with no stall" (
+  speed: u8,
+  wait: u8,
+  seconds: Seconds,
+) {
+  duration = seconds * 1s
+  check_steady_ride(Link { speed: speed_of(speed), wait: duration * Int(wait) / 255 }, duration)
+}
+
+// Drawn numbers tend to be small, so these cover the whole range.
+test "so does each of a grid of speeds and waits" {
+  link = Link { speed: speed_of(u8(each(0..16) * 17)), wait: each(0..14) * 145ms }
+  check_steady_ride(link, 2s)
+}
