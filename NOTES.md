@@ -1,9 +1,11 @@
 # Notes
 
 ## Open questions
-- **Should the wait for a reply count against the speed?** It does, which is cautious. With 2 s
-  segments and replies that take 600 ms, a 5 Mbit/s connection fetches new ones at 250 kbit/s. The
-  alternative is to estimate the delay and the speed apart.
+- **Can a reply be too quick to measure?** If its size and last byte come at the same time, all of
+  its time is flow. That also happens when a whole segment arrives between two of the app's reads:
+  from about 50 Mbit/s, for 62,500 bytes and reads every 10 ms. Slow replies then keep the viewer in
+  the lowest quality, against rule 7. It looks just like a reply that was held back, so rule 8 wins.
+  The alternative is for the app to say when it has held one back.
 
 ## Rules that must always hold
 1. From one seek to the next, I see every moment of the video once and in order.
@@ -13,14 +15,30 @@
 4. No upgrade starts while the buffer is below its safety level.
 5. What's behind me is given up before anything that's ahead of me.
 6. The video's bytes never take more memory than the buffer was given.
+7. On a steady connection, slow replies don't keep me in a poor quality when a better one would
+   arrive within its share of the time.
+8. On a steady connection that can play the lowest quality without a stall, with segments of the
+   sizes that their bitrates give, I get no stall.
 
 ## Other rules
 - Playback starts, and resumes, as soon as the viewer's segment is complete.
+- A download is expected to take the usual wait once, plus its bytes at the speed. One that's running
+  has what's left of the usual wait since its order, and none once its reply has begun.
+- A reply's wait runs from its order until its size is given and accepted. The usual wait is the
+  median of the last 5, or of all if there are fewer. Of two in the middle it's the shorter, and
+  with none it's 0. A rest or a `load` doesn't clear them.
+- A reply is overdue once it has waited twice the usual wait plus 500 ms.
 - The speed is the lower of the averages of the last 3 and the last 8 samples. A sample ends after
   500 ms, or when its download completes or fails. After 4 s with no download, the next sample
   replaces them all.
-- A quality's bitrate may take 50% of the speed with an empty buffer, 80% at the safety level and
-  100% at the full level. A step up, or an upgrade, never takes more than 80%.
+- The samples leave out a reply's wait, unless it becomes overdue or the download fails during it.
+  Then all of it counts as time in which nothing flowed. A buffer's first reply has no usual wait to
+  go by, so if it's overdue, that and any earlier silence are forgotten when it begins.
+- If a reply's size and its last byte come at the same time, all of its time is flow, and its wait
+  is 0.
+- Going by its bitrate, a download may be expected to take 50% of its segment's duration with an
+  empty buffer, 80% at the safety level and 100% at the full level. A step up, or an upgrade, never
+  takes more than 80%.
 - A new segment has to be expected before the buffer runs out, or within 500 ms if it's empty.
   Otherwise, or if no speed is known, it's fetched in the lowest quality.
 - A quality above the lowest isn't used if the memory couldn't hold the safety level and two
@@ -29,7 +47,8 @@
   until the next `load`. A reply that's refused counts as a failure.
 - When memory is short, a safe buffer waits for room, and a low one takes a quality that fits.
 - A new segment's download is abandoned if it will be late, and the quality that would be fetched
-  instead has fewer bytes than it has to go. The lowest quality is never abandoned for lateness.
+  instead is expected sooner, after a wait of its own. With a speed of 0, that's the one with fewer
+  bytes to go. The lowest quality is never abandoned for lateness.
 - No download is called late until it has run for a quarter of the time that's left before its
   segment plays. That wait is at least 500 ms, and at most 3 s.
 - Upgrades come before new segments, from the nearest. One takes the best quality that's expected in

@@ -11,7 +11,7 @@ must only panic explicitly
 
 import ./src/chunks { Chain, Pool }
 import ./src/failures { Failures }
-import ./src/policy { Choice, Outlook }
+import ./src/policy { Choice, Outlook, Work }
 import ./src/record { Record }
 import ./src/speed { Meter, sample_period }
 import ./src/timeline { Source, Timeline }
@@ -421,10 +421,12 @@ pub fn Buffer.next_order(edit self, now: MonotonicTime) -> Order? {
 }
 
 // Takes a download's size in bytes, such as its Content-Length, and sets aside memory for it. If
-// there's no room for it yet, the download is canceled.
+// there's no room for it yet, the download is canceled. Call it as soon as the reply begins, since
+// that's what tells the wait for a reply from the speed of its bytes.
 //
 // Like the calls below, it ignores a request that has ended, since a cancel can cross with a reply.
-pub fn Buffer.receive_size(edit self, request: Request, length: Int) fails DownloadError {
+pub fn Buffer.receive_size(edit self, request: Request, length: Int, now: MonotonicTime)
+    fails DownloadError {
   claim never allocates
   claim terminates
   claim @timeline.keeps_run(old @timeline) and @timeline.gave_up_watched_first(old @timeline)
@@ -457,6 +459,7 @@ pub fn Buffer.receive_size(edit self, request: Request, length: Int) fails Downl
   if request.quality == 0 and size > @pool.capacity() { fail @reject(:larger_than_memory) }
   if size > @room() { return @abandon() }
 
+  @meter.begin_reply(now)
   @timeline.make_room(edit @pool, @pool.chunks_for(size))
   if edit @download is some(download) { download.chain = @pool.reserve(size) }
   @replies = proof_only(@replies.with_entry(request.id, Reply { size }))
@@ -535,7 +538,7 @@ pub fn Buffer.report_failure(edit self, request: Request, now: MonotonicTime) {
   if not @is_running(request) { return }
 
   // Even a quick failure is a sample, since it often means that the signal has gone.
-  @meter.finish(0, now)
+  @meter.break_off(now)
   @count_failure()
   @discard_download()
 }
@@ -558,7 +561,7 @@ fn Buffer.should_abandon(self, download: Download, now: MonotonicTime) -> Bool {
 
   Request { segment, quality, is_upgrade, .. } = download.request
 
-  // A download isn't judged until its own speed has been measured.
+  // A download isn't judged until there has been time to measure its own speed.
   age = now - download.started
   if age < sample_period { return false }
   missing = if download.chain is some(chain) {
@@ -567,11 +570,12 @@ fn Buffer.should_abandon(self, download: Download, now: MonotonicTime) -> Bool {
     @video.size(segment, quality)
   }
 
+  left = Work { wait: @meter.wait_left(now), bytes: missing }
   if is_upgrade {
-    return @outlook(now).should_abandon_upgrade(segment, missing, age)
+    return @outlook(now).should_abandon_upgrade(segment, left, age)
   }
 
-  @outlook(now).should_abandon_fill(segment, quality, @timeline.quality(segment - 1), missing, age)
+  @outlook(now).should_abandon_fill(segment, quality, @timeline.quality(segment - 1), left, age)
 }
 
 fn Buffer.outlook(self, now: MonotonicTime) -> Outlook {
@@ -579,6 +583,7 @@ fn Buffer.outlook(self, now: MonotonicTime) -> Outlook {
     video: @video,
     failures: @failures,
     speed: @meter.speed(),
+    usual_wait: @meter.usual_wait(),
 
     // Probes cost data, so there's no more than one while the viewer is paused.
     is_probe_due: @meter.is_stale(now) and @has_played_since_request,

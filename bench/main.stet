@@ -19,7 +19,7 @@ fn time_video(name: Str, segments: Size) {
       running = none
       :fetch(request) = order else continue
       bytes_left = video.size(request.segment, request.quality)
-      buffer.receive_size(request, bytes_left)
+      buffer.receive_size(request, bytes_left, now)
       running = request
     }
 

@@ -40,7 +40,7 @@ fn Network.deliver(edit self, edit buffer: Buffer, speed: Int, now: MonotonicTim
   request = transfer.request
   bytes_left = transfer.bytes_left else {
     size = real_size(request)
-    buffer.receive_size(request, size)
+    buffer.receive_size(request, size, now)
     size
   }
 

@@ -4,8 +4,9 @@ import ./failures { Failures }
 import ./timeline { Timeline }
 import ./video { Quality, Video }
 
-// The share of the connection's speed that a quality's bitrate may take. It grows with the buffer,
-// from `empty_share` to `steady_share` at the safety level, and to `full_share` at the full level.
+// The share of a segment's duration that its download may be expected to take. It grows with the
+// buffer, from `empty_share` to `steady_share` at the safety level, and to `full_share` at the full
+// level.
 const empty_share = 0.5
 const steady_share = 0.8
 const full_share = 1.0
@@ -20,18 +21,22 @@ const upgrade_margin = 2
 // A probe's speed is unknown, so it's only tried on a segment that's at least this far ahead.
 const probe_lead = 4s
 
-// A reply can be slow to begin on a fast connection, and until it does, the speed may read as 0. So
+// A reply can be overdue on a fast connection, and until it begins, the speed may read as 0. So
 // a download isn't called late until it has run for a part of the time until its segment plays.
 const patience_divisor = 4
 const max_patience = 3s
 
 pub data Choice { segment: Size, quality: Quality }
 
+// What a download still has to do: wait for its reply, and then take its bytes.
+pub data Work { wait: Duration, bytes: Int }
+
 // The facts that a decision rests on.
 pub data Outlook {
   video: read Video,
   failures: read Failures,
-  speed: F64,          // In bytes per second.
+  speed: F64,  // In bytes per second, once a reply has begun.
+  usual_wait: Duration,
   is_probe_due: Bool,  // The speed should be measured again.
   position: Duration,
   buffered: Duration,
@@ -95,10 +100,10 @@ fn Outlook.upgrade_quality(self, segment: Size, stored: Quality) -> Quality? {
 
   for quality in reverse stored + 1..@video.bitrates.size {
     if not @can_sustain(segment, quality, steady_share) { continue }
-    size = @video.size(segment, quality)
-    if not @can_fetch(size, @time_until(segment) / upgrade_margin) { continue }
-    stays_safe = @has_whole_rest or @can_fetch(size, @buffered - @safety_level)
-    return if stays_safe and size <= @room { quality } else { none }
+    work = @new_download(segment, quality)
+    if not @can_fetch(work, @time_until(segment) / upgrade_margin) { continue }
+    stays_safe = @has_whole_rest or @can_fetch(work, @buffered - @safety_level)
+    return if stays_safe and work.bytes <= @room { quality } else { none }
   }
 
   none
@@ -144,13 +149,13 @@ spec fn Outlook.may_probe(self, timeline: Timeline, segment: Size, quality: Qual
     and @can_use(segment, quality)
 }
 
-// Whether to drop an upgrade that has `missing` bytes to go, because it will be late or because the
+// Whether to drop an upgrade that has `left` to do, because it will be late or because the
 // connection is needed to keep playback going. `age` is how long it has run.
-pub fn Outlook.should_abandon_upgrade(self, segment: Size, missing: Int, age: Duration) -> Bool {
+pub fn Outlook.should_abandon_upgrade(self, segment: Size, left: Work, age: Duration) -> Bool {
   proved require segment < @video.spans.size
 
   if not (@is_safe() or @has_whole_rest) { return true }
-  age >= @patience(segment) and not @can_fetch(missing, @time_until(segment))
+  age >= @patience(segment) and not @can_fetch(left, @time_until(segment))
 }
 
 // The quality for the next missing segment, or none if it's better to wait for room. `previous` is
@@ -162,9 +167,9 @@ fn Outlook.fill_quality(self, segment: Size, previous: Quality?) -> Quality? {
     // A deep buffer can hold a quality that it wouldn't step up to, so the picture doesn't flicker.
     is_step_up = previous is some(before) and quality > before
     share = if is_step_up { min(@share(), steady_share) } else { @share() }
-    size = @video.size(segment, quality)
-    if not @can_sustain(segment, quality, share) or not @is_in_time(size) { continue }
-    if size <= @room { return quality }
+    work = @new_download(segment, quality)
+    if not @can_sustain(segment, quality, share) or not @is_in_time(work) { continue }
+    if work.bytes <= @room { return quality }
 
     // Playback will soon free some memory, and there's time to wait for it.
     if @is_safe() { return none }
@@ -174,24 +179,24 @@ fn Outlook.fill_quality(self, segment: Size, previous: Quality?) -> Quality? {
   if @video.size(segment, 0) <= @room or @buffered == 0s { 0 } else { none }
 }
 
-// Whether to drop the download of the next missing segment, which has `missing` bytes to go. Being
-// late isn't enough: the quality that would be fetched instead has to be able to arrive sooner.
-// Sizes vary, so that may even be a better one.
+// Whether to drop the download of the next missing segment, which has `left` to do. Being late
+// isn't enough: the quality that would be fetched instead has to be able to arrive sooner, after a
+// wait of its own. Sizes vary, so that may even be a better one.
 pub fn Outlook.should_abandon_fill(
   self,
   segment: Size,
   quality: Quality,
   previous: Quality?,
-  missing: Int,
+  left: Work,
   age: Duration,
 ) -> Bool {
   proved require segment < @video.spans.size
 
-  if quality == 0 or age < @patience(segment) or @is_in_time(missing) { return false }
+  if quality == 0 or age < @patience(segment) or @is_in_time(left) { return false }
 
   // While a better quality waits for room, the lowest is still there to fall back on.
-  instead = @fill_quality(segment, previous) else 0
-  @video.size(segment, instead) < missing
+  instead = @new_download(segment, @fill_quality(segment, previous) else 0)
+  @is_sooner(instead, left)
 }
 
 fn Outlook.patience(self, segment: Size) -> Duration {
@@ -220,11 +225,13 @@ fn blend(low: F64, high: F64, part: Duration, whole: Duration) -> F64 {
   low + (high - low) * min(part, whole).float_seconds() / whole.float_seconds()
 }
 
-// Whether a quality can be used, and the connection could keep up with it.
+// Whether a quality can be used, and by its bitrate would download in `share` of the segment's
+// duration.
 fn Outlook.can_sustain(self, segment: Size, quality: Quality, share: F64) -> Bool {
   proved require @video.has(segment, quality)
 
-  @bytes_per_second(quality) <= @speed * share and @can_use(segment, quality)
+  wait_share = @usual_wait.float_seconds() / @video.spans[segment].duration().float_seconds()
+  @bytes_per_second(quality) <= @speed * (share - wait_share) and @can_use(segment, quality)
 }
 
 // Whether a quality above the lowest is worth asking for, at any speed.
@@ -250,11 +257,24 @@ fn Outlook.bytes_per_second(self, quality: Quality) -> F64 {
   F64(@video.bitrates[quality]) / 8.0
 }
 
-// Whether this many bytes would arrive before the buffer runs out.
-fn Outlook.is_in_time(self, bytes: Int) -> Bool {
-  @can_fetch(bytes, if @buffered == 0s { acceptable_wait } else { @buffered })
+fn Outlook.new_download(self, segment: Size, quality: Quality) -> Work {
+  proved require @video.has(segment, quality)
+
+  Work { wait: @usual_wait, bytes: @video.size(segment, quality) }
 }
 
-fn Outlook.can_fetch(self, bytes: Int, time: Duration) -> Bool {
-  F64(bytes) <= @speed * time.float_seconds()
+// Whether a download would end before the buffer runs out.
+fn Outlook.is_in_time(self, work: Work) -> Bool {
+  @can_fetch(work, if @buffered == 0s { acceptable_wait } else { @buffered })
 }
+
+fn Outlook.can_fetch(self, work: Work, time: Duration) -> Bool {
+  F64(work.bytes) <= @bytes_in(time - work.wait)
+}
+
+// This compares bytes and not times, so that with no speed at all, the smaller is sooner.
+fn Outlook.is_sooner(self, work: Work, other: Work) -> Bool {
+  F64(work.bytes) + @bytes_in(work.wait - other.wait) < F64(other.bytes)
+}
+
+fn Outlook.bytes_in(self, time: Duration) -> F64 { @speed * time.float_seconds() }

@@ -12,6 +12,7 @@ fn outlook(video: Video, speed: F64, buffered: Duration) -> Outlook {
     video,
     failures: no_failures,
     speed,
+    usual_wait: 0s,
     is_probe_due: false,
     position: 0s,
     buffered,
@@ -22,6 +23,9 @@ fn outlook(video: Video, speed: F64, buffered: Duration) -> Outlook {
     room: memory,
   }
 }
+
+// A download whose reply has begun.
+fn flowing(bytes: Int) -> Work { Work { wait: 0s, bytes } }
 
 test "the same speed buys a better quality as the buffer fills" {
   video = sample_video()
@@ -72,16 +76,17 @@ test "a segment may take all of the memory, or all of the room, but no more" {
 
 test "a late download isn't dropped for the same quality, and the lowest never is" {
   video = sample_video()
-  expect not outlook(video, 0.0, 8s).should_abandon_fill(5, 0, none, 2_000, 3s)
-  expect not outlook(video, 5_000.0, 8s).should_abandon_fill(5, 0, none, 50_000, 3s)
-  expect outlook(video, 5_000.0, 8s).should_abandon_fill(5, 2, none, 50_000, 3s)
+  expect not outlook(video, 0.0, 8s).should_abandon_fill(5, 0, none, flowing(2_000), 3s)
+  expect not outlook(video, 5_000.0, 8s).should_abandon_fill(5, 0, none, flowing(50_000), 3s)
+  expect outlook(video, 5_000.0, 8s).should_abandon_fill(5, 2, none, flowing(50_000), 3s)
 }
 
 test "a late download is dropped even if the next choice has to wait for room" {
   var video = sample_video()
   video.set_size(5, 2, 50_000)
   short = Outlook { ..outlook(video, 5_000.0, 8s), room: 7_999 }
-  expect short.fill_quality(5, none) is none and short.should_abandon_fill(5, 2, none, 50_000, 3s)
+  expect short.fill_quality(5, none) is none
+    and short.should_abandon_fill(5, 2, none, flowing(50_000), 3s)
 }
 
 test "a late download gives way to a smaller one" (sizes: [u8; 3]) {
@@ -94,7 +99,7 @@ test "a late download gives way to a smaller one" (sizes: [u8; 3]) {
   is_late = missing * 1s > speed * max(buffered, 500ms)
   facts = outlook(video, F64(speed), buffered)
   previous: Quality? = each(none, some(0), some(2))
-  if facts.should_abandon_fill(5, running, previous, missing, 3s) {
+  if facts.should_abandon_fill(5, running, previous, flowing(missing), 3s) {
     expect is_late and video.size(5, try facts.fill_quality(5, previous)) < missing
   } else {
     expect not is_late or missing <= video.size(5, 0)
@@ -156,12 +161,12 @@ test "with a deep buffer, a faster connection never makes an upgrade poorer" (si
 
 test "an upgrade gives way when it will be late, or when the buffer is no longer safe" {
   video = sample_video()
-  expect not outlook(video, 1_000.0, 8s).should_abandon_upgrade(3, 6_000, 3s)
-  expect outlook(video, 1_000.0, 8s).should_abandon_upgrade(3, 6_001, 3s)
+  expect not outlook(video, 1_000.0, 8s).should_abandon_upgrade(3, flowing(6_000), 3s)
+  expect outlook(video, 1_000.0, 8s).should_abandon_upgrade(3, flowing(6_001), 3s)
 
   low = outlook(video, 1_000.0, 7.9s)
-  expect low.should_abandon_upgrade(3, 1, each(500ms, 3s))
-  expect not Outlook { ..low, has_whole_rest: true }.should_abandon_upgrade(3, 1, 3s)
+  expect low.should_abandon_upgrade(3, flowing(1), each(500ms, 3s))
+  expect not Outlook { ..low, has_whole_rest: true }.should_abandon_upgrade(3, flowing(1), 3s)
 }
 
 test "a download isn't called late in a quarter of the time that it has, or at most 3 s" {
@@ -169,8 +174,8 @@ test "a download isn't called late in a quarter of the time that it has, or at m
   (segment, patience) = each((2, 1s), (5, 2.5s), (6, 3s), (15, 3s))
   age = patience - each(0s, 1us)
   silent = outlook(video, 0.0, 30s)
-  expect silent.should_abandon_upgrade(segment, 9_000, age) == (age == patience)
-  expect silent.should_abandon_fill(segment, 2, none, 9_000, age) == (age == patience)
+  expect silent.should_abandon_upgrade(segment, flowing(9_000), age) == (age == patience)
+  expect silent.should_abandon_fill(segment, 2, none, flowing(9_000), age) == (age == patience)
 }
 
 // Has its first segments stored in these qualities.

@@ -1,5 +1,7 @@
-// Estimates the connection's speed from the last few seconds of downloading. Time between downloads
-// doesn't count, but a wait for a reply does, since the next download will have one too.
+// Estimates how long a reply takes to begin, and the speed at which its bytes then flow. Time
+// between downloads counts toward neither.
+
+import ./waits { Waits }
 
 // A sample ends after this long, or with its download.
 pub const sample_period = 500ms
@@ -17,7 +19,13 @@ pub type Meter {
   samples: [Sample; window] = [Sample {}; window],
   since: MonotonicTime = MonotonicTime.distant_past(),
   pub readonly bytes: Int = 0,
+  wait: Duration = 0s,  // The start of the open sample, which is left out of it as a wait.
   replaces_samples: Bool = false,
+  waits: Waits = Waits.new(),
+
+  // When the latest download was ordered, and when its reply began.
+  ordered: MonotonicTime = MonotonicTime.distant_past(),
+  began: MonotonicTime? = none,
 }
 
 pub fn Meter.new() -> Meter { Meter {} }
@@ -37,14 +45,40 @@ fn average(samples: [Sample]) -> F64 {
   bytes / max(time, 1ms).float_seconds()
 }
 
+pub fn Meter.usual_wait(self) -> Duration { @waits.usual() }
+
+// How much longer the running download should have to wait for its reply.
+pub fn Meter.wait_left(self, now: MonotonicTime) -> Duration {
+  if @began is none { max(@usual_wait() - (now - @ordered), 0s) } else { 0s }
+}
+
 // Call this only between downloads.
-pub fn Meter.is_stale(self, now: MonotonicTime) -> Bool { now - @since >= stale_after }
+pub fn Meter.is_stale(self, now: MonotonicTime) -> Bool { @time_after_wait(now) >= stale_after }
 
 // Begins timing a download. Stale samples are kept until there's a new one, as they beat a guess.
 pub fn Meter.start(edit self, now: MonotonicTime) {
   @replaces_samples = @replaces_samples or @is_stale(now)
   @since = now
   @bytes = 0
+  @wait = 0s
+  @ordered = now
+  @began = none
+}
+
+// Ends the wait for the download's reply.
+pub fn Meter.begin_reply(edit self, now: MonotonicTime) {
+  wait = max(now - @ordered, 0s)
+  if @waits.is_empty() and @waits.is_overdue(wait) {
+    // The first reply was only overdue for want of a usual wait. No sample has any bytes yet.
+    @samples = [Sample {}; window]
+    @since = @ordered
+    @wait = wait
+  } else {
+    @note_waiting(now)
+  }
+
+  @waits.add(wait)
+  @began = now
 }
 
 // Counts bytes that have arrived. Pass 0 when none have, so that silence is measured too.
@@ -52,24 +86,45 @@ pub fn Meter.count(edit self, bytes: Size, now: MonotonicTime) {
   proved require @bytes + bytes <= Int.max_value()
 
   @bytes += bytes
-  if now - @since >= sample_period { @end_sample(now) }
+  if @began is none { @note_waiting(now) }
+  if @time_after_wait(now) >= sample_period { @end_sample(now) }
 }
 
 // Counts a download's last bytes.
 pub fn Meter.finish(edit self, bytes: Size, now: MonotonicTime) {
   proved require @bytes + bytes <= Int.max_value()
 
+  // If they come with its size, nothing tells the wait from the flow, so it's all taken as flow.
+  if @began is some(began) and now <= began {
+    @wait = 0s
+    @waits.zero_newest()
+  }
+
   @bytes += bytes
   @end_sample(now)
 }
+
+// Counts a download that failed. If it had no reply, then all of its time was silence.
+pub fn Meter.break_off(edit self, now: MonotonicTime) {
+  if @began is none { @wait = 0s }
+  @end_sample(now)
+}
+
+// A wait is left out of the speed until the reply is overdue, and then all of it is silence.
+fn Meter.note_waiting(edit self, now: MonotonicTime) {
+  @wait = if @waits.is_overdue(now - @ordered) { 0s } else { max(now - @since, 0s) }
+}
+
+fn Meter.time_after_wait(self, now: MonotonicTime) -> Duration { now - @since - @wait }
 
 fn Meter.end_sample(edit self, now: MonotonicTime) {
   if replace(edit @replaces_samples, false) { @samples = [Sample {}; window] }
   for at in reverse 1..window { @samples[at] = @samples[at - 1] }
 
   // Callbacks can report their times slightly out of order.
-  end = max(now, @since)
-  @samples[0] = Sample { bytes: @bytes, time: end - @since }
-  @since = end
+  time = max(@time_after_wait(now), 0s)
+  @samples[0] = Sample { bytes: @bytes, time }
+  @since += @wait + time
   @bytes = 0
+  @wait = 0s
 }

@@ -3,6 +3,7 @@ fn at(time: Duration) -> MonotonicTime { MonotonicTime.distant_past() + time }
 // Runs one download at a steady speed, from `start` to `end`.
 fn Meter.run(edit self, bytes_per_second: Size, start: Duration, end: Duration) {
   @start(at(start))
+  @begin_reply(at(start))
   for tick in 1..=(end - start) / 100ms { @count(bytes_per_second / 10, at(start + tick * 100ms)) }
 }
 
@@ -32,6 +33,7 @@ test "stale samples last until there's a new one" {
   meter.run(1_000, 0s, 4s)
   expect not meter.is_stale(at(7.9s)) and meter.is_stale(at(8s))
   meter.start(at(8s))
+  meter.begin_reply(at(8s))
   expect meter.speed() == 1_000.0
   meter.finish(2_000, at(8.25s))
   expect meter.speed() == 8_000.0
@@ -40,6 +42,7 @@ test "stale samples last until there's a new one" {
 test "a download that takes no time, or less, has a finite speed" {
   var meter = Meter.new()
   meter.start(at(1s))
+  meter.begin_reply(at(1s))
   meter.finish(50, at(each(1s, 0.9s)))
   expect meter.speed() == 50_000.0
 }

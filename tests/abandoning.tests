@@ -12,7 +12,7 @@ fn Rig.start_best(edit self) -> Request {
 test "a download that will be late is replaced by a lower quality" {
   var rig = Rig.new(9)
   request = rig.start_best()
-  rig.buffer.receive_size(request, 20_000)
+  rig.buffer.receive_size(request, 20_000, rig.now)
   expect rig.trickle(request, 16_000, 2s) == :cancel(request)
 
   retry = rig.request()
@@ -29,7 +29,7 @@ test "silence counts as being late, even before the size has arrived" {
 test "a download that has slowed is kept if it will still be in time" {
   var rig = Rig.new(9)
   request = rig.start_best()
-  rig.buffer.receive_size(request, 20_000)
+  rig.buffer.receive_size(request, 20_000, rig.now)
   expect rig.trickle(request, 32_000, 5s) is some(:fetch(_))
   expect rig.stored(4) == "0222"
 }
@@ -37,7 +37,7 @@ test "a download that has slowed is kept if it will still be in time" {
 test "a late download is kept if it has fewer bytes to go than a lower quality has in all" {
   var rig = Rig.new(9)
   request = rig.start_best()
-  rig.buffer.receive_size(request, 20_000)
+  rig.buffer.receive_size(request, 20_000, rig.now)
   rig.buffer.receive(request, body(request, 18_000), rig.now)
   expect rig.trickle(request, 0, 1m) is none
 }
@@ -52,7 +52,7 @@ test "a download isn't judged in its first 500 ms, however late it looks" {
   var rig = Rig.new(9)
   rig.fetch(1, 900_000)
   request = rig.request()
-  rig.buffer.receive_size(request, 900_000)
+  rig.buffer.receive_size(request, 900_000, rig.now)
   rig.now += 500ms - 1us
   expect rig.order() is none
   rig.now += 1us
@@ -94,6 +94,6 @@ test "a late download is abandoned even if it's larger than a better quality's e
   rig.watch(2s)
   request = rig.request()
   expect request.quality == 1
-  rig.buffer.receive_size(request, 400_000)
+  rig.buffer.receive_size(request, 400_000, rig.now)
   expect rig.trickle(request, 400_000, 500ms) == :cancel(request)
 }

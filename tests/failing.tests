@@ -10,7 +10,7 @@ test "a video starts even if its best quality always comes with a bad size" {
   for _ in 0..5 {
     request = rig.request()
     expect request.quality == 2
-    expect rig.buffer.receive_size(request, 0) fails :bad_size
+    expect rig.buffer.receive_size(request, 0, rig.now) fails :bad_size
     expect rig.order() == :cancel(request)
   }
 
@@ -57,13 +57,13 @@ fn Rig.spoil(edit self, request: Request, fault: Fault) {
   size = usual_size(request)
   @now += 20ms
   if fault is :cut_short | :size_given_twice | :too_many_bytes {
-    @buffer.receive_size(request, size)
+    @buffer.receive_size(request, size, @now)
     @buffer.receive(request, body(request, size - 1), @now)
   }
 
   match fault {
     :not_found | :cut_short => @buffer.report_failure(request, @now)
-    :bad_size | :size_given_twice => expect @buffer.receive_size(request, 0) fails _
+    :bad_size | :size_given_twice => expect @buffer.receive_size(request, 0, @now) fails _
     :no_size | :too_many_bytes => expect @buffer.receive(request, "ab", @now) fails _
   }
 }

@@ -48,7 +48,7 @@ test "the next video has all the memory and the known speed, and nothing of the 
   var rig = Rig.new(9, Settings { ..roomy, memory: 120_000 })
   rig.fetch(5, 900_000)
   unfinished = rig.request()
-  rig.buffer.receive_size(unfinished, 20_000)
+  rig.buffer.receive_size(unfinished, 20_000, rig.now)
   :show(old_slice) = rig.buffer.play(1s, rig.now) else panic("expected a slice")
 
   rig.buffer.load(video_of(6), rig.now)

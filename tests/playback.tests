@@ -7,7 +7,7 @@ test "a segment plays once it's complete, and its first slice has its bytes" {
   var rig = Rig.new(1)
   request = rig.request()
   bytes = body(request, 1_234)
-  rig.buffer.receive_size(request, bytes.size)
+  rig.buffer.receive_size(request, bytes.size, rig.now)
   rig.buffer.receive(request, bytes[..1_233], rig.now)
   expect rig.buffer.play(1s, rig.now) is :waiting and rig.order() is none
 
@@ -41,7 +41,7 @@ test "a segment that's larger than expected waits until there's room for it" {
   var rig = Rig.new(3, Settings { ..roomy, memory: 4_000 })
   rig.fetch(1, slow)
   request = rig.request()
-  rig.buffer.receive_size(request, 2_001)
+  rig.buffer.receive_size(request, 2_001, rig.now)
   expect rig.order() == :cancel(request)
   expect rig.order() is none
 
@@ -52,13 +52,13 @@ test "a segment that's larger than expected waits until there's room for it" {
 test "a failed download is asked for again, and what's left of it is ignored" {
   var rig = Rig.new(1, Settings { ..roomy, memory: 2_000 })
   broken = rig.request()
-  rig.buffer.receive_size(broken, 2_000)
+  rig.buffer.receive_size(broken, 2_000, rig.now)
   rig.buffer.receive(broken, "old", rig.now)
   rig.buffer.report_failure(broken, rig.now)
 
   retry = rig.request()
-  rig.buffer.receive_size(broken, 9)
-  rig.buffer.receive_size(retry, 3)
+  rig.buffer.receive_size(broken, 9, rig.now)
+  rig.buffer.receive_size(retry, 3, rig.now)
   rig.buffer.receive(broken, "old", rig.now)
   rig.buffer.report_failure(broken, rig.now)
   rig.buffer.receive(retry, "new", rig.now)
@@ -69,15 +69,19 @@ test "a download that goes wrong is refused and canceled" {
   var rig = Rig.new(1)
   request = rig.request()
   match each(0..5) {
-    0 => expect rig.buffer.receive_size(request, each(0, -1, Int.max_value())) fails :bad_size
-    1 => expect rig.buffer.receive_size(request, 1 << 56) fails :larger_than_memory
+    0 => expect rig.buffer.receive_size(
+      request,
+      each(0, -1, Int.max_value()),
+      rig.now,
+    ) fails :bad_size
+    1 => expect rig.buffer.receive_size(request, 1 << 56, rig.now) fails :larger_than_memory
     2 => expect rig.buffer.receive(request, "ab", rig.now) fails :no_size
     3 => {
-      rig.buffer.receive_size(request, 1)
-      expect rig.buffer.receive_size(request, 1) fails :size_given_twice
+      rig.buffer.receive_size(request, 1, rig.now)
+      expect rig.buffer.receive_size(request, 1, rig.now) fails :size_given_twice
     }
     else => {
-      rig.buffer.receive_size(request, 1)
+      rig.buffer.receive_size(request, 1, rig.now)
       expect rig.buffer.receive(request, "ab", rig.now) fails :too_many_bytes
     }
   }
@@ -115,11 +119,11 @@ test "memory that doesn't make a whole chunk isn't used" {
   (memory, usable) = each((500, 500), (999, 500), (2_000, 2_000), (2_001, 2_000), (2_499, 2_000))
   var rig = Rig.new(1, Settings { ..roomy, memory })
   too_large = rig.request()
-  expect rig.buffer.receive_size(too_large, usable + 1) fails :larger_than_memory
+  expect rig.buffer.receive_size(too_large, usable + 1, rig.now) fails :larger_than_memory
   expect rig.order() == :cancel(too_large)
 
   request = rig.request()
-  rig.buffer.receive_size(request, usable)
+  rig.buffer.receive_size(request, usable, rig.now)
   rig.buffer.receive(request, body(request, usable), rig.now)
   expect rig.play(1s)?.bytes == body(request, usable)
 }

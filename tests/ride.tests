@@ -31,7 +31,7 @@ fn Transfer.pass_on(edit self, edit buffer: Buffer, link: Link, now: MonotonicTi
   if @progress < link.wait { return false }
   arrived = min((@progress - link.wait).micros() * link.speed / 8_000_000, @size)
   if link.holds_replies and arrived < @size { return false }
-  if @given is none { buffer.receive_size(@request, @size) }
+  if @given is none { buffer.receive_size(@request, @size, now) }
   buffer.receive(@request, List.filled(arrived - (@given else 0), u8(0)), now)
   @given = arrived
   arrived == @size

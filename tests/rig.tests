@@ -36,7 +36,7 @@ pub fn body(request: Request, size: Size) -> List<u8> {
 // Answers a request in full, at a speed in bits per second.
 pub fn Rig.deliver(edit self, request: Request, speed: Int) {
   size = usual_size(request)
-  @buffer.receive_size(request, size)
+  @buffer.receive_size(request, size, @now)
   @now += size * 8_000_000 / speed * 1us
   @buffer.receive(request, body(request, size), @now)
 }

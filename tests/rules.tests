@@ -109,7 +109,7 @@ fn World.take_step(edit self, step: Step) {
     }
     :bad_reply(is_size) => @reply_badly(is_size)
     :late_reply => if @ended_request is some(request) {
-      @buffer.receive_size(request, 1)
+      @buffer.receive_size(request, 1, @now)
       @buffer.receive(request, "x", @now)
       @buffer.report_failure(request, @now)
     }
@@ -239,7 +239,7 @@ fn World.answer(edit self, pick: Int) {
     bitrates[request.quality] * pick / 500 + 1,
     if request.quality == 0 { @memory } else { 999 },
   )
-  @buffer.receive_size(request, size)
+  @buffer.receive_size(request, size, @now)
   @transfer = Transfer { request, bytes: body(request, size) }
   if @is_transfer_dead { return }
 
@@ -263,8 +263,8 @@ fn World.reply_badly(edit self, is_size: Bool) {
   if @is_transfer_dead { return }
   one_too_many = body(request, bytes.size - sent + 1)
   match (is_size, bytes.is_empty()) {
-    (true, true) => expect @buffer.receive_size(request, 0) fails :bad_size
-    (true, false) => expect @buffer.receive_size(request, bytes.size) fails :size_given_twice
+    (true, true) => expect @buffer.receive_size(request, 0, @now) fails :bad_size
+    (true, false) => expect @buffer.receive_size(request, bytes.size, @now) fails :size_given_twice
     (false, true) => expect @buffer.receive(request, one_too_many, @now) fails :no_size
     (false, false) => expect @buffer.receive(request, one_too_many, @now) fails :too_many_bytes
   }

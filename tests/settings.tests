@@ -24,7 +24,7 @@ test "the smallest settings still play a video" {
 
   for _ in 0..2 {
     request = rig.request()
-    rig.buffer.receive_size(request, 1)
+    rig.buffer.receive_size(request, 1, rig.now)
     rig.buffer.receive(request, body(request, 1), rig.now)
     expect rig.order() is none and rig.play(2s)?.bytes == body(request, 1)
   }

@@ -45,7 +45,7 @@ test "the old segment plays if its replacement is a byte short, and the upgrade 
   var rig = Rig.new(30)
   upgrade = rig.start_upgrade()
   bytes = body(upgrade, 5_000)
-  rig.buffer.receive_size(upgrade, bytes.size)
+  rig.buffer.receive_size(upgrade, bytes.size, rig.now)
   rig.buffer.receive(upgrade, bytes[..4_999], rig.now)
   rig.watch(upgrade.segment * 2s)
 
@@ -69,7 +69,7 @@ test "an upgrade that will be late is abandoned, and nothing is lost" {
   var rig = Rig.new(30)
   upgrade = rig.start_upgrade()
   before = rig.stored(30)
-  rig.buffer.receive_size(upgrade, 20_000)
+  rig.buffer.receive_size(upgrade, 20_000, rig.now)
   expect rig.trickle(upgrade, 800, 2s) == :cancel(upgrade)
   expect rig.stored(30) == before
 }
@@ -81,7 +81,7 @@ test "an upgrade gives way after its first 500 ms if the buffer is no longer saf
   rig.fetch(1, fast)
   upgrade = rig.request()
   expect upgrade.is_upgrade and rig.buffer.buffered() == 14s
-  rig.buffer.receive_size(upgrade, 9_000)
+  rig.buffer.receive_size(upgrade, 9_000, rig.now)
   rig.buffer.receive(upgrade, body(upgrade, 8_999), rig.now)
 
   rig.watch(1.001s)
@@ -93,7 +93,7 @@ test "an upgrade that has no room beside the old copy is canceled" {
   var rig = Rig.new(30)
   upgrade = rig.start_upgrade()
   before = rig.stored(30)
-  rig.buffer.receive_size(upgrade, roomy.memory)
+  rig.buffer.receive_size(upgrade, roomy.memory, rig.now)
   expect rig.order() == :cancel(upgrade) and rig.stored(30) == before
 }
 
