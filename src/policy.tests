@@ -229,3 +229,57 @@ test "a step up is judged from the quality of the segment before" {
   expect deep.choose(timeline_of(video, [1, 2])) == Choice { segment: 2, quality: 2 }
   expect deep.choose(timeline_of(video, [2, 1])) == Choice { segment: 2, quality: 1 }
 }
+
+// A connection whose replies take 400 ms to begin, which is a fifth of a segment.
+fn slow_to_reply(video: Video, speed: F64, buffered: Duration) -> Outlook {
+  Outlook { ..outlook(video, speed, buffered), usual_wait: 400ms }
+}
+
+test "the usual wait takes its part of a segment's share" {
+  video = sample_video()
+  (buffered, previous, needed) =
+    each((4s, 2, 22_223.0), (8s, 2, 16_667.0), (30s, 2, 12_500.0), (30s, 1, 16_667.0))
+  expect slow_to_reply(video, needed, buffered).fill_quality(5, previous) == 2
+  expect slow_to_reply(video, needed - 1.0, buffered).fill_quality(5, previous) == 1
+}
+
+test "no speed makes up for a wait that takes the whole share" {
+  video = sample_video()
+  facts = Outlook { ..outlook(video, 1e12, 30s), usual_wait: 2s }
+  expect facts.fill_quality(5, 2) == 0 and facts.upgrade_quality(5, 0) is none
+}
+
+test "the usual wait is part of the 500 ms that an empty buffer waits" {
+  video = sample_video()
+  expect slow_to_reply(video, 200_000.0, 0s).fill_quality(5, none) == 2
+  expect slow_to_reply(video, 199_999.0, 0s).fill_quality(5, none) == 1
+}
+
+test "an upgrade counts the usual wait in its share, its deadline and the safety level" {
+  video = sample_video()
+  (segment, buffered, needed, otherwise) =
+    each((5, 20s, 16_667.0, 1), (1, 20s, 33_334.0, 1), (3, 8.9s, 40_000.0, 0))
+  expect slow_to_reply(video, needed, buffered).upgrade_quality(segment, 0) == 2
+  expect (slow_to_reply(video, needed - 1.0, buffered).upgrade_quality(segment, 0) else 0)
+    == otherwise
+}
+
+test "a running download is late by the wait that it has left, and not by the usual one" {
+  video = sample_video()
+  facts = slow_to_reply(video, 1_000.0, 8s)
+  (wait, bytes) = each((0s, 8_000), (250ms, 7_750))
+  extra = each(0, 1)
+  left = Work { wait, bytes: bytes + extra }
+  expect facts.should_abandon_upgrade(4, left, 3s) == (extra == 1)
+  expect facts.should_abandon_fill(4, 1, none, left, 3s) == (extra == 1)
+}
+
+test "a late download is kept if a smaller one would be no sooner after its own wait" {
+  video = sample_video()
+
+  // The lowest quality has 2,000 bytes, and its wait is worth 400 more.
+  facts = slow_to_reply(video, 1_000.0, 1s)
+  (wait, bytes) = each((0s, 2_400), (150ms, 2_250))
+  expect not facts.should_abandon_fill(1, 1, none, Work { wait, bytes }, 3s)
+  expect facts.should_abandon_fill(1, 1, none, Work { wait, bytes: bytes + 1 }, 3s)
+}

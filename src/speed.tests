@@ -53,3 +53,76 @@ test "the last bytes of an abandoned download aren't counted toward the next" {
   meter.run(1_000, 1s, 1.5s)
   expect meter.speed() == 1_000.0
 }
+
+// Starts a download, and counts silence every 100 ms for `time`.
+fn Meter.wait_from(edit self, start: Duration, time: Duration) {
+  @start(at(start))
+  for tick in 1..=time / 100ms { @count(0, at(start + tick * 100ms)) }
+}
+
+// Runs one download of 1,000 bytes, which flow for 100 ms after the wait.
+fn Meter.fetch(edit self, start: Duration, wait: Duration) {
+  @wait_from(start, wait)
+  @begin_reply(at(start + wait))
+  @finish(1_000, at(start + wait + 100ms))
+}
+
+// It has had one reply, which took 600 ms to begin and then flowed at 10,000 bytes a second.
+fn slow_to_reply() -> Meter {
+  var meter = Meter.new()
+  meter.fetch(0s, 600ms)
+  meter
+}
+
+test "the first reply's wait is left out of the speed, however long it is" {
+  wait = each(0s, 499ms, 500ms, 600ms, 20s)
+  var meter = Meter.new()
+  meter.fetch(0s, wait)
+  expect meter.speed() == 10_000.0 and meter.usual_wait() == wait
+}
+
+test "a later wait is left out until it's overdue, and then all of it is silence" {
+  (wait, speed) = each((1.7s - 1us, 10_000.0), (1.7s, 2_000.0 / 1.9))
+  var meter = slow_to_reply()
+  meter.fetch(1s, wait)
+  expect meter.speed() == speed and meter.usual_wait() == 600ms
+}
+
+test "a reply that never begins brings the speed to 0 a second after it's overdue" {
+  var meter = slow_to_reply()
+  meter.wait_from(1s, 2.6s)
+  expect meter.speed() > 0.0
+  meter.count(0, at(3.7s))
+  expect meter.speed() == 0.0
+}
+
+test "what's left of the usual wait runs down, and is gone once the reply begins" {
+  var meter = slow_to_reply()
+  meter.start(at(1s))
+  expect [1s, 1.2s, 1.6s, 9s].map(time => meter.wait_left(at(time))) == [600ms, 400ms, 0s, 0s]
+  meter.begin_reply(at(1.1s))
+  expect meter.wait_left(at(1.1s)) == 0s
+}
+
+test "a reply that comes whole has no wait, and all of its time is flow" {
+  var meter = slow_to_reply()
+  meter.wait_from(1s, 900ms)
+  meter.begin_reply(at(1.9s))
+  meter.finish(3_000, at(1.9s))
+  expect meter.speed() == 4_000.0 and meter.usual_wait() == 0s
+}
+
+test "a failure with no reply is all silence, and one after a reply leaves out the wait" {
+  (has_reply, speed) = each((false, 2_000.0), (true, 5_000.0))
+  var meter = slow_to_reply()
+  meter.wait_from(1s, 300ms)
+  if has_reply { meter.begin_reply(at(1.3s)) }
+  meter.break_off(at(1.4s))
+  expect meter.speed() == speed
+}
+
+test "a rest is timed from when a wait was given up, and not from its order" {
+  var meter = slow_to_reply()
+  meter.wait_from(1s, 1.5s)
+  expect not meter.is_stale(at(6.4s)) and meter.is_stale(at(6.5s))
+}

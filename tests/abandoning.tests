@@ -97,3 +97,19 @@ test "a late download is abandoned even if it's larger than a better quality's e
   rig.buffer.receive_size(request, 400_000, rig.now)
   expect rig.trickle(request, 400_000, 500ms) == :cancel(request)
 }
+
+test "a download is judged by what's left of the usual wait, and by none once its reply begins" {
+  var rig = Rig.new(9)
+  first = rig.request()
+  rig.now += 900ms
+  rig.deliver(first, 1_600_000)
+
+  request = rig.request()
+  expect request.quality == 2
+  rig.watch(1.3s)
+  rig.now += 500ms
+
+  // It has 700 ms. It needs 400 ms more of its wait and 100 ms of flow, or just 650 ms of flow.
+  if each(true, false) { rig.buffer.receive_size(request, 130_000, rig.now) }
+  expect rig.order() is none
+}

@@ -49,3 +49,21 @@ test "at 5 Mbit/s with replies that begin at once, the best quality plays from t
   trip = ride(two_minutes(), Link { speed: 5_000_000, wait: 0s })
   expect trip.played[2..] == List.filled(58, 3) and trip.stalls == 0
 }
+
+test "wherever the signal is lost, the download gives way, and the picture recovers in time" {
+  // These fall before a reply, within one and between two downloads.
+  lost_from = 40s + each(0..10) * 200ms
+  lost_until = lost_from + each(6s, 20s)
+  trip = ride(two_minutes(), Link { speed: 20_000_000, wait: 600ms, lost_from, lost_until })
+  at = try trip.fetches.find_where(fetch => fetch.canceled is not none)
+  expect trip.fetches[at].canceled is some(time) and time - trip.fetches[at].ordered <= 4s
+  expect trip.fetches[at + 1].request.quality == 0
+
+  // What was fetched in a poor quality meanwhile is upgraded before it plays.
+  expect trip.played[1..] == List.filled(59, 3) and trip.stalls == 0
+}
+
+test "a first reply that a loss of signal stretched doesn't hold the quality down" {
+  trip = ride(two_minutes(), Link { speed: 20_000_000, wait: 600ms, lost_until: 20s })
+  expect trip.played[2..] == List.filled(58, 3) and trip.stalls == 0
+}
