@@ -67,3 +67,9 @@ test "a first reply that a loss of signal stretched doesn't hold the quality dow
   trip = ride(two_minutes(), Link { speed: 20_000_000, wait: 600ms, lost_until: 20s })
   expect trip.played[2..] == List.filled(58, 3) and trip.stalls == 0
 }
+
+test "bytes that come with a reply's size don't make the connection look faster than it is" {
+  // The first segment flows for 18 ms, and half of it has come when the app reads its size.
+  video = Video.new([250_000, 3_000_000], [1.5s, 8s])
+  expect ride(video, Link { speed: 21_000_000, wait: 601ms }).stalls == 0
+}
