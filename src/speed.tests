@@ -126,3 +126,24 @@ test "a rest is timed from when a wait was given up, and not from its order" {
   meter.wait_from(1s, 1.5s)
   expect not meter.is_stale(at(6.4s)) and meter.is_stale(at(6.5s))
 }
+
+test "a steady flow never reads as faster than it is, wherever the app's reads fall" {
+  (wait, flow) = (600ms + each(0..10) * 1ms, each(1..=45) * 1ms)
+  var meter = Meter.new(), given = 0
+  size = flow.micros()  // A byte flows in each microsecond.
+  meter.start(at(0s))
+  var time = wait.round_up(10ms)
+  meter.begin_reply(at(time))
+  while time < wait + flow {
+    meter.count((time - wait).micros() - given, at(time))
+    given = (time - wait).micros()
+    time += 10ms
+  }
+
+  meter.finish(size - given, at(time))
+  expect meter.speed().round() <= 1e6
+
+  // The wait and the flow still add up to the time that it took.
+  expected = meter.usual_wait().float_seconds() + F64(size) / meter.speed()
+  expect (expected - time.float_seconds()).abs() < 1e-6
+}
