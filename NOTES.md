@@ -35,7 +35,8 @@
   Then all of it counts as time in which nothing flowed. A buffer's first reply has no usual wait to
   go by, so if it's overdue, that and any earlier silence are forgotten when it begins.
 - If a reply's size and its last byte come at the same time, all of its time is flow, and its wait
-  is 0.
+  is 0. If only some bytes come with the size, the end of the wait is taken as their flow: as long
+  as they'd take at the pace of the next bytes to come, but no longer than those took.
 - Going by its bitrate, a download may be expected to take 50% of its segment's duration with an
   empty buffer, 80% at the safety level and 100% at the full level. A step up, or an upgrade, never
   takes more than 80%.

@@ -14,6 +14,9 @@ const stale_after = 4s
 
 data Sample { bytes: Int = 0, time: Duration = 0s }
 
+// A reply has `begun` once its size is given, and is `flowing` once bytes come at a later time.
+type Stage = awaited | begun(MonotonicTime) | flowing
+
 // `samples` has the newest first. The open sample began at `since`, and has had `bytes` so far.
 pub type Meter {
   samples: [Sample; window] = [Sample {}; window],
@@ -23,9 +26,9 @@ pub type Meter {
   replaces_samples: Bool = false,
   waits: Waits = Waits.new(),
 
-  // When the latest download was ordered, and when its reply began.
+  // When the latest download was ordered, and how far its reply has got.
   ordered: MonotonicTime = MonotonicTime.distant_past(),
-  began: MonotonicTime? = none,
+  stage: Stage = :awaited,
 }
 
 pub fn Meter.new() -> Meter { Meter {} }
@@ -49,7 +52,7 @@ pub fn Meter.usual_wait(self) -> Duration { @waits.usual() }
 
 // How much longer the running download should have to wait for its reply.
 pub fn Meter.wait_left(self, now: MonotonicTime) -> Duration {
-  if @began is none { max(@usual_wait() - (now - @ordered), 0s) } else { 0s }
+  if @stage is :awaited { max(@usual_wait() - (now - @ordered), 0s) } else { 0s }
 }
 
 // Call this only between downloads.
@@ -62,7 +65,7 @@ pub fn Meter.start(edit self, now: MonotonicTime) {
   @bytes = 0
   @wait = 0s
   @ordered = now
-  @began = none
+  @stage = :awaited
 }
 
 // Ends the wait for the download's reply.
@@ -78,15 +81,15 @@ pub fn Meter.begin_reply(edit self, now: MonotonicTime) {
   }
 
   @waits.add(wait)
-  @began = now
+  @stage = :begun(now)
 }
 
 // Counts bytes that have arrived. Pass 0 when none have, so that silence is measured too.
 pub fn Meter.count(edit self, bytes: Size, now: MonotonicTime) {
   proved require @bytes + bytes <= Int.max_value()
 
-  @bytes += bytes
-  if @began is none { @note_waiting(now) }
+  @add_bytes(bytes, now)
+  if @stage is :awaited { @note_waiting(now) }
   if @time_after_wait(now) >= sample_period { @end_sample(now) }
 }
 
@@ -95,19 +98,34 @@ pub fn Meter.finish(edit self, bytes: Size, now: MonotonicTime) {
   proved require @bytes + bytes <= Int.max_value()
 
   // If they come with its size, nothing tells the wait from the flow, so it's all taken as flow.
-  if @began is some(began) and now <= began {
-    @wait = 0s
-    @waits.zero_newest()
-  }
-
-  @bytes += bytes
+  if @stage is :begun(began) and now <= began { @count_as_flow(began - @ordered) }
+  @add_bytes(bytes, now)
   @end_sample(now)
 }
 
 // Counts a download that failed. If it had no reply, then all of its time was silence.
 pub fn Meter.break_off(edit self, now: MonotonicTime) {
-  if @began is none { @wait = 0s }
+  if @stage is :awaited { @wait = 0s }
   @end_sample(now)
+}
+
+fn Meter.add_bytes(edit self, bytes: Size, now: MonotonicTime) {
+  proved require @bytes + bytes <= Int.max_value()
+
+  // Bytes that came with the size flowed before the app read it, so they're given time at the pace
+  // of the next ones. Those may be the last few and look slow, so their own time is the limit.
+  if @stage is :begun(began) and now > began and bytes > 0 {
+    @count_as_flow((now - began) * min(@bytes, bytes) / bytes)
+    @stage = :flowing
+  }
+
+  @bytes += bytes
+}
+
+// Takes time off the end of the reply's wait.
+fn Meter.count_as_flow(edit self, time: Duration) {
+  @wait = max(@wait - time, 0s)
+  @waits.shorten_newest(time)
 }
 
 // A wait is left out of the speed until the reply is overdue, and then all of it is silence.

@@ -33,5 +33,4 @@ pub fn Waits.add(edit self, wait: Duration) {
   @count = min(@count + 1, window)
 }
 
-// Counts the newest as a reply that had no wait.
-pub fn Waits.zero_newest(edit self) { @recent[0] = 0s }
+pub fn Waits.shorten_newest(edit self, time: Duration) { @recent[0] = max(@recent[0] - time, 0s) }
