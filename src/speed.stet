@@ -87,6 +87,7 @@ pub fn Meter.begin_reply(edit self, now: MonotonicTime) {
 // Counts bytes that have arrived. Pass 0 when none have, so that silence is measured too.
 pub fn Meter.count(edit self, bytes: Size, now: MonotonicTime) {
   proved require @bytes + bytes <= Int.max_value()
+  claim @bytes == old @bytes + bytes or @bytes == 0
 
   @add_bytes(bytes, now)
   if @stage is :awaited { @note_waiting(now) }
@@ -96,6 +97,7 @@ pub fn Meter.count(edit self, bytes: Size, now: MonotonicTime) {
 // Counts a download's last bytes.
 pub fn Meter.finish(edit self, bytes: Size, now: MonotonicTime) {
   proved require @bytes + bytes <= Int.max_value()
+  claim @bytes == 0
 
   // If they come with its size, nothing tells the wait from the flow, so it's all taken as flow.
   if @stage is :begun(began) and now <= began { @count_as_flow(began - @ordered) }
