@@ -1,11 +1,16 @@
 # Notes
 
 ## Open questions
-- **Can a reply be too quick to measure?** If its size and last byte come at the same time, all of
-  its time is flow. That also happens when a whole segment arrives between two of the app's reads:
-  from about 50 Mbit/s, for 62,500 bytes and reads every 10 ms. Slow replies then keep the viewer in
-  the lowest quality, against rule 7. It looks just like a reply that was held back, so rule 8 wins.
-  The alternative is for the app to say when it has held one back.
+- **Should a very fast reply be told from one that was held back?** If a size and its last byte come
+  at the same time, all of the reply's time is flow. That can also happen when a whole segment falls
+  between two of the app's reads: from 50 Mbit/s, for 62,500 bytes and reads every 10 ms. Slow
+  replies then keep the viewer in the lowest quality, against rule 7. The two look the same, so rule
+  8 wins. The alternative is for the app to say when it has held a reply back.
+- **Does rule 8 have to hold when segments differ widely in length?** A choice only looks at its own
+  segment, and may use all the time that's buffered. So three segments of 1 s and then one of 12 s
+  stall at 1.4 Mbit/s, where the lowest quality alone wouldn't. A download that's expected just in
+  time can also miss by one read. Keeping time in hand would change the choices where replies begin
+  at once, which have to stay as they are.
 
 ## Rules that must always hold
 1. From one seek to the next, I see every moment of the video once and in order.
