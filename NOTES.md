@@ -27,8 +27,8 @@
 
 ## Other rules
 - Playback starts, and resumes, as soon as the viewer's segment is complete.
-- A download is expected to take the usual wait once, plus its bytes at the speed. One that's running
-  has what's left of the usual wait since its order, and none once its reply has begun.
+- A download is expected to take the usual wait once, plus its bytes at the speed. A running one has
+  what's left of the usual wait since its order, and none once its reply has begun.
 - A reply's wait runs from its order until its size is given and accepted. The usual wait is the
   median of the last 5, or of all if there are fewer. Of two in the middle it's the shorter, and
   with none it's 0. A rest or a `load` doesn't clear them.
