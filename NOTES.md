@@ -1,16 +1,7 @@
 # Notes
 
 ## Open questions
-- **Should a very fast reply be told from one that was held back?** If a size and its last byte come
-  at the same time, all of the reply's time is flow. That can also happen when a whole segment falls
-  between two of the app's reads: from 50 Mbit/s, for 62,500 bytes and reads every 10 ms. Slow
-  replies then keep the viewer in the lowest quality, against rule 7. The two look the same, so rule
-  8 wins. The alternative is for the app to say when it has held a reply back.
-- **Does rule 8 have to hold when segments differ widely in length?** A choice only looks at its own
-  segment, and may use all the time that's buffered. So three segments of 1 s and then one of 12 s
-  stall at 1.4 Mbit/s, where the lowest quality alone wouldn't. A download that's expected just in
-  time can also miss by one read. Keeping time in hand would change the choices where replies begin
-  at once, which have to stay as they are.
+None.
 
 ## Rules that must always hold
 1. From one seek to the next, I see every moment of the video once and in order.
@@ -19,11 +10,17 @@
 3. What I could have watched stays playable until its replacement is complete.
 4. No upgrade starts while the buffer is below its safety level.
 5. What's behind me is given up before anything that's ahead of me.
-6. The video's bytes never take more memory than the buffer was given.
+6. The videos' bytes never take more memory than the buffer was given.
 7. On a steady connection, slow replies don't keep me in a poor quality when a better one would
-   arrive within its share of the time.
-8. On a steady connection that can play the lowest quality without a stall, with segments of the
-   sizes that their bitrates give, I get no stall.
+   arrive within its share of the time. That leaves out replies whose size and last byte come
+   together.
+8. On a steady connection that can play the lowest quality without a stall, with segments of one
+   length and of the sizes that their bitrates give, I get no stall, even with a video lined up.
+9. The next video never keeps me from the one I'm on. While I'm waiting for a segment, no download
+   for the next video outlasts the next order, and its segments never deny mine memory.
+10. I only ever get the bytes of the video that I'm on. After moving on, what was ready plays
+    without being downloaded again.
+11. With no video lined up, the rules for the next video change no answer.
 
 ## Other rules
 - Playback starts, and resumes, as soon as the viewer's segment is complete.
@@ -40,17 +37,19 @@
   Then all of it counts as time in which nothing flowed. A buffer's first reply has no usual wait to
   go by, so if it's overdue, that and any earlier silence are forgotten when it begins.
 - If a reply's size and its last byte come at the same time, all of its time is flow, and its wait
-  is 0. If only some bytes come with the size, the end of the wait is taken as their flow: as long
-  as they'd take at the pace of the next bytes to come, but no longer than those took.
+  is 0, however fast it was. If only some bytes come with the size, the end of the wait is taken as
+  their flow: as long as they'd take at the pace of the next bytes to come, but no longer than those
+  took.
 - Going by its bitrate, a download may be expected to take 50% of its segment's duration with an
   empty buffer, 80% at the safety level and 100% at the full level. A step up, or an upgrade, never
   takes more than 80%.
 - A new segment has to be expected before the buffer runs out, or within 500 ms if it's empty.
-  Otherwise, or if no speed is known, it's fetched in the lowest quality.
+  Otherwise, or if no speed is known, it's fetched in the lowest quality. A choice only looks at its
+  own segment, and may use all the time that's buffered.
 - A quality above the lowest isn't used if the memory couldn't hold the safety level and two
   segments of it. That goes by its bitrate, and leaves out the unused end of a segment's last chunk.
 - A quality above the lowest that has failed five times for a segment isn't asked for again there,
-  until the next `load`. A reply that's refused counts as a failure.
+  until that video is loaded or lined up anew. A reply that's refused counts as a failure.
 - When memory is short, a safe buffer waits for room, and a low one takes a quality that fits.
 - A new segment's download is abandoned if it will be late, and the quality that would be fetched
   instead is expected sooner, after a wait of its own. With a speed of 0, that's the one with fewer
@@ -77,3 +76,32 @@
 - When the ring of events is full, the oldest is lost and counted. Totals run on across videos.
 - A reply's size has to come before its bytes. One with no Content-Length isn't supported.
 - A request or a slice goes back only to the buffer that it came from.
+
+## The next video
+- One video can be lined up. Withdrawing it, lining up another or a `load` gives up its segments,
+  and cancels its download.
+- Its opening is the segments that start within its first `Settings.opening`, which is 4 s by
+  default. They're fetched in order, and aren't upgraded while it's only lined up.
+- A download ahead takes the best quality within an 80% share, or else the lowest. The limits on a
+  quality for memory and failures apply. It counts toward the speed and the usual wait.
+- It may start when the rest of the current video is stored. Before then, it and the current video's
+  next missing segment, in the lowest quality, must both be expected before the buffer falls to the
+  safety level. Each has a wait of its own.
+- When it may start and has room, it comes before upgrades, probes and new segments. Otherwise it
+  holds none of them up, and doesn't settle for a poorer quality.
+- While segments are missing ahead of the viewer, and the buffer is empty or below the safety level,
+  the next order cancels it, however young it is. It's never late, and a seek alone doesn't cancel
+  it.
+- The current video's choices count the next video's memory as room. Its segments are given up after
+  what's behind the viewer and what's beyond a gap, from the last. A download ahead takes only those
+  two, and is canceled if its real size doesn't fit.
+- Fetching ahead stops when one of its downloads fails or is refused with an error, or one of its
+  segments is given up for room. A cancel doesn't stop it. It starts again only once for that video,
+  as soon as the rest of the current one is stored, which may be at once.
+- Moving on makes the next video current, at its start, with its stored segments, known sizes and
+  failures. None is then lined up. With none lined up, it's refused and changes nothing.
+- The old video's segments are then given up, its slices expire and its download is canceled. The
+  record treats it as a load.
+- A download ahead carries on under the same request, which still says that it was for the next
+  video. From then it's judged as any new segment's, with its age counted from its order.
+- Position, seconds buffered and stored qualities are always the current video's.
