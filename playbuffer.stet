@@ -11,6 +11,7 @@ must only panic explicitly
 
 import ./src/chunks { Chain, Pool }
 import ./src/failures { Failures }
+import ./src/next_video { NextVideo }
 import ./src/policy { Choice, Outlook, Work }
 import ./src/record { Record }
 import ./src/speed { Meter, sample_period }
@@ -85,6 +86,12 @@ OutsideVideo is Shown {
   fn text(self) -> Text { "the position is outside the video" }
 }
 
+pub data NothingLinedUp {}
+
+NothingLinedUp is Shown {
+  fn text(self) -> Text { "no next video is lined up" }
+}
+
 // `chain` is none until the size is known.
 type Download { request: Request, started: MonotonicTime, chain: Chain? = none }
 
@@ -98,6 +105,7 @@ pub type Buffer {
   timeline: Timeline,
   failures: Failures,
   record: Record,
+  next: NextVideo? = none,
   meter: Meter = Meter.new(),
   download: Download? = none,
   to_cancel: Request? = none,  // A download that was dropped, but that the caller is still running.
@@ -106,11 +114,11 @@ pub type Buffer {
   replies: ProofOnly<SpecMap<Int, Reply>> = proof_only(SpecMap<Int, Reply>()),  // By request id.
 }
   // Nothing else moves the viewer, so each slice starts where the last one ended.
-  claim every pub method except [play, seek, load] { @position() == (old self).position() }
+  claim every pub method except [play, seek, load, move_on] { @position() == (old self).position() }
 
   // The segment that's being shown is never downloaded, replaced or given up.
   claim if @download is some(download) { not @timeline.is_showing(download.request.segment) }
-  claim every pub method except [load] {
+  claim every pub method except [load, move_on] {
     if (old @timeline).is_mid_segment() {
       @timeline.source(old @timeline.current) == (old @timeline).source(old @timeline.current)
     }
@@ -118,7 +126,7 @@ pub type Buffer {
 
   // What's stored or being downloaded is a segment and a quality of this video.
   claim @timeline.is_of(@video) and @failures.is_of(@video)
-  claim every pub method except [load] {
+  claim every pub method except [load, move_on] {
     @video.spans == old @video.spans and @video.bitrates == old @video.bitrates
   }
   claim if @download is some(download) {
@@ -160,7 +168,7 @@ pub type Buffer {
   claim every id: Int { id <= @requests_made or @reply(id) == Reply {} }
 
   // The buffer only drains when the viewer moves.
-  claim every pub method except [play, seek, load] { @buffered() >= (old self).buffered() }
+  claim every pub method except [play, seek, load, move_on] { @buffered() >= (old self).buffered() }
 
   // A cancel comes before the next fetch, so it can't be overwritten by another.
   claim @download is none or @to_cancel is none
@@ -182,8 +190,8 @@ pub type Buffer {
     }
   }
 
-  // The three exceptions have their own claims about what's stored, or start another video.
-  claim every pub method except [receive_size, receive, load] {
+  // The exceptions have their own claims about what's stored, or start another video.
+  claim every pub method except [receive_size, receive, load, move_on] {
     every segment: Int { @timeline.source(segment) == (old @timeline).source(segment) }
   }
 
@@ -192,6 +200,7 @@ pub spec fn Buffer.is_at_start_of(self, video: Video) -> Bool {
   identical(@video, video)
     and @position() == 0s
     and @download is none
+    and @next is none
     and every segment: Int { @stored_quality(segment) is none }
 }
 
@@ -342,17 +351,43 @@ pub fn Buffer.seek(edit self, target: Duration, now: MonotonicTime) fails Outsid
   if @download is some(download) and not @is_useful(download.request) { @abandon() }
 }
 
-// Moves on to another video. The buffer keeps its memory, its recent speeds and its record.
+// Goes straight to another video, and withdraws any that's lined up. The buffer keeps its memory,
+// its recent speeds and its record.
 pub fn Buffer.load(edit self, take video: Video, now: MonotonicTime) {
   claim terminates
   claim @is_at_start_of(video)
 
-  @count_wait(now)
-  @record.note_jump(@position(), now)
-  @abandon()
-  @timeline.reset(edit @pool, video.spans)
-  @failures = Failures.new(video)
-  @video = video
+  @line_up(video)
+  @switch_to_next(now)
+}
+
+// Lines up the video that `move_on` will go to, in place of any other.
+pub fn Buffer.line_up(edit self, take video: Video) {
+  claim terminates
+
+  @withdraw()
+  @next = NextVideo.new(video)
+}
+
+// Gives up the video that's lined up, if there is one.
+pub fn Buffer.withdraw(edit self) {
+  claim never allocates
+  claim terminates
+
+  @next = none
+}
+
+// Makes the lined-up video the current one, at its start. The old one is given up, as by `load`.
+pub fn Buffer.move_on(edit self, now: MonotonicTime) fails NothingLinedUp {
+  claim never allocates
+  claim terminates
+
+  // It's only refused with none lined up, and then nothing changes.
+  claim succeeds == (old @next is not none)
+  claim if fails { identical(self, old self) }
+
+  if @next is none { fail NothingLinedUp {} }
+  @switch_to_next(now)
 }
 
 // Says what the downloader should do now. Call it until it returns none, whenever a download ends
@@ -549,6 +584,18 @@ fn Buffer.is_running(self, request: Request) -> Bool { @download?.request == req
 // further time until `play` is a pause.
 fn Buffer.count_wait(edit self, now: MonotonicTime) {
   if @buffered() == 0s { @record.extend_wait(now) }
+}
+
+fn Buffer.switch_to_next(edit self, now: MonotonicTime) {
+  @count_wait(now)
+  @record.note_jump(@position(), now)
+  @abandon()
+  if @next.take() is some(next) {
+    (video, timeline, failures) = next.into_parts()
+    @timeline.replace_with(edit @pool, timeline)
+    @failures = failures
+    @video = video
+  }
 }
 
 // Whether a download would extend the run, or replace a part of it that hasn't begun.

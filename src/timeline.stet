@@ -265,9 +265,9 @@ pub fn Timeline.make_room(edit self, edit pool: Pool, chunks: Size) {
   prove @chunks_stored() == (old self).chunks_needed()
 }
 
-// Gives up everything, and starts over with another video.
-pub fn Timeline.reset(edit self, edit pool: Pool, spans: [Span]) {
-  proved require spans.size > 0 and are_consecutive(spans) and @accounts_for(pool, 0)
+// Gives up everything, and puts another video's timeline in its place.
+pub fn Timeline.replace_with(edit self, edit pool: Pool, take next: Timeline) {
+  proved require @accounts_for(pool, 0)
   claim @accounts_for(pool, 0) and pool.has_same_shape(old pool)
 
   for segment in 0..@slots.size {
@@ -281,7 +281,7 @@ pub fn Timeline.reset(edit self, edit pool: Pool, spans: [Span]) {
     @slots[segment].give_up(edit pool)
   }
 
-  self = Timeline.new(spans)
+  self = next
 }
 
 fn Slot.chunks(self) -> Size { @stored?.chain.chunks else 0 }
