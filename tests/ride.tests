@@ -1,7 +1,7 @@
-// Plays a whole video over a simulated connection. Every 10 ms the app passes on the bytes that
-// have come, asks for orders and plays. The viewer never pauses.
+// Plays videos over a simulated connection. Every 10 ms the app passes on the bytes that have come,
+// asks for orders and plays.
 
-import playbuffer { Buffer, Quality, Request, Video }
+import playbuffer { Buffer, Quality, Request, Settings, Slice, Video }
 
 pub const tick = 10ms
 
@@ -13,7 +13,18 @@ pub data Link {
   holds_replies: Bool = false,  // The app gives a reply's size and bytes together, when it ends.
 }
 
-pub data Fetch { request: Request, ordered: Duration, canceled: Duration? = none }
+// A video whose every byte is the letter that names it. Each segment has the size that its bitrate
+// gives.
+pub data Clip { letter: u8, video: Video }
+
+// `name` is its clip's letter and its segment, as in "A0". `buffered` is as it was at the order.
+pub data Fetch {
+  name: Text,
+  request: Request,
+  ordered: Duration,
+  buffered: Duration,
+  canceled: Duration? = none,
+}
 
 // `played` has the quality that each segment was shown in.
 pub data Ride { played: List<Quality>, fetches: List<Fetch>, stalls: Int }
@@ -24,7 +35,13 @@ pub fn Ride.new_qualities(self) -> List<Quality> {
 }
 
 // `progress` is how long it has had a signal, and `given` is none until its size has been given.
-data Transfer { request: Request, size: Size, progress: Duration = 0s, given: Int? = none }
+pub data Transfer {
+  request: Request,
+  letter: u8,
+  size: Size,
+  progress: Duration = 0s,
+  given: Int? = none,
+}
 
 // Passes on what has come, and returns whether that was the last of it.
 fn Transfer.pass_on(edit self, edit buffer: Buffer, link: Link, now: MonotonicTime) -> Bool {
@@ -32,48 +49,89 @@ fn Transfer.pass_on(edit self, edit buffer: Buffer, link: Link, now: MonotonicTi
   arrived = min((@progress - link.wait).micros() * link.speed / 8_000_000, @size)
   if link.holds_replies and arrived < @size { return false }
   if @given is none { buffer.receive_size(@request, @size, now) }
-  buffer.receive(@request, List.filled(arrived - (@given else 0), u8(0)), now)
+  buffer.receive(@request, List.filled(arrived - (@given else 0), @letter), now)
   @given = arrived
   arrived == @size
 }
 
-// Each segment has the size that its bitrate gives.
-pub fn ride(video: Video, link: Link) -> Ride {
-  var buffer = Buffer.new(video), running: Transfer? = none, elapsed = 0s
-  var played = List<Quality>(), fetches = List<Fetch>()
-  loop {
-    now = MonotonicTime.distant_past() + elapsed
-    has_signal = not link.lost_from <= elapsed < link.lost_until
-    if has_signal and edit running is some(transfer) {
-      transfer.progress += tick
-      if transfer.pass_on(edit buffer, link, now) { running = none }
-    }
+// `shown` has the first slice of each segment of the current clip that was played.
+pub data App {
+  buffer: Buffer,
+  settings: Settings,
+  link: Link,
+  current: Clip,
+  running: Transfer? = none,
+  elapsed: Duration = 0s,
+  is_paused: Bool = false,
+  has_ended: Bool = false,
+  fetches: List<Fetch> = [],
+  shown: List<Slice> = [],
+}
 
-    while buffer.next_order(now) is some(order) {
-      match order {
-        :fetch(request) => {
-          expect not request.is_upgrade or buffer.buffered() >= 8s
-          fetches.push(Fetch { request, ordered: elapsed })
-          running = Transfer { request, size: video.size(request.segment, request.quality) }
+pub fn App.new(clip: Clip, link: Link, settings: Settings = Settings {}) -> App {
+  App { buffer: Buffer.new(clip.video, settings), settings, link, current: clip }
+}
 
-          // With no wait, the reply begins now.
-          if has_signal and edit running is some(transfer) {
-            _ = transfer.pass_on(edit buffer, link, now)
-          }
-        }
-        :cancel(_) => {
-          fetches[fetches.size - 1].canceled = elapsed
-          running = none
-        }
+pub fn App.now(self) -> MonotonicTime { MonotonicTime.distant_past() + @elapsed }
+
+// Does one tick's work, and moves the clock on to the next.
+pub fn App.step(edit self) {
+  @pass_on(tick)
+  while @buffer.next_order(@now()) is some(order) {
+    match order {
+      :fetch(request) => @start(request)
+      :cancel(_) => {
+        @fetches[@fetches.size - 1].canceled = @elapsed
+        @running = none
       }
     }
-
-    match buffer.play(tick, now) {
-      :show(slice) => if slice.opens_segment { played.push(slice.quality) }
-      :waiting => {}
-      :ended => return Ride { played, fetches, stalls: buffer.totals().stalls }
-    }
-
-    elapsed += tick
   }
+
+  if not @is_paused { @play() }
+  @elapsed += tick
+}
+
+pub fn App.run_to_end(edit self) {
+  while not @has_ended { @step() }
+}
+
+fn App.start(edit self, request: Request) {
+  buffered = @buffer.buffered()
+  expect not request.is_upgrade or buffered >= @settings.safety_level
+  letter = @current.letter
+  size = @current.video.size(request.segment, request.quality)
+  name = "{Char(letter)}{request.segment}"
+  @fetches.push(Fetch { name, request, ordered: @elapsed, buffered })
+  @running = Transfer { request, letter, size }
+
+  // With no wait, the reply begins now.
+  @pass_on(0s)
+}
+
+fn App.pass_on(edit self, time: Duration) {
+  now = @now()
+  if @link.lost_from <= @elapsed < @link.lost_until { return }
+  edit transfer = @running else return
+  transfer.progress += time
+  if transfer.pass_on(edit @buffer, @link, now) { @running = none }
+}
+
+fn App.play(edit self) {
+  playback = @buffer.play(tick, @now())
+  @has_ended = playback is :ended
+  :show(slice) = playback else return
+  if not slice.opens_segment { return }
+
+  var size = 0
+  for piece in @buffer.segment_bytes(slice) { size += piece.count(byte => byte == @current.letter) }
+  expect size == @current.video.size(slice.segment, slice.quality)
+  @shown.push(slice)
+}
+
+// Plays a whole video. The viewer never pauses.
+pub fn ride(video: Video, link: Link) -> Ride {
+  var app = App.new(Clip { letter: 'A', video }, link)
+  app.run_to_end()
+  played = app.shown.map(slice => slice.quality)
+  Ride { played, fetches: app.fetches, stalls: app.buffer.totals().stalls }
 }
