@@ -42,7 +42,14 @@ pub data Settings {
 
   // How many unread events are kept.
   max_events: Size = 256,
-} where 1 <= chunk_size <= memory and 0s <= safety_level < full_level and max_events >= 1
+
+  // The next video's segments that start within this time are fetched ahead.
+  opening: Duration = 4s,
+}
+  where 1 <= chunk_size <= memory
+    and 0s <= safety_level < full_level
+    and max_events >= 1
+    and opening >= 0s
 
 // One download. Pass it back with whatever arrives for it, and only to the buffer that it came
 // from.
@@ -51,6 +58,7 @@ pub type Request {
   pub readonly segment: Size,
   pub readonly quality: Quality,
   pub readonly is_upgrade: Bool,
+  pub readonly is_for_next: Bool,  // It's for the video that was lined up when it was ordered.
 }
 
 Request is Equal
@@ -92,8 +100,12 @@ NothingLinedUp is Shown {
   fn text(self) -> Text { "no next video is lined up" }
 }
 
-// `chain` is none until the size is known.
-type Download { request: Request, started: MonotonicTime, chain: Chain? = none }
+type Download {
+  request: Request,
+  started: MonotonicTime,
+  is_ahead: Bool,        // It's for the video that's lined up now, so moving on clears this.
+  chain: Chain? = none,  // This is none until the size is known.
+}
 
 // What the caller has given for one request: its size, or 0 until that's known, and its bytes.
 pub spec data Reply { size: Int = 0, bytes: List<u8> = [] }
@@ -251,6 +263,9 @@ pub fn Buffer.stored_quality(self, segment: Int) -> Quality? {
   @timeline.quality(segment)
 }
 
+// How much of the lined-up video could be played at once after `move_on`.
+pub fn Buffer.next_ready(self) -> Duration { @next?.timeline.buffered() else 0s }
+
 pub fn Buffer.totals(self) -> Totals { @record.totals }
 
 // Removes and returns the oldest unread event.
@@ -305,7 +320,7 @@ pub fn Buffer.play(edit self, limit: Duration, now: MonotonicTime) -> Playback {
   if @timeline.is_at_end() { return :ended }
 
   // Once a segment begins, it's too late to replace it.
-  if @download?.request.segment == @timeline.current and @buffered() > 0s { @abandon() }
+  if @own_request()?.segment == @timeline.current and @buffered() > 0s { @abandon() }
   slice = @timeline.advance(limit) else {
     @record.note_wait(@position(), now)
     return :waiting
@@ -348,7 +363,7 @@ pub fn Buffer.seek(edit self, target: Duration, now: MonotonicTime) fails Outsid
   @count_wait(now)
   @record.note_jump(@position(), now)
   @timeline.seek(target)
-  if @download is some(download) and not @is_useful(download.request) { @abandon() }
+  if @own_request() is some(request) and not @is_useful(request) { @abandon() }
 }
 
 // Goes straight to another video, and withdraws any that's lined up. The buffer keeps its memory,
@@ -369,15 +384,20 @@ pub fn Buffer.line_up(edit self, take video: Video) {
   @next = NextVideo.new(video)
 }
 
-// Gives up the video that's lined up, if there is one.
+// Gives up the video that's lined up, if there is one, and cancels its download.
 pub fn Buffer.withdraw(edit self) {
   claim never allocates
   claim terminates
 
-  @next = none
+  if @is_fetching_ahead() { @abandon() }
+  if @next.take() is some(next) {
+    (_, timeline, _) = next.into_parts()
+    timeline.release(edit @pool)
+  }
 }
 
-// Makes the lined-up video the current one, at its start. The old one is given up, as by `load`.
+// Makes the lined-up video the current one, at its start. What's stored of it stays, and so does a
+// download for it. The old one is given up, as by `load`.
 pub fn Buffer.move_on(edit self, now: MonotonicTime) fails NothingLinedUp {
   claim never allocates
   claim terminates
@@ -445,12 +465,20 @@ pub fn Buffer.next_order(edit self, now: MonotonicTime) -> Order? {
   if @to_cancel.take() is some(request) { return :cancel(request) }
   if @download is not none { return none }
 
-  Choice { segment, quality } = try @outlook(now).choose(@timeline)
+  outlook = @outlook(now)
+  ahead = if @next is some(next) {
+    outlook.choose_ahead(@timeline, next, @settings.opening, @room_ahead())
+  } else {
+    none
+  }
+
+  Choice { segment, quality } = try (ahead else outlook.choose(@timeline))
   @requests_made += 1
   @has_played_since_request = false
-  is_upgrade = @timeline.quality(segment) is not none
-  request = Request { id: @requests_made, segment, quality, is_upgrade }
-  @download = Download { request, started: now }
+  is_for_next = ahead is not none
+  is_upgrade = not is_for_next and @timeline.quality(segment) is not none
+  request = Request { id: @requests_made, segment, quality, is_upgrade, is_for_next }
+  @download = Download { request, started: now, is_ahead: is_for_next }
   @meter.start(now)
   :fetch(request)
 }
@@ -490,12 +518,20 @@ pub fn Buffer.receive_size(edit self, request: Request, length: Int, now: Monoto
   size = Size.of(length) else fail @reject(:bad_size)
   if size == 0 { fail @reject(:bad_size) }
 
-  @video.set_size(request.segment, request.quality, size)
+  is_ahead = @is_fetching_ahead()
+  if is_ahead and edit @next is some(next) {
+    next.set_size(request.segment, request.quality, size)
+  } else {
+    @video.set_size(request.segment, request.quality, size)
+  }
+
   if request.quality == 0 and size > @pool.capacity() { fail @reject(:larger_than_memory) }
-  if size > @room() { return @abandon() }
+  if size > if is_ahead { @room_ahead() } else { @room() } { return @abandon() }
 
   @meter.begin_reply(now)
-  @timeline.make_room(edit @pool, @pool.chunks_for(size))
+  chunks = @pool.chunks_for(size)
+  @timeline.make_room(edit @pool, chunks)
+  if edit @next is some(next) { next.make_room(edit @pool, chunks) }
   if edit @download is some(download) { download.chain = @pool.reserve(size) }
   @replies = proof_only(@replies.with_entry(request.id, Reply { size }))
 }
@@ -549,9 +585,13 @@ pub fn Buffer.receive(edit self, request: Request, bytes: [u8], now: MonotonicTi
   if chain.missing() > 0 { return @meter.count(bytes.size, now) }
 
   @meter.finish(bytes.size, now)
-  @count_wait(now)
-  if take_chain(edit @download) is some(whole) {
-    source = Source { request_id: request.id, quality: request.quality }
+  is_ahead = @is_fetching_ahead()
+  if not is_ahead { @count_wait(now) }
+  whole = take_chain(edit @download) else return
+  source = Source { request_id: request.id, quality: request.quality }
+  if is_ahead and edit @next is some(next) {
+    next.store(edit @pool, request.segment, source, whole)
+  } else {
     @timeline.store(edit @pool, request.segment, source, whole)
     if request.is_upgrade { @record.note_upgrade() }
   }
@@ -580,6 +620,13 @@ pub fn Buffer.report_failure(edit self, request: Request, now: MonotonicTime) {
 
 fn Buffer.is_running(self, request: Request) -> Bool { @download?.request == request }
 
+fn Buffer.is_fetching_ahead(self) -> Bool { @download?.is_ahead else false }
+
+// The running download's request, if it's for the current video.
+fn Buffer.own_request(self) -> Request? {
+  if @is_fetching_ahead() { none } else { @download?.request }
+}
+
 // Call this before anything that may end the viewer's wait. Once their segment is stored, any
 // further time until `play` is a pause.
 fn Buffer.count_wait(edit self, now: MonotonicTime) {
@@ -589,10 +636,11 @@ fn Buffer.count_wait(edit self, now: MonotonicTime) {
 fn Buffer.switch_to_next(edit self, now: MonotonicTime) {
   @count_wait(now)
   @record.note_jump(@position(), now)
-  @abandon()
+  if not @is_fetching_ahead() { @abandon() }
+  if edit @download is some(download) { download.is_ahead = false }
   if @next.take() is some(next) {
     (video, timeline, failures) = next.into_parts()
-    @timeline.replace_with(edit @pool, timeline)
+    replace(edit @timeline, timeline).release(edit @pool)
     @failures = failures
     @video = video
   }
@@ -606,6 +654,7 @@ fn Buffer.is_useful(self, request: Request) -> Bool {
 fn Buffer.should_abandon(self, download: Download, now: MonotonicTime) -> Bool {
   proved require @video.has(download.request.segment, download.request.quality)
 
+  if download.is_ahead { return false }
   Request { segment, quality, is_upgrade, .. } = download.request
 
   // A download isn't judged until there has been time to measure its own speed.
@@ -644,9 +693,15 @@ fn Buffer.outlook(self, now: MonotonicTime) -> Outlook {
   }
 }
 
-// The bytes that a download could have, once everything outside the run has been given up.
+// The bytes that a download could have, once everything outside the run has been given up. That
+// includes the next video's segments.
 fn Buffer.room(self) -> Int {
   @pool.capacity() - @timeline.chunks_in_run() * @settings.chunk_size
+}
+
+// The bytes that a download ahead could have, since it takes none from the next video.
+fn Buffer.room_ahead(self) -> Int {
+  @room() - (@next?.timeline.chunks_in_run() else 0) * @settings.chunk_size
 }
 
 fn Buffer.reject(edit self, error: DownloadError) -> DownloadError {
@@ -656,7 +711,12 @@ fn Buffer.reject(edit self, error: DownloadError) -> DownloadError {
 }
 
 fn Buffer.count_failure(edit self) {
-  if @download?.request is some(request) { @failures.add(request.segment, request.quality) }
+  Request { segment, quality, .. } = @download?.request else return
+  if @is_fetching_ahead() and edit @next is some(next) {
+    next.count_failure(segment, quality)
+  } else {
+    @failures.add(segment, quality)
+  }
 }
 
 // Drops the running download, if there is one, and has the next order cancel it.

@@ -1,6 +1,7 @@
 // Decides what's worth downloading. Nothing here changes any state.
 
 import ./failures { Failures }
+import ./next_video { NextVideo }
 import ./timeline { Timeline }
 import ./video { Quality, Video }
 
@@ -76,6 +77,39 @@ pub fn Outlook.choose(self, timeline: Timeline) -> Choice? {
   if @buffered >= @full_level { return none }
   segment = timeline.run_end()
   Choice { segment, quality: try @fill_quality(segment, timeline.quality(segment - 1)) }
+}
+
+// What to download for the next video, if there's time and room for it. `room` is the bytes that
+// such a download could have now.
+pub fn Outlook.choose_ahead(
+  self,
+  timeline: Timeline,
+  next: NextVideo,
+  opening: Duration,
+  room: Int,
+) -> Choice? {
+  segment = try next.wanted(opening)
+  quality = Outlook { ..self, video: next.video, failures: next.failures }.steady_quality(segment)
+  bytes = next.video.size(segment, quality)
+  if bytes > room { return none }
+  if not @has_whole_rest {
+    // The current video's next segment has to fit in after it, with a wait of its own.
+    both = Work { wait: @usual_wait * 2, bytes: bytes + @video.size(timeline.run_end(), 0) }
+    if not @can_fetch(both, @buffered - @safety_level) { return none }
+  }
+
+  Choice { segment, quality }
+}
+
+// The best quality that the connection can sustain, or else the lowest.
+fn Outlook.steady_quality(self, segment: Size) -> Quality {
+  proved require segment < @video.spans.size
+
+  for quality in reverse 1..@video.bitrates.size {
+    if @can_sustain(segment, quality, steady_share) { return quality }
+  }
+
+  0
 }
 
 // The nearest segment that there's time to upgrade.

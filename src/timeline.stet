@@ -265,10 +265,18 @@ pub fn Timeline.make_room(edit self, edit pool: Pool, chunks: Size) {
   prove @chunks_stored() == (old self).chunks_needed()
 }
 
-// Gives up everything, and puts another video's timeline in its place.
-pub fn Timeline.replace_with(edit self, edit pool: Pool, take next: Timeline) {
+// Gives up the run of a video that hasn't begun, from its end, until `chunks` are free.
+pub fn Timeline.shorten_run(edit self, edit pool: Pool, chunks: Size) {
+  for segment in reverse 0..@run_end() {
+    if pool.free_chunks >= chunks { return }
+    @slots[segment].give_up(edit pool)
+  }
+}
+
+// Gives up everything.
+pub fn Timeline.release(take self, edit pool: Pool) {
   proved require @accounts_for(pool, 0)
-  claim @accounts_for(pool, 0) and pool.has_same_shape(old pool)
+  claim pool.free_chunks == pool.chunk_count() and pool.has_same_shape(old pool)
 
   for segment in 0..@slots.size {
     // The prover only sometimes finds these by itself.
@@ -280,8 +288,6 @@ pub fn Timeline.replace_with(edit self, edit pool: Pool, take next: Timeline) {
 
     @slots[segment].give_up(edit pool)
   }
-
-  self = next
 }
 
 fn Slot.chunks(self) -> Size { @stored?.chain.chunks else 0 }

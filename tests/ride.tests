@@ -60,6 +60,7 @@ pub data App {
   settings: Settings,
   link: Link,
   current: Clip,
+  next: Clip? = none,
   running: Transfer? = none,
   elapsed: Duration = 0s,
   is_paused: Bool = false,
@@ -95,11 +96,45 @@ pub fn App.run_to_end(edit self) {
   while not @has_ended { @step() }
 }
 
+pub fn App.run_until(edit self, time: Duration) {
+  while @elapsed < time { @step() }
+}
+
+// Runs until a segment such as "B0" is first asked for, and then until `time` after that order.
+pub fn App.run_past(edit self, name: Str, time: Duration) {
+  while @fetches_of(name).is_empty() {
+    expect not @has_ended
+    @step()
+  }
+
+  @run_until(@fetches_of(name)[0].ordered + time)
+}
+
+pub fn App.line_up(edit self, clip: Clip) {
+  @buffer.line_up(clip.video)
+  @next = clip
+}
+
+pub fn App.move_on(edit self) {
+  @buffer.move_on(@now())
+  @current = @next.take() else panic("expected a refusal")
+  @shown = []
+  @has_ended = false
+}
+
+// The fetches of a segment such as "B0", or of a whole clip such as "B".
+pub fn App.fetches_of(self, name: Str) -> List<Fetch> {
+  @fetches.filter(fetch => fetch.name == name or fetch.name[..1] == name)
+}
+
+pub fn names(fetches: [Fetch]) -> Text { fetches.map(fetch => copy fetch.name).join(" ") }
+
 fn App.start(edit self, request: Request) {
   buffered = @buffer.buffered()
   expect not request.is_upgrade or buffered >= @settings.safety_level
-  letter = @current.letter
-  size = @current.video.size(request.segment, request.quality)
+  clip = if request.is_for_next { @next else panic("none is lined up") } else { @current }
+  letter = clip.letter
+  size = clip.video.size(request.segment, request.quality)
   name = "{Char(letter)}{request.segment}"
   @fetches.push(Fetch { name, request, ordered: @elapsed, buffered })
   @running = Transfer { request, letter, size }

@@ -10,6 +10,7 @@ test "the defaults are those in the README" {
     safety_level: 8s,
     full_level: 30s,
     max_events: 256,
+    opening: 4s,
   }
 }
 
@@ -41,6 +42,13 @@ test "settings that make no sense are refused" {
     each((0, 8s, 1), (roomy.memory + 1, 8s, 1), (1, -1us, 1), (1, roomy.full_level, 1), (1, 8s, 0))
   sim.allow_panics(1)
   expect tasks.isolated(() => settings_of(chunk_size, safety_level, max_events)) fails _
+}
+
+fn settings_with(opening: Duration) -> Settings { Settings { opening } }
+
+test "a negative opening is refused" {
+  sim.allow_panics(1)
+  expect tasks.isolated(() => settings_with(-1us)) fails _
 }
 
 type Misuse = play(Duration) | size((Size, Size)) | set_size((Size, Size, Size))

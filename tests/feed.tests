@@ -1,0 +1,118 @@
+// A viewer watches A over a simulated connection, with B lined up from the start.
+
+import playbuffer { Change, NothingLinedUp, Settings, SliceExpired, Video }
+import ./ride { App, Clip, Link, names }
+
+const bitrates: List<Int> = [250_000, 700_000, 1_500_000, 3_000_000]
+const fast = Link { speed: 5_000_000, wait: 0s }
+
+fn clip(letter: u8, segments: Size, qualities: Size = 4) -> Clip {
+  Clip { letter, video: Video.new(bitrates[..qualities], List.filled(segments, 2s)) }
+}
+
+fn feed(segments: Size, link: Link = fast, settings: Settings = Settings {}) -> App {
+  var app = App.new(clip('A', segments), link, settings)
+  app.line_up(clip('B', 10))
+  app
+}
+
+// Reads all the unread events.
+fn changes(edit app: App) -> List<Change> {
+  var unread = List<Change>()
+  while app.buffer.next_event() is some(event) { unread.push(event.change) }
+  unread
+}
+
+test "the opening is fetched once, and plays at once after the swipe" {
+  var app = feed(30)
+  app.run_until(30s)
+  ahead = app.fetches_of("B")
+  expect names(ahead) == "B0 B1" and app.buffer.next_ready() == 4s
+  expect ahead.all(fetch => fetch.request.quality == 3 and fetch.buffered >= 9.3s)
+
+  old_slices = copy app.shown
+  running = app.fetches.size - 1
+  _ = changes(edit app)
+  app.move_on()
+  expect app.buffer.buffered() == 4s and app.buffer.next_ready() == 0s
+  expect old_slices[0].segment == 0
+  for slice in old_slices { expect app.buffer.segment_bytes(slice) fails SliceExpired {} }
+
+  app.run_to_end()
+  expect app.fetches[running].name.starts_with("A") and app.fetches[running].canceled == 30s
+  expect names(app.fetches[running + 1..]) == "B2 B3 B4 B5 B6 B7 B8 B9"
+  expect app.shown.map(slice => slice.quality) == List.filled(10, 3)
+  expect changes(edit app) == [:started(0s)]
+}
+
+test "slow replies count toward the share of a download ahead" {
+  var app = feed(30, Link { speed: 2_000_000, wait: 600ms })
+  app.run_to_end()
+  ahead = app.fetches_of("B")
+  expect names(ahead) == "B0 B1" and ahead.all(fetch => fetch.request.quality == 1)
+  expect app.buffer.totals().stalls == 0
+}
+
+test "a video that's too short to be safe fetches ahead once it's all stored" {
+  var app = feed(2)
+  app.run_past("B0", 1.2s)
+  expect names(app.fetches) == "A0 A1 B0" and app.fetches[2].request.quality == 3
+  last = app.fetches[1]
+  expect app.fetches[2].ordered == last.ordered + 2s * bitrates[last.request.quality] / fast.speed
+
+  expect app.buffer.next_ready() == 0s
+  app.step()
+  expect app.buffer.next_ready() == 2s
+}
+
+test "a download ahead carries on after the swipe" {
+  var app = feed(2)
+  app.run_past("B0", 1s)
+  _ = changes(edit app)
+  app.move_on()
+  app.run_to_end()
+  expect app.buffer.totals().abandoned == 0
+  expect app.shown[0].request_id == app.fetches[2].request.id
+  expect changes(edit app)[0] == :started(200ms)
+}
+
+test "after the swipe, it's late as any new segment's would be" {
+  var app = feed(2)
+  app.run_past("B0", 600ms)
+  app.move_on()
+  swiped = app.elapsed
+  app.step()
+  expect names(app.fetches) == "A0 A1 B0 B0" and app.fetches[2].canceled == swiped
+  expect app.fetches[3].request.quality == 1 and not app.fetches[3].request.is_for_next
+}
+
+test "the current video takes the next one's memory, from its last segment" {
+  settings = Settings { memory: 625_000, chunk_size: 62_500 }
+  var app = App.new(clip('A', 12, qualities: 1), fast, settings)
+  app.line_up(clip('B', 10, qualities: 1))
+  app.is_paused = true
+  for (name, ready) in [("A7", 4s), ("A8", 2s), ("A9", 0s)] {
+    app.run_past(name, 0s)
+    expect app.buffer.next_ready() == ready
+  }
+
+  app.run_until(5s)
+  expect names(app.fetches) == "A0 A1 A2 A3 A4 B0 B1 A5 A6 A7 A8 A9"
+}
+
+test "lining up another video cancels the download ahead, and gives up what was ready" {
+  var app = feed(30)
+  app.run_past("B1", 100ms)
+  app.line_up(clip('C', 1))
+  expect app.buffer.next_ready() == 0s
+  replaced = app.elapsed
+  app.run_until(30s)
+  expect app.fetches_of("B1")[0].canceled == replaced
+  expect names(app.fetches_of("C")) == "C0" and app.buffer.next_ready() == 2s
+
+  app.move_on()
+  app.step()
+  expect app.move_on() fails NothingLinedUp {}
+  app.run_to_end()
+  expect app.shown.size == 1 and app.buffer.position() == 2s and app.fetches_of("C").size == 1
+}
