@@ -654,7 +654,7 @@ fn Buffer.is_useful(self, request: Request) -> Bool {
 fn Buffer.should_abandon(self, download: Download, now: MonotonicTime) -> Bool {
   proved require @video.has(download.request.segment, download.request.quality)
 
-  if download.is_ahead { return false }
+  if download.is_ahead { return @outlook(now).should_abandon_ahead() }
   Request { segment, quality, is_upgrade, .. } = download.request
 
   // A download isn't judged until there has been time to measure its own speed.

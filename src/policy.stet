@@ -88,6 +88,7 @@ pub fn Outlook.choose_ahead(
   opening: Duration,
   room: Int,
 ) -> Choice? {
+  if @should_abandon_ahead() { return none }
   segment = try next.wanted(opening)
   quality = Outlook { ..self, video: next.video, failures: next.failures }.steady_quality(segment)
   bytes = next.video.size(segment, quality)
@@ -99,6 +100,12 @@ pub fn Outlook.choose_ahead(
   }
 
   Choice { segment, quality }
+}
+
+// Whether the current video needs the connection. A download ahead is never late, as nobody knows
+// when the viewer will move on.
+pub fn Outlook.should_abandon_ahead(self) -> Bool {
+  not @has_whole_rest and (@buffered == 0s or not @is_safe())
 }
 
 // The best quality that the connection can sustain, or else the lowest.

@@ -86,6 +86,62 @@ test "after the swipe, it's late as any new segment's would be" {
   expect app.fetches[3].request.quality == 1 and not app.fetches[3].request.is_for_next
 }
 
+test "a seek to a missing segment cancels the download ahead, however young it is" {
+  var app = feed(60)
+  app.run_past("B1", 100ms)
+  sought = app.elapsed
+  app.buffer.seek(100s, app.now())
+  app.step()
+  expect names(app.fetches.last_items(2)) == "B1 A50" and app.fetches_of("B1")[0].canceled == sought
+  expect app.buffer.next_ready() == 2s
+
+  app.run_to_end()
+  expect names(app.fetches_of("B")) == "B0 B1 B1"
+}
+
+test "a seek that leaves the buffer safe doesn't cancel it" {
+  var app = feed(60)
+  app.run_past("B0", 100ms)
+  app.buffer.seek(0s, app.now())
+  app.run_past("B1", 0s)
+  expect names(app.fetches.last_items(2)) == "B0 B1" and app.buffer.totals().abandoned == 0
+}
+
+test "when the signal is lost, it's canceled as soon as the buffer is below the safety level" {
+  var app = feed(30)
+  app.run_past("B0", 100ms)
+  app.link = Link { ..fast, lost_from: app.elapsed, lost_until: 18s }
+  while app.buffer.buffered() >= 8s { app.step() }
+  expect app.fetches.last()?.name == "B0" and app.fetches_of("B0")[0].canceled is none
+
+  low = app.elapsed
+  missing = (app.buffer.position() + app.buffer.buffered()) / 2s
+  app.step()
+  expect names(app.fetches.last_items(2)) == "B0 A{missing}"
+  expect app.fetches_of("B0")[0].canceled == low
+
+  app.run_to_end()
+  ahead = app.fetches_of("B")
+  expect names(ahead) == "B0 B0 B1" and ahead[1].ordered >= 18s
+  expect app.buffer.next_ready() == 4s and app.buffer.totals().stalls == 0
+}
+
+test "with a safety level of 0, an empty buffer still cancels it" {
+  var app = feed(60, fast, Settings { safety_level: 0s })
+  app.run_past("B0", 100ms)
+  app.buffer.seek(100s, app.now())
+  app.step()
+  expect names(app.fetches.last_items(2)) == "B0 A50"
+}
+
+test "with the rest of the video stored, it's never late" {
+  var app = feed(2)
+  app.run_past("B0", 100ms)
+  app.link = Link { ..fast, lost_from: app.elapsed, lost_until: 60s }
+  app.run_until(65s)
+  expect names(app.fetches) == "A0 A1 B0 B1" and app.buffer.next_ready() == 4s
+}
+
 test "the current video takes the next one's memory, from its last segment" {
   settings = Settings { memory: 625_000, chunk_size: 62_500 }
   var app = App.new(clip('A', 12, qualities: 1), fast, settings)
