@@ -362,6 +362,7 @@ pub fn Buffer.seek(edit self, target: Duration, now: MonotonicTime) fails Outsid
   if not 0s <= target <= @video.duration() { fail OutsideVideo {} }
   @count_wait(now)
   @record.note_jump(@position(), now)
+  @restart_ahead()
   @timeline.seek(target)
   if @own_request() is some(request) and not @is_useful(request) { @abandon() }
 }
@@ -460,6 +461,7 @@ pub fn Buffer.next_order(edit self, now: MonotonicTime) -> Order? {
     }
   }
 
+  @restart_ahead()
   if @download is not none { @meter.count(0, now) }
   if @download is some(download) and @should_abandon(download, now) { @abandon() }
   if @to_cancel.take() is some(request) { return :cancel(request) }
@@ -633,6 +635,12 @@ fn Buffer.count_wait(edit self, now: MonotonicTime) {
   if @buffered() == 0s { @record.extend_wait(now) }
 }
 
+// Once the rest of the video is stored, only a seek can change that. So it's enough to look before
+// an order or a seek.
+fn Buffer.restart_ahead(edit self) {
+  if edit @next is some(next) and @timeline.has_whole_rest() { next.restart() }
+}
+
 fn Buffer.switch_to_next(edit self, now: MonotonicTime) {
   @count_wait(now)
   @record.note_jump(@position(), now)
@@ -685,7 +693,7 @@ fn Buffer.outlook(self, now: MonotonicTime) -> Outlook {
     is_probe_due: @meter.is_stale(now) and @has_played_since_request,
     position: @position(),
     buffered: @buffered(),
-    has_whole_rest: @timeline.run_end() == @timeline.segment_count(),
+    has_whole_rest: @timeline.has_whole_rest(),
     safety_level: @settings.safety_level,
     full_level: @settings.full_level,
     memory: @pool.capacity(),

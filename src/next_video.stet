@@ -5,10 +5,14 @@ import ./failures { Failures }
 import ./timeline { Source, Timeline }
 import ./video { Quality, Video }
 
+// Fetching ahead stops at a failure or when a segment is given up, and starts again only once.
+type Stage = first_try | stopped | second_try | over
+
 pub type NextVideo {
   pub readonly video: Video,
   pub readonly timeline: Timeline,
   pub readonly failures: Failures,
+  stage: Stage = :first_try,
 }
   claim @timeline.is_of(@video) and @failures.is_of(@video)
 
@@ -21,6 +25,7 @@ pub fn NextVideo.new(take video: Video) -> NextVideo {
 
 // The segment to fetch ahead, if any is missing of those that start within `opening`.
 pub fn NextVideo.wanted(self, opening: Duration) -> Size? {
+  if @stage is :stopped | :over { return none }
   segment = @timeline.run_end()
   span = try @video.spans.get(segment)
   if span.start < opening { segment } else { none }
@@ -32,6 +37,7 @@ pub fn NextVideo.set_size(edit self, segment: Size, quality: Quality, size: Size
 
 pub fn NextVideo.count_failure(edit self, segment: Size, quality: Quality) {
   @failures.add(segment, quality)
+  @stop()
 }
 
 pub fn NextVideo.store(
@@ -46,7 +52,18 @@ pub fn NextVideo.store(
 
 // Gives up segments, from the last, until `chunks` are free or none is left.
 pub fn NextVideo.make_room(edit self, edit pool: Pool, chunks: Size) {
+  if pool.free_chunks >= chunks or @timeline.run_end() == 0 { return }
   @timeline.shorten_run(edit pool, chunks)
+  @stop()
+}
+
+// Starts fetching ahead again, if it has stopped for the first time.
+pub fn NextVideo.restart(edit self) {
+  if @stage is :stopped { @stage = :second_try }
+}
+
+fn NextVideo.stop(edit self) {
+  @stage = if @stage is :first_try | :stopped { :stopped } else { :over }
 }
 
 // Takes it apart, to become the current video or to be given up.

@@ -148,6 +148,9 @@ pub fn Timeline.run_end(self) -> Size {
   segment
 }
 
+// Whether the run reaches the video's end.
+pub fn Timeline.has_whole_rest(self) -> Bool { @run_end() == @segment_count() }
+
 pub spec fn Timeline.span(self, segment: Int) -> Span { @slots[segment].span }
 
 // How long the run takes to play.

@@ -154,6 +154,28 @@ test "the current video takes the next one's memory, from its last segment" {
 
   app.run_until(5s)
   expect names(app.fetches) == "A0 A1 A2 A3 A4 B0 B1 A5 A6 A7 A8 A9"
+
+  before = app.fetches.size
+  app.is_paused = false
+  app.run_to_end()
+  expect names(app.fetches[before..]) == "A10 A11 B0 B1"
+}
+
+test "after a failure, it's tried once more, when the rest of the current video is stored" {
+  var app = feed(30, Link { ..fast, fails_ahead: true })
+  while app.buffer.stored_quality(29) is none {
+    expect app.fetches_of("B").size <= 1
+    app.step()
+  }
+
+  expect app.fetches.last()?.name == "B0"
+  app.run_to_end()
+  expect names(app.fetches_of("B")) == "B0 B0" and app.buffer.totals().stalls == 0
+
+  before = app.fetches.size
+  app.move_on()
+  app.step()
+  expect names(app.fetches[before..]) == "B0"
 }
 
 test "lining up another video cancels the download ahead, and gives up what was ready" {

@@ -11,6 +11,7 @@ pub data Link {
   lost_from: Duration = 0s,     // Nothing moves from this time
   lost_until: Duration = 0s,    // until this one.
   holds_replies: Bool = false,  // The app gives a reply's size and bytes together, when it ends.
+  fails_ahead: Bool = false,    // Each download for the next video fails after 100 ms.
 }
 
 // A video whose every byte is the letter that names it. Each segment has the size that its bitrate
@@ -43,8 +44,13 @@ pub data Transfer {
   given: Int? = none,
 }
 
-// Passes on what has come, and returns whether that was the last of it.
+// Passes on what has come, and returns whether the download has ended.
 fn Transfer.pass_on(edit self, edit buffer: Buffer, link: Link, now: MonotonicTime) -> Bool {
+  if link.fails_ahead and @request.is_for_next and @progress >= 100ms {
+    buffer.report_failure(@request, now)
+    return true
+  }
+
   if @progress < link.wait { return false }
   arrived = min((@progress - link.wait).micros() * link.speed / 8_000_000, @size)
   if link.holds_replies and arrived < @size { return false }
