@@ -2,7 +2,8 @@
 // model is a plain list of what has been downloaded, and calls nothing of the package's.
 
 import playbuffer {
-  Buffer, Change, Event, OutsideVideo, Request, Settings, Slice, SliceExpired, Switch, Video,
+  Buffer, Change, Event, NothingLinedUp, OutsideVideo, Request, Settings, Slice, SliceExpired,
+  Switch, Video,
 }
 import random
 import ./rig { body }
@@ -11,6 +12,7 @@ const bitrates: List<Int> = [80, 240, 800]
 const chunk_size = 16
 const safety_level = 3s
 const max_events = 4
+const opening = 3s
 
 type Step =
   | order
@@ -26,11 +28,21 @@ type Step =
   | seek(u8)
   | seek_outside(Bool)
   | load(u8)
+  | line_up(u8)
+  | withdraw
+  | move_on
   | read_event
   | read_old_slice(u8)
 
 data Copy { request_id: Int, quality: Int, bytes: List<u8> }
 data Transfer { request: Request, bytes: List<u8> = [], sent: Int = 0 }
+
+data LinedUp {
+  bounds: List<Duration>,
+  copies: List<Copy> = [],  // Those of its first segments.
+  is_stopped: Bool = false,
+  has_restarted: Bool = false,
+}
 
 type World {
   buffer: Buffer,
@@ -38,6 +50,7 @@ type World {
   now: MonotonicTime = MonotonicTime.distant_past() + 1h,
   bounds: List<Duration>,  // Where each segment starts, and then where the video ends.
   copies: List<Copy?>,
+  next: LinedUp? = none,
   position: Duration = 0s,
   shown_quality: Int? = none,
   slices: List<Slice> = [],
@@ -50,8 +63,12 @@ type World {
   upgrades: Int = 0,
   cancels: Int = 0,
   transfer: Transfer? = none,
-  is_transfer_dead: Bool = false,  // It can't be used any more, though it's yet to be canceled.
+  is_transfer_dead: Bool = false,   // It can't be used any more, though it's yet to be canceled.
+  is_transfer_ahead: Bool = false,  // It's for the video that's lined up.
   ended_request: Request? = none,
+  segments_carried: Int = 0,
+  downloads_carried: Int = 0,
+  segments_taken: Int = 0,  // From the next video, to make room.
 }
 
 fn durations(pick: Int) -> List<Duration> {
@@ -76,6 +93,7 @@ fn World.new(video: Int, chunks: Size) -> World {
     safety_level,
     full_level: 9s,
     max_events,
+    opening,
   }
 
   buffer = Buffer.new(Video.new(bitrates, lengths), settings)
@@ -94,6 +112,19 @@ fn World.first_gap(self) -> Int {
 
 fn World.buffered(self) -> Duration { max(@bounds[@first_gap()] - @position, 0s) }
 
+fn World.has_rest(self) -> Bool { @first_gap() == @copies.size }
+
+fn memory_of(stored: Copy?) -> Int { (stored?.bytes.size else 0).round_up(chunk_size) }
+
+fn World.next_memory(self) -> Int { @next?.copies.sum(stored => memory_of(stored)) else 0 }
+
+fn World.used_memory(self) -> Int { @copies.sum(stored => memory_of(stored)) + @next_memory() }
+
+// What could be played without a download is never given up, so a download has the rest.
+fn World.room(self) -> Int {
+  @memory - @copies[@segment_at(@position)..@first_gap()].sum(stored => memory_of(stored))
+}
+
 fn World.take_step(edit self, step: Step) {
   match step {
     :order => @take_orders()
@@ -105,6 +136,7 @@ fn World.take_step(edit self, step: Step) {
     }
     :break_off => if @transfer is some(transfer) and not @is_transfer_dead {
       @buffer.report_failure(transfer.request, @now)
+      if @is_transfer_ahead { @stop_ahead() }
       @end_transfer()
     }
     :bad_reply(is_size) => @reply_badly(is_size)
@@ -120,8 +152,9 @@ fn World.take_step(edit self, step: Step) {
       target = @bounds[@copies.size] * Int(pick) / 255
       @buffer.seek(target, @now)
       @extend_wait()
+      @restart_ahead()
       @jump(@bounds[@segment_at(target)])
-      if @transfer is some(transfer) {
+      if @transfer is some(transfer) and not @is_transfer_ahead {
         if not @segment_at(@position) <= transfer.request.segment <= @first_gap() {
           @is_transfer_dead = true
         }
@@ -137,8 +170,19 @@ fn World.take_step(edit self, step: Step) {
       @extend_wait()
       (@bounds, @copies) = (bounds_of(lengths), no_copies(lengths.size))
       @jump(0s)
+      @drop_next()
       @is_transfer_dead = @transfer is not none
     }
+    :line_up(pick) => {
+      @buffer.line_up(Video.new(bitrates, durations(pick)))
+      @drop_next()
+      @next = LinedUp { bounds: bounds_of(durations(pick)) }
+    }
+    :withdraw => {
+      @buffer.withdraw()
+      @drop_next()
+    }
+    :move_on => @move_on()
     :read_event => {
       expect @buffer.next_event() == @events.first()
       if not @events.is_empty() { _ = @events.remove(0) }
@@ -155,7 +199,48 @@ fn World.take_step(edit self, step: Step) {
   expect totals.stalls == @stalls and totals.switches == @switches and totals.upgrades == @upgrades
   expect totals.stalled_for == @past_stalls + @stall_length() and totals.events_lost == @events_lost
   expect totals.abandoned == @cancels + if @is_transfer_dead { 1 } else { 0 }
-  expect @copies.sum(stored => (stored?.bytes.size else 0).round_up(chunk_size)) <= @memory
+  expect @used_memory() <= @memory
+  expect @buffer.next_ready() == (@next.map(next => next.bounds[next.copies.size]) else 0s)
+}
+
+fn World.drop_next(edit self) {
+  @next = none
+  if @is_transfer_ahead { (@is_transfer_dead, @is_transfer_ahead) = (true, false) }
+}
+
+fn World.move_on(edit self) {
+  next = @next.take() else {
+    expect @buffer.move_on(@now) fails NothingLinedUp {}
+    return
+  }
+
+  @buffer.move_on(@now)
+  @extend_wait()
+  @bounds = next.bounds
+  @copies = List.filled_by(next.bounds.size - 1, segment => copy next.copies.get(segment))
+  @jump(0s)
+  if @transfer is not none and not @is_transfer_ahead { @is_transfer_dead = true }
+  @is_transfer_ahead = false
+  @segments_carried += next.copies.size
+  if @transfer is not none and not @is_transfer_dead { @downloads_carried += 1 }
+}
+
+fn World.stop_ahead(edit self) {
+  if edit @next is some(next) { next.is_stopped = true }
+}
+
+fn World.restart_ahead(edit self) {
+  if @has_rest() and edit @next is some(next) and next.is_stopped and not next.has_restarted {
+    (next.is_stopped, next.has_restarted) = (false, true)
+  }
+}
+
+// The segment of the next video that may be fetched, given time and room.
+fn World.wanted_ahead(self) -> Int? {
+  next = try @next
+  segment = next.copies.size
+  is_in_opening = segment < next.bounds.size - 1 and next.bounds[segment] < opening
+  if is_in_opening and not next.is_stopped { segment } else { none }
 }
 
 fn World.jump(edit self, position: Duration) {
@@ -204,12 +289,17 @@ fn World.check_bytes(self, slice: Slice) {
 
 fn World.end_transfer(edit self) {
   @ended_request = @transfer.take()?.request
-  @is_transfer_dead = false
+  (@is_transfer_dead, @is_transfer_ahead) = (false, false)
 }
 
 // There's at most a cancel and then a fetch, so a caller's loop over the orders ends.
 fn World.take_orders(edit self) {
+  @restart_ahead()
   var order = @buffer.next_order(@now)
+  if @is_transfer_ahead and not @is_transfer_dead {
+    expect (order is not none) == (not @has_rest() and @buffered() < safety_level)
+  }
+
   if order is some(:cancel(request)) {
     expect request == @transfer?.request
     @cancels += 1
@@ -218,10 +308,22 @@ fn World.take_orders(edit self) {
   }
 
   expect not @is_transfer_dead
+
+  // With the rest stored, only room can hold it up, and no segment here has 500 bytes.
+  if @transfer is none
+      and @has_rest()
+      and @wanted_ahead() is not none
+      and @room() - @next_memory() >= 500 {
+    expect order is some(:fetch(request)) and request.is_for_next
+  }
+
   if order is none { return }
   :fetch(request) = order else panic("expected a fetch")
   expect @transfer is none and @buffer.next_order(@now) is none
-  if @copies[request.segment] is some(stored) {
+  if request.is_for_next {
+    expect not request.is_upgrade and request.segment == @wanted_ahead()
+    expect @has_rest() or @buffered() > safety_level
+  } else if @copies[request.segment] is some(stored) {
     expect request.is_upgrade and request.quality > stored.quality
     expect @buffered() >= safety_level and @bounds[request.segment] > @position
   } else {
@@ -229,6 +331,7 @@ fn World.take_orders(edit self) {
   }
 
   @transfer = Transfer { request }
+  @is_transfer_ahead = request.is_for_next
 }
 
 fn World.answer(edit self, pick: Int) {
@@ -243,18 +346,21 @@ fn World.answer(edit self, pick: Int) {
   @transfer = Transfer { request, bytes: body(request, size) }
   if @is_transfer_dead { return }
 
-  // What could be played without a download is never given up, so the rest has to be enough.
-  current = @segment_at(@position)
-  gap = @first_gap()
-  needed = @copies[current..gap].sum(stored => (stored?.bytes.size else 0).round_up(chunk_size))
-  if needed + size > @memory {
+  if size > @room() - if @is_transfer_ahead { @next_memory() } else { 0 } {
     @is_transfer_dead = true
     return
   }
 
   // Watched segments go from the oldest, then others from the furthest, and only as many as needed.
-  for segment in 0..current { @give_up_if_short(segment, size) }
-  for segment in reverse gap..@copies.size { @give_up_if_short(segment, size) }
+  for segment in 0..@segment_at(@position) { @give_up_if_short(segment, size) }
+  for segment in reverse @first_gap()..@copies.size { @give_up_if_short(segment, size) }
+
+  // Then go the next video's, from the last.
+  while @used_memory() + size > @memory and edit @next is some(next) {
+    expect next.copies.pop() is not none
+    next.is_stopped = true
+    @segments_taken += 1
+  }
 }
 
 // Gives a size or bytes that the download can't take, which ends it.
@@ -269,12 +375,12 @@ fn World.reply_badly(edit self, is_size: Bool) {
     (false, false) => expect @buffer.receive(request, one_too_many, @now) fails :too_many_bytes
   }
 
+  if @is_transfer_ahead { @stop_ahead() }
   @is_transfer_dead = true
 }
 
 fn World.give_up_if_short(edit self, segment: Int, size: Int) {
-  used = @copies.sum(stored => (stored?.bytes.size else 0).round_up(chunk_size))
-  if used + size > @memory { @copies[segment] = none }
+  if @used_memory() + size > @memory { @copies[segment] = none }
 }
 
 fn World.send(edit self, most: Int) {
@@ -285,9 +391,15 @@ fn World.send(edit self, most: Int) {
   @transfer = Transfer { request, bytes, sent: end }
   if end < bytes.size or @is_transfer_dead { return }
 
-  @extend_wait()
-  if @copies[request.segment] is not none { @upgrades += 1 }
-  @copies[request.segment] = Copy { request_id: request.id, quality: request.quality, bytes }
+  whole = Copy { request_id: request.id, quality: request.quality, bytes }
+  if @is_transfer_ahead and edit @next is some(next) {
+    next.copies.push(whole)
+  } else {
+    @extend_wait()
+    if @copies[request.segment] is not none { @upgrades += 1 }
+    @copies[request.segment] = whole
+  }
+
   @end_transfer()
 }
 
@@ -327,7 +439,7 @@ fn World.play(edit self, limit: Duration) {
   }
 
   (@position, @shown_quality, @waits) = (slice.end, slice.quality, [])
-  if @transfer?.request.segment == segment { @is_transfer_dead = true }
+  if @transfer?.request.segment == segment and not @is_transfer_ahead { @is_transfer_dead = true }
 }
 
 // Whatever has happened, a working connection gets the viewer to the end.
@@ -380,4 +492,30 @@ test "the rules hold through long sessions, as the signal comes and goes" {
 
   // The sessions have to reach the cases that the rules are about.
   expect upgrades > 100 and abandoned > 100 and stalls > 100
+}
+
+fn likely_feed_step(edit rng: random.Rng, is_signal_good: Bool) -> Step {
+  match rng.below(200) {
+    0..=3 => :line_up(u8(rng.below(256)))
+    4 => :withdraw
+    5..=7 => :move_on
+    else => likely_step(edit rng, is_signal_good)
+  }
+}
+
+test "the rules hold through long sessions of a feed" {
+  var segments_carried = 0, downloads_carried = 0, segments_taken = 0
+  for seed in 0..100 {
+    var rng = random.new(seed), world = World.new(13, [6, 12, 20, 50, 250][seed % 5])
+    for at in 0..1_500 {
+      world.take_step(likely_feed_step(edit rng, at / 100 % 3 > 0))
+    }
+
+    world.play_out()
+    segments_carried += world.segments_carried
+    downloads_carried += world.downloads_carried
+    segments_taken += world.segments_taken
+  }
+
+  expect segments_carried > 100 and downloads_carried > 100 and segments_taken > 100
 }
