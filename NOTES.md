@@ -1,7 +1,10 @@
 # Notes
 
 ## Open questions
-None.
+- Should rule 8 hold for every app that only gets a reply once it's whole? Its silence and then its
+  burst make the speed read too high, and a download can't show that it's nearly done. With segments
+  of more than 12 s it can stall, even with nothing lined up, and rule 11 keeps that as it is. With
+  a video lined up and a safety level under 1 s, it can stall too. README.md gives both as a limit.
 
 ## Rules that must always hold
 1. From one seek to the next, I see every moment of the video once and in order.
@@ -87,6 +90,8 @@ None.
 - It may start when the rest of the current video is stored. Before then, it and the current video's
   next missing segment, in the lowest quality, must both be expected before the buffer falls to the
   safety level. Each has a wait of its own.
+- If the last download came whole, the two must also end before the buffer runs out, whether that
+  one was all wait or all flow. So each is given its time, and more in proportion if it's larger.
 - When it may start and has room, it comes before upgrades, probes and new segments. Otherwise it
   holds none of them up, and doesn't settle for a poorer quality.
 - While segments are missing ahead of the viewer, and the buffer is empty or below the safety level,

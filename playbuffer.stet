@@ -12,7 +12,7 @@ must only panic explicitly
 import ./src/chunks { Chain, Pool }
 import ./src/failures { Failures }
 import ./src/next_video { NextVideo }
-import ./src/policy { Choice, Outlook, Work }
+import ./src/policy { Choice, Outlook, WholeReply, Work }
 import ./src/record { Record }
 import ./src/speed { Meter, sample_period }
 import ./src/timeline { Source, Timeline }
@@ -119,6 +119,7 @@ pub type Buffer {
   record: Record,
   next: NextVideo? = none,
   meter: Meter = Meter.new(),
+  whole_reply: WholeReply? = none,
   download: Download? = none,
   to_cancel: Request? = none,  // A download that was dropped, but that the caller is still running.
   requests_made: Int = 0,
@@ -586,6 +587,7 @@ pub fn Buffer.receive(edit self, request: Request, bytes: [u8], now: MonotonicTi
     proof_only(@replies.with_entry(request.id, Reply { ..reply, bytes: reply.bytes + bytes }))
   if chain.missing() > 0 { return @meter.count(bytes.size, now) }
 
+  @whole_reply = @meter.time_if_whole(now).map(time => WholeReply { bytes: chain.size, time })
   @meter.finish(bytes.size, now)
   is_ahead = @is_fetching_ahead()
   if not is_ahead { @count_wait(now) }
@@ -688,6 +690,7 @@ fn Buffer.outlook(self, now: MonotonicTime) -> Outlook {
     failures: @failures,
     speed: @meter.speed(),
     usual_wait: @meter.usual_wait(),
+    whole_reply: @whole_reply,
 
     // Probes cost data, so there's no more than one while the viewer is paused.
     is_probe_due: @meter.is_stale(now) and @has_played_since_request,

@@ -32,13 +32,17 @@ pub data Choice { segment: Size, quality: Quality }
 // What a download still has to do: wait for its reply, and then take its bytes.
 pub data Work { wait: Duration, bytes: Int }
 
+// A reply whose size and last byte came together, `time` after its order.
+pub data WholeReply { bytes: Size, time: Duration }
+
 // The facts that a decision rests on.
 pub data Outlook {
   video: read Video,
   failures: read Failures,
   speed: F64,  // In bytes per second, once a reply has begun.
   usual_wait: Duration,
-  is_probe_due: Bool,  // The speed should be measured again.
+  whole_reply: WholeReply? = none,  // The last download to complete, if it came whole.
+  is_probe_due: Bool,               // The speed should be measured again.
   position: Duration,
   buffered: Duration,
   has_whole_rest: Bool,  // The buffer reaches the video's end.
@@ -93,13 +97,29 @@ pub fn Outlook.choose_ahead(
   quality = Outlook { ..self, video: next.video, failures: next.failures }.steady_quality(segment)
   bytes = next.video.size(segment, quality)
   if bytes > room { return none }
-  if not @has_whole_rest {
-    // The current video's next segment has to fit in after it, with a wait of its own.
-    both = Work { wait: @usual_wait * 2, bytes: bytes + @video.size(timeline.run_end(), 0) }
-    if not @can_fetch(both, @buffered - @safety_level) { return none }
+  if not @has_whole_rest and not @has_time_for(bytes, @video.size(timeline.run_end(), 0)) {
+    return none
   }
 
   Choice { segment, quality }
+}
+
+// Whether two downloads, each with its own wait, would end before the buffer falls to the safety
+// level.
+fn Outlook.has_time_for(self, first: Size, second: Size) -> Bool {
+  // The speed reads too high after a long reply that came whole, so it can't rule out a stall.
+  if @whole_reply is some(reply) {
+    longest = reply.longest_seconds(first) + reply.longest_seconds(second)
+    if longest > @buffered.float_seconds() { return false }
+  }
+
+  @can_fetch(Work { wait: @usual_wait * 2, bytes: first + second }, @buffered - @safety_level)
+}
+
+// The most that a download could take on the same connection, whether this was all wait or all
+// flow.
+fn WholeReply.longest_seconds(self, bytes: Size) -> F64 {
+  @time.float_seconds() * max(F64(bytes) / F64(@bytes), 1.0)
 }
 
 // Whether the current video needs the connection. A download ahead is never late, as nobody knows

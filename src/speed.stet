@@ -55,6 +55,12 @@ pub fn Meter.wait_left(self, now: MonotonicTime) -> Duration {
   if @stage is :awaited { max(@usual_wait() - (now - @ordered), 0s) } else { 0s }
 }
 
+// How long the download has taken, if its size was only just given. So if it ends now, it came
+// whole.
+pub fn Meter.time_if_whole(self, now: MonotonicTime) -> Duration? {
+  if @stage is :begun(began) and now <= began { began - @ordered } else { none }
+}
+
 // Call this only between downloads.
 pub fn Meter.is_stale(self, now: MonotonicTime) -> Bool { @time_after_wait(now) >= stale_after }
 
@@ -100,7 +106,7 @@ pub fn Meter.finish(edit self, bytes: Size, now: MonotonicTime) {
   claim @bytes == 0
 
   // If they come with its size, nothing tells the wait from the flow, so it's all taken as flow.
-  if @stage is :begun(began) and now <= began { @count_as_flow(began - @ordered) }
+  if @time_if_whole(now) is some(time) { @count_as_flow(time) }
   @add_bytes(bytes, now)
   @end_sample(now)
 }

@@ -1,7 +1,7 @@
 // What a viewer gets on any steady connection, however slow its replies are.
 
-import playbuffer { Video }
-import ./ride { Link, ride, tick }
+import playbuffer { Settings, Video }
+import ./ride { App, Clip, Link, ride, tick }
 
 // These are a fiftieth of the usual bitrates, so that there are fewer bytes to copy.
 const bitrates: List<Int> = [5_000, 14_000, 30_000, 60_000]
@@ -52,4 +52,43 @@ test "a steady connection plays the best quality that's within its share, with n
 test "so does each of a grid of speeds and waits" {
   link = Link { speed: speed_of(u8(each(0..16) * 17)), wait: each(0..14) * 145ms }
   check_steady_ride(link, 2s)
+}
+
+fn clip(letter: u8, duration: Duration) -> Clip {
+  Clip { letter, video: Video.new(bitrates, List.filled(16, duration)) }
+}
+
+// The viewer moves on after `swipe`, and watches the next video to its end, with a third lined up.
+fn check_steady_feed(link: Link, duration: Duration, safety_level: Duration, swipe: Duration) {
+  if download_time(link, 0, duration) > duration { return }
+  var app = App.new(clip('A', duration), link, Settings { safety_level })
+  app.line_up(clip('B', duration))
+  app.run_until(swipe)
+  app.move_on()
+  app.line_up(clip('C', duration))
+  app.run_to_end()
+  expect app.buffer.totals().stalls == 0
+}
+
+test "a video that's lined up causes no stall, before the swipe or after it" (
+  speed: u8,
+  wait: u8,
+  seconds: Seconds,
+  safety: u8,
+  swipe: u8,
+) {
+  duration = seconds * 1s
+  link = Link { speed: speed_of(speed), wait: duration * Int(wait) / 255 }
+  check_steady_feed(link, duration, 8s * Int(safety) / 255, duration * Int(swipe) / 16)
+}
+
+test "nor does it on a grid of speeds and waits" {
+  link = Link { speed: speed_of(u8(each(0..16) * 17)), wait: each(0..7) * 290ms }
+  check_steady_feed(link, 2s, each(0s, 8s), 21s)
+}
+
+// Such a segment can take longer than the safety level, so a cancel at that level is too late.
+test "nor with segments of 10 s, for an app that only gets a reply once it's whole" {
+  (speed, wait) = each((15_384, 6_196_078us), (5_500, 0s), (6_305, 0s), (7_810, 2_505_882us))
+  check_steady_feed(Link { speed, wait, holds_replies: true }, 10s, 8s, 150s)
 }
