@@ -89,7 +89,7 @@
   quality for memory and failures apply. It counts toward the speed and the usual wait.
 - It may start when the rest of the current video is stored. Before then, it and the current video's
   next missing segment, in the lowest quality, must both be expected before the buffer falls to the
-  safety level. Each has a wait of its own.
+  safety level. Each has a wait of its own. For rule 8, a level under 500 ms counts as 500 ms here.
 - If the last download came whole, the two must also end before the buffer runs out, whether that
   one was all wait or all flow. So each is given its time, and more in proportion if it's larger.
 - When it may start and has room, it comes before upgrades, probes and new segments. Otherwise it

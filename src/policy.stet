@@ -22,6 +22,10 @@ const upgrade_margin = 2
 // A probe's speed is unknown, so it's only tried on a segment that's at least this far ahead.
 const probe_lead = 4s
 
+// Estimates are blurred by the time between the app's reads. So a download ahead leaves this much
+// buffered even if the safety level is lower.
+const least_reserve = 500ms
+
 // A reply can be overdue on a fast connection, and until it begins, the speed may read as 0. So
 // a download isn't called late until it has run for a part of the time until its segment plays.
 const patience_divisor = 4
@@ -113,7 +117,8 @@ fn Outlook.has_time_for(self, first: Size, second: Size) -> Bool {
     if longest > @buffered.float_seconds() { return false }
   }
 
-  @can_fetch(Work { wait: @usual_wait * 2, bytes: first + second }, @buffered - @safety_level)
+  both = Work { wait: @usual_wait * 2, bytes: first + second }
+  @can_fetch(both, @buffered - max(@safety_level, least_reserve))
 }
 
 // The most that a download could take on the same connection, whether this was all wait or all

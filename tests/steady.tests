@@ -87,6 +87,12 @@ test "nor does it on a grid of speeds and waits" {
   check_steady_feed(link, 2s, each(0s, 8s), 21s)
 }
 
+// On these, both downloads were expected just in time, and the second came one tick late.
+test "nor with a safety level of 0" {
+  (speed, wait, duration) = each((119_694, 58_823us, 1s), (51_752, 2_274_509us, 4s))
+  check_steady_feed(Link { speed, wait }, duration, 0s, duration * each(0..16))
+}
+
 // Such a segment can take longer than the safety level, so a cancel at that level is too late.
 test "nor with segments of 10 s, for an app that only gets a reply once it's whole" {
   (speed, wait) = each((15_384, 6_196_078us), (5_500, 0s), (6_305, 0s), (7_810, 2_505_882us))
