@@ -130,7 +130,9 @@ pub type Buffer {
   claim every pub method except [play, seek, load, move_on] { @position() == (old self).position() }
 
   // The segment that's being shown is never downloaded, replaced or given up.
-  claim if @download is some(download) { not @timeline.is_showing(download.request.segment) }
+  claim if @download is some(download) and not download.is_ahead {
+    not @timeline.is_showing(download.request.segment)
+  }
   claim every pub method except [load, move_on] {
     if (old @timeline).is_mid_segment() {
       @timeline.source(old @timeline.current) == (old @timeline).source(old @timeline.current)
@@ -142,8 +144,30 @@ pub type Buffer {
   claim every pub method except [load, move_on] {
     @video.spans == old @video.spans and @video.bitrates == old @video.bitrates
   }
-  claim if @download is some(download) {
+  claim if @download is some(download) and not download.is_ahead {
     @video.has(download.request.segment, download.request.quality)
+  }
+
+  // A download ahead is for the first missing segment of the video that's lined up.
+  claim if @download is some(download) and download.is_ahead {
+    @next is some(next)
+      and download.request.segment == next.timeline.run_end()
+      and next.video.has(download.request.segment, download.request.quality)
+      and download.request.is_for_next
+      and not download.request.is_upgrade
+  }
+
+  // Only moving on makes it the current video's.
+  claim every pub method except [move_on] {
+    if old @download is some(running) and @is_running(running.request) {
+      @is_fetching_ahead() == running.is_ahead
+    }
+  }
+
+  // The video that's lined up stays so until the app says otherwise.
+  claim every pub method except [line_up, withdraw, load, move_on] {
+    @next?.video.spans == (old @next)?.video.spans
+      and @next?.video.bitrates == (old @next)?.video.bitrates
   }
 
   // The meter's open sample is a part of the download, so it can't overflow.
@@ -154,13 +178,15 @@ pub type Buffer {
   claim @pool.capacity() <= @settings.memory < @pool.capacity() + @settings.chunk_size
   claim every pub method { @settings == old @settings }
 
-  // Each chunk is in just one place: a stored segment, the download or the free chain.
+  // Each chunk is in just one place: a segment of either video, the download or the free chain.
+  claim @timeline.accounts_for(@pool, @next_chunks() + (@download?.chain?.chunks else 0))
+  claim if @next is some(next) {
+    next.timeline.is_held_by(@pool) and @timeline.shares_nothing_with(next.timeline)
+  }
   claim if @download is some(download) and download.chain is some(chain) {
     @pool.holds(chain)
       and @timeline.is_apart_from(chain)
-      and @timeline.accounts_for(@pool, chain.chunks)
-  } else {
-    @timeline.accounts_for(@pool, 0)
+      and if @next is some(next) { next.timeline.is_apart_from(chain) }
   }
 
   // A stored segment is the whole of one reply, and the download has all of its own so far.
@@ -169,6 +195,14 @@ pub type Buffer {
       @reply(source.request_id).is_whole(@timeline.contents(segment))
         and source.request_id <= @requests_made
         and source.request_id != @download?.request.id
+    }
+  }
+  claim every segment: Int {
+    if @next is some(next) and next.timeline.source(segment) is some(source) {
+      @reply(source.request_id).is_whole(next.timeline.contents(segment))
+        and source.request_id <= @requests_made
+        and source.request_id != @download?.request.id
+        and source.request_id != @timeline.source(segment)?.request_id
     }
   }
   claim if @download is some(download) {
@@ -207,6 +241,9 @@ pub type Buffer {
   claim every pub method except [receive_size, receive, load, move_on] {
     every segment: Int { @timeline.source(segment) == (old @timeline).source(segment) }
   }
+  claim every pub method except [receive_size, receive, line_up, withdraw, load, move_on] {
+    every segment: Int { @next_source(segment) == (old self).next_source(segment) }
+  }
 
 // Whether this is the video, with the viewer at its start and nothing of it stored or on its way.
 pub spec fn Buffer.is_at_start_of(self, video: Video) -> Bool {
@@ -219,6 +256,33 @@ pub spec fn Buffer.is_at_start_of(self, video: Video) -> Bool {
 
 // The download that the caller has been told to fetch, and hasn't ended or been told to cancel.
 pub spec fn Buffer.unfinished_request(self) -> Request? { @download?.request else @to_cancel }
+
+// The download that a segment of the lined-up video came from, if it's stored.
+spec fn Buffer.next_source(self, segment: Int) -> Source? { @next?.timeline.source(segment) }
+
+spec fn Buffer.next_chunks(self) -> Int { @next?.timeline.chunks_stored() else 0 }
+
+// The chunks that the running download can't have. The next video's never deny the current one.
+spec fn Buffer.chunks_kept(self) -> Int {
+  @timeline.chunks_needed() + if @is_fetching_ahead() { @next_chunks() } else { 0 }
+}
+
+// Whether the next video has lost nothing since `before`, unless it was to the current video, after
+// all that's behind the viewer or beyond a gap.
+spec fn Buffer.gave_up_next_last(self, before: Buffer) -> Bool {
+  every segment: Int {
+    @next_source(segment) == before.next_source(segment)
+      or (@next_source(segment) is none
+        and @timeline.has_only_run()
+        and not before.is_fetching_ahead())
+  }
+}
+
+// Whether segments are missing, and the buffer is empty or below the safety level.
+spec fn Buffer.is_low(self) -> Bool {
+  @position() + @buffered() < @video.duration()
+    and (@buffered() == 0s or @buffered() < @settings.safety_level)
+}
 
 // What has been accepted for the request with this id.
 pub spec fn Buffer.reply(self, id: Int) -> Reply { @replies.get(id) else Reply {} }
@@ -265,7 +329,11 @@ pub fn Buffer.stored_quality(self, segment: Int) -> Quality? {
 }
 
 // How much of the lined-up video could be played at once after `move_on`.
-pub fn Buffer.next_ready(self) -> Duration { @next?.timeline.buffered() else 0s }
+pub fn Buffer.next_ready(self) -> Duration {
+  claim terminates
+
+  @next?.timeline.buffered() else 0s
+}
 
 pub fn Buffer.totals(self) -> Totals { @record.totals }
 
@@ -315,7 +383,9 @@ pub fn Buffer.play(edit self, limit: Duration, now: MonotonicTime) -> Playback {
   // It only drops a download that would replace the segment that it shows.
   claim if old @download is some(running) {
     (@download?.request != running.request)
-      == (result is :show(slice) and slice.segment == running.request.segment)
+      == (not running.is_ahead
+        and result is :show(slice)
+        and slice.segment == running.request.segment)
   }
 
   if @timeline.is_at_end() { return :ended }
@@ -360,6 +430,9 @@ pub fn Buffer.seek(edit self, target: Duration, now: MonotonicTime) fails Outsid
     if span.start <= target < span.end { @position() == span.start }
   }
 
+  // A seek alone doesn't cancel a download ahead.
+  claim @is_fetching_ahead() == (old self).is_fetching_ahead()
+
   if not 0s <= target <= @video.duration() { fail OutsideVideo {} }
   @count_wait(now)
   @record.note_jump(@position(), now)
@@ -381,6 +454,9 @@ pub fn Buffer.load(edit self, take video: Video, now: MonotonicTime) {
 // Lines up the video that `move_on` will go to, in place of any other.
 pub fn Buffer.line_up(edit self, take video: Video) {
   claim terminates
+  claim @next is some(next) and identical(next.video, video)
+  claim every segment: Int { @next_source(segment) is none }
+  claim @download?.request == (old self).own_request()
 
   @withdraw()
   @next = NextVideo.new(video)
@@ -390,6 +466,7 @@ pub fn Buffer.line_up(edit self, take video: Video) {
 pub fn Buffer.withdraw(edit self) {
   claim never allocates
   claim terminates
+  claim @next is none and @download?.request == (old self).own_request()
 
   if @is_fetching_ahead() { @abandon() }
   if @next.take() is some(next) {
@@ -408,6 +485,30 @@ pub fn Buffer.move_on(edit self, now: MonotonicTime) fails NothingLinedUp {
   claim succeeds == (old @next is not none)
   claim if fails { identical(self, old self) }
 
+  // What was ready is what's stored, and no slice of a segment that was stored can read it.
+  claim if old @next is some(next) {
+    identical(@video, next.video)
+      and identical(@failures, next.failures)
+      and @position() == 0s
+      and @buffered() == (old self).next_ready()
+      and @next is none
+      and every segment: Int {
+        @timeline.source(segment) == next.timeline.source(segment)
+          and if (old @timeline).source(segment) is some(gone) {
+            @timeline.source(segment)?.request_id != gone.request_id
+          }
+      }
+  }
+
+  // Only a download ahead carries on.
+  claim if succeeds and old @download is some(running) {
+    if running.is_ahead {
+      @own_request() == running.request and @download?.started == running.started
+    } else {
+      @download is none
+    }
+  }
+
   if @next is none { fail NothingLinedUp {} }
   @switch_to_next(now)
 }
@@ -419,12 +520,26 @@ pub fn Buffer.next_order(edit self, now: MonotonicTime) -> Order? {
   claim terminates
 
   // A stored segment is only fetched again in a better quality, and while the buffer is safe.
-  claim if result is some(:fetch(asked)) {
+  claim if result is some(:fetch(asked)) and not asked.is_for_next {
     if @stored_quality(asked.segment) is some(stored) {
       asked.is_upgrade and asked.quality > stored and @buffered() >= @settings.safety_level
     } else {
       not asked.is_upgrade and asked.segment == @timeline.run_end()
     }
+  }
+
+  // A fetch says which video it's for. Only the next one's opening is fetched ahead.
+  claim if result is some(:fetch(asked)) {
+    asked.is_for_next == @is_fetching_ahead()
+      and if asked.is_for_next {
+        @next is some(next) and next.video.spans[asked.segment].start < @settings.opening
+      }
+  }
+
+  // No download ahead starts or goes on while the buffer is low, and nothing else cancels one here.
+  claim not (@is_low() and @is_fetching_ahead())
+  claim if old @download is some(running) and running.is_ahead {
+    result == if @is_low() { some(Order.cancel(running.request)) } else { none }
   }
 
   // No two requests have the same id, so a late reply or an old slice can't pass for a new one.
@@ -445,8 +560,8 @@ pub fn Buffer.next_order(edit self, now: MonotonicTime) -> Order? {
     @download is not none
   }
 
-  // A download isn't judged in its first 500 ms, or at all if it's in the lowest quality.
-  claim if old @download is some(running) {
+  // Any other download isn't judged in its first 500 ms, or at all if it's in the lowest quality.
+  claim if old @download is some(running) and not running.is_ahead {
     if now - running.started < 500ms
         or (running.request.quality == 0 and not running.request.is_upgrade) {
       result is none and @is_running(running.request)
@@ -454,7 +569,7 @@ pub fn Buffer.next_order(edit self, now: MonotonicTime) -> Order? {
   }
 
   // Nor is one dropped for a delay that it has ample time for, unless it's an unsafe upgrade.
-  claim if old @download is some(running) {
+  claim if old @download is some(running) and not running.is_ahead {
     if now - running.started < 3s
         and now - running.started < (@video.spans[running.request.segment].start - @position()) / 4
         and (not running.request.is_upgrade or @buffered() >= @settings.safety_level) {
@@ -493,15 +608,17 @@ pub fn Buffer.next_order(edit self, now: MonotonicTime) -> Order? {
 // Like the calls below, it ignores a request that has ended, since a cancel can cross with a reply.
 pub fn Buffer.receive_size(edit self, request: Request, length: Int, now: MonotonicTime)
     fails DownloadError {
+  spec kept = (old self).chunks_kept()
+
   claim never allocates
   claim terminates
   claim @timeline.keeps_run(old @timeline) and @timeline.gave_up_watched_first(old @timeline)
+  claim @gave_up_next_last(old self)
 
-  // A download goes on if its size is given once, and fits beside what can be played now.
+  // A download goes on if its size is given once, and fits beside what has to be kept.
   claim if old @download is some(running) and running.request == request {
     (succeeds and @is_running(request))
-      == (running.chain is none
-        and 0 < length <= @pool.capacity() - (old @timeline).chunks_needed() * @settings.chunk_size)
+      == (running.chain is none and 0 < length <= @pool.capacity() - kept * @settings.chunk_size)
   } else {
     succeeds and identical(self, old self)
   }
@@ -532,9 +649,7 @@ pub fn Buffer.receive_size(edit self, request: Request, length: Int, now: Monoto
   if size > if is_ahead { @room_ahead() } else { @room() } { return @abandon() }
 
   @meter.begin_reply(now)
-  chunks = @pool.chunks_for(size)
-  @timeline.make_room(edit @pool, chunks)
-  if edit @next is some(next) { next.make_room(edit @pool, chunks) }
+  @make_room(@pool.chunks_for(size))
   if edit @download is some(download) { download.chain = @pool.reserve(size) }
   @replies = proof_only(@replies.with_entry(request.id, Reply { size }))
 }
@@ -544,6 +659,7 @@ pub fn Buffer.receive_size(edit self, request: Request, length: Int, now: Monoto
 pub fn Buffer.receive(edit self, request: Request, bytes: [u8], now: MonotonicTime)
     fails DownloadError {
   spec was_running = (old self).is_running(request)
+  spec was_ahead = (old self).is_fetching_ahead()
   spec reply = (old self).reply(request.id)
   spec completes = old @download is some(running)
     and running.request == request
@@ -553,13 +669,22 @@ pub fn Buffer.receive(edit self, request: Request, bytes: [u8], now: MonotonicTi
   claim never allocates
   claim terminates
 
-  // A download's last byte stores its segment, and nothing else here changes what's stored.
+  // A download's last byte stores its segment in its own video. Nothing else that's stored changes.
   claim every segment: Int {
     @timeline.source(segment)
-      == if completes and segment == request.segment {
+      == if completes and not was_ahead and segment == request.segment {
         some(Source { request_id: request.id, quality: request.quality })
       } else {
         (old @timeline).source(segment)
+      }
+  }
+
+  claim every segment: Int {
+    @next_source(segment)
+      == if completes and was_ahead and segment == request.segment {
+        some(Source { request_id: request.id, quality: request.quality })
+      } else {
+        (old self).next_source(segment)
       }
   }
 
@@ -662,7 +787,7 @@ fn Buffer.is_useful(self, request: Request) -> Bool {
 }
 
 fn Buffer.should_abandon(self, download: Download, now: MonotonicTime) -> Bool {
-  proved require @video.has(download.request.segment, download.request.quality)
+  proved require download.is_ahead or @video.has(download.request.segment, download.request.quality)
 
   if download.is_ahead { return @outlook(now).should_abandon_ahead() }
   Request { segment, quality, is_upgrade, .. } = download.request
@@ -713,6 +838,22 @@ fn Buffer.room(self) -> Int {
 // The bytes that a download ahead could have, since it takes none from the next video.
 fn Buffer.room_ahead(self) -> Int {
   @room() - (@next?.timeline.chunks_in_run() else 0) * @settings.chunk_size
+}
+
+// Frees chunks for the running download. The next video's go last, and never to a download ahead.
+fn Buffer.make_room(edit self, chunks: Size) {
+  spec kept = (old self).chunks_kept()
+
+  proved require @download?.chain is none
+  claim if chunks <= @pool.chunk_count() - kept { chunks <= @pool.free_chunks }
+  claim @gave_up_next_last(old self)
+
+  @timeline.make_room(edit @pool, chunks)
+  if not @is_fetching_ahead() and edit @next is some(next) {
+    prove next.timeline.shares_nothing_with(@timeline)
+    next.make_room(edit @pool, chunks)
+    prove @timeline.is_held_by(@pool)
+  }
 }
 
 fn Buffer.reject(edit self, error: DownloadError) -> DownloadError {

@@ -98,8 +98,12 @@ pub spec fn Pool.holds(self, chain: Chain) -> Bool {
       or chain.order.get(chain.written / @chunk_size) == chain.current)
 }
 
-// Whether no chunk is in both chains.
+// Whether no chunk is in both chains. It's said both ways, so that proofs can turn it round.
 pub spec fn Chain.is_apart_from(self, other: Chain) -> Bool {
+  @avoids(other) and other.avoids(self)
+}
+
+spec fn Chain.avoids(self, other: Chain) -> Bool {
   opaque
 
   have_none_in_common(@order, other.order)

@@ -16,8 +16,8 @@ pub type NextVideo {
 }
   claim @timeline.is_of(@video) and @failures.is_of(@video)
 
-  // The viewer will begin at its start.
-  claim @timeline.current == 0 and @timeline.position == 0s
+  // The viewer will begin at its start, and what's stored follows from there with no gap.
+  claim @timeline.current == 0 and @timeline.position == 0s and @timeline.has_only_run()
 
 pub fn NextVideo.new(take video: Video) -> NextVideo {
   NextVideo { timeline: Timeline.new(video.spans), failures: Failures.new(video), video }
@@ -32,10 +32,14 @@ pub fn NextVideo.wanted(self, opening: Duration) -> Size? {
 }
 
 pub fn NextVideo.set_size(edit self, segment: Size, quality: Quality, size: Size) {
+  proved require @video.has(segment, quality) and size > 0
+
   @video.set_size(segment, quality, size)
 }
 
 pub fn NextVideo.count_failure(edit self, segment: Size, quality: Quality) {
+  proved require @video.has(segment, quality)
+
   @failures.add(segment, quality)
   @stop()
 }
@@ -47,11 +51,25 @@ pub fn NextVideo.store(
   source: Source,
   take chain: Chain,
 ) {
+  proved require segment == @timeline.run_end() and @video.has(segment, source.quality)
+  proved require chain.missing() == 0 and pool.holds(chain) and @timeline.is_apart_from(chain)
+  proved require @timeline.is_held_by(pool) and @timeline.chunks_elsewhere(pool) >= chain.chunks
+
   @timeline.store(edit pool, segment, source, chain)
 }
 
 // Gives up segments, from the last, until `chunks` are free or none is left.
 pub fn NextVideo.make_room(edit self, edit pool: Pool, chunks: Size) {
+  proved require @timeline.is_held_by(pool) and @timeline.chunks_elsewhere(pool) >= 0
+  claim @timeline.accounts_for(pool, (old @timeline).chunks_elsewhere(old pool))
+  claim (old @timeline).spared_others(old pool, pool) and @timeline.is_within(old @timeline)
+  claim every segment: Int {
+    @timeline.source(segment) is none or @timeline.has_same_copy(old @timeline, segment)
+  }
+
+  claim chunks <= pool.free_chunks or @timeline.chunks_stored() == 0
+  claim if chunks <= old pool.free_chunks { identical(self, old self) }
+
   if pool.free_chunks >= chunks or @timeline.run_end() == 0 { return }
   @timeline.shorten_run(edit pool, chunks)
   @stop()

@@ -96,6 +96,15 @@ pub fn Outlook.choose_ahead(
   opening: Duration,
   room: Int,
 ) -> Choice? {
+  proved require timeline.is_of(@video) and @has_whole_rest == timeline.has_whole_rest()
+  proved require @buffered >= 0s
+  claim if result is some(choice) {
+    choice.segment == next.timeline.run_end()
+      and next.video.has(choice.segment, choice.quality)
+      and next.video.spans[choice.segment].start < opening
+      and (@has_whole_rest or (@buffered > 0s and @buffered >= @safety_level))
+  }
+
   if @should_abandon_ahead() { return none }
   segment = try next.wanted(opening)
   quality = Outlook { ..self, video: next.video, failures: next.failures }.steady_quality(segment)

@@ -94,6 +94,15 @@ pub spec fn Timeline.gave_up_watched_first(self, before: Timeline) -> Bool {
     or every segment in 0..@current { @source(segment) is none }
 }
 
+// Whether nothing is stored behind the viewer or beyond a gap.
+pub spec fn Timeline.has_only_run(self) -> Bool {
+  every last: Int {
+    if @source(last) is not none {
+      last >= @current and every segment in @current..last { @source(segment) is not none }
+    }
+  }
+}
+
 // Whether these are a video's segments, and each is stored only in a quality that the video has.
 pub spec fn Timeline.is_of(self, video: Video) -> Bool {
   @slots.size == video.spans.size
@@ -113,6 +122,13 @@ pub spec fn Timeline.is_apart_from(self, chain: Chain) -> Bool {
   every slot in @slots { slot.is_apart_from(chain) }
 }
 
+// Whether no chunk is in a segment of both.
+pub spec fn Timeline.shares_nothing_with(self, other: Timeline) -> Bool {
+  every slot in other.slots {
+    if slot.stored is some(stored) { @is_apart_from(stored.chain) }
+  }
+}
+
 pub spec fn Timeline.chunks_stored(self) -> Int { chunks_in(@slots) }
 
 // The chunks of the run, which can't be given up.
@@ -128,9 +144,28 @@ spec fn are_apart(slots: [Slot]) -> Bool {
 
 spec fn chunks_in(slots: [Slot]) -> Int { slots.sum(slot => slot.chunks()) }
 
+// The pool's chunks that are neither free nor in one of these segments.
+pub spec fn Timeline.chunks_elsewhere(self, pool: Pool) -> Int {
+  pool.chunk_count() - pool.free_chunks - @chunks_stored()
+}
+
 // Whether each of the pool's chunks is either free or in a stored segment, but for `others`.
 pub spec fn Timeline.accounts_for(self, pool: Pool, others: Int) -> Bool {
-  @is_held_by(pool) and pool.free_chunks + @chunks_stored() + others == pool.chunk_count()
+  @is_held_by(pool) and @chunks_elsewhere(pool) == others and others >= 0
+}
+
+// Whether the pool still holds each chain that it held `before`, other than these segments.
+pub spec fn Timeline.spared_others(self, before: Pool, pool: Pool) -> Bool {
+  pool.has_same_shape(before) and every other: Chain {
+    if before.holds(other) and @is_apart_from(other) { pool.holds(other) }
+  }
+}
+
+// Whether these segments have no chunk that they didn't have `before`.
+pub spec fn Timeline.is_within(self, before: Timeline) -> Bool {
+  every other: Chain {
+    if before.is_apart_from(other) { @is_apart_from(other) }
+  }
 }
 
 // The first segment that the viewer has seen nothing of, so the first that may change.
@@ -210,8 +245,14 @@ pub fn Timeline.store(
 ) {
   require chain.missing() == 0
   proved require segment < @segment_count() and not @is_showing(segment)
-  proved require pool.holds(chain) and @is_apart_from(chain) and @accounts_for(pool, chain.chunks)
-  claim @accounts_for(pool, 0) and pool.has_same_shape(old pool)
+  proved require pool.holds(chain) and @is_apart_from(chain)
+  proved require @is_held_by(pool) and @chunks_elsewhere(pool) >= chain.chunks
+  claim @accounts_for(pool, (old self).chunks_elsewhere(old pool) - chain.chunks)
+  claim (old self).spared_others(old pool, pool)
+  claim every other: Chain {
+    if (old self).is_apart_from(other) and chain.is_apart_from(other) { @is_apart_from(other) }
+  }
+
   claim @source(segment) == source and @contents(segment) == chain.contents
   claim @has_same_place(old self)
   claim every other: Int { other == segment or @has_same_copy(old self, other) }
@@ -224,6 +265,9 @@ pub fn Timeline.store(
 pub fn Timeline.chunks_in_run(self) -> Int {
   proved require @chunks_stored() <= Int.max_value()
   claim result == @chunks_needed() and 0 <= result <= @chunks_stored()
+  claim if @has_only_run() { result == @chunks_stored() } by {
+    prove chunks_in(@slots[..@current]) == 0 and chunks_in(@slots[@run_end()..]) == 0
+  }
 
   var chunks = 0
   for slot in @slots[@current..@run_end()] { chunks += slot.chunks() }
@@ -233,18 +277,24 @@ pub fn Timeline.chunks_in_run(self) -> Int {
 // Gives up segments until `chunks` are free or only the run is left. Watched ones go first, from
 // the oldest. Then go those that a seek has left beyond a gap, from the furthest.
 pub fn Timeline.make_room(edit self, edit pool: Pool, chunks: Size) {
-  proved require @accounts_for(pool, 0)
-  claim @accounts_for(pool, 0) and pool.has_same_shape(old pool)
+  spec others = (old self).chunks_elsewhere(old pool)
+
+  proved require @is_held_by(pool) and @chunks_elsewhere(pool) >= 0
+  claim @accounts_for(pool, others) and (old self).spared_others(old pool, pool)
+  claim @is_within(old self)
   claim @has_same_place(old self) and @keeps_run(old self) and @gave_up_watched_first(old self)
 
   // Room is found whenever there's enough outside the run.
-  claim if chunks <= pool.chunk_count() - (old self).chunks_needed() { chunks <= pool.free_chunks }
+  claim chunks <= pool.free_chunks
+    or (@chunks_stored() == (old self).chunks_needed() and @has_only_run())
   claim every segment: Int {
     @source(segment) is none or @has_same_copy(old self, segment)
   }
 
   run_end = @run_end()
   for segment in 0..@current {
+    invariant @accounts_for(pool, others) and are_apart(@slots)
+    invariant (old self).spared_others(old pool, pool) and @is_within(old self)
     invariant every done in 0..segment { @source(done) is none }
 
     if pool.free_chunks >= chunks { return }
@@ -252,6 +302,8 @@ pub fn Timeline.make_room(edit self, edit pool: Pool, chunks: Size) {
   }
 
   for segment in reverse run_end..@slots.size {
+    invariant @accounts_for(pool, others) and are_apart(@slots)
+    invariant (old self).spared_others(old pool, pool) and @is_within(old self)
     invariant every done in segment..@slots.size { @slots[done].stored is none }
 
     if pool.free_chunks >= chunks { return }
@@ -270,7 +322,23 @@ pub fn Timeline.make_room(edit self, edit pool: Pool, chunks: Size) {
 
 // Gives up the run of a video that hasn't begun, from its end, until `chunks` are free.
 pub fn Timeline.shorten_run(edit self, edit pool: Pool, chunks: Size) {
+  spec others = (old self).chunks_elsewhere(old pool)
+
+  proved require @is_held_by(pool) and @chunks_elsewhere(pool) >= 0
+  proved require @current == 0 and not @is_mid_segment() and @has_only_run()
+  claim @accounts_for(pool, others) and (old self).spared_others(old pool, pool)
+  claim @is_within(old self) and @has_same_place(old self) and @has_only_run()
+  claim chunks <= pool.free_chunks or @chunks_stored() == 0
+  claim every segment: Int {
+    @source(segment) is none or @has_same_copy(old self, segment)
+  }
+
   for segment in reverse 0..@run_end() {
+    invariant @accounts_for(pool, others) and are_apart(@slots)
+    invariant (old self).spared_others(old pool, pool) and @is_within(old self)
+    invariant every done in segment..@slots.size { @slots[done].stored is none }
+    invariant every left in 0..segment { @slots[left].stored is not none }
+
     if pool.free_chunks >= chunks { return }
     @slots[segment].give_up(edit pool)
   }
@@ -278,15 +346,17 @@ pub fn Timeline.shorten_run(edit self, edit pool: Pool, chunks: Size) {
 
 // Gives up everything.
 pub fn Timeline.release(take self, edit pool: Pool) {
-  proved require @accounts_for(pool, 0)
-  claim pool.free_chunks == pool.chunk_count() and pool.has_same_shape(old pool)
+  proved require @is_held_by(pool) and @chunks_elsewhere(pool) >= 0
+  claim pool.free_chunks == old pool.free_chunks + (old self).chunks_stored()
+  claim (old self).spared_others(old pool, pool)
 
   for segment in 0..@slots.size {
     // The prover only sometimes finds these by itself.
     invariant @is_held_by(pool) and are_apart(@slots)
-    invariant pool.free_chunks + @chunks_stored() == pool.chunk_count()
+    invariant @chunks_elsewhere(pool) == (old self).chunks_elsewhere(old pool)
+    invariant (old self).spared_others(old pool, pool) and @is_within(old self)
 
-    // So in the end every chunk is free.
+    // So in the end every one of its chunks is free.
     invariant every done in 0..segment { @slots[done].stored is none }
 
     @slots[segment].give_up(edit pool)
