@@ -1,12 +1,15 @@
-// Plays a one-minute video on a simulated bus ride, and draws the buffer every two seconds. A real
-// app has the same loop, with its HTTP client in place of Network.
+// Plays a one-minute video on a simulated bus ride, swipes to a short one, and draws the buffer
+// every two seconds. A real app has the same loop, with its HTTP client in place of Network.
 
 import playbuffer { Buffer, Event, Request, Video }
 
 const tick = 20ms
 const round_trip = 100ms
 
-const segments = 30
+const first_segments = 30
+const next_segments = 5
+const swipe_at = 65s
+
 const bitrates: List<Int> = [250_000, 700_000, 1_500_000, 3_000_000]
 const names: List<Text> = ["240p", "360p", "540p", "720p"]
 
@@ -56,13 +59,14 @@ fn real_size(request: Request) -> Size {
 }
 
 // A digit is a stored segment's quality, and the bar is just before the viewer's segment.
-fn picture(buffer: Buffer) -> Text {
+fn picture(buffer: Buffer, segments: Size) -> Text {
   var text = ""
   for segment in 0..segments {
     if segment == buffer.position() / 2s { text.add("|") }
     text.add(if buffer.stored_quality(segment) is some(quality) { "{quality}" } else { "." })
   }
 
+  if buffer.next_ready() > 0s { text.add("  next: {buffer.next_ready()}") }
   text
 }
 
@@ -76,12 +80,23 @@ fn describe(event: Event) -> Text {
   }
 }
 
+fn note(text: Str) { Console.print("{" ".repeat(60)}{text}") }
+
+fn video_of(segments: Size) -> Video { Video.new(bitrates, List.filled(segments, 2s)) }
+
 fn main() {
-  video = Video.new(bitrates, List.filled(segments, 2s))
-  var buffer = Buffer.new(video), network = Network {}, elapsed = 0s, decoded = 0
+  var buffer = Buffer.new(video_of(first_segments)), segments: Size = first_segments
+  var network = Network {}, elapsed = 0s, decoded = 0
+  buffer.line_up(video_of(next_segments))
   start = Clock.monotonic()
   loop {
     now = start + elapsed
+    if elapsed == swipe_at {
+      note("swiped, with {buffer.next_ready()} ready")
+      buffer.move_on(now)
+      segments = next_segments
+    }
+
     network.deliver(edit buffer, signal(elapsed), now)
     network.take_orders(edit buffer, now)
     match buffer.play(tick, now) {
@@ -94,10 +109,10 @@ fn main() {
 
     if elapsed.ms() % 2_000 == 0 {
       speed = "{signal(elapsed) / 1_000}".pad_start(4)
-      Console.print("{"{elapsed}".pad_start(3)} {speed} kbit/s  {picture(buffer)}")
+      Console.print("{"{elapsed}".pad_start(3)} {speed} kbit/s  {picture(buffer, segments)}")
     }
 
-    while buffer.next_event() is some(event) { Console.print("{" ".repeat(50)}{describe(event)}") }
+    while buffer.next_event() is some(event) { note(describe(event)) }
     elapsed += tick
   }
 
