@@ -109,7 +109,7 @@ pub fn App.run_until(edit self, time: Duration) {
 // Runs until a segment such as "B0" is first asked for, and then until `time` after that order.
 pub fn App.run_past(edit self, name: Str, time: Duration) {
   while @fetches_of(name).is_empty() {
-    expect not @has_ended
+    expect not @has_ended and @elapsed < 1m
     @step()
   }
 
