@@ -1,17 +1,19 @@
 # Notes
 
 ## Open questions
-- Should rule 8 hold for every app that only gets a reply once it's whole? Its silence and then its
-  burst make the speed read too high, and a download can't show that it's nearly done. With segments
-  of more than 12 s it can stall, even with nothing lined up, and rule 11 keeps that as it is. With
-  a video lined up and a safety level under 1 s, it can stall too. README.md gives both as a limit.
+- May the opening be upgraded when the rest of the current video is stored, but that's less than the
+  safety level? Any other download ahead may start then, but rule 4 and SPEC.md say that no upgrade
+  does, so it doesn't. By default, then, none starts in the current video's last 8 s.
+- Should an upgrade of the opening leave room for what the current video will need later? It only
+  needs the room that any download ahead does. So when memory is short, rule 9 can later take an
+  upgraded segment where the smaller copy would have stayed. Rule 12 is read as leaving that out.
 
 ## Rules that must always hold
 1. From one seek to the next, I see every moment of the video once and in order.
 2. A segment never changes quality while I'm watching it, and its bytes are those of one complete
    download.
 3. What I could have watched stays playable until its replacement is complete.
-4. No upgrade starts while the buffer is below its safety level.
+4. No upgrade starts while the buffer is below its safety level, not even one of the next video.
 5. What's behind me is given up before anything that's ahead of me.
 6. The videos' bytes never take more memory than the buffer was given.
 7. On a steady connection, slow replies don't keep me in a poor quality when a better one would
@@ -19,11 +21,15 @@
    together.
 8. On a steady connection that can play the lowest quality without a stall, with segments of one
    length and of the sizes that their bitrates give, I get no stall, even with a video lined up.
+   For an app that only gets a reply once it's whole, that leaves out two cases: segments of more
+   than 12 s, and a video lined up with a safety level under 1 s.
 9. The next video never keeps me from the one I'm on. While I'm waiting for a segment, no download
    for the next video outlasts the next order, and its segments never deny mine memory.
 10. I only ever get the bytes of the video that I'm on. After moving on, what was ready plays
     without being downloaded again.
 11. With no video lined up, the rules for the next video change no answer.
+12. Improving the opening never makes less of it ready, whether the download completes, fails or is
+    canceled.
 
 ## Other rules
 - Playback starts, and resumes, as soon as the viewer's segment is complete.
@@ -84,7 +90,7 @@
 - One video can be lined up. Withdrawing it, lining up another or a `load` gives up its segments,
   and cancels its download.
 - Its opening is the segments that start within its first `Settings.opening`, which is 4 s by
-  default. They're fetched in order, and aren't upgraded while it's only lined up.
+  default. They're fetched in order.
 - A download ahead takes the best quality within an 80% share, or else the lowest. The limits on a
   quality for memory and failures apply. It counts toward the speed and the usual wait.
 - It may start when the rest of the current video is stored. Before then, it and the current video's
@@ -92,21 +98,31 @@
   safety level. Each has a wait of its own. For rule 8, a level under 500 ms counts as 500 ms here.
 - If the last download came whole, the two must also end before the buffer runs out, whether that
   one was all wait or all flow. So each is given its time, and more in proportion if it's larger.
-- When it may start and has room, it comes before upgrades, probes and new segments. Otherwise it
-  holds none of them up, and doesn't settle for a poorer quality.
+- When one for a missing segment may start and has room, it comes before upgrades, probes and new
+  segments. Otherwise it holds none of them up, and doesn't settle for a poorer quality.
+- Once the whole opening is stored, a download ahead may be an upgrade. It's for the earliest
+  segment that's stored in a poorer quality than a download ahead would take now, and takes that
+  quality. Its order says both that it's for the next video and that it's an upgrade, and when it
+  completes, it counts among the upgrades. There are no probes for the next video.
+- Such an upgrade comes last, when the current video has no new segment, upgrade or probe to order,
+  even if that's for want of room. It needs the safety level buffered, the time that any download
+  ahead needs, and room beside the old copy. Without them it waits, and doesn't settle for a poorer
+  quality or a later segment.
 - While segments are missing ahead of the viewer, and the buffer is empty or below the safety level,
-  the next order cancels it, however young it is. It's never late, and a seek alone doesn't cancel
-  it.
+  the next order cancels a download ahead, however young it is. It's never late, and a seek alone
+  doesn't cancel it.
 - The current video's choices count the next video's memory as room. Its segments are given up after
   what's behind the viewer and what's beyond a gap, from the last. A download ahead takes only those
   two, and is canceled if its real size doesn't fit.
 - Fetching ahead stops when one of its downloads fails or is refused with an error, or one of its
   segments is given up for room. A cancel doesn't stop it. It starts again only once for that video,
-  as soon as the rest of the current one is stored, which may be at once.
+  as soon as the rest of the current one is stored, which may be at once. While it's stopped, the
+  opening isn't upgraded.
 - Moving on makes the next video current, at its start, with its stored segments, known sizes and
   failures. None is then lined up. With none lined up, it's refused and changes nothing.
 - The old video's segments are then given up, its slices expire and its download is canceled. The
   record treats it as a load.
 - A download ahead carries on under the same request, which still says that it was for the next
-  video. From then it's judged as any new segment's, with its age counted from its order.
+  video. From then it's judged as any other new segment or upgrade, with its age counted from its
+  order.
 - Position, seconds buffered and stored qualities are always the current video's.
