@@ -43,7 +43,7 @@ pub data Settings {
   // How many unread events are kept.
   max_events: Size = 256,
 
-  // The next video's segments that start within this time are fetched ahead.
+  // The next video's segments that start within this time are fetched ahead, and may be upgraded.
   opening: Duration = 4s,
 }
   where 1 <= chunk_size <= memory
@@ -148,13 +148,17 @@ pub type Buffer {
     @video.has(download.request.segment, download.request.quality)
   }
 
-  // A download ahead is for the first missing segment of the video that's lined up.
+  // A download ahead is for the first missing segment of the video that's lined up, or improves one
+  // that's stored.
   claim if @download is some(download) and download.is_ahead {
     @next is some(next)
-      and download.request.segment == next.timeline.run_end()
       and next.video.has(download.request.segment, download.request.quality)
       and download.request.is_for_next
-      and not download.request.is_upgrade
+      and if next.timeline.quality(download.request.segment) is some(stored) {
+        download.request.is_upgrade and download.request.quality > stored
+      } else {
+        not download.request.is_upgrade and download.request.segment == next.timeline.run_end()
+      }
   }
 
   // Only moving on makes it the current video's.
@@ -583,18 +587,11 @@ pub fn Buffer.next_order(edit self, now: MonotonicTime) -> Order? {
   if @to_cancel.take() is some(request) { return :cancel(request) }
   if @download is not none { return none }
 
-  outlook = @outlook(now)
-  ahead = if @next is some(next) {
-    outlook.choose_ahead(@timeline, next, @settings.opening, @room_ahead())
-  } else {
-    none
-  }
-
-  Choice { segment, quality } = try (ahead else outlook.choose(@timeline))
+  (Choice { segment, quality }, is_for_next) = try @choose(now)
   @requests_made += 1
   @has_played_since_request = false
-  is_for_next = ahead is not none
-  is_upgrade = not is_for_next and @timeline.quality(segment) is not none
+  stored = if is_for_next { @next?.timeline.quality(segment) } else { @timeline.quality(segment) }
+  is_upgrade = stored is not none
   request = Request { id: @requests_made, segment, quality, is_upgrade, is_for_next }
   @download = Download { request, started: now, is_ahead: is_for_next }
   @meter.start(now)
@@ -722,8 +719,9 @@ pub fn Buffer.receive(edit self, request: Request, bytes: [u8], now: MonotonicTi
     next.store(edit @pool, request.segment, source, whole)
   } else {
     @timeline.store(edit @pool, request.segment, source, whole)
-    if request.is_upgrade { @record.note_upgrade() }
   }
+
+  if request.is_upgrade { @record.note_upgrade() }
 }
 
 // Says that a download broke off or timed out. The next order may ask for its segment again, so to
@@ -784,6 +782,17 @@ fn Buffer.switch_to_next(edit self, now: MonotonicTime) {
 // Whether a download would extend the run, or replace a part of it that hasn't begun.
 fn Buffer.is_useful(self, request: Request) -> Bool {
   @timeline.first_unopened() <= request.segment <= @timeline.run_end()
+}
+
+// What to download, and whether it's for the next video. That video's missing segments come first,
+// and its upgrades last.
+fn Buffer.choose(self, now: MonotonicTime) -> (Choice, Bool)? {
+  outlook = @outlook(now)
+  next = @next else return (try outlook.choose(@timeline), false)
+  (opening, room) = (@settings.opening, @room_ahead())
+  if outlook.choose_ahead(@timeline, next, opening, room) is some(ahead) { return (ahead, true) }
+  if outlook.choose(@timeline) is some(own) { return (own, false) }
+  (try outlook.choose_upgrade_ahead(@timeline, next, opening, room), true)
 }
 
 fn Buffer.should_abandon(self, download: Download, now: MonotonicTime) -> Bool {

@@ -25,11 +25,21 @@ pub fn NextVideo.new(take video: Video) -> NextVideo {
 
 // The segment to fetch ahead, if any is missing of those that start within `opening`.
 pub fn NextVideo.wanted(self, opening: Duration) -> Size? {
-  if @stage is :stopped | :over { return none }
+  if @is_stopped() { none } else { @first_missing(opening) }
+}
+
+// Whether what's stored may be fetched again in a better quality.
+pub fn NextVideo.may_upgrade(self, opening: Duration) -> Bool {
+  not @is_stopped() and @first_missing(opening) is none
+}
+
+fn NextVideo.first_missing(self, opening: Duration) -> Size? {
   segment = @timeline.run_end()
   span = try @video.spans.get(segment)
   if span.start < opening { segment } else { none }
 }
+
+fn NextVideo.is_stopped(self) -> Bool { @stage is :stopped | :over }
 
 pub fn NextVideo.set_size(edit self, segment: Size, quality: Quality, size: Size) {
   proved require @video.has(segment, quality) and size > 0
@@ -51,7 +61,7 @@ pub fn NextVideo.store(
   source: Source,
   take chain: Chain,
 ) {
-  proved require segment == @timeline.run_end() and @video.has(segment, source.quality)
+  proved require segment <= @timeline.run_end() and @video.has(segment, source.quality)
   proved require chain.missing() == 0 and pool.holds(chain) and @timeline.is_apart_from(chain)
   proved require @timeline.is_held_by(pool) and @timeline.chunks_elsewhere(pool) >= chain.chunks
 

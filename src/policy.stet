@@ -87,8 +87,8 @@ pub fn Outlook.choose(self, timeline: Timeline) -> Choice? {
   Choice { segment, quality: try @fill_quality(segment, timeline.quality(segment - 1)) }
 }
 
-// What to download for the next video, if there's time and room for it. `room` is the bytes that
-// such a download could have now.
+// The next video's missing segment to download, if there's time and room for it. `room` is the
+// bytes that such a download could have now.
 pub fn Outlook.choose_ahead(
   self,
   timeline: Timeline,
@@ -105,16 +105,48 @@ pub fn Outlook.choose_ahead(
       and (@has_whole_rest or (@buffered > 0s and @buffered >= @safety_level))
   }
 
-  if @should_abandon_ahead() { return none }
   segment = try next.wanted(opening)
-  quality = Outlook { ..self, video: next.video, failures: next.failures }.steady_quality(segment)
-  bytes = next.video.size(segment, quality)
-  if bytes > room { return none }
-  if not @has_whole_rest and not @has_time_for(bytes, @video.size(timeline.run_end(), 0)) {
-    return none
+  quality = @quality_ahead(next, segment)
+  if not @can_spare(timeline, next.video.size(segment, quality), room) { return none }
+  Choice { segment, quality }
+}
+
+// The earliest segment of the next video that a download ahead would now take in a better quality,
+// if there's time and room for it.
+pub fn Outlook.choose_upgrade_ahead(
+  self,
+  timeline: Timeline,
+  next: NextVideo,
+  opening: Duration,
+  room: Int,
+) -> Choice? {
+  proved require timeline.is_of(@video) and @has_whole_rest == timeline.has_whole_rest()
+
+  // No upgrade starts below the safety level, even with the rest of the current video stored.
+  if not @is_safe() or not next.may_upgrade(opening) { return none }
+  for segment in 0..next.timeline.run_end() {
+    quality = @quality_ahead(next, segment)
+    if next.timeline.quality(segment) is some(stored) and stored < quality {
+      if not @can_spare(timeline, next.video.size(segment, quality), room) { return none }
+      return Choice { segment, quality }
+    }
   }
 
-  Choice { segment, quality }
+  none
+}
+
+fn Outlook.quality_ahead(self, next: NextVideo, segment: Size) -> Quality {
+  proved require segment < next.video.spans.size
+
+  Outlook { ..self, video: next.video, failures: next.failures }.steady_quality(segment)
+}
+
+// Whether the current video can spare the time and the room for a download ahead of this size.
+fn Outlook.can_spare(self, timeline: Timeline, bytes: Size, room: Int) -> Bool {
+  proved require timeline.is_of(@video) and @has_whole_rest == timeline.has_whole_rest()
+
+  if @should_abandon_ahead() or bytes > room { return false }
+  @has_whole_rest or @has_time_for(bytes, @video.size(timeline.run_end(), 0))
 }
 
 // Whether two downloads, each with its own wait, would end before the buffer falls to the safety

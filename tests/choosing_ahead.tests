@@ -52,7 +52,7 @@ test "it may start with the buffer full" {
   expect rig.request().is_for_next
 }
 
-test "it comes before upgrades, and isn't upgraded until the viewer moves on" {
+test "it comes before the current video's upgrades, and its own come after them" {
   var rig = Rig.new(5, Settings { ..roomy, opening: 10s })
   rig.fetch(5, slow)
   rig.buffer.line_up(video_of(5))
@@ -63,14 +63,17 @@ test "it comes before upgrades, and isn't upgraded until the viewer moves on" {
   ahead += rig.fetch(3, fast)
   expect ahead.all(request => request.is_for_next)
   expect ahead.map(request => request.quality) == [0, 0, 0, 2, 2]
+  var upgrades = List<(Bool, Size)>()
   while rig.order() is some(:fetch(request)) {
-    expect request.is_upgrade and not request.is_for_next
+    expect request.is_upgrade
+    upgrades.push((request.is_for_next, request.segment))
     rig.deliver(request, fast)
   }
 
-  expect rig.buffer.totals().upgrades > 0
+  expect upgrades
+    == [(false, 1), (false, 2), (false, 3), (false, 4), (true, 0), (true, 1), (true, 2)]
   rig.buffer.move_on(rig.now)
-  expect rig.request().is_upgrade
+  expect rig.stored(5) == "22222"
 }
 
 test "it comes before a probe" {

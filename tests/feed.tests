@@ -1,7 +1,7 @@
 // A viewer watches A over a simulated connection, with B lined up from the start.
 
 import playbuffer { Change, NothingLinedUp, Settings, SliceExpired, Video }
-import ./ride { App, Clip, Link, names }
+import ./ride { App, Clip, Fetch, Link, names, tick }
 
 const bitrates: List<Int> = [250_000, 700_000, 1_500_000, 3_000_000]
 const fast = Link { speed: 5_000_000, wait: 0s }
@@ -122,7 +122,11 @@ test "when the signal is lost, it's canceled as soon as the buffer is below the 
 
   app.run_to_end()
   ahead = app.fetches_of("B")
-  expect names(ahead) == "B0 B0 B1" and ahead[1].ordered >= 18s
+  expect names(ahead) == "B0 B0 B1 B0 B1" and ahead[1].ordered >= 18s
+
+  // The speed still read low when the opening was fetched, so it's upgraded later.
+  expect ahead.map(fetch => fetch.request.is_upgrade) == [false, false, false, true, true]
+  expect ahead.map(fetch => fetch.request.quality) == [3, 0, 1, 3, 3]
   expect app.buffer.next_ready() == 4s and app.buffer.totals().stalls == 0
 }
 
@@ -193,4 +197,123 @@ test "lining up another video cancels the download ahead, and gives up what was 
   expect app.move_on() fails NothingLinedUp {}
   app.run_to_end()
   expect app.shown.size == 1 and app.buffer.position() == 2s and app.fetches_of("C").size == 1
+}
+
+// The signal is weak until 20 s, so B's opening is first stored in the lowest quality.
+fn improving_feed(segments: Size, link: Link = Link { speed: 9_000_000, wait: 0s }) -> App {
+  var app = feed(segments, Link { ..link, speed: 600_000 })
+  app.run_until(20s)
+  expect names(app.fetches_of("B")) == "B0 B1" and app.buffer.next_ready() == 4s
+  expect app.fetches_of("B").all(fetch => fetch.request.quality == 0)
+  app.link = link
+  app
+}
+
+fn upgrades_ahead(app: App) -> List<Fetch> {
+  app.fetches.filter(fetch => fetch.request.is_for_next and fetch.request.is_upgrade)
+}
+
+test "when the signal improves, the opening is upgraded last, and plays in the better quality" {
+  var app = improving_feed(30)
+  app.run_past("B0", 0s, count: 2)
+  (first, upgrades) = (app.fetches.size - 1, app.buffer.totals().upgrades)
+  expect upgrades > 0 and app.buffer.stored_quality(29) is not none
+  app.run_past("B1", 0s, count: 2)
+  expect app.buffer.totals().upgrades == upgrades + 1
+
+  app.run_until(45s)
+  expect app.fetches[first..] == upgrades_ahead(app) and names(upgrades_ahead(app)) == "B0 B1"
+  expect upgrades_ahead(app).all(fetch => fetch.request.quality == 3)
+  expect app.buffer.totals().upgrades == upgrades + 2 and app.buffer.next_ready() == 4s
+
+  _ = changes(edit app)
+  app.move_on()
+  app.run_to_end()
+  expect app.shown.map(slice => slice.quality) == List.filled(10, 3)
+  expect app.shown[..2].map(slice => slice.request_id)
+    == upgrades_ahead(app).map(fetch => fetch.request.id)
+  expect changes(edit app) == [:started(0s)]
+}
+
+test "all of the opening is ready at every moment, whether its upgrades complete or fail" {
+  link = Link { speed: 9_000_000, wait: 0s, fails_upgrades_ahead: each(false, true) }
+  var app = improving_feed(30, link)
+  while not app.has_ended {
+    app.step()
+    expect app.buffer.next_ready() == 4s
+  }
+
+  expect upgrades_ahead(app).size == 2
+}
+
+test "it's upgraded once, to the best quality within its share" {
+  var app = improving_feed(30, Link { speed: 2_500_000, wait: 0s })
+  app.run_until(50s)
+  expect names(app.fetches_of("B")) == "B0 B1 B0 B1"
+  expect upgrades_ahead(app).map(fetch => fetch.request.quality) == [2, 2]
+
+  app.move_on()
+  app.run_to_end()
+  expect app.shown.map(slice => slice.quality) == List.filled(10, 2)
+}
+
+test "on a steady connection it's fetched only once, and never probed" {
+  (speed, quality) = each((600_000, 0), (5_000_000, 3))
+  var app = feed(30, Link { speed, wait: 0s })
+  app.run_to_end()
+  expect names(app.fetches_of("B")) == "B0 B1"
+  expect app.fetches_of("B").all(fetch => fetch.request.quality == quality)
+
+  // No better quality is within its share, so these are probes.
+  if quality == 0 {
+    expect app.fetches_of("A").any(fetch => fetch.request.is_upgrade)
+  }
+}
+
+test "an upgrade that fails is tried once more, when the rest of the current video is stored" {
+  var app = improving_feed(60, Link { speed: 9_000_000, wait: 0s, fails_upgrades_ahead: true })
+  while app.buffer.stored_quality(59) is none { app.step() }
+  expect names(upgrades_ahead(app)) == "B0 B0" and upgrades_ahead(app)[0].buffered >= 30s
+  expect app.fetches.last() == upgrades_ahead(app)[1]
+  expect upgrades_ahead(app)[1].ordered == app.elapsed - tick
+
+  app.run_to_end()
+  expect names(upgrades_ahead(app)) == "B0 B0"
+  app.move_on()
+  app.run_to_end()
+  expect app.shown[..2].map(slice => slice.quality) == [0, 0]
+}
+
+test "a seek to a missing segment cancels the upgrade, and the opening stays ready" {
+  var app = improving_feed(60)
+  app.run_past("B0", 100ms, count: 2)
+  sought = app.elapsed
+  app.buffer.seek(100s, app.now())
+  app.step()
+  expect names(app.fetches.last_items(2)) == "B0 A50" and upgrades_ahead(app)[0].canceled == sought
+  expect app.buffer.next_ready() == 4s
+
+  while app.buffer.stored_quality(59) is none {
+    expect upgrades_ahead(app).size == 1
+    app.step()
+  }
+
+  app.run_to_end()
+  expect names(upgrades_ahead(app)) == "B0 B0 B1"
+  app.move_on()
+  expect app.buffer.stored_quality(0) == 3 and app.buffer.stored_quality(1) == 3
+}
+
+test "after the swipe, an upgrade is canceled as any other would be below the safety level" {
+  var app = improving_feed(30)
+  app.run_past("B1", 100ms, count: 2)
+  running = app.fetches.size - 1
+  _ = changes(edit app)
+  app.move_on()
+  app.run_to_end()
+  (upgrade, after) = (app.fetches[running], app.fetches[running + 1])
+  expect upgrade.canceled == upgrade.ordered + 500ms
+  expect after.name == "B2" and after.ordered == upgrade.canceled
+  expect changes(edit app)[0] == :started(0s) and app.buffer.totals().stalls == 0
+  expect app.shown[..2].map(slice => slice.quality) == [3, 0]
 }

@@ -6,12 +6,13 @@ import playbuffer { Buffer, Quality, Request, Settings, Slice, Video }
 pub const tick = 10ms
 
 pub data Link {
-  speed: Int,                   // In bits per second.
-  wait: Duration,               // From an order until its reply begins.
-  lost_from: Duration = 0s,     // Nothing moves from this time
-  lost_until: Duration = 0s,    // until this one.
+  speed: Int,  // In bits per second.
+  wait: Duration,  // From an order until its reply begins.
+  lost_from: Duration = 0s,  // Nothing moves from this time
+  lost_until: Duration = 0s,  // until this one.
   holds_replies: Bool = false,  // The app gives a reply's size and bytes together, when it ends.
-  fails_ahead: Bool = false,    // Each download for the next video fails after 100 ms.
+  fails_ahead: Bool = false,  // Each download for the next video fails after 100 ms.
+  fails_upgrades_ahead: Bool = false,  // Only its upgrades do.
 }
 
 // A video whose every byte is the letter that names it. Each segment has the size that its bitrate
@@ -46,7 +47,8 @@ pub data Transfer {
 
 // Passes on what has come, and returns whether the download has ended.
 fn Transfer.pass_on(edit self, edit buffer: Buffer, link: Link, now: MonotonicTime) -> Bool {
-  if link.fails_ahead and @request.is_for_next and @progress >= 100ms {
+  is_doomed = link.fails_ahead or (link.fails_upgrades_ahead and @request.is_upgrade)
+  if is_doomed and @request.is_for_next and @progress >= 100ms {
     buffer.report_failure(@request, now)
     return true
   }
@@ -106,14 +108,15 @@ pub fn App.run_until(edit self, time: Duration) {
   while @elapsed < time { @step() }
 }
 
-// Runs until a segment such as "B0" is first asked for, and then until `time` after that order.
-pub fn App.run_past(edit self, name: Str, time: Duration) {
-  while @fetches_of(name).is_empty() {
+// Runs until a segment such as "B0" has been asked for `count` times, and then until `time` after
+// that order.
+pub fn App.run_past(edit self, name: Str, time: Duration, count: Size = 1) {
+  while @fetches_of(name).size < count {
     expect not @has_ended and @elapsed < 1m
     @step()
   }
 
-  @run_until(@fetches_of(name)[0].ordered + time)
+  @run_until(@fetches_of(name)[count - 1].ordered + time)
 }
 
 pub fn App.line_up(edit self, clip: Clip) {

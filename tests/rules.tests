@@ -243,6 +243,12 @@ fn World.wanted_ahead(self) -> Int? {
   if is_in_opening and not next.is_stopped { segment } else { none }
 }
 
+// Whether the next video's segments may be fetched again, given time and room.
+fn World.may_upgrade_ahead(self) -> Bool {
+  next = @next else return false
+  not next.is_stopped and @wanted_ahead() is none and @buffered() >= safety_level
+}
+
 fn World.jump(edit self, position: Duration) {
   if @is_stalled() { @end_stall(is_resumed: false) }
   (@position, @shown_quality, @waits) = (position, none, [])
@@ -321,7 +327,12 @@ fn World.take_orders(edit self) {
   :fetch(request) = order else panic("expected a fetch")
   expect @transfer is none and @buffer.next_order(@now) is none
   if request.is_for_next {
-    expect not request.is_upgrade and request.segment == @wanted_ahead()
+    if @next?.copies.get(request.segment) is some(stored) {
+      expect request.is_upgrade and request.quality > stored.quality and @may_upgrade_ahead()
+    } else {
+      expect not request.is_upgrade and request.segment == @wanted_ahead()
+    }
+
     expect @has_rest() or @buffered() > safety_level
   } else if @copies[request.segment] is some(stored) {
     expect request.is_upgrade and request.quality > stored.quality
@@ -393,7 +404,12 @@ fn World.send(edit self, most: Int) {
 
   whole = Copy { request_id: request.id, quality: request.quality, bytes }
   if @is_transfer_ahead and edit @next is some(next) {
-    next.copies.push(whole)
+    if request.segment < next.copies.size {
+      next.copies[request.segment] = whole
+      @upgrades += 1
+    } else {
+      next.copies.push(whole)
+    }
   } else {
     @extend_wait()
     if @copies[request.segment] is not none { @upgrades += 1 }
