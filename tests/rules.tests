@@ -69,6 +69,8 @@ type World {
   segments_carried: Int = 0,
   downloads_carried: Int = 0,
   segments_taken: Int = 0,  // From the next video, to make room.
+  upgrades_ordered_ahead: Int = 0,
+  upgrades_carried: Int = 0,
 }
 
 fn durations(pick: Int) -> List<Duration> {
@@ -222,7 +224,10 @@ fn World.move_on(edit self) {
   if @transfer is not none and not @is_transfer_ahead { @is_transfer_dead = true }
   @is_transfer_ahead = false
   @segments_carried += next.copies.size
-  if @transfer is not none and not @is_transfer_dead { @downloads_carried += 1 }
+  if @transfer is some(transfer) and not @is_transfer_dead {
+    @downloads_carried += 1
+    if transfer.request.is_upgrade { @upgrades_carried += 1 }
+  }
 }
 
 fn World.stop_ahead(edit self) {
@@ -329,6 +334,7 @@ fn World.take_orders(edit self) {
   if request.is_for_next {
     if @next?.copies.get(request.segment) is some(stored) {
       expect request.is_upgrade and request.quality > stored.quality and @may_upgrade_ahead()
+      @upgrades_ordered_ahead += 1
     } else {
       expect not request.is_upgrade and request.segment == @wanted_ahead()
     }
@@ -534,4 +540,32 @@ test "the rules hold through long sessions of a feed" {
   }
 
   expect segments_carried > 100 and downloads_carried > 100 and segments_taken > 100
+}
+
+test "the rules hold when the signal improves with an opening stored" {
+  var ordered = 0, carried = 0
+  for seed in 0..300 {
+    var rng = random.new(seed), world = World.new(13, [60, 120, 250][seed % 3])
+    world.take_step(:line_up(u8(rng.below(256))))
+
+    // Each download takes 0.7 s, and then after a rest, 10 ms.
+    for _ in 0..12 {
+      for step in [Step.order, :answer(100), :wait(70), :finish] { world.take_step(step) }
+    }
+
+    for step in [Step.wait(255), :wait(255), :play(255), :play(255)] { world.take_step(step) }
+    for _ in 0..40 {
+      world.take_step(:order)
+      if world.upgrades_ordered_ahead > 0 { break }
+      for step in [Step.answer(100), :wait(1), :finish] { world.take_step(step) }
+    }
+
+    if seed % 4 == 0 { world.take_step(:move_on) }
+    for _ in 0..100 { world.take_step(likely_feed_step(edit rng, seed % 2 == 1)) }
+    world.play_out()
+    ordered += world.upgrades_ordered_ahead
+    carried += world.upgrades_carried
+  }
+
+  expect ordered > 100 and carried > 50
 }
