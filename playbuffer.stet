@@ -153,6 +153,7 @@ pub type Buffer {
   claim if @download is some(download) and download.is_ahead {
     @next is some(next)
       and next.video.has(download.request.segment, download.request.quality)
+      and next.video.spans[download.request.segment].start < @settings.opening
       and download.request.is_for_next
       and if next.timeline.quality(download.request.segment) is some(stored) {
         download.request.is_upgrade and download.request.quality > stored
@@ -160,6 +161,9 @@ pub type Buffer {
         not download.request.is_upgrade and download.request.segment == next.timeline.run_end()
       }
   }
+
+  // Nothing beyond the opening is stored.
+  claim if @next is some(next) { next.has_only(@settings.opening) }
 
   // Only moving on makes it the current video's.
   claim every pub method except [move_on] {
@@ -220,6 +224,12 @@ pub type Buffer {
 
   // The buffer only drains when the viewer moves.
   claim every pub method except [play, seek, load, move_on] { @buffered() >= (old self).buffered() }
+
+  // Less of the next video is only ever ready because the current one's download took its memory,
+  // or it's no longer lined up. So an upgrade of it loses nothing, however it ends.
+  claim every pub method except [receive_size, line_up, withdraw, load, move_on] {
+    @next_ready() >= (old self).next_ready()
+  }
 
   // A cancel comes before the next fetch, so it can't be overwritten by another.
   claim @download is none or @to_cancel is none
@@ -532,6 +542,18 @@ pub fn Buffer.next_order(edit self, now: MonotonicTime) -> Order? {
     }
   }
 
+  // So is one of the next video, and only once all of its opening is stored.
+  claim if result is some(:fetch(asked)) and asked.is_for_next and @next is some(next) {
+    if next.timeline.quality(asked.segment) is some(stored) {
+      asked.is_upgrade
+        and asked.quality > stored
+        and @buffered() >= @settings.safety_level
+        and @next_ready() >= min(@settings.opening, next.video.duration())
+    } else {
+      not asked.is_upgrade and asked.segment == next.timeline.run_end()
+    }
+  }
+
   // A fetch says which video it's for. Only the next one's opening is fetched ahead.
   claim if result is some(:fetch(asked)) {
     asked.is_for_next == @is_fetching_ahead()
@@ -583,6 +605,8 @@ pub fn Buffer.next_order(edit self, now: MonotonicTime) -> Order? {
 
   @restart_ahead()
   if @download is not none { @meter.count(0, now) }
+  prove @is_low() == (old self).is_low()
+  prove @timeline.has_whole_rest() == (@position() + @buffered() >= @video.duration())
   if @download is some(download) and @should_abandon(download, now) { @abandon() }
   if @to_cancel.take() is some(request) { return :cancel(request) }
   if @download is not none { return none }
@@ -611,6 +635,7 @@ pub fn Buffer.receive_size(edit self, request: Request, length: Int, now: Monoto
   claim terminates
   claim @timeline.keeps_run(old @timeline) and @timeline.gave_up_watched_first(old @timeline)
   claim @gave_up_next_last(old self)
+  claim if (old self).own_request() is none { @next_ready() == (old self).next_ready() }
 
   // A download goes on if its size is given once, and fits beside what has to be kept.
   claim if old @download is some(running) and running.request == request {
@@ -685,6 +710,10 @@ pub fn Buffer.receive(edit self, request: Request, bytes: [u8], now: MonotonicTi
       }
   }
 
+  // An upgrade of either video is counted when it completes.
+  claim @totals().upgrades
+    == (old self).totals().upgrades + if completes and request.is_upgrade { 1 } else { 0 }
+
   // Short of its last byte, a download either goes on or will be canceled.
   claim @unfinished_request() == if completes { none } else { (old self).unfinished_request() }
 
@@ -713,15 +742,21 @@ pub fn Buffer.receive(edit self, request: Request, bytes: [u8], now: MonotonicTi
   @meter.finish(bytes.size, now)
   is_ahead = @is_fetching_ahead()
   if not is_ahead { @count_wait(now) }
+  prove completes and @totals().upgrades == (old self).totals().upgrades
   whole = take_chain(edit @download) else return
   source = Source { request_id: request.id, quality: request.quality }
   if is_ahead and edit @next is some(next) {
     next.store(edit @pool, request.segment, source, whole)
+    prove next.timeline.buffered() >= (old self).next_ready()
   } else {
     @timeline.store(edit @pool, request.segment, source, whole)
+    prove @next_ready() == (old self).next_ready()
   }
 
+  prove @record.totals.upgrades == (old @record).totals.upgrades
   if request.is_upgrade { @record.note_upgrade() }
+  prove @record.totals.upgrades
+    == (old @record).totals.upgrades + if request.is_upgrade { 1 } else { 0 }
 }
 
 // Says that a download broke off or timed out. The next order may ask for its segment again, so to
@@ -866,6 +901,8 @@ fn Buffer.make_room(edit self, chunks: Size) {
 }
 
 fn Buffer.reject(edit self, error: DownloadError) -> DownloadError {
+  claim identical(@next?.timeline, (old @next)?.timeline)
+
   @count_failure()
   @abandon()
   error

@@ -33,6 +33,11 @@ pub fn NextVideo.may_upgrade(self, opening: Duration) -> Bool {
   not @is_stopped() and @first_missing(opening) is none
 }
 
+// Whether each stored segment starts within `opening`.
+pub spec fn NextVideo.has_only(self, opening: Duration) -> Bool {
+  every segment, span in @video.spans { span.start < opening or @timeline.source(segment) is none }
+}
+
 fn NextVideo.first_missing(self, opening: Duration) -> Size? {
   segment = @timeline.run_end()
   span = try @video.spans.get(segment)

@@ -121,6 +121,14 @@ pub fn Outlook.choose_upgrade_ahead(
   room: Int,
 ) -> Choice? {
   proved require timeline.is_of(@video) and @has_whole_rest == timeline.has_whole_rest()
+  claim if result is some(choice) {
+    next.video.has(choice.segment, choice.quality)
+      and next.timeline.quality(choice.segment) is some(stored)
+      and choice.quality > stored
+      and next.may_upgrade(opening)
+      and @buffered >= @safety_level
+      and (@has_whole_rest or @buffered != 0s)
+  }
 
   // No upgrade starts below the safety level, even with the rest of the current video stored.
   if not @is_safe() or not next.may_upgrade(opening) { return none }

@@ -254,7 +254,7 @@ pub fn Timeline.store(
   }
 
   claim @source(segment) == source and @contents(segment) == chain.contents
-  claim @has_same_place(old self)
+  claim @has_same_place(old self) and @buffered() >= (old self).buffered()
   claim every other: Int { other == segment or @has_same_copy(old self, other) }
 
   @slots[segment].give_up(edit pool)
