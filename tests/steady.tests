@@ -98,3 +98,26 @@ test "nor with segments of 10 s, for an app that only gets a reply once it's who
   (speed, wait) = each((15_384, 6_196_078us), (5_500, 0s), (6_305, 0s), (7_810, 2_505_882us))
   check_steady_feed(Link { speed, wait, holds_replies: true }, 10s, 8s, 150s)
 }
+
+// A reply that comes whole makes the speed swing, so the opening is upgraded with no better signal.
+test "nor does a swipe during an upgrade of the opening" {
+  var swipes = 0
+  for pick in 0..64 {
+    for safety_level in [1s, 8s] {
+      link = Link { speed: speed_of(u8(pick * 3)), wait: 0s, holds_replies: true }
+      var app = App.new(clip('A', 4s), link, Settings { safety_level, opening: 12s })
+      app.line_up(clip('B', 4s))
+      while not app.has_ended and not is_upgrading_ahead(app) { app.step() }
+      if not app.has_ended { swipes += 1 }
+      app.move_on()
+      app.run_to_end()
+      expect app.buffer.totals().stalls == 0
+    }
+  }
+
+  expect swipes >= 10
+}
+
+fn is_upgrading_ahead(app: App) -> Bool {
+  app.running is some(transfer) and transfer.request.is_for_next and transfer.request.is_upgrade
+}
