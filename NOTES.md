@@ -7,6 +7,11 @@
 - Should an upgrade of the opening leave room for what the current video will need later? It only
   needs the room that any download ahead does. So when memory is short, rule 9 can later take an
   upgraded segment where the smaller copy would have stayed. Rule 12 is read as leaving that out.
+- Should rule 8 leave out a third case, or should that be mended? An app that only gets replies
+  whole can also stall with an opening of several long segments and a low safety level. One case has
+  10 s segments at 2.4, 6.8, 14.4 and 28.8 kbit/s, a steady 7,125 bit/s, an opening of 30 s and a
+  safety level of 1 s. Fetching the opening causes it, and not upgrading it. It's left, because such
+  apps are to stay as they are.
 
 ## Rules that must always hold
 1. From one seek to the next, I see every moment of the video once and in order.
