@@ -7,10 +7,11 @@ pub const tick = 10ms
 
 pub data Link {
   speed: Int,  // In bits per second.
-  wait: Duration,  // From an order until its reply begins.
+  wait: Duration,  // From an order until its bytes begin to flow.
+  size_after: Duration? = none,  // The size is given this early, and not with the first bytes.
   lost_from: Duration = 0s,  // Nothing moves from this time
   lost_until: Duration = 0s,  // until this one.
-  holds_replies: Bool = false,  // The app gives a reply's size and bytes together, when it ends.
+  holds_replies: Bool = false,  // The app gives a body in one piece, when its last byte has come.
   fails_ahead: Bool = false,  // Each download for the next video fails after 100 ms.
   fails_upgrades_ahead: Bool = false,  // Only its upgrades do.
 }
@@ -29,7 +30,7 @@ pub data Fetch {
 }
 
 // `played` has the quality that each segment was shown in.
-pub data Ride { played: List<Quality>, fetches: List<Fetch>, stalls: Int }
+pub data Ride { played: List<Quality>, fetches: List<Fetch>, stalls: Int, cancels: Int }
 
 // The qualities that segments were fetched in when they weren't stored yet.
 pub fn Ride.new_qualities(self) -> List<Quality> {
@@ -42,6 +43,7 @@ pub data Transfer {
   letter: u8,
   size: Size,
   progress: Duration = 0s,
+  microbits: Int = 0,  // What has flowed, in millionths of a bit.
   given: Int? = none,
 }
 
@@ -53,8 +55,13 @@ fn Transfer.pass_on(edit self, edit buffer: Buffer, link: Link, now: MonotonicTi
     return true
   }
 
+  if @given is none and link.size_after is some(time) and @progress >= time {
+    buffer.receive_size(@request, @size, now)
+    @given = 0
+  }
+
   if @progress < link.wait { return false }
-  arrived = min((@progress - link.wait).micros() * link.speed / 8_000_000, @size)
+  arrived = min(@microbits / 8_000_000, @size)
   if link.holds_replies and arrived < @size { return false }
   if @given is none { buffer.receive_size(@request, @size, now) }
   buffer.receive(@request, List.filled(arrived - (@given else 0), @letter), now)
@@ -157,6 +164,7 @@ fn App.pass_on(edit self, time: Duration) {
   if @link.lost_from <= @elapsed < @link.lost_until { return }
   edit transfer = @running else return
   transfer.progress += time
+  transfer.microbits += min(max(transfer.progress - @link.wait, 0s), time).micros() * @link.speed
   if transfer.pass_on(edit @buffer, @link, now) { @running = none }
 }
 
@@ -177,5 +185,6 @@ pub fn ride(video: Video, link: Link) -> Ride {
   var app = App.new(Clip { letter: 'A', video }, link)
   app.run_to_end()
   played = app.shown.map(slice => slice.quality)
-  Ride { played, fetches: app.fetches, stalls: app.buffer.totals().stalls }
+  totals = app.buffer.totals()
+  Ride { played, fetches: app.fetches, stalls: totals.stalls, cancels: totals.abandoned }
 }
