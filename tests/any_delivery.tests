@@ -1,0 +1,54 @@
+// What a viewer gets on a steady connection, for any bitrates and however its replies come.
+
+import playbuffer { Settings, Video }
+import random
+import ./ride { App, Clip, Link, tick }
+
+const segments = 16
+
+// The bitrates are low, so that there are fewer bytes to copy.
+data Trip { bitrates: List<Int>, duration: Duration, link: Link }
+
+// The lowest quality takes up to a segment's duration, of which any part may be the wait.
+fn draw_trip(edit rng: random.Rng) -> Trip {
+  var bitrates: List<Int> = [4_000]
+  most_percent = [20, 60, 200][rng.below(3)]
+  for below in 0..=rng.below(3) {
+    bitrates.push(bitrates[below] * (101 + rng.below(most_percent)) / 100)
+  }
+
+  duration = (1 + rng.below(20)) * 1s
+  time = duration * (2 + rng.below(99)) / 100
+  wait = time * rng.below([1, 10, 100][rng.below(3)]) / 100
+  speed = (bitrates[0] * duration.micros()).ceil_div((time - wait).micros())
+  size_after = [none, some(wait), some(wait * rng.below(100) / 100)][rng.below(3)]
+  Trip {
+    bitrates,
+    duration,
+    link: Link { speed, wait, size_after, holds_replies: rng.below(3) > 0 },
+  }
+}
+
+fn Trip.clip(self, letter: u8) -> Clip {
+  Clip { letter, video: Video.new(@bitrates, List.filled(segments, @duration)) }
+}
+
+// Half of the rides have a video lined up, and go on to watch that.
+fn check_no_stall(seed: Int) {
+  var rng = random.new(seed)
+  trip = draw_trip(edit rng)
+  safety_level = [8s, rng.below(800) * tick][rng.below(2)]
+  opening = [4s, rng.below(40) * 1s][rng.below(2)]
+  var app = App.new(trip.clip('A'), trip.link, Settings { safety_level, opening })
+  if rng.below(2) == 0 {
+    app.line_up(trip.clip('B'))
+    app.run_until(trip.duration * rng.below(segments * 100) / 100)
+    app.move_on()
+    app.line_up(trip.clip('C'))
+  }
+
+  app.run_to_end()
+  expect app.buffer.totals().stalls == 0
+}
+
+test "there's no stall if the lowest quality alone would have none" { check_no_stall(each(0..300)) }
