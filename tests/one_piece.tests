@@ -3,6 +3,8 @@
 import playbuffer { Settings, Video }
 import ./ride { App, Clip, Link, ride }
 
+const bitrates: List<Int> = [250_000, 700_000, 1_500_000, 3_000_000]
+
 // The bytes flow from 100 ms. The size is given then, or else with the body.
 fn each_link(speed: Int) -> Link {
   Link { speed, wait: 100ms, size_after: each(none, some(100ms)), holds_replies: true }
@@ -20,4 +22,20 @@ test "nor does fetching a long opening, with a low safety level" {
   app.line_up(Clip { letter: 'B', video })
   app.run_to_end()
   expect app.buffer.totals().stalls == 0 and app.buffer.next_ready() == 30s
+}
+
+test "the best quality within its share plays from segment 3, with at most two cancels" {
+  (segments, duration, speed, best) = each((12, 10s, 2_000_000, 2), (30, 6s, 5_000_000, 3))
+  trip = ride(Video.new(bitrates, List.filled(segments, duration)), each_link(speed))
+  expect trip.played[3..].all(quality => quality >= best)
+  expect trip.stalls == 0 and trip.cancels <= 2
+}
+
+test "a download that's clearly late is still canceled" {
+  clip = Clip { letter: 'A', video: Video.new(bitrates, List.filled(60, 2s)) }
+  var app = App.new(clip, each_link(9_000_000))
+  app.run_until(1s)
+  app.link.speed = 400_000
+  app.run_to_end()
+  expect app.buffer.totals().abandoned >= 1 and app.buffer.totals().stalled_for < 4s
 }
