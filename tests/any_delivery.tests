@@ -2,7 +2,7 @@
 
 import playbuffer { Settings, Video }
 import random
-import ./ride { App, Clip, Link, tick }
+import ./ride { App, Clip, Link, ride, tick }
 
 const segments = 16
 
@@ -52,3 +52,33 @@ fn check_no_stall(seed: Int) {
 }
 
 test "there's no stall if the lowest quality alone would have none" { check_no_stall(each(0..300)) }
+
+// A wait after the size of a body in one piece is hidden, and may be taken as flow.
+fn Trip.time_for(self, quality: Int) -> Duration {
+  seen = if @link.holds_replies { @link.size_after else 0s } else { @link.wait }
+  hidden = (@link.wait - seen) * @bitrates[quality] / @bitrates[0]
+  seen + hidden + @duration * @bitrates[quality] / @link.speed
+}
+
+fn check_quality(trip: Trip) {
+  // At 80%, the buffer gains a fifth of each segment. It's safe once it has gained 8 s.
+  settled = 8s * 5 / trip.duration + 1
+  result = ride(Video.new(trip.bitrates, List.filled(settled + 8, trip.duration)), trip.link)
+  for quality, bitrate in trip.bitrates {
+    // A tick of the lowest quality is more of a better one, and the wait may be a tick out too.
+    blur = tick * bitrate / trip.bitrates[0] + tick
+    if trip.time_for(quality) + blur <= trip.duration * 4 / 5 {
+      expect result.played[settled..].all(played => played >= quality)
+    }
+  }
+
+  // Only an upgrade may be a gamble.
+  expect result.fetches.all(fetch => fetch.request.is_upgrade or fetch.canceled is none)
+}
+
+test "bodies in one piece play in the best quality that's within its share" {
+  var rng = random.new(each(0..200))
+  var trip = draw_trip(edit rng)
+  trip.link.holds_replies = true
+  check_quality(trip)
+}
