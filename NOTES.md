@@ -7,11 +7,6 @@
 - Should an upgrade of the opening leave room for what the current video will need later? It only
   needs the room that any download ahead does. So when memory is short, rule 9 can later take an
   upgraded segment where the smaller copy would have stayed. Rule 12 is read as leaving that out.
-- Should rule 8 leave out a third case, or should that be mended? An app that only gets replies
-  whole can also stall with an opening of several long segments and a low safety level. One case has
-  10 s segments at 2.4, 6.8, 14.4 and 28.8 kbit/s, a steady 7,125 bit/s, an opening of 30 s and a
-  safety level of 1 s. Fetching the opening causes it, and not upgrading it. It's left, because such
-  apps are to stay as they are.
 
 ## Rules that must always hold
 1. From one seek to the next, I see every moment of the video once and in order.
@@ -22,12 +17,11 @@
 5. What's behind me is given up before anything that's ahead of me.
 6. The videos' bytes never take more memory than the buffer was given.
 7. On a steady connection, slow replies don't keep me in a poor quality when a better one would
-   arrive within its share of the time. That leaves out replies whose size and last byte come
-   together.
+   arrive within its share of the time. That leaves out a wait that's hidden by a body in one piece:
+   any after its size, or all of it if they come together.
 8. On a steady connection that can play the lowest quality without a stall, with segments of one
    length and of the sizes that their bitrates give, I get no stall, even with a video lined up.
-   For an app that only gets a reply once it's whole, that leaves out two cases: segments of more
-   than 12 s, and a video lined up with a safety level under 1 s.
+   That holds whether a body comes in parts or in one piece.
 9. The next video never keeps me from the one I'm on. While I'm waiting for a segment, no download
    for the next video outlasts the next order, and its segments never deny mine memory.
 10. I only ever get the bytes of the video that I'm on. After moving on, what was ready plays
@@ -50,10 +44,16 @@
 - The samples leave out a reply's wait, unless it becomes overdue or the download fails during it.
   Then all of it counts as time in which nothing flowed. A buffer's first reply has no usual wait to
   go by, so if it's overdue, that and any earlier silence are forgotten when it begins.
-- If a reply's size and its last byte come at the same time, all of its time is flow, and its wait
-  is 0, however fast it was. If only some bytes come with the size, the end of the wait is taken as
-  their flow: as long as they'd take at the pace of the next bytes to come, but no longer than those
-  took.
+- If only some bytes come with the size, the end of the wait is taken as their flow: as long as
+  they'd take at the pace of the next bytes to come, but no longer than those took.
+- A body is in one piece if all its bytes come at the same time. It's one sample, and flowed from its
+  size, or from its order if they come together. If some of that time had been counted as silence,
+  that sample replaces all the others.
+- After a body in one piece, the next is expected to be one too, until some of its bytes come. It's
+  taken to be flowing at the speed from the end of the usual wait, or from its size if that's
+  sooner. So it can be late before it's overdue, as when its real size is large.
+- Such a body is overdue after twice the usual wait, twice the last one's flow and 500 ms. That flow
+  is scaled up if this body is larger, but never down. Once it's overdue, the speed is 0.
 - Going by its bitrate, a download may be expected to take 50% of its segment's duration with an
   empty buffer, 80% at the safety level and 100% at the full level. A step up, or an upgrade, never
   takes more than 80%.
@@ -101,8 +101,8 @@
 - It may start when the rest of the current video is stored. Before then, it and the current video's
   next missing segment, in the lowest quality, must both be expected before the buffer falls to the
   safety level. Each has a wait of its own. For rule 8, a level under 500 ms counts as 500 ms here.
-- If the last download came whole, the two must also end before the buffer runs out, whether that
-  one was all wait or all flow. So each is given its time, and more in proportion if it's larger.
+- If the last body came in one piece, the two must also end before the buffer runs out, even if its
+  flow was really a wait. So each is given the usual wait and that flow, scaled up if it's larger.
 - When one for a missing segment may start and has room, it comes before upgrades, probes and new
   segments. Otherwise it holds none of them up, and doesn't settle for a poorer quality.
 - Once the whole opening is stored, a download ahead may be an upgrade. It's for the earliest

@@ -12,7 +12,7 @@ must only panic explicitly
 import ./src/chunks { Chain, Pool }
 import ./src/failures { Failures }
 import ./src/next_video { NextVideo }
-import ./src/policy { Choice, Outlook, WholeReply, Work }
+import ./src/policy { Choice, Outlook, Work }
 import ./src/record { Record }
 import ./src/speed { Meter, sample_period }
 import ./src/timeline { Source, Timeline }
@@ -119,7 +119,6 @@ pub type Buffer {
   record: Record,
   next: NextVideo? = none,
   meter: Meter = Meter.new(),
-  whole_reply: WholeReply? = none,
   download: Download? = none,
   to_cancel: Request? = none,  // A download that was dropped, but that the caller is still running.
   requests_made: Int = 0,
@@ -615,10 +614,16 @@ pub fn Buffer.next_order(edit self, now: MonotonicTime) -> Order? {
   @requests_made += 1
   @has_played_since_request = false
   stored = if is_for_next { @next?.timeline.quality(segment) } else { @timeline.quality(segment) }
+  size = if is_for_next and @next is some(next) {
+    next.video.size(segment, quality)
+  } else {
+    @video.size(segment, quality)
+  }
+
   is_upgrade = stored is not none
   request = Request { id: @requests_made, segment, quality, is_upgrade, is_for_next }
   @download = Download { request, started: now, is_ahead: is_for_next }
-  @meter.start(now)
+  @meter.start(size, now)
   :fetch(request)
 }
 
@@ -670,7 +675,7 @@ pub fn Buffer.receive_size(edit self, request: Request, length: Int, now: Monoto
   if request.quality == 0 and size > @pool.capacity() { fail @reject(:larger_than_memory) }
   if size > if is_ahead { @room_ahead() } else { @room() } { return @abandon() }
 
-  @meter.begin_reply(now)
+  @meter.note_size(size, now)
   @make_room(@pool.chunks_for(size))
   if edit @download is some(download) { download.chain = @pool.reserve(size) }
   @replies = proof_only(@replies.with_entry(request.id, Reply { size }))
@@ -738,7 +743,6 @@ pub fn Buffer.receive(edit self, request: Request, bytes: [u8], now: MonotonicTi
     proof_only(@replies.with_entry(request.id, Reply { ..reply, bytes: reply.bytes + bytes }))
   if chain.missing() > 0 { return @meter.count(bytes.size, now) }
 
-  @whole_reply = @meter.time_if_whole(now).map(time => WholeReply { bytes: chain.size, time })
   @meter.finish(bytes.size, now)
   is_ahead = @is_fetching_ahead()
   if not is_ahead { @count_wait(now) }
@@ -859,7 +863,7 @@ fn Buffer.outlook(self, now: MonotonicTime) -> Outlook {
     failures: @failures,
     speed: @meter.speed(),
     usual_wait: @meter.usual_wait(),
-    whole_reply: @whole_reply,
+    one_piece: @meter.one_piece,
 
     // Probes cost data, so there's no more than one while the viewer is paused.
     is_probe_due: @meter.is_stale(now) and @has_played_since_request,

@@ -2,6 +2,7 @@
 
 import ./failures { Failures }
 import ./next_video { NextVideo }
+import ./speed { OnePiece }
 import ./timeline { Timeline }
 import ./video { Quality, Video }
 
@@ -33,11 +34,9 @@ const max_patience = 3s
 
 pub data Choice { segment: Size, quality: Quality }
 
-// What a download still has to do: wait for its reply, and then take its bytes.
+// What a download still has to do: wait for its reply, and then take its bytes. A negative wait
+// is time for which they've already been flowing unseen.
 pub data Work { wait: Duration, bytes: Int }
-
-// A reply whose size and last byte came together, `time` after its order.
-pub data WholeReply { bytes: Size, time: Duration }
 
 // The facts that a decision rests on.
 pub data Outlook {
@@ -45,8 +44,8 @@ pub data Outlook {
   failures: read Failures,
   speed: F64,  // In bytes per second, once a reply has begun.
   usual_wait: Duration,
-  whole_reply: WholeReply? = none,  // The last download to complete, if it came whole.
-  is_probe_due: Bool,               // The speed should be measured again.
+  one_piece: OnePiece? = none,  // The last body to complete, if it came in one piece.
+  is_probe_due: Bool,           // The speed should be measured again.
   position: Duration,
   buffered: Duration,
   has_whole_rest: Bool,  // The buffer reaches the video's end.
@@ -160,20 +159,15 @@ fn Outlook.can_spare(self, timeline: Timeline, bytes: Size, room: Int) -> Bool {
 // Whether two downloads, each with its own wait, would end before the buffer falls to the safety
 // level.
 fn Outlook.has_time_for(self, first: Size, second: Size) -> Bool {
-  // The speed reads too high after a long reply that came whole, so it can't rule out a stall.
-  if @whole_reply is some(reply) {
-    longest = reply.longest_seconds(first) + reply.longest_seconds(second)
-    if longest > @buffered.float_seconds() { return false }
+  both = Work { wait: @usual_wait * 2, bytes: first + second }
+
+  // A body in one piece can hide a wait, which a smaller one would have in full.
+  if @one_piece is some(last)
+      and both.wait + last.longest_flow(first) + last.longest_flow(second) > @buffered {
+    return false
   }
 
-  both = Work { wait: @usual_wait * 2, bytes: first + second }
   @can_fetch(both, @buffered - max(@safety_level, least_reserve))
-}
-
-// The most that a download could take on the same connection, whether this was all wait or all
-// flow.
-fn WholeReply.longest_seconds(self, bytes: Size) -> F64 {
-  @time.float_seconds() * max(F64(bytes) / F64(@bytes), 1.0)
 }
 
 // Whether the current video needs the connection. A download ahead is never late, as nobody knows

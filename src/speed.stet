@@ -14,8 +14,16 @@ const stale_after = 4s
 
 data Sample { bytes: Int = 0, time: Duration = 0s }
 
-// A reply has `begun` once its size is given, and is `flowing` once bytes come at a later time.
-type Stage = awaited | begun(MonotonicTime) | flowing
+// A reply has `begun` once its first bytes come, and is `flowing` once more come at a later time.
+type Stage = awaited | sized | begun(MonotonicTime) | flowing
+
+// A body whose bytes all came at once. Its `flow` is the time since its size, or since its order if
+// they came together.
+pub data OnePiece { bytes: Int, flow: Duration } where bytes > 0
+
+// The most that another body could take on the same connection, even if this one's flow was really
+// a wait.
+pub fn OnePiece.longest_flow(self, bytes: Size) -> Duration { @flow * max(bytes, @bytes) / @bytes }
 
 // `samples` has the newest first. The open sample began at `since`, and has had `bytes` so far.
 pub type Meter {
@@ -26,8 +34,13 @@ pub type Meter {
   replaces_samples: Bool = false,
   waits: Waits = Waits.new(),
 
-  // When the latest download was ordered, and how far its reply has got.
+  // The last body to complete, if it came in one piece. The next is then expected to as well.
+  pub readonly one_piece: OnePiece? = none,
+
+  // The latest download. Its `size` is an estimate until that's given, at `sized`.
   ordered: MonotonicTime = MonotonicTime.distant_past(),
+  sized: MonotonicTime = MonotonicTime.distant_past(),
+  size: Size = 0,
   stage: Stage = :awaited,
 }
 
@@ -50,44 +63,36 @@ fn average(samples: [Sample]) -> F64 {
 
 pub fn Meter.usual_wait(self) -> Duration { @waits.usual() }
 
-// How much longer the running download should have to wait for its reply.
+// How much longer the running download should have to wait for its bytes to flow. It's negative if
+// they should have been flowing unseen, as those of a body in one piece do.
 pub fn Meter.wait_left(self, now: MonotonicTime) -> Duration {
-  if @stage is :awaited { max(@usual_wait() - (now - @ordered), 0s) } else { 0s }
-}
-
-// How long the download has taken, if its size was only just given. So if it ends now, it came
-// whole.
-pub fn Meter.time_if_whole(self, now: MonotonicTime) -> Duration? {
-  if @stage is :begun(began) and now <= began { began - @ordered } else { none }
+  left = @usual_wait() - (now - @ordered)
+  match @stage {
+    :awaited if @one_piece is not none => left
+    :sized if @one_piece is not none => min(left, @sized - now)
+    :awaited => max(left, 0s)
+    else => 0s
+  }
 }
 
 // Call this only between downloads.
 pub fn Meter.is_stale(self, now: MonotonicTime) -> Bool { @time_after_wait(now) >= stale_after }
 
 // Begins timing a download. Stale samples are kept until there's a new one, as they beat a guess.
-pub fn Meter.start(edit self, now: MonotonicTime) {
+pub fn Meter.start(edit self, size: Size, now: MonotonicTime) {
   @replaces_samples = @replaces_samples or @is_stale(now)
   @since = now
   @bytes = 0
   @wait = 0s
   @ordered = now
+  @size = size
   @stage = :awaited
 }
 
-// Ends the wait for the download's reply.
-pub fn Meter.begin_reply(edit self, now: MonotonicTime) {
-  wait = max(now - @ordered, 0s)
-  if @waits.is_empty() and @waits.is_overdue(wait) {
-    // The first reply was only overdue for want of a usual wait. No sample has any bytes yet.
-    @samples = [Sample {}; window]
-    @since = @ordered
-    @wait = wait
-  } else {
-    @note_waiting(now)
-  }
-
-  @waits.add(wait)
-  @stage = :begun(now)
+pub fn Meter.note_size(edit self, size: Size, now: MonotonicTime) {
+  @size = size
+  @sized = now
+  @stage = :sized
 }
 
 // Counts bytes that have arrived. Pass 0 when none have, so that silence is measured too.
@@ -96,49 +101,83 @@ pub fn Meter.count(edit self, bytes: Size, now: MonotonicTime) {
   claim @bytes == old @bytes + bytes or @bytes == 0
 
   @add_bytes(bytes, now)
-  if @stage is :awaited { @note_waiting(now) }
+  if @stage is :awaited | :sized { @note_waiting(now) }
+  if @stage is :begun(began) {
+    // The next bytes will show when these began to flow, unless they're too long in coming.
+    if now - began < sample_period { return }
+    @end_wait(@sized)
+  }
+
   if @time_after_wait(now) >= sample_period { @end_sample(now) }
 }
 
 // Counts a download's last bytes.
 pub fn Meter.finish(edit self, bytes: Size, now: MonotonicTime) {
-  proved require @bytes + bytes <= Int.max_value()
+  proved require @bytes >= 0 and bytes > 0 and @bytes + bytes <= Int.max_value()
   claim @bytes == 0
 
-  // If they come with its size, nothing tells the wait from the flow, so it's all taken as flow.
-  if @time_if_whole(now) is some(time) { @count_as_flow(time) }
   @add_bytes(bytes, now)
+  @one_piece = none
+  if @stage is :begun(came) {
+    // Nothing shows when a body in one piece began to flow, so it's taken as early as can be.
+    start = if came > @sized { @sized } else { @ordered }
+    @one_piece = OnePiece { bytes: @bytes, flow: max(came - start, 0s) }
+    @end_wait(start)
+  }
+
   @end_sample(now)
 }
 
-// Counts a download that failed. If it had no reply, then all of its time was silence.
+// Counts a download that failed. If none of its bytes came, then all of its time was silence.
 pub fn Meter.break_off(edit self, now: MonotonicTime) {
-  if @stage is :awaited { @wait = 0s }
+  if @stage is :awaited | :sized { @wait = 0s }
+  if @stage is :begun(_) { @end_wait(@sized) }
   @end_sample(now)
 }
 
 fn Meter.add_bytes(edit self, bytes: Size, now: MonotonicTime) {
   proved require @bytes + bytes <= Int.max_value()
 
+  if bytes == 0 { return }
+  if @stage is :sized { @stage = :begun(now) }
+
   // Bytes that came with the size flowed before the app read it, so they're given time at the pace
   // of the next ones. Those may be the last few and look slow, so their own time is the limit.
-  if @stage is :begun(began) and now > began and bytes > 0 {
-    @count_as_flow((now - began) * min(@bytes, bytes) / bytes)
-    @stage = :flowing
+  if @stage is :begun(began) and now > began {
+    flow = (now - began) * min(@bytes, bytes) / bytes
+    @end_wait(if began > @sized { @sized } else { began - flow })
   }
 
   @bytes += bytes
 }
 
-// Takes time off the end of the reply's wait.
-fn Meter.count_as_flow(edit self, time: Duration) {
-  @wait = max(@wait - time, 0s)
-  @waits.shorten_newest(time)
+// Ends the reply's wait, now that it's known when its bytes began to flow.
+fn Meter.end_wait(edit self, flowed_from: MonotonicTime) {
+  end = max(flowed_from, @ordered)
+  wait = end - @ordered
+  is_overdue = @waits.is_overdue(wait)
+  if @since > end or (is_overdue and @waits.is_empty()) {
+    // What was sampled as silence was really flow, or only overdue for want of a usual wait.
+    @replaces_samples = true
+    @since = @ordered
+    @wait = wait
+  } else {
+    @wait = if is_overdue { 0s } else { end - @since }
+  }
+
+  @waits.add(wait)
+  @stage = :flowing
 }
 
-// A wait is left out of the speed until the reply is overdue, and then all of it is silence.
+// A wait is left out of the speed until the reply is overdue, and then all of it is silence. Like
+// the usual wait, the flow of a body that's expected in one piece may take twice its time.
 fn Meter.note_waiting(edit self, now: MonotonicTime) {
-  @wait = if @waits.is_overdue(now - @ordered) { 0s } else { max(now - @since, 0s) }
+  unseen = @one_piece?.longest_flow(@size) else 0s
+  is_overdue = @waits.is_overdue(now - @ordered - unseen * 2)
+  @wait = if is_overdue { 0s } else { max(now - @since, 0s) }
+
+  // Such a body has had long enough, so the signal is taken as lost at once.
+  if is_overdue and @one_piece is not none { @replaces_samples = true }
 }
 
 fn Meter.time_after_wait(self, now: MonotonicTime) -> Duration { now - @since - @wait }

@@ -2,8 +2,8 @@ fn at(time: Duration) -> MonotonicTime { MonotonicTime.distant_past() + time }
 
 // Runs one download at a steady speed, from `start` to `end`.
 fn Meter.run(edit self, bytes_per_second: Size, start: Duration, end: Duration) {
-  @start(at(start))
-  @begin_reply(at(start))
+  @start(1_000, at(start))
+  @note_size(1_000, at(start))
   for tick in 1..=(end - start) / 100ms { @count(bytes_per_second / 10, at(start + tick * 100ms)) }
 }
 
@@ -32,8 +32,8 @@ test "stale samples last until there's a new one" {
   var meter = Meter.new()
   meter.run(1_000, 0s, 4s)
   expect not meter.is_stale(at(7.9s)) and meter.is_stale(at(8s))
-  meter.start(at(8s))
-  meter.begin_reply(at(8s))
+  meter.start(1_000, at(8s))
+  meter.note_size(1_000, at(8s))
   expect meter.speed() == 1_000.0
   meter.finish(2_000, at(8.25s))
   expect meter.speed() == 8_000.0
@@ -41,8 +41,8 @@ test "stale samples last until there's a new one" {
 
 test "a download that takes no time, or less, has a finite speed" {
   var meter = Meter.new()
-  meter.start(at(1s))
-  meter.begin_reply(at(1s))
+  meter.start(1_000, at(1s))
+  meter.note_size(1_000, at(1s))
   meter.finish(50, at(each(1s, 0.9s)))
   expect meter.speed() == 50_000.0
 }
@@ -56,15 +56,16 @@ test "the last bytes of an abandoned download aren't counted toward the next" {
 
 // Starts a download, and counts silence every 100 ms for `time`.
 fn Meter.wait_from(edit self, start: Duration, time: Duration) {
-  @start(at(start))
+  @start(1_000, at(start))
   for tick in 1..=time / 100ms { @count(0, at(start + tick * 100ms)) }
 }
 
-// Runs one download of 1,000 bytes, which flow for 100 ms after the wait.
+// Runs one download of 1,000 bytes, which flow for 100 ms after the wait, and come in two parts.
 fn Meter.fetch(edit self, start: Duration, wait: Duration) {
   @wait_from(start, wait)
-  @begin_reply(at(start + wait))
-  @finish(1_000, at(start + wait + 100ms))
+  @note_size(1_000, at(start + wait))
+  @count(500, at(start + wait + 50ms))
+  @finish(500, at(start + wait + 100ms))
 }
 
 // It has had one reply, which took 600 ms to begin and then flowed at 10,000 bytes a second.
@@ -98,25 +99,26 @@ test "a reply that never begins brings the speed to 0 a second after it's overdu
 
 test "what's left of the usual wait runs down, and is gone once the reply begins" {
   var meter = slow_to_reply()
-  meter.start(at(1s))
+  meter.start(1_000, at(1s))
   expect [1s, 1.2s, 1.6s, 9s].map(time => meter.wait_left(at(time))) == [600ms, 400ms, 0s, 0s]
-  meter.begin_reply(at(1.1s))
+  meter.note_size(1_000, at(1.1s))
   expect meter.wait_left(at(1.1s)) == 0s
 }
 
 test "a reply that comes whole has no wait, and all of its time is flow" {
   var meter = slow_to_reply()
   meter.wait_from(1s, 900ms)
-  meter.begin_reply(at(1.9s))
+  meter.note_size(1_000, at(1.9s))
   meter.finish(3_000, at(1.9s))
   expect meter.speed() == 4_000.0 and meter.usual_wait() == 0s
 }
 
-test "a failure with no reply is all silence, and one after a reply leaves out the wait" {
-  (has_reply, speed) = each((false, 2_000.0), (true, 5_000.0))
+test "a failure before any bytes is all silence, and one after some leaves out the wait" {
+  (has_size, bytes, speed) = each((false, 0, 2_000.0), (true, 0, 2_000.0), (true, 500, 7_500.0))
   var meter = slow_to_reply()
   meter.wait_from(1s, 300ms)
-  if has_reply { meter.begin_reply(at(1.3s)) }
+  if has_size { meter.note_size(1_000, at(1.3s)) }
+  meter.count(bytes, at(1.35s))
   meter.break_off(at(1.4s))
   expect meter.speed() == speed
 }
@@ -131,9 +133,9 @@ test "a steady flow never reads as faster than it is, wherever the app's reads f
   (wait, flow) = (600ms + each(0..10) * 1ms, each(1..=45) * 1ms)
   var meter = Meter.new(), given = 0
   size = flow.micros()  // A byte flows in each microsecond.
-  meter.start(at(0s))
+  meter.start(1_000, at(0s))
   var time = wait.round_up(10ms)
-  meter.begin_reply(at(time))
+  meter.note_size(1_000, at(time))
   while time < wait + flow {
     meter.count((time - wait).micros() - given, at(time))
     given = (time - wait).micros()
@@ -146,4 +148,45 @@ test "a steady flow never reads as faster than it is, wherever the app's reads f
   // The wait and the flow still add up to the time that it took.
   expected = meter.usual_wait().float_seconds() + F64(size) / meter.speed()
   expect (expected - time.float_seconds()).abs() < 1e-6
+}
+
+// It has had one body of 1,000 bytes, which came 2 s after a size that took 100 ms.
+fn after_one_piece() -> Meter {
+  var meter = Meter.new()
+  meter.wait_from(0s, 100ms)
+  meter.note_size(1_000, at(100ms))
+  for tick in 2..=20 { meter.count(0, at(tick * 100ms)) }
+
+  // However many calls pass it on, it's one piece if they give the same time.
+  first = each(0, 400)
+  meter.count(first, at(2.1s))
+  meter.finish(1_000 - first, at(2.1s))
+  meter
+}
+
+test "a body in one piece flowed from its size, and none of that time is silence" {
+  meter = after_one_piece()
+  expect meter.speed() == 500.0 and meter.usual_wait() == 100ms
+}
+
+test "the next is overdue after twice its time, more if it's larger, and 500 ms" {
+  (size, overdue) = each((10, 4.7s), (1_000, 4.7s), (3_000, 12.7s))
+  var meter = after_one_piece()
+  meter.start(size, at(3s))
+  meter.count(0, at(3s + overdue - 1us))
+  expect meter.speed() == 500.0 and not meter.is_stale(at(3s + overdue))
+  meter.count(0, at(3s + overdue))
+  expect meter.speed() == 0.0
+}
+
+test "until then, its bytes are taken to be flowing" {
+  var meter = after_one_piece()
+  meter.start(1_000, at(3s))
+  expect [3s, 3.1s, 4s].map(time => meter.wait_left(at(time))) == [100ms, 0s, -900ms]
+}
+
+test "once a body comes in parts, the next is expected to as well" {
+  var meter = after_one_piece()
+  meter.fetch(3s, 100ms)
+  expect meter.one_piece is none
 }

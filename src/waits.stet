@@ -32,5 +32,3 @@ pub fn Waits.add(edit self, wait: Duration) {
   @recent[0] = wait
   @count = min(@count + 1, window)
 }
-
-pub fn Waits.shorten_newest(edit self, time: Duration) { @recent[0] = max(@recent[0] - time, 0s) }

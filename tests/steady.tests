@@ -99,12 +99,14 @@ test "nor with segments of 10 s, for an app that only gets a reply once it's who
   check_steady_feed(Link { speed, wait, holds_replies: true }, 10s, 8s, 150s)
 }
 
-// A reply that comes whole makes the speed swing, so the opening is upgraded with no better signal.
+// A reply that comes whole hides its wait, so the speed reads higher as the segments get larger,
+// and the opening is upgraded with no better signal.
 test "nor does a swipe during an upgrade of the opening" {
   var swipes = 0
   for pick in 0..64 {
-    for safety_level in [1s, 8s] {
-      link = Link { speed: speed_of(u8(pick * 3)), wait: 0s, holds_replies: true }
+    for (safety_level, wait) in [(1s, 0s), (8s, 0s), (1s, 500ms), (8s, 500ms)] {
+      link = Link { speed: speed_of(u8(pick * 3)), wait, holds_replies: true }
+      if download_time(link, 0, 4s) > 4s { continue }
       var app = App.new(clip('A', 4s), link, Settings { safety_level, opening: 12s })
       app.line_up(clip('B', 4s))
       while not app.has_ended and not is_upgrading_ahead(app) { app.step() }

@@ -114,11 +114,22 @@ test "with the whole video stored, a probe finds that the connection has improve
 
 test "a probe on a dead connection is dropped, and isn't repeated while the viewer is paused" {
   var rig = Rig.new(10)
-  rig.fetch(10, slow)
+  rig.fetch(9, slow)
+  last = rig.request()
+
+  // In one piece, the probe's body should take 4 s, so it's overdue after 8.5 s.
+  (is_in_parts, patience) = each((true, 3s), (false, 8.5s))
+  if is_in_parts {
+    rig.buffer.receive_size(last, 2_000, rig.now)
+    expect rig.trickle(last, slow, 1s) is none
+  } else {
+    rig.deliver(last, slow)
+  }
+
   rig.watch(1s)
   rig.now += 4s
   probe = rig.request()
-  expect rig.trickle(probe, 0, 2.9s) is none
+  expect rig.trickle(probe, 0, patience - 100ms) is none
   expect rig.trickle(probe, 0, 100ms) == :cancel(probe)
   rig.now += 1h
   expect rig.order() is none
