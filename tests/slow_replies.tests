@@ -73,3 +73,9 @@ test "bytes that come with a reply's size don't make the connection look faster 
   video = Video.new([250_000, 3_000_000], [1.5s, 8s])
   expect ride(video, Link { speed: 21_000_000, wait: 601ms }).stalls == 0
 }
+
+test "early headers don't hold the quality down" {
+  (speed, best) = each((20_000_000, 3), (5_000_000, 2))
+  trip = ride(two_minutes(), Link { speed, wait: 600ms, size_after: 50ms })
+  expect trip.played[9..].all(quality => quality >= best) and trip.stalls == 0
+}
