@@ -53,9 +53,14 @@ fn check_no_stall(seed: Int) {
 
 test "there's no stall if the lowest quality alone would have none" { check_no_stall(each(0..300)) }
 
+// On these, a long wait after the size was taken for lost signal.
+test "nor is there with early headers" { check_no_stall(each(372, 609, 692, 906)) }
+
 // A wait after the size of a body in one piece is hidden, and may be taken as flow.
 fn Trip.time_for(self, quality: Int) -> Duration {
-  seen = if @link.holds_replies { @link.size_after else 0s } else { @link.wait }
+  falls_between_reads = @duration * @bitrates[0] / @link.speed <= tick
+  is_one_piece = @link.holds_replies or falls_between_reads
+  seen = if is_one_piece { @link.size_after else 0s } else { @link.wait }
   hidden = (@link.wait - seen) * @bitrates[quality] / @bitrates[0]
   seen + hidden + @duration * @bitrates[quality] / @link.speed
 }
@@ -81,4 +86,18 @@ test "bodies in one piece play in the best quality that's within its share" {
   var trip = draw_trip(edit rng)
   trip.link.holds_replies = true
   check_quality(trip)
+}
+
+test "so do bodies in parts, however early their size is given" {
+  var rng = random.new(each(0..200))
+  var trip = draw_trip(edit rng)
+  trip.link.holds_replies = false
+  check_quality(trip)
+}
+
+// These are a fiftieth of the usual bitrates, and of 7 to 49 Mbit/s.
+test "so do those that take only a few reads, wherever the reads fall" {
+  link = Link { speed: each(7..50) * 20_000, wait: each(600ms, 601ms, 607ms), size_after: 50ms }
+  video = Video.new([5_000, 14_000, 30_000, 60_000], List.filled(12, 2s))
+  expect ride(video, link).played[9..] == [3, 3, 3]
 }
