@@ -33,10 +33,10 @@
 ## Other rules
 - Playback starts, and resumes, as soon as the viewer's segment is complete.
 - A download is expected to take the usual wait once, plus its bytes at the speed. A running one has
-  what's left of the usual wait since its order, and none once its reply has begun.
-- A reply's wait runs from its order until its size is given and accepted. The usual wait is the
-  median of the last 5, or of all if there are fewer. Of two in the middle it's the shorter, and
-  with none it's 0. A rest or a `load` doesn't clear them.
+  what's left of the usual wait since its order, and none once some of its bytes have come.
+- A reply's wait runs from its order until its bytes begin to flow, however early its size is given.
+  The usual wait is the median of the last 5, or of all if there are fewer. Of two in the middle
+  it's the shorter, and with none it's 0. A rest or a `load` doesn't clear them.
 - A reply is overdue once it has waited twice the usual wait plus 500 ms.
 - The speed is the lower of the averages of the last 3 and the last 8 samples. A sample ends after
   500 ms, or when its download completes or fails. After 4 s with no download, the next sample
@@ -44,8 +44,9 @@
 - The samples leave out a reply's wait, unless it becomes overdue or the download fails during it.
   Then all of it counts as time in which nothing flowed. A buffer's first reply has no usual wait to
   go by, so if it's overdue, that and any earlier silence are forgotten when it begins.
-- If only some bytes come with the size, the end of the wait is taken as their flow: as long as
-  they'd take at the pace of the next bytes to come, but no longer than those took.
+- A body's first bytes are taken to have flowed at the pace of the next to come. If they came with
+  the size, or the next come within 20 ms, that's for no longer than those took. If they came after
+  the size, it's from no earlier than that. With no more for 500 ms, they flowed from the size.
 - A body is in one piece if all its bytes come at the same time. It's one sample, and flowed from its
   size, or from its order if they come together. If some of that time had been counted as silence,
   that sample replaces all the others.

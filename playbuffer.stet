@@ -628,8 +628,8 @@ pub fn Buffer.next_order(edit self, now: MonotonicTime) -> Order? {
 }
 
 // Takes a download's size in bytes, such as its Content-Length, and sets aside memory for it. If
-// there's no room for it yet, the download is canceled. Call it as soon as the reply begins, since
-// that's what tells the wait for a reply from the speed of its bytes.
+// there's no room for it yet, the download is canceled. Call it as soon as the headers come, since
+// that helps to tell the wait for a reply from the speed of its bytes.
 //
 // Like the calls below, it ignores a request that has ended, since a cancel can cross with a reply.
 pub fn Buffer.receive_size(edit self, request: Request, length: Int, now: MonotonicTime)

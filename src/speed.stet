@@ -1,4 +1,4 @@
-// Estimates how long a reply takes to begin, and the speed at which its bytes then flow. Time
+// Estimates how long a reply's bytes take to begin, and the speed at which they then flow. Time
 // between downloads counts toward neither.
 
 import ./waits { Waits }
@@ -11,6 +11,9 @@ const short_window = 3
 
 // After this long without a download, the samples say little about a mobile connection.
 const stale_after = 4s
+
+// An app whose reads are this close together is taken to pass on all that has come.
+const quick_read = 20ms
 
 data Sample { bytes: Int = 0, time: Duration = 0s }
 
@@ -70,8 +73,8 @@ pub fn Meter.wait_left(self, now: MonotonicTime) -> Duration {
   match @stage {
     :awaited if @one_piece is not none => left
     :sized if @one_piece is not none => min(left, @sized - now)
-    :awaited => max(left, 0s)
-    else => 0s
+    :awaited | :sized => max(left, 0s)
+    :begun(_) | :flowing => 0s
   }
 }
 
@@ -141,14 +144,21 @@ fn Meter.add_bytes(edit self, bytes: Size, now: MonotonicTime) {
   if bytes == 0 { return }
   if @stage is :sized { @stage = :begun(now) }
 
-  // Bytes that came with the size flowed before the app read it, so they're given time at the pace
-  // of the next ones. Those may be the last few and look slow, so their own time is the limit.
-  if @stage is :begun(began) and now > began {
-    flow = (now - began) * min(@bytes, bytes) / bytes
-    @end_wait(if began > @sized { @sized } else { began - flow })
-  }
+  if @stage is :begun(began) and now > began { @end_wait(@flow_start(began, bytes, now - began)) }
 
   @bytes += bytes
+}
+
+// The first bytes flowed before the app read them, so they're given time at the pace of the `next`,
+// which came `gap` later.
+fn Meter.flow_start(self, began: MonotonicTime, next: Size, gap: Duration) -> MonotonicTime {
+  proved require next > 0
+
+  // Those may be the last few and look slow, so their own time is the limit. But an app that had
+  // the size before, and is slow to read again, may be waiting for blocks to fill.
+  is_after_size = began > @sized
+  first = if is_after_size and gap > quick_read { @bytes } else { min(@bytes, next) }
+  max(began - gap * first / next, if is_after_size { @sized } else { @ordered })
 }
 
 // Ends the reply's wait, now that it's known when its bytes began to flow.

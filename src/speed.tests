@@ -97,12 +97,14 @@ test "a reply that never begins brings the speed to 0 a second after it's overdu
   expect meter.speed() == 0.0
 }
 
-test "what's left of the usual wait runs down, and is gone once the reply begins" {
+test "what's left of the usual wait runs down, and is gone once bytes come" {
   var meter = slow_to_reply()
   meter.start(1_000, at(1s))
   expect [1s, 1.2s, 1.6s, 9s].map(time => meter.wait_left(at(time))) == [600ms, 400ms, 0s, 0s]
   meter.note_size(1_000, at(1.1s))
-  expect meter.wait_left(at(1.1s)) == 0s
+  expect meter.wait_left(at(1.1s)) == 500ms
+  meter.count(1, at(1.2s))
+  expect meter.wait_left(at(1.2s)) == 0s
 }
 
 test "a reply that comes whole has no wait, and all of its time is flow" {
@@ -189,4 +191,29 @@ test "once a body comes in parts, the next is expected to as well" {
   var meter = after_one_piece()
   meter.fetch(3s, 100ms)
   expect meter.one_piece is none
+}
+
+test "a wait lasts until the bytes flow, however early the size is given" {
+  var meter = Meter.new()
+  for start in [0s, 1s, 2s] {
+    meter.wait_from(start, 0s)
+    meter.note_size(1_000, at(start + 50ms))
+    for tick in 1..=6 { meter.count(0, at(start + tick * 100ms)) }
+    meter.count(500, at(start + 650ms))
+    meter.finish(500, at(start + 700ms))
+    expect meter.speed() == 10_000.0 and meter.usual_wait() == 600ms
+  }
+}
+
+test "a block that took long to fill isn't taken for a wait, however short the rest is" {
+  rest = each(30, 400, 499, 500, 1_000)  // A byte flows in each millisecond.
+  var meter = Meter.new()
+  meter.start(1_000 + rest, at(0s))
+  meter.note_size(1_000 + rest, at(100ms))
+  for time in 100..1_100 + rest {
+    meter.count(if time == 1_099 { 1_000 } else { 0 }, at((time + 1) * 1ms))
+  }
+
+  meter.finish(rest, at(1.1s + rest * 1ms))
+  expect meter.usual_wait() == 100ms
 }
