@@ -44,9 +44,10 @@
 - The samples leave out a reply's wait, unless it becomes overdue or the download fails during it.
   Then all of it counts as time in which nothing flowed. A buffer's first reply has no usual wait to
   go by, so if it's overdue, that and any earlier silence are forgotten when it begins.
-- A body's first bytes are taken to have flowed at the pace of the next to come. If they came with
-  the size, or the next come within 20 ms, that's for no longer than those took. If they came after
-  the size, it's from no earlier than that. With no more for 500 ms, they flowed from the size.
+- A body's first bytes are taken to have flowed at the pace of the rest of their sample, which lasts
+  at least 250 ms after them unless the download ends. If they came with the size, or the rest took
+  at most 20 ms, that's for no longer than the rest took. If they came after the size, it's from no
+  earlier than that. If no more come in that sample, they flowed from the size.
 - A body is in one piece if all its bytes come at the same time. It's one sample, and flowed from its
   size, or from its order if they come together. If some of that time had been counted as silence,
   that sample replaces all the others.

@@ -15,10 +15,16 @@ const stale_after = 4s
 // An app whose reads are this close together is taken to pass on all that has come.
 const quick_read = 20ms
 
+// Bytes that are passed on as they come aren't this far apart.
+const long_gap = 250ms
+
 data Sample { bytes: Int = 0, time: Duration = 0s }
 
-// A reply has `begun` once its first bytes come, and is `flowing` once more come at a later time.
-type Stage = awaited | sized | begun(MonotonicTime) | flowing
+// All of a body's bytes that came at the earliest time that any did.
+data FirstBytes { bytes: Int, time: MonotonicTime } where bytes > 0
+
+// A reply has `begun` once its first bytes come, and is `flowing` once its wait is measured.
+type Stage = awaited | sized | begun(FirstBytes) | flowing
 
 // A body whose bytes all came at once. Its `flow` is the time since its size, or since its order if
 // they came together.
@@ -44,6 +50,7 @@ pub type Meter {
   ordered: MonotonicTime = MonotonicTime.distant_past(),
   sized: MonotonicTime = MonotonicTime.distant_past(),
   size: Size = 0,
+  heard: MonotonicTime = MonotonicTime.distant_past(),  // When its latest bytes came.
   stage: Stage = :awaited,
 }
 
@@ -100,15 +107,16 @@ pub fn Meter.note_size(edit self, size: Size, now: MonotonicTime) {
 
 // Counts bytes that have arrived. Pass 0 when none have, so that silence is measured too.
 pub fn Meter.count(edit self, bytes: Size, now: MonotonicTime) {
-  proved require @bytes + bytes <= Int.max_value()
+  proved require @bytes >= 0 and @bytes + bytes <= Int.max_value()
   claim @bytes == old @bytes + bytes or @bytes == 0
 
   @add_bytes(bytes, now)
   if @stage is :awaited | :sized { @note_waiting(now) }
-  if @stage is :begun(began) {
-    // The next bytes will show when these began to flow, unless they're too long in coming.
-    if now - began < sample_period { return }
-    @end_wait(@sized)
+  if @stage is :begun(first) {
+    // The bytes that follow will show when the first began to flow.
+    start = @flow_start(first)
+    if now - first.time < long_gap or now - start < sample_period { return }
+    @end_wait(start)
   }
 
   if @time_after_wait(now) >= sample_period { @end_sample(now) }
@@ -121,44 +129,45 @@ pub fn Meter.finish(edit self, bytes: Size, now: MonotonicTime) {
 
   @add_bytes(bytes, now)
   @one_piece = none
-  if @stage is :begun(came) {
+  if @stage is :begun(first) and first.bytes == @bytes {
     // Nothing shows when a body in one piece began to flow, so it's taken as early as can be.
-    start = if came > @sized { @sized } else { @ordered }
-    @one_piece = OnePiece { bytes: @bytes, flow: max(came - start, 0s) }
+    start = if first.time > @sized { @sized } else { @ordered }
+    @one_piece = OnePiece { bytes: @bytes, flow: max(first.time - start, 0s) }
     @end_wait(start)
   }
 
+  if @stage is :begun(first) { @end_wait(@flow_start(first)) }
   @end_sample(now)
 }
 
 // Counts a download that failed. If none of its bytes came, then all of its time was silence.
 pub fn Meter.break_off(edit self, now: MonotonicTime) {
   if @stage is :awaited | :sized { @wait = 0s }
-  if @stage is :begun(_) { @end_wait(@sized) }
+  if @stage is :begun(first) { @end_wait(@flow_start(first)) }
   @end_sample(now)
 }
 
 fn Meter.add_bytes(edit self, bytes: Size, now: MonotonicTime) {
-  proved require @bytes + bytes <= Int.max_value()
+  proved require @bytes >= 0 and @bytes + bytes <= Int.max_value()
 
   if bytes == 0 { return }
-  if @stage is :sized { @stage = :begun(now) }
-
-  if @stage is :begun(began) and now > began { @end_wait(@flow_start(began, bytes, now - began)) }
-
   @bytes += bytes
+  @heard = now
+  if @stage is :sized or (@stage is :begun(first) and now <= first.time) {
+    @stage = :begun(FirstBytes { bytes: @bytes, time: now })
+  }
 }
 
-// The first bytes flowed before the app read them, so they're given time at the pace of the `next`,
-// which came `gap` later.
-fn Meter.flow_start(self, began: MonotonicTime, next: Size, gap: Duration) -> MonotonicTime {
-  proved require next > 0
+// The first bytes flowed before the app read them, so they're given time at the pace of the rest.
+fn Meter.flow_start(self, first: FirstBytes) -> MonotonicTime {
+  if @bytes <= first.bytes { return @sized }
+  (rest, time) = (@bytes - first.bytes, @heard - first.time)
 
   // Those may be the last few and look slow, so their own time is the limit. But an app that had
   // the size before, and is slow to read again, may be waiting for blocks to fill.
-  is_after_size = began > @sized
-  first = if is_after_size and gap > quick_read { @bytes } else { min(@bytes, next) }
-  max(began - gap * first / next, if is_after_size { @sized } else { @ordered })
+  is_after_size = first.time > @sized
+  bytes = if is_after_size and time > quick_read { first.bytes } else { min(first.bytes, rest) }
+  max(first.time - time * bytes / rest, if is_after_size { @sized } else { @ordered })
 }
 
 // Ends the reply's wait, now that it's known when its bytes began to flow.

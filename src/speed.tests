@@ -217,3 +217,15 @@ test "a block that took long to fill isn't taken for a wait, however short the r
   meter.finish(rest, at(1.1s + rest * 1ms))
   expect meter.usual_wait() == 100ms
 }
+
+test "a read may be passed on in several calls" {
+  var meter = Meter.new()
+  meter.start(2_401, at(0s))
+  meter.note_size(2_401, at(50ms))
+  for time in [650ms, 700ms] {
+    for _ in 0..12 { meter.count(100, at(time)) }
+  }
+
+  meter.finish(1, at(700ms))
+  expect meter.usual_wait().ms() == 600
+}
