@@ -39,3 +39,9 @@ test "a download that's clearly late is still canceled" {
   app.run_to_end()
   expect app.buffer.totals().abandoned >= 1 and app.buffer.totals().stalled_for < 4s
 }
+
+test "a body in a few large pieces doesn't stall a steady connection either" {
+  video = Video.new([300_000, 345_000], List.filled(12, 10s))
+  link = Link { speed: 325_000, wait: 100ms, size_after: 100ms, block: 128 << 10 }
+  expect ride(video, link).stalls == 0
+}

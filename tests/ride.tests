@@ -12,6 +12,7 @@ pub data Link {
   lost_from: Duration = 0s,  // Nothing moves from this time
   lost_until: Duration = 0s,  // until this one.
   holds_replies: Bool = false,  // The app gives a body in one piece, when its last byte has come.
+  block: Size = 1,  // Otherwise it gives whole blocks of this size, and then the rest.
   fails_ahead: Bool = false,  // Each download for the next video fails after 100 ms.
   fails_upgrades_ahead: Bool = false,  // Only its upgrades do.
 }
@@ -61,7 +62,8 @@ fn Transfer.pass_on(edit self, edit buffer: Buffer, link: Link, now: MonotonicTi
   }
 
   if @progress < link.wait { return false }
-  arrived = min(@microbits / 8_000_000, @size)
+  flowed = @microbits / 8_000_000
+  arrived = if flowed < @size { flowed - flowed % link.block } else { @size }
   if link.holds_replies and arrived < @size { return false }
   if @given is none { buffer.receive_size(@request, @size, now) }
   buffer.receive(@request, List.filled(arrived - (@given else 0), @letter), now)
