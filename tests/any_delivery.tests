@@ -34,9 +34,16 @@ fn Trip.clip(self, letter: u8) -> Clip {
 }
 
 // Half of the rides have a video lined up, and go on to watch that.
-fn check_no_stall(seed: Int) {
+fn check_no_stall(seed: Int, is_in_blocks: Bool = false) {
   var rng = random.new(seed)
-  trip = draw_trip(edit rng)
+  var trip = draw_trip(edit rng)
+  if is_in_blocks {
+    // A block is up to one and a half segments of the lowest quality.
+    block = 1 + rng.below(trip.duration.ms() * 3 / 4)
+    size_after = trip.link.size_after else trip.link.wait
+    trip.link = Link { ..trip.link, holds_replies: false, block, size_after }
+  }
+
   safety_level = [8s, rng.below(800) * tick][rng.below(2)]
   opening = [4s, rng.below(40) * 1s][rng.below(2)]
   var app = App.new(trip.clip('A'), trip.link, Settings { safety_level, opening })
@@ -55,6 +62,10 @@ test "there's no stall if the lowest quality alone would have none" { check_no_s
 
 // On these, a long wait after the size was taken for lost signal.
 test "nor is there with early headers" { check_no_stall(each(372, 609, 692, 906)) }
+
+test "nor when bodies come in blocks of any size" {
+  check_no_stall(each(0..300), is_in_blocks: true)
+}
 
 // A wait after the size of a body in one piece is hidden, and may be taken as flow.
 fn Trip.time_for(self, quality: Int) -> Duration {
