@@ -47,15 +47,17 @@
 - A body's first bytes are taken to have flowed at the pace of the rest of their sample, which lasts
   at least 250 ms after them unless the download ends. If they came with the size, or the rest took
   at most 20 ms, that's for no longer than the rest took. If they came after the size, it's from no
-  earlier than that. If no more come in that sample, they flowed from the size.
+  earlier than that. If no more come in that sample, they flowed from the size. A buffer's
+  first reply waits for more until twice the time since its size has passed again.
 - A body is in one piece if all its bytes come at the same time. It's one sample, and flowed from its
   size, or from its order if they come together. If some of that time had been counted as silence,
   that sample replaces all the others.
-- After a body in one piece, the next is expected to be one too, until some of its bytes come. It's
-  taken to be flowing at the speed from the end of the usual wait, or from its size if that's
-  sooner. So it can be late before it's overdue, as when its real size is large.
-- Such a body is overdue after twice the usual wait, twice the last one's flow and 500 ms. That flow
-  is scaled up if this body is larger, but never down. Once it's overdue, the speed is 0.
+- A body is held if it's in one piece, or its first bytes flowed for 250 ms or more. The next is then
+  expected to be held too. It's taken to be flowing at the speed from the end of the usual wait, or
+  from its size if that's sooner. So it can be late before it's overdue, as when it's very large.
+- Its first piece is overdue after twice the usual wait, twice the last first piece's flow and
+  500 ms. That flow is scaled up if this body is larger, but never down. Once it's overdue, the speed
+  is 0. Before a later piece, time isn't silence until it's twice the first piece's flow.
 - Going by its bitrate, a download may be expected to take 50% of its segment's duration with an
   empty buffer, 80% at the safety level and 100% at the full level. A step up, or an upgrade, never
   takes more than 80%.
@@ -103,7 +105,7 @@
 - It may start when the rest of the current video is stored. Before then, it and the current video's
   next missing segment, in the lowest quality, must both be expected before the buffer falls to the
   safety level. Each has a wait of its own. For rule 8, a level under 500 ms counts as 500 ms here.
-- If the last body came in one piece, the two must also end before the buffer runs out, even if its
+- If the last body was held, the two must also end before the buffer runs out, even if its
   flow was really a wait. So each is given the usual wait and that flow, scaled up if it's larger.
 - When one for a missing segment may start and has room, it comes before upgrades, probes and new
   segments. Otherwise it holds none of them up, and doesn't settle for a poorer quality.

@@ -863,7 +863,7 @@ fn Buffer.outlook(self, now: MonotonicTime) -> Outlook {
     failures: @failures,
     speed: @meter.speed(),
     usual_wait: @meter.usual_wait(),
-    one_piece: @meter.one_piece,
+    held: @meter.held,
 
     // Probes cost data, so there's no more than one while the viewer is paused.
     is_probe_due: @meter.is_stale(now) and @has_played_since_request,

@@ -2,7 +2,7 @@
 
 import ./failures { Failures }
 import ./next_video { NextVideo }
-import ./speed { OnePiece }
+import ./speed { Held }
 import ./timeline { Timeline }
 import ./video { Quality, Video }
 
@@ -44,8 +44,8 @@ pub data Outlook {
   failures: read Failures,
   speed: F64,  // In bytes per second, once a reply has begun.
   usual_wait: Duration,
-  one_piece: OnePiece? = none,  // The last body to complete, if it came in one piece.
-  is_probe_due: Bool,           // The speed should be measured again.
+  held: Held? = none,  // The last body, if the app got it in one piece or a few.
+  is_probe_due: Bool,  // The speed should be measured again.
   position: Duration,
   buffered: Duration,
   has_whole_rest: Bool,  // The buffer reaches the video's end.
@@ -161,8 +161,8 @@ fn Outlook.can_spare(self, timeline: Timeline, bytes: Size, room: Int) -> Bool {
 fn Outlook.has_time_for(self, first: Size, second: Size) -> Bool {
   both = Work { wait: @usual_wait * 2, bytes: first + second }
 
-  // A body in one piece can hide a wait, which a smaller one would have in full.
-  if @one_piece is some(last)
+  // A held body can hide a wait, which a smaller one would have in full.
+  if @held is some(last)
       and both.wait + last.longest_flow(first) + last.longest_flow(second) > @buffered {
     return false
   }

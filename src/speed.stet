@@ -18,6 +18,8 @@ const quick_read = 20ms
 // Bytes that are passed on as they come aren't this far apart.
 const long_gap = 250ms
 
+pub type BodySize = Size where it > 0
+
 data Sample { bytes: Int = 0, time: Duration = 0s }
 
 // All of a body's bytes that came at the earliest time that any did.
@@ -26,13 +28,12 @@ data FirstBytes { bytes: Int, time: MonotonicTime } where bytes > 0
 // A reply has `begun` once its first bytes come, and is `flowing` once its wait is measured.
 type Stage = awaited | sized | begun(FirstBytes) | flowing
 
-// A body whose bytes all came at once. Its `flow` is the time since its size, or since its order if
-// they came together.
-pub data OnePiece { bytes: Int, flow: Duration } where bytes > 0
+// A body of this `size` that the app got in one piece, or in a few. Its first piece took `flow`.
+pub data Held { size: BodySize, flow: Duration }
 
-// The most that another body could take on the same connection, even if this one's flow was really
-// a wait.
-pub fn OnePiece.longest_flow(self, bytes: Size) -> Duration { @flow * max(bytes, @bytes) / @bytes }
+// The most that another body's first piece could take on the same connection, even if this one's
+// flow was really a wait.
+pub fn Held.longest_flow(self, size: Size) -> Duration { @flow * max(size, @size) / @size }
 
 // `samples` has the newest first. The open sample began at `since`, and has had `bytes` so far.
 pub type Meter {
@@ -43,13 +44,13 @@ pub type Meter {
   replaces_samples: Bool = false,
   waits: Waits = Waits.new(),
 
-  // The last body to complete, if it came in one piece. The next is then expected to as well.
-  pub readonly one_piece: OnePiece? = none,
+  // The last body to be measured, if it was held. The next is then expected to be too.
+  pub readonly held: Held? = none,
 
   // The latest download. Its `size` is an estimate until that's given, at `sized`.
   ordered: MonotonicTime = MonotonicTime.distant_past(),
   sized: MonotonicTime = MonotonicTime.distant_past(),
-  size: Size = 0,
+  size: BodySize = 1,
   heard: MonotonicTime = MonotonicTime.distant_past(),  // When its latest bytes came.
   stage: Stage = :awaited,
 }
@@ -74,14 +75,14 @@ fn average(samples: [Sample]) -> F64 {
 pub fn Meter.usual_wait(self) -> Duration { @waits.usual() }
 
 // How much longer the running download should have to wait for its bytes to flow. It's negative if
-// they should have been flowing unseen, as those of a body in one piece do.
+// they should have been flowing unseen, as those of a held body do.
 pub fn Meter.wait_left(self, now: MonotonicTime) -> Duration {
   left = @usual_wait() - (now - @ordered)
   match @stage {
-    :awaited if @one_piece is not none => left
-    :sized if @one_piece is not none => min(left, @sized - now)
+    :awaited if @held is not none => left
+    :sized if @held is not none => min(left, @sized - now)
     :awaited | :sized => max(left, 0s)
-    :begun(_) | :flowing => 0s
+    :begun(_) | :flowing => if @is_between_pieces(now) { @heard - now } else { 0s }
   }
 }
 
@@ -89,7 +90,7 @@ pub fn Meter.wait_left(self, now: MonotonicTime) -> Duration {
 pub fn Meter.is_stale(self, now: MonotonicTime) -> Bool { @time_after_wait(now) >= stale_after }
 
 // Begins timing a download. Stale samples are kept until there's a new one, as they beat a guess.
-pub fn Meter.start(edit self, size: Size, now: MonotonicTime) {
+pub fn Meter.start(edit self, size: BodySize, now: MonotonicTime) {
   @replaces_samples = @replaces_samples or @is_stale(now)
   @since = now
   @bytes = 0
@@ -99,7 +100,7 @@ pub fn Meter.start(edit self, size: Size, now: MonotonicTime) {
   @stage = :awaited
 }
 
-pub fn Meter.note_size(edit self, size: Size, now: MonotonicTime) {
+pub fn Meter.note_size(edit self, size: BodySize, now: MonotonicTime) {
   @size = size
   @sized = now
   @stage = :sized
@@ -112,11 +113,15 @@ pub fn Meter.count(edit self, bytes: Size, now: MonotonicTime) {
 
   @add_bytes(bytes, now)
   if @stage is :awaited | :sized { @note_waiting(now) }
+  if bytes == 0 and @is_between_pieces(now) { return }
   if @stage is :begun(first) {
     // The bytes that follow will show when the first began to flow.
     start = @flow_start(first)
     if now - first.time < long_gap or now - start < sample_period { return }
-    @end_wait(start)
+
+    // Until a first reply has shown whether bodies are held, a second piece is given its time too.
+    if @waits.is_empty() and bytes == 0 and now - @heard < (@heard - @sized) * 2 { return }
+    @end_wait(first, start)
   }
 
   if @time_after_wait(now) >= sample_period { @end_sample(now) }
@@ -124,26 +129,23 @@ pub fn Meter.count(edit self, bytes: Size, now: MonotonicTime) {
 
 // Counts a download's last bytes.
 pub fn Meter.finish(edit self, bytes: Size, now: MonotonicTime) {
-  proved require @bytes >= 0 and bytes > 0 and @bytes + bytes <= Int.max_value()
+  proved require @bytes >= 0 and @bytes + bytes <= Int.max_value()
   claim @bytes == 0
 
   @add_bytes(bytes, now)
-  @one_piece = none
-  if @stage is :begun(first) and first.bytes == @bytes {
+  if @stage is :begun(first) {
     // Nothing shows when a body in one piece began to flow, so it's taken as early as can be.
-    start = if first.time > @sized { @sized } else { @ordered }
-    @one_piece = OnePiece { bytes: @bytes, flow: max(first.time - start, 0s) }
-    @end_wait(start)
+    came_whole = first.bytes == @bytes and first.time <= @sized
+    @end_wait(first, if came_whole { @ordered } else { @flow_start(first) })
   }
 
-  if @stage is :begun(first) { @end_wait(@flow_start(first)) }
   @end_sample(now)
 }
 
 // Counts a download that failed. If none of its bytes came, then all of its time was silence.
 pub fn Meter.break_off(edit self, now: MonotonicTime) {
   if @stage is :awaited | :sized { @wait = 0s }
-  if @stage is :begun(first) { @end_wait(@flow_start(first)) }
+  if @stage is :begun(first) { @end_wait(first, @flow_start(first)) }
   @end_sample(now)
 }
 
@@ -171,7 +173,7 @@ fn Meter.flow_start(self, first: FirstBytes) -> MonotonicTime {
 }
 
 // Ends the reply's wait, now that it's known when its bytes began to flow.
-fn Meter.end_wait(edit self, flowed_from: MonotonicTime) {
+fn Meter.end_wait(edit self, first: FirstBytes, flowed_from: MonotonicTime) {
   end = max(flowed_from, @ordered)
   wait = end - @ordered
   is_overdue = @waits.is_overdue(wait)
@@ -185,18 +187,29 @@ fn Meter.end_wait(edit self, flowed_from: MonotonicTime) {
   }
 
   @waits.add(wait)
+  flow = max(first.time - end, 0s)
+  is_held = flow >= long_gap or first.bytes == @size
+  @held = if is_held { Held { size: @size, flow } } else { none }
   @stage = :flowing
 }
 
+// Whether a held body's next piece isn't overdue yet, so that the time since the last isn't
+// silence.
+fn Meter.is_between_pieces(self, now: MonotonicTime) -> Bool {
+  @stage is :begun(_) | :flowing
+    and @held is some(held)
+    and now - @heard < held.longest_flow(@size) * 2
+}
+
 // A wait is left out of the speed until the reply is overdue, and then all of it is silence. Like
-// the usual wait, the flow of a body that's expected in one piece may take twice its time.
+// the usual wait, the flow of a held body's first piece may take twice its time.
 fn Meter.note_waiting(edit self, now: MonotonicTime) {
-  unseen = @one_piece?.longest_flow(@size) else 0s
+  unseen = @held?.longest_flow(@size) else 0s
   is_overdue = @waits.is_overdue(now - @ordered - unseen * 2)
   @wait = if is_overdue { 0s } else { max(now - @since, 0s) }
 
   // Such a body has had long enough, so the signal is taken as lost at once.
-  if is_overdue and @one_piece is not none { @replaces_samples = true }
+  if is_overdue and @held is not none { @replaces_samples = true }
 }
 
 fn Meter.time_after_wait(self, now: MonotonicTime) -> Duration { now - @since - @wait }

@@ -42,6 +42,7 @@ pub type Video {
 }
   claim @spans.size > 0 and are_consecutive(@spans)
   claim @bitrates.size > 0 and @sizes.size == @spans.size * @bitrates.size
+  claim every size in @sizes { size > 0 }
 
 // Takes what an HLS or DASH manifest lists: each quality's bits per second, from lowest to highest,
 // and each segment's duration.
@@ -83,6 +84,7 @@ pub spec fn Video.has(self, segment: Int, quality: Int) -> Bool {
 // A segment's real size in bytes if that's known, and otherwise an estimate from the bitrate.
 pub fn Video.size(self, segment: Size, quality: Quality) -> Size {
   require segment < @spans.size, quality < @bitrates.size
+  claim result > 0
 
   @sizes[@cell(segment, quality)]
 }

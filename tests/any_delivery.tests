@@ -67,6 +67,11 @@ test "nor when bodies come in blocks of any size" {
   check_no_stall(each(0..300), is_in_blocks: true)
 }
 
+// On these, the first reply's second block was given up on, and its wait was taken as flow.
+test "nor with blocks and early headers" {
+  check_no_stall(each(5_542, 13_791, 16_871), is_in_blocks: true)
+}
+
 // A wait after the size of a body in one piece is hidden, and may be taken as flow.
 fn Trip.time_for(self, quality: Int) -> Duration {
   falls_between_reads = @duration * @bitrates[0] / @link.speed <= tick
