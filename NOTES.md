@@ -57,13 +57,19 @@
   from its size if that's sooner. So it can be late before it's overdue, as when it's very large.
 - Its first piece is overdue after twice the usual wait, twice the last first piece's flow and
   500 ms. That flow is scaled up if this body is larger, but never down. Once it's overdue, the speed
-  is 0. Before a later piece, time isn't silence until it's twice the first piece's flow.
+  is 0.
+- If a body's first bytes flowed for over 20 ms, each later piece may take twice that. Until then
+  its bytes are taken to be flowing, and a sample only ends when some come.
+- A body may end within its first sample, with more than half of it in its first bytes. If those came
+  over 20 ms after its size, it counts as held for all the time since then, and the next sample
+  replaces all the others.
 - Going by its bitrate, a download may be expected to take 50% of its segment's duration with an
   empty buffer, 80% at the safety level and 100% at the full level. A step up, or an upgrade, never
   takes more than 80%.
 - A new segment has to be expected before the buffer runs out, or within 500 ms if it's empty.
   Otherwise, or if no speed is known, it's fetched in the lowest quality. A choice only looks at its
-  own segment, and may use all the time that's buffered.
+  own segment, and may use all the time that's buffered. After a held body, a larger one also has
+  to be in time with that body's flow, scaled up.
 - A quality above the lowest isn't used if the memory couldn't hold the safety level and two
   segments of it. That goes by its bitrate, and leaves out the unused end of a segment's last chunk.
 - A quality above the lowest that has failed five times for a segment isn't asked for again there,

@@ -278,6 +278,7 @@ fn Outlook.fill_quality(self, segment: Size, previous: Quality?) -> Quality? {
     share = if is_step_up { min(@share(), steady_share) } else { @share() }
     work = @new_download(segment, quality)
     if not @can_sustain(segment, quality, share) or not @is_in_time(work) { continue }
+    if @may_be_late(work) { continue }
     if work.bytes <= @room { return quality }
 
     // Playback will soon free some memory, and there's time to wait for it.
@@ -373,8 +374,17 @@ fn Outlook.new_download(self, segment: Size, quality: Quality) -> Work {
 }
 
 // Whether a download would end before the buffer runs out.
-fn Outlook.is_in_time(self, work: Work) -> Bool {
-  @can_fetch(work, if @buffered == 0s { acceptable_wait } else { @buffered })
+fn Outlook.is_in_time(self, work: Work) -> Bool { @can_fetch(work, @time_left()) }
+
+// The speed is unsure after a held body, so a larger one has to be in time at that body's pace too.
+fn Outlook.may_be_late(self, work: Work) -> Bool {
+  @held is some(last)
+    and work.bytes > last.size
+    and work.wait + last.longest_flow(work.bytes) > @time_left()
+}
+
+fn Outlook.time_left(self) -> Duration {
+  if @buffered == 0s { acceptable_wait } else { @buffered }
 }
 
 fn Outlook.can_fetch(self, work: Work, time: Duration) -> Bool {

@@ -25,15 +25,15 @@ data Sample { bytes: Int = 0, time: Duration = 0s }
 // All of a body's bytes that came at the earliest time that any did.
 data FirstBytes { bytes: Int, time: MonotonicTime } where bytes > 0
 
-// A reply has `begun` once its first bytes come, and is `flowing` once its wait is measured.
-type Stage = awaited | sized | begun(FirstBytes) | flowing
+// A reply has `begun` once its first bytes come, and is `flowing` once their time is known.
+type Stage = awaited | sized | begun(FirstBytes) | flowing(Duration)
 
 // A body of this `size` that the app got in one piece, or in a few. Its first piece took `flow`.
 pub data Held { size: BodySize, flow: Duration }
 
 // The most that another body's first piece could take on the same connection, even if this one's
 // flow was really a wait.
-pub fn Held.longest_flow(self, size: Size) -> Duration { @flow * max(size, @size) / @size }
+pub fn Held.longest_flow(self, size: Int) -> Duration { @flow * max(size, @size) / @size }
 
 // `samples` has the newest first. The open sample began at `since`, and has had `bytes` so far.
 pub type Meter {
@@ -82,7 +82,7 @@ pub fn Meter.wait_left(self, now: MonotonicTime) -> Duration {
     :awaited if @held is not none => left
     :sized if @held is not none => min(left, @sized - now)
     :awaited | :sized => max(left, 0s)
-    :begun(_) | :flowing => if @is_between_pieces(now) { @heard - now } else { 0s }
+    :begun(_) | :flowing(_) => if @is_between_pieces(now) { @heard - now } else { 0s }
   }
 }
 
@@ -133,13 +133,20 @@ pub fn Meter.finish(edit self, bytes: Size, now: MonotonicTime) {
   claim @bytes == 0
 
   @add_bytes(bytes, now)
-  if @stage is :begun(first) {
-    // Nothing shows when a body in one piece began to flow, so it's taken as early as can be.
-    came_whole = first.bytes == @bytes and first.time <= @sized
-    @end_wait(first, if came_whole { @ordered } else { @flow_start(first) })
-  }
+  :begun(first) = @stage else return @end_sample(now)
+  rest = @bytes - first.bytes
 
+  // Nothing shows when a body in one piece began to flow, so it's taken as early as can be.
+  came_whole = rest == 0 and first.time <= @sized
+  @end_wait(first, if came_whole { @ordered } else { @flow_start(first) })
   @end_sample(now)
+
+  // A silence, most of the body and then a little more may be early headers on a fast
+  // connection, or a block on a slow one. So the sample only lasts until there's another.
+  if 0 < rest < first.bytes and first.time - @sized > quick_read {
+    @held = Held { size: @size, flow: now - @sized }
+    @replaces_samples = true
+  }
 }
 
 // Counts a download that failed. If none of its bytes came, then all of its time was silence.
@@ -190,15 +197,18 @@ fn Meter.end_wait(edit self, first: FirstBytes, flowed_from: MonotonicTime) {
   flow = max(first.time - end, 0s)
   is_held = flow >= long_gap or first.bytes == @size
   @held = if is_held { Held { size: @size, flow } } else { none }
-  @stage = :flowing
+  @stage = :flowing(flow)
 }
 
-// Whether a held body's next piece isn't overdue yet, so that the time since the last isn't
-// silence.
+// Whether a body's next piece isn't overdue yet, so that the time since the last isn't silence.
 fn Meter.is_between_pieces(self, now: MonotonicTime) -> Bool {
-  @stage is :begun(_) | :flowing
-    and @held is some(held)
-    and now - @heard < held.longest_flow(@size) * 2
+  piece = match @stage {
+    :awaited | :sized => 0s
+    :begun(_) => @held?.longest_flow(@size) else 0s
+    :flowing(flow) => flow
+  }
+
+  piece > quick_read and now - @heard < piece * 2
 }
 
 // A wait is left out of the speed until the reply is overdue, and then all of it is silence. Like

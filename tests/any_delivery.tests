@@ -72,6 +72,17 @@ test "nor with blocks and early headers" {
   check_no_stall(each(5_542, 13_791, 16_871), is_in_blocks: true)
 }
 
+// On these, the bytes after the first block came at once, which looked like a fast connection.
+test "nor with segments that are just over a block" {
+  check_no_stall(
+    each(2_561, 6_755, 8_152, 17_454, 24_367, 28_604, 34_018, 99_770),
+    is_in_blocks: true,
+  )
+}
+
+// Its samples ended between blocks, so the speed read high enough to fetch ahead too soon.
+test "nor with small blocks and a low safety level" { check_no_stall(48_405, is_in_blocks: true) }
+
 // A wait after the size of a body in one piece is hidden, and may be taken as flow.
 fn Trip.time_for(self, quality: Int) -> Duration {
   falls_between_reads = @duration * @bitrates[0] / @link.speed <= tick
