@@ -68,8 +68,8 @@
   takes more than 80%.
 - A new segment has to be expected before the buffer runs out, or within 500 ms if it's empty.
   Otherwise, or if no speed is known, it's fetched in the lowest quality. A choice only looks at its
-  own segment, and may use all the time that's buffered. After a held body, a larger one also has
-  to be in time with that body's flow, scaled up.
+  own segment, and may use all the time that's buffered. After a held body, it also has to be in
+  time with that body's flow and 20 ms more, scaled up if it's larger.
 - A quality above the lowest isn't used if the memory couldn't hold the safety level and two
   segments of it. That goes by its bitrate, and leaves out the unused end of a segment's last chunk.
 - A quality above the lowest that has failed five times for a segment isn't asked for again there,

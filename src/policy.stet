@@ -2,7 +2,7 @@
 
 import ./failures { Failures }
 import ./next_video { NextVideo }
-import ./speed { Held }
+import ./speed { Held, quick_read }
 import ./timeline { Timeline }
 import ./video { Quality, Video }
 
@@ -376,11 +376,13 @@ fn Outlook.new_download(self, segment: Size, quality: Quality) -> Work {
 // Whether a download would end before the buffer runs out.
 fn Outlook.is_in_time(self, work: Work) -> Bool { @can_fetch(work, @time_left()) }
 
-// The speed is unsure after a held body, so a larger one has to be in time at that body's pace too.
+// The speed is unsure after a held body, so the next has to be in time at its longest too.
 fn Outlook.may_be_late(self, work: Work) -> Bool {
-  @held is some(last)
-    and work.bytes > last.size
-    and work.wait + last.longest_flow(work.bytes) > @time_left()
+  last = @held else return false
+
+  // Its size may have been read a little after it began to flow.
+  blurred = Held { ..last, flow: last.flow + quick_read }
+  work.wait + blurred.longest_flow(work.bytes) > @time_left()
 }
 
 fn Outlook.time_left(self) -> Duration {

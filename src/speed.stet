@@ -13,7 +13,7 @@ const short_window = 3
 const stale_after = 4s
 
 // An app whose reads are this close together is taken to pass on all that has come.
-const quick_read = 20ms
+pub const quick_read = 20ms
 
 // Bytes that are passed on as they come aren't this far apart.
 const long_gap = 250ms

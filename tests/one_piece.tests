@@ -45,3 +45,22 @@ test "a body in a few large pieces doesn't stall a steady connection either" {
   link = Link { speed: 325_000, wait: 100ms, size_after: 100ms, block: 128 << 10 }
   expect ride(video, link).stalls == 0
 }
+
+test "nor does a hidden wait, with a full level that's shorter than a segment" {
+  video = Video.new([4_000, 5_000, 6_100, 7_930], List.filled(16, 10s))
+  link = Link { speed: 125_000, wait: 680ms, holds_replies: true }
+  settings = Settings { safety_level: 780ms, full_level: 1s + each(5..40) * 10ms }
+  var app = App.new(Clip { letter: 'A', video }, link, settings)
+  app.line_up(Clip { letter: 'B', video })
+  app.run_to_end()
+  expect app.buffer.totals().stalls == 0
+}
+
+test "nor does a size that's read a little after its bytes began to flow" {
+  video = Video.new([4_000, 9_320, 23_113, 45_994], List.filled(16, 4s))
+  link = Link { speed: 19_112, wait: 82_800us, size_after: 82_800us, holds_replies: true }
+  settings = Settings { safety_level: 1s, full_level: 2s + each(0..10) * 10ms }
+  var app = App.new(Clip { letter: 'A', video }, link, settings)
+  app.run_to_end()
+  expect app.buffer.totals().stalls == 0
+}
