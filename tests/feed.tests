@@ -317,3 +317,23 @@ test "after the swipe, an upgrade is canceled as any other would be below the sa
   expect changes(edit app)[0] == :started(0s) and app.buffer.totals().stalls == 0
   expect app.shown[..2].map(slice => slice.quality) == [3, 0]
 }
+
+test "when memory is short, the opening stays ready, and is upgraded later" {
+  (top, memory) = each((4_000_000, 16 << 20), (3_000_000, 12 << 20))
+  rates = [250_000, 700_000, 1_500_000, top]
+  current = Clip { letter: 'A', video: Video.new(rates, List.filled(60, 2s)) }
+  var app = App.new(current, Link { speed: 600_000, wait: 0s }, Settings { memory })
+  app.line_up(Clip { letter: 'B', video: Video.new(rates, List.filled(10, 2s)) })
+  while app.buffer.next_ready() < 4s { app.step() }
+  while not app.has_ended {
+    if app.elapsed == 20s { app.link.speed = 9_000_000 }
+    app.step()
+    expect app.buffer.next_ready() == 4s
+  }
+
+  _ = changes(edit app)
+  app.move_on()
+  app.run_to_end()
+  expect app.shown.map(slice => slice.quality) == List.filled(10, 3)
+  expect changes(edit app) == [:started(0s)]
+}
