@@ -1,12 +1,7 @@
 # Notes
 
 ## Open questions
-- May the opening be upgraded when the rest of the current video is stored, but that's less than the
-  safety level? Any other download ahead may start then, but rule 4 and SPEC.md say that no upgrade
-  does, so it doesn't. By default, then, none starts in the current video's last 8 s.
-- Should an upgrade of the opening leave room for what the current video will need later? It only
-  needs the room that any download ahead does. So when memory is short, rule 9 can later take an
-  upgraded segment where the smaller copy would have stayed. Rule 12 is read as leaving that out.
+None.
 
 ## Rules that must always hold
 1. From one seek to the next, I see every moment of the video once and in order.
@@ -28,7 +23,8 @@
     without being downloaded again.
 11. With no video lined up, the rules for the next video change no answer.
 12. Improving the opening never makes less of it ready, whether the download completes, fails or is
-    canceled.
+    canceled. Nor does it later cost me the one that was ready, so long as I play on and sizes are
+    as their bitrates give.
 
 ## Other rules
 - Playback starts, and resumes, as soon as the viewer's segment is complete.
@@ -122,7 +118,12 @@
 - Such an upgrade comes last, when the current video has no new segment, upgrade or probe to order,
   even if that's for want of room. It needs the safety level buffered, the time that any download
   ahead needs, and room beside the old copy. Without them it waits, and doesn't settle for a poorer
-  quality or a later segment.
+  quality or a later segment. So by default, none starts in the current video's last 8 s.
+- It also waits until the upgraded opening would fit beside the most that the current video could
+  need, playing on. That's its largest run of segments to come, and one more copy of the largest so
+  far, for an upgrade. A run ends with a segment that's ordered just below the full level, and any
+  that are stored after it. Each counts in whole chunks, in the largest quality that the memory
+  doesn't rule out.
 - While segments are missing ahead of the viewer, and the buffer is empty or below the safety level,
   the next order cancels a download ahead, however young it is. It's never late, and a seek alone
   doesn't cancel it.

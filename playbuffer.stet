@@ -873,6 +873,7 @@ fn Buffer.outlook(self, now: MonotonicTime) -> Outlook {
     safety_level: @settings.safety_level,
     full_level: @settings.full_level,
     memory: @pool.capacity(),
+    chunk_size: @pool.chunk_size,
     room: @room(),
   }
 }

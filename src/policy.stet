@@ -1,5 +1,6 @@
 // Decides what's worth downloading. Nothing here changes any state.
 
+import ./chunks { ChunkSize }
 import ./failures { Failures }
 import ./next_video { NextVideo }
 import ./speed { Held, quick_read }
@@ -52,6 +53,7 @@ pub data Outlook {
   safety_level: Duration,
   full_level: Duration,
   memory: Size,
+  chunk_size: ChunkSize,
   room: Int,  // The bytes that a download could have now.
 } where failures.is_of(video)
 
@@ -111,7 +113,7 @@ pub fn Outlook.choose_ahead(
 }
 
 // The earliest segment of the next video that a download ahead would now take in a better quality,
-// if there's time and room for it.
+// if there's time and room for it, and the current video won't need that room later.
 pub fn Outlook.choose_upgrade_ahead(
   self,
   timeline: Timeline,
@@ -131,16 +133,63 @@ pub fn Outlook.choose_upgrade_ahead(
 
   // No upgrade starts below the safety level, even with the rest of the current video stored.
   if not @is_safe() or not next.may_upgrade(opening) { return none }
+
+  // The current video counts the next one's memory as room, and a download ahead doesn't.
+  next_bytes = @room - room
   for segment in 0..next.timeline.run_end() {
     quality = @quality_ahead(next, segment)
     if next.timeline.quality(segment) is some(stored) and stored < quality {
-      if not @can_spare(timeline, next.video.size(segment, quality), room) { return none }
+      size = next.video.size(segment, quality)
+      if not @can_spare(timeline, size, room) { return none }
+      growth = @in_chunks(size) - @in_chunks(next.video.size(segment, stored))
+      if not @can_play_on_in(timeline, @memory - next_bytes - growth) { return none }
       return Choice { segment, quality }
     }
   }
 
   none
 }
+
+// Whether the rest of the current video would play in this much memory, even with each segment as
+// large as it can be, and a second copy of one for an upgrade.
+fn Outlook.can_play_on_in(self, timeline: Timeline, memory: Int) -> Bool {
+  proved require timeline.is_of(@video)
+
+  // `run` is the memory of the segments from `first` to this one.
+  var first = timeline.current, run = 0, largest = 0
+  for segment in timeline.current..@video.spans.size {
+    // A missing one is only ordered below the full level, but a stored one may join the run sooner.
+    if timeline.quality(segment) is none {
+      while first < segment
+          and @video.spans[segment].start - @video.spans[first].end >= @full_level {
+        run -= @most_memory(first)
+        first += 1
+      }
+    }
+
+    size = @most_memory(segment)
+    run += size
+    largest = max(largest, size)
+    if run + largest > memory { return false }
+  }
+
+  true
+}
+
+// What a segment takes in the largest quality that the memory doesn't rule out.
+fn Outlook.most_memory(self, segment: Size) -> Int {
+  proved require segment < @video.spans.size
+
+  var size = @video.size(segment, 0)
+  for quality in 1..@video.bitrates.size {
+    if @can_hold(segment, quality) { size = max(size, @video.size(segment, quality)) }
+  }
+
+  @in_chunks(size)
+}
+
+// The memory that some bytes take, with the unused end of their last chunk.
+fn Outlook.in_chunks(self, bytes: Size) -> Int { bytes.round_up(@chunk_size) }
 
 fn Outlook.quality_ahead(self, next: NextVideo, segment: Size) -> Quality {
   proved require segment < next.video.spans.size

@@ -20,6 +20,7 @@ fn outlook(video: Video, speed: F64, buffered: Duration) -> Outlook {
     safety_level: 8s,
     full_level: 30s,
     memory,
+    chunk_size: 1,
     room: memory,
   }
 }

@@ -69,6 +69,35 @@ test "it needs room beside the old copy, and doesn't settle for less or for a la
   expect request.is_for_next and request.segment == 0 and request.quality == 2
 }
 
+test "it waits until the current video, playing on, won't need the memory" {
+  // That will have 16 segments of 2,000 bytes at once, and is allowed one more for an upgrade.
+  (size, starts) = each((84_000, true), (84_001, false))
+  var next = video_of(5)
+  next.set_size(0, 2, size)
+  var rig = improved(40, next, tight)
+  if not starts {
+    while rig.buffer.position() < 50s {
+      expect rig.order() is none
+      rig.watch(2s)
+      expect not rig.fetch(1, fast)[0].is_for_next
+    }
+  }
+
+  request = rig.request()
+  expect request.is_for_next and request.is_upgrade and request.segment == 0
+}
+
+test "a quality of the current video that the memory rules out doesn't hold it up" {
+  var rig = Rig.new(1, tight)
+  rig.buffer.load(Video.new([8_000, 400_000], List.filled(6, 2s)), rig.now)
+  rig.buffer.line_up(video_of(5))
+  rig.fetch(7, slow)
+  rig.now += 4s
+  rig.fetch(1, fast)
+  request = rig.request()
+  expect request.is_for_next and request.is_upgrade
+}
+
 test "a real size that doesn't fit is canceled, and takes nothing from the opening" {
   var rig = improved(6, settings: tight)
   request = rig.request()
