@@ -15,6 +15,8 @@ pub data Link {
   block: Size = 1,  // Otherwise it gives whole blocks of this size, and then the rest.
   fails_ahead: Bool = false,  // Each download for the next video fails after 100 ms.
   fails_upgrades_ahead: Bool = false,  // Only its upgrades do.
+  broken: (Size, Quality)? = none,  // This copy of a segment fails after 50 ms.
+  fails_until: Duration = 0s,  // So does every download, until this time.
 }
 
 // A video whose every byte is the letter that names it. Each segment has the size that its bitrate
@@ -52,6 +54,13 @@ pub data Transfer {
 fn Transfer.pass_on(edit self, edit buffer: Buffer, link: Link, now: MonotonicTime) -> Bool {
   is_doomed = link.fails_ahead or (link.fails_upgrades_ahead and @request.is_upgrade)
   if is_doomed and @request.is_for_next and @progress >= 100ms {
+    buffer.report_failure(@request, now)
+    return true
+  }
+
+  is_down = now < MonotonicTime.distant_past() + link.fails_until
+  if is_down or link.broken == (@request.segment, @request.quality) {
+    if @progress < 50ms { return false }
     buffer.report_failure(@request, now)
     return true
   }

@@ -1,0 +1,35 @@
+// What's fetched when a segment's lowest quality keeps failing.
+
+import playbuffer { Video }
+import ./ride { App, Clip, Link }
+
+fn one_minute(link: Link) -> App {
+  video = Video.new([250_000, 700_000, 1_500_000, 3_000_000], List.filled(30, 2s))
+  App.new(Clip { letter: 'A', video }, link)
+}
+
+test "a segment whose lowest quality always fails plays in the next one up" {
+  (speed, start) = each((5_000_000, 1s), (400_000, 4s))
+  var app = one_minute(Link { speed, wait: 0s, broken: (0, 0) })
+  app.run_until(start)
+  expect app.shown.first()?.quality == 1
+  expect app.fetches_of("A0") == app.fetches[..6] and app.fetches[5].canceled is none
+  expect app.fetches[..6].map(fetch => fetch.request.quality) == [0, 0, 0, 0, 0, 1]
+
+  app.run_to_end()
+  expect app.shown.size == 30
+}
+
+test "in an outage, the next quality is tried five times, and the lowest is never given up on" {
+  var app = one_minute(Link { speed: 400_000, wait: 0s, fails_until: 5s })
+  app.run_until(6.5s)
+  expect app.shown.first()?.quality == 0
+  orders = app.fetches_of("A0").map(fetch => fetch.request.quality)
+  expect orders.size > 90
+  for at, quality in orders {
+    expect quality == if at + 1 is 6 | 12 | 18 | 24 | 30 { 1 } else { 0 }
+  }
+
+  app.run_to_end()
+  expect app.buffer.totals().stalls == 0
+}
