@@ -1,6 +1,7 @@
 // What's fetched when a segment's lowest quality keeps failing.
 
 import playbuffer { Video }
+import random
 import ./ride { App, Clip, Link }
 
 fn one_minute(link: Link) -> App {
@@ -32,4 +33,27 @@ test "in an outage, the next quality is tried five times, and the lowest is neve
 
   app.run_to_end()
   expect app.buffer.totals().stalls == 0
+}
+
+// The connection is from a little under the lowest bitrate to 100 times that.
+test "whichever copy is broken, both videos play to their ends" {
+  var rng = random.new(each(0..200))
+  video = Video.new([5_000, 14_000, 30_000], List.filled(8, (1 + rng.below(6)) * 1s))
+  wait = rng.below(60) * 10ms
+  link = Link {
+    speed: 4_000 << rng.below(8),
+    wait,
+    size_after: [none, some(wait / 2)][rng.below(2)],
+    holds_replies: rng.below(2) == 0,
+    broken: (rng.below(8), [0, 0, 1, 2][rng.below(4)]),
+  }
+
+  var app = App.new(Clip { letter: 'A', video }, link)
+  app.line_up(Clip { letter: 'B', video })
+  for _ in 0..2 {
+    deadline = app.elapsed + 3m
+    while not app.has_ended and app.elapsed < deadline { app.step() }
+    expect app.has_ended and app.shown.size == 8
+    if app.next is not none { app.move_on() }
+  }
 }
