@@ -1,7 +1,9 @@
 # Notes
 
 ## Open questions
-None.
+- When does "memory rule out" the next quality up, after the lowest keeps failing? It's read as the
+  limit on any better quality: the memory has to hold the safety level and two segments of it. So
+  with less, a broken lowest copy blocks the video, even where one segment of the next would fit.
 
 ## Rules that must always hold
 1. From one seek to the next, I see every moment of the video once and in order.
@@ -25,6 +27,7 @@ None.
 12. Improving the opening never makes less of it ready, whether the download completes, fails or is
     canceled. Nor does it later cost me the one that was ready, so long as I play on and sizes are
     as their bitrates give.
+13. One broken copy doesn't keep me from a segment whose next quality works and fits.
 
 ## Other rules
 - Playback starts, and resumes, as soon as the viewer's segment is complete.
@@ -70,6 +73,11 @@ None.
   segments of it. That goes by its bitrate, and leaves out the unused end of a segment's last chunk.
 - A quality above the lowest that has failed five times for a segment isn't asked for again there,
   until that video is loaded or lined up anew. A reply that's refused counts as a failure.
+- After every fifth failure of a missing segment's lowest quality, the current video's next order
+  for that segment is a fallback: it's in the next quality up, whatever the speed, and is never
+  abandoned for lateness. That's skipped if there's no such quality, or the two limits above rule it
+  out. If it only has no room yet, a safe buffer waits, and a low one skips it. The lowest quality
+  is never given up on.
 - When memory is short, a safe buffer waits for room, and a low one takes a quality that fits.
 - A new segment's download is abandoned if it will be late, and the quality that would be fetched
   instead is expected sooner, after a wait of its own. With a speed of 0, that's the one with fewer

@@ -104,6 +104,7 @@ type Download {
   request: Request,
   started: MonotonicTime,
   is_ahead: Bool,        // It's for the video that's lined up now, so moving on clears this.
+  is_fallback: Bool,     // The lowest quality keeps failing, so there's nothing to give way to.
   chain: Chain? = none,  // This is none until the size is known.
 }
 
@@ -585,9 +586,11 @@ pub fn Buffer.next_order(edit self, now: MonotonicTime) -> Order? {
     @download is not none
   }
 
-  // Any other download isn't judged in its first 500 ms, or at all if it's in the lowest quality.
+  // Any other download isn't judged in its first 500 ms, or at all if it's in the lowest quality
+  // or a fallback from that.
   claim if old @download is some(running) and not running.is_ahead {
     if now - running.started < 500ms
+        or running.is_fallback
         or (running.request.quality == 0 and not running.request.is_upgrade) {
       result is none and @is_running(running.request)
     }
@@ -610,7 +613,8 @@ pub fn Buffer.next_order(edit self, now: MonotonicTime) -> Order? {
   if @to_cancel.take() is some(request) { return :cancel(request) }
   if @download is not none { return none }
 
-  (Choice { segment, quality }, is_for_next) = try @choose(now)
+  (Choice { segment, quality, is_fallback }, is_for_next) = try @choose(now)
+  if not is_for_next { @failures.note_order(segment) }
   @requests_made += 1
   @has_played_since_request = false
   stored = if is_for_next { @next?.timeline.quality(segment) } else { @timeline.quality(segment) }
@@ -622,7 +626,7 @@ pub fn Buffer.next_order(edit self, now: MonotonicTime) -> Order? {
 
   is_upgrade = stored is not none
   request = Request { id: @requests_made, segment, quality, is_upgrade, is_for_next }
-  @download = Download { request, started: now, is_ahead: is_for_next }
+  @download = Download { request, started: now, is_ahead: is_for_next, is_fallback }
   @meter.start(size, now)
   :fetch(request)
 }
@@ -838,6 +842,7 @@ fn Buffer.should_abandon(self, download: Download, now: MonotonicTime) -> Bool {
   proved require download.is_ahead or @video.has(download.request.segment, download.request.quality)
 
   if download.is_ahead { return @outlook(now).should_abandon_ahead() }
+  if download.is_fallback { return false }
   Request { segment, quality, is_upgrade, .. } = download.request
 
   // A download isn't judged until there has been time to measure its own speed.

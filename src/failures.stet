@@ -31,3 +31,10 @@ pub fn Failures.is_broken(self, segment: Size, quality: Quality) -> Bool {
 
   @counts[segment * @qualities + quality] == max_failures
 }
+
+// The lowest quality is never given up on, so its count starts again at the order after its fifth.
+pub fn Failures.note_order(edit self, segment: Size) {
+  proved require segment < @segments and @qualities > 0
+
+  if @is_broken(segment, 0) { @counts[segment * @qualities] = 0 }
+}

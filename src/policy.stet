@@ -33,7 +33,8 @@ const least_reserve = 500ms
 const patience_divisor = 4
 const max_patience = 3s
 
-pub data Choice { segment: Size, quality: Quality }
+// A fallback is the second quality, in place of a lowest one that keeps failing.
+pub data Choice { segment: Size, quality: Quality, is_fallback: Bool = false }
 
 // What a download still has to do: wait for its reply, and then take its bytes. A negative wait
 // is time for which they've already been flowing unseen.
@@ -78,6 +79,15 @@ pub fn Outlook.choose(self, timeline: Timeline) -> Choice? {
     result is not none
   }
 
+  // A missing segment falls back when that's due and has room, whatever the speed, and only then.
+  claim if result is some(choice) {
+    choice.is_fallback
+        == (timeline.quality(choice.segment) is none
+          and @is_fallback_due(choice.segment)
+          and @video.size(choice.segment, 1) <= @room)
+      and if choice.is_fallback { choice.quality == 1 }
+  }
+
   if @is_safe() and @choose_upgrade(timeline) is some(upgrade) { return upgrade }
   if @has_whole_rest {
     return if @is_safe() and @is_probe_due { @choose_probe(timeline) } else { none }
@@ -85,7 +95,21 @@ pub fn Outlook.choose(self, timeline: Timeline) -> Choice? {
 
   if @buffered >= @full_level { return none }
   segment = timeline.run_end()
+  if @is_fallback_due(segment) {
+    if @video.size(segment, 1) <= @room { return Choice { segment, quality: 1, is_fallback: true } }
+
+    // As for any new segment, a safe buffer waits for room, and a low one takes what fits.
+    if @is_safe() { return none }
+  }
+
   Choice { segment, quality: try @fill_quality(segment, timeline.quality(segment - 1)) }
+}
+
+// A broken copy can't be told from an outage, so the next quality up gets one try at a time.
+fn Outlook.is_fallback_due(self, segment: Size) -> Bool {
+  proved require segment < @video.spans.size
+
+  @failures.is_broken(segment, 0) and @video.bitrates.size > 1 and @can_use(segment, 1)
 }
 
 // The next video's missing segment to download, if there's time and room for it. `room` is the

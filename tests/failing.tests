@@ -1,5 +1,5 @@
-import playbuffer { Request }
-import ./rig { Rig, body, usual_size, video_of }
+import playbuffer { Request, Settings, Video }
+import ./rig { Rig, body, roomy, usual_size, video_of }
 
 const fast = 9_000_000
 
@@ -27,6 +27,73 @@ test "the lowest quality is asked for however often it fails" {
   var rig = Rig.new(1)
   for _ in 0..300 { rig.buffer.report_failure(rig.request(), rig.now) }
   expect rig.request().quality == 0
+}
+
+// Fails the next orders, and returns a digit for each one's quality.
+fn Rig.fail_orders(edit self, count: Size, fault: Fault = :not_found) -> Text {
+  var qualities = ""
+  for _ in 0..count {
+    request = @request()
+    qualities.add("{request.quality}")
+
+    // A reply that's quick until it's cut short would earn a better quality by its speed.
+    @now += 1s
+    @spoil(request, fault)
+    if fault is not :not_found | :cut_short { expect @order() == :cancel(request) }
+  }
+
+  qualities
+}
+
+test "every fifth failure of the lowest quality, of any kind, is followed by the next quality" {
+  var rig = Rig.new(1)
+  rig.fetch(1, 16_000)
+  rig.buffer.load(video_of(1), rig.now)
+  expect rig.fail_orders(42, each(Fault.all)) == "000001".repeat(5) + "0".repeat(12)
+}
+
+test "that's skipped if there's no such quality, or the memory rules it out" {
+  (qualities, memory, sixth) = each((1, 48_000, "0"), (2, 47_500, "0"), (2, 48_000, "1"))
+  var rig = Rig.new(1, Settings { ..roomy, memory })
+  rig.buffer.load(Video.new([8_000, 32_000][..qualities], [2s]), rig.now)
+  expect rig.fail_orders(7) == "00000{sixth}0"
+}
+
+test "without room for it, a safe buffer waits, and a low one tries again five failures later" {
+  stored = each(3, 4)
+  var rig = Rig.new(1, Settings { ..roomy, memory: 48_000 }), video = video_of(9)
+  video.set_size(stored, 1, 48_001 - stored * 2_000)
+  rig.buffer.load(video, rig.now)
+  rig.fetch(stored, 16_000)
+  expect rig.fail_orders(5) == "00000"
+  if rig.buffer.buffered() == 8s {
+    expect rig.order() is none
+  } else {
+    expect rig.fail_orders(1) == "0"
+  }
+
+  rig.watch(2s)
+  expect rig.fail_orders(5) == if stored == 4 { "10000" } else { "00001" }
+}
+
+test "it's never abandoned for being late" {
+  var rig = Rig.new(1)
+  expect rig.fail_orders(5) == "00000"
+  request = rig.request()
+  expect request.quality == 1 and rig.trickle(request, 0, 1m) is none
+}
+
+test "a segment's failures count across a seek and a swipe, and not toward another segment" {
+  var rig = Rig.new(1)
+  rig.fetch(1, 16_000)
+  rig.buffer.line_up(video_of(2))
+  expect rig.fail_orders(2) == "00"
+  rig.buffer.move_on(rig.now)
+  expect rig.fail_orders(3) == "000"
+  rig.buffer.seek(2s, rig.now)
+  expect rig.fail_orders(4) == "0000"
+  rig.buffer.seek(0s, rig.now)
+  expect rig.fail_orders(2) == "10"
 }
 
 test "a quality that failed when the signal was lost is fetched once it's back" {
