@@ -146,6 +146,7 @@ pub fn Outlook.choose_upgrade_ahead(
   room: Int,
 ) -> Choice? {
   proved require timeline.is_of(@video) and @has_whole_rest == timeline.has_whole_rest()
+  proved require 0 <= room <= @room <= @memory
   claim if result is some(choice) {
     next.video.has(choice.segment, choice.quality)
       and next.timeline.quality(choice.segment) is some(stored)
@@ -177,15 +178,19 @@ pub fn Outlook.choose_upgrade_ahead(
 // Whether the rest of the current video would play in this much memory, even with each segment as
 // large as it can be, and a second copy of one for an upgrade.
 fn Outlook.can_play_on_in(self, timeline: Timeline, memory: Int) -> Bool {
-  proved require timeline.is_of(@video)
+  proved require timeline.is_of(@video) and memory <= 1 << 58
 
   // `run` is the memory of the segments from `first` to this one.
   var first = timeline.current, run = 0, largest = 0
   for segment in timeline.current..@video.spans.size {
+    invariant first <= segment and run == @most_memory_of(first, segment) and run <= 1 << 58
+
     // A missing one is only ordered below the full level, but a stored one may join the run sooner.
     if timeline.quality(segment) is none {
       while first < segment
           and @video.spans[segment].start - @video.spans[first].end >= @full_level {
+        invariant first <= segment and run == @most_memory_of(first, segment) and run <= 1 << 58
+
         run -= @most_memory(first)
         first += 1
       }
@@ -200,9 +205,14 @@ fn Outlook.can_play_on_in(self, timeline: Timeline, memory: Int) -> Bool {
   true
 }
 
+spec fn Outlook.most_memory_of(self, first: Int, end: Int) -> Int {
+  range_list(first, end).sum(segment => @most_memory(segment))
+}
+
 // What a segment takes in the largest quality that the memory doesn't rule out.
 fn Outlook.most_memory(self, segment: Size) -> Int {
   proved require segment < @video.spans.size
+  claim 0 <= result <= 1 << 57
 
   var size = @video.size(segment, 0)
   for quality in 1..@video.bitrates.size {
