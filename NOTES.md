@@ -4,6 +4,9 @@
 - When does "memory rule out" the next quality up, after the lowest keeps failing? It's read as the
   limit on any better quality: the memory has to hold the safety level and two segments of it. So
   with less, a broken lowest copy blocks the video, even where one segment of the next would fit.
+- Is rule 8 only for apps that give a reply's size when its headers come, or with the whole body? It's
+  read so. One that keeps the size back until a large first part can still stall, when a little more
+  follows at once. Those are the very calls of a slow reply on a fast connection, which rule 7 covers.
 
 ## Rules that must always hold
 1. From one seek to the next, I see every moment of the video once and in order.
@@ -36,31 +39,33 @@
 - A reply's wait runs from its order until its bytes begin to flow, however early its size is given.
   The usual wait is the median of the last 5, or of all if there are fewer. Of two in the middle
   it's the shorter, and with none it's 0. A rest or a `load` doesn't clear them.
-- A reply is overdue once it has waited twice the usual wait plus 500 ms.
+- A reply is overdue once it has waited twice the usual wait plus 500 ms, unless it's expected to be
+  held (see below).
 - The speed is the lower of the averages of the last 3 and the last 8 samples. A sample ends after
   500 ms, or when its download completes or fails. After 4 s with no download, the next sample
   replaces them all.
 - The samples leave out a reply's wait, unless it becomes overdue or the download fails during it.
   Then all of it counts as time in which nothing flowed. A buffer's first reply has no usual wait to
-  go by, so if it's overdue, that and any earlier silence are forgotten when it begins.
-- A body's first bytes are taken to have flowed at the pace of the rest of their sample, which lasts
-  at least 250 ms after them unless the download ends. If they came with the size, or the rest took
-  at most 20 ms, that's for no longer than the rest took. If they came after the size, it's from no
-  earlier than that. If no more come in that sample, they flowed from the size. A buffer's
-  first reply waits for more until twice the time since its size has passed again.
-- A body is in one piece if all its bytes come at the same time. It's one sample, and flowed from its
-  size, or from its order if they come together. If some of that time had been counted as silence,
-  that sample replaces all the others.
-- A body is held if it's in one piece, or its first bytes flowed for 250 ms or more. The next is then
-  expected to be held too. It's taken to be flowing at the speed from the end of the usual wait, or
-  from its size if that's sooner. So it can be late before it's overdue, as when it's very large.
+  go by, so if it's overdue, that and any earlier silence are forgotten once its bytes flow.
+- A body's first bytes are all that come at the earliest time that any do. They flowed at the pace
+  of the rest of their sample, which lasts at least 250 ms after them unless the download ends. If
+  the rest took at most 20 ms, or 250 ms where they came with the size, that's for no longer than
+  the rest took.
+- They flowed from no earlier than the size, or the order if they came with the size. With no others
+  in their sample, as when a body comes in one piece, they flowed from just then. A buffer's first
+  reply waits twice that long for others. If some of their flow had been counted as silence, their
+  sample replaces all the others.
+- A body is held if it's in one piece, or its first bytes flowed for 250 ms or more. The next is
+  then expected to be held too. It's taken to be flowing at the speed from the end of the usual
+  wait, or from its size if that's sooner. So it can be late before it's overdue, as when it's very
+  large.
 - Its first piece is overdue after twice the usual wait, twice the last first piece's flow and
-  500 ms. That flow is scaled up if this body is larger, but never down. Once it's overdue, the speed
-  is 0.
+  500 ms. That flow is scaled up if this body is larger, but never down. Once it's overdue, the
+  speed is 0.
 - If a body's first bytes flowed for over 20 ms, each later piece may take twice that. Until then
   its bytes are taken to be flowing, and a sample only ends when some come.
-- A body may end within its first sample, with more than half of it in its first bytes. If those came
-  over 20 ms after its size, it counts as held for all the time since then, and the next sample
+- A body may end within its first sample, with more than half of it in its first bytes. If those
+  came over 20 ms after its size, it counts as held for all the time since then, and the next sample
   replaces all the others.
 - Going by its bitrate, a download may be expected to take 50% of its segment's duration with an
   empty buffer, 80% at the safety level and 100% at the full level. A step up, or an upgrade, never

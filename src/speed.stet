@@ -120,7 +120,7 @@ pub fn Meter.count(edit self, bytes: Size, now: MonotonicTime) {
     if now - first.time < long_gap or now - start < sample_period { return }
 
     // Until a first reply has shown whether bodies are held, a second piece is given its time too.
-    if @waits.is_empty() and bytes == 0 and now - @heard < (@heard - @sized) * 2 { return }
+    if @waits.is_empty() and bytes == 0 and now - @heard < (@heard - start) * 2 { return }
     @end_wait(first, start)
   }
 
@@ -135,10 +135,7 @@ pub fn Meter.finish(edit self, bytes: Size, now: MonotonicTime) {
   @add_bytes(bytes, now)
   :begun(first) = @stage else return @end_sample(now)
   rest = @bytes - first.bytes
-
-  // Nothing shows when a body in one piece began to flow, so it's taken as early as can be.
-  came_whole = rest == 0 and first.time <= @sized
-  @end_wait(first, if came_whole { @ordered } else { @flow_start(first) })
+  @end_wait(first, @flow_start(first))
   @end_sample(now)
 
   // A silence, most of the body and then a little more may be early headers on a fast
@@ -169,14 +166,18 @@ fn Meter.add_bytes(edit self, bytes: Size, now: MonotonicTime) {
 
 // The first bytes flowed before the app read them, so they're given time at the pace of the rest.
 fn Meter.flow_start(self, first: FirstBytes) -> MonotonicTime {
-  if @bytes <= first.bytes { return @sized }
+  // With no others to go by, as for a body in one piece, they flowed for as long as they could
+  // have.
+  is_after_size = first.time > @sized
+  earliest = if is_after_size { @sized } else { @ordered }
+  if @bytes <= first.bytes { return earliest }
   (rest, time) = (@bytes - first.bytes, @heard - first.time)
 
-  // Those may be the last few and look slow, so their own time is the limit. But an app that had
-  // the size before, and is slow to read again, may be waiting for blocks to fill.
-  is_after_size = first.time > @sized
-  bytes = if is_after_size and time > quick_read { first.bytes } else { min(first.bytes, rest) }
-  max(first.time - time * bytes / rest, if is_after_size { @sized } else { @ordered })
+  // Those may be the last few and look slow, so their own time is the limit. But an app that's
+  // slow to read again may be waiting for blocks to fill, above all if it had the size before.
+  is_in_blocks = time > if is_after_size { quick_read } else { long_gap }
+  bytes = if is_in_blocks { first.bytes } else { min(first.bytes, rest) }
+  max(first.time - time * bytes / rest, earliest)
 }
 
 // Ends the reply's wait, now that it's known when its bytes began to flow.

@@ -218,6 +218,17 @@ test "a block that took long to fill isn't taken for a wait, however short the r
   expect meter.usual_wait() == 100ms
 }
 
+test "nor is one that came with the size, if the next is long in coming" {
+  rest = each(300, 1_000, 1_900)  // A byte flows in each millisecond.
+  var meter = Meter.new()
+  meter.wait_from(0s, 2.1s)
+  meter.note_size(2_000 + rest, at(2.1s))
+  meter.count(2_000, at(2.1s))
+  for tick in 1..rest / 100 { meter.count(0, at(2.1s + tick * 100ms)) }
+  meter.finish(rest, at(2.1s + rest * 1ms))
+  expect meter.usual_wait() == 100ms and meter.speed().round() == 1_000.0
+}
+
 test "a read may be passed on in several calls" {
   var meter = Meter.new()
   meter.start(2_401, at(0s))
