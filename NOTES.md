@@ -4,9 +4,10 @@
 - When does "memory rule out" the next quality up, after the lowest keeps failing? It's read as the
   limit on any better quality: the memory has to hold the safety level and two segments of it. So
   with less, a broken lowest copy blocks the video, even where one segment of the next would fit.
-- Is rule 8 only for apps that give a reply's size when its headers come, or with the whole body? It's
-  read so. One that keeps the size back until a large first part can still stall, when a little more
-  follows at once. Those are the very calls of a slow reply on a fast connection, which rule 7 covers.
+- Is rule 8 only for apps that give a reply's size when its headers come, or with the whole body?
+  It's read so. One that keeps the size back until a large first part can still stall, when a little
+  more follows at once. Those are the very calls of a slow reply on a fast connection, which rule 7
+  covers.
 
 ## Rules that must always hold
 1. From one seek to the next, I see every moment of the video once and in order.
