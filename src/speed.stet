@@ -138,8 +138,9 @@ pub fn Meter.finish(edit self, bytes: Size, now: MonotonicTime) {
   @end_wait(first, @flow_start(first))
   @end_sample(now)
 
-  // A silence, most of the body and then a little more may be early headers on a fast
-  // connection, or a block on a slow one. So the sample only lasts until there's another.
+  // A silence, most of the body and then a little more may be early headers on a fast connection,
+  // or a block on a slow one. So the sample only lasts until there's another, and the body counts
+  // as held, which keeps the next download to what would be in time on the slow reading too.
   if 0 < rest < first.bytes and first.time - @sized > quick_read {
     @held = Held { size: @size, flow: now - @sized }
     @replaces_samples = true
@@ -166,8 +167,7 @@ fn Meter.add_bytes(edit self, bytes: Size, now: MonotonicTime) {
 
 // The first bytes flowed before the app read them, so they're given time at the pace of the rest.
 fn Meter.flow_start(self, first: FirstBytes) -> MonotonicTime {
-  // With no others to go by, as for a body in one piece, they flowed for as long as they could
-  // have.
+  // With no others to go by, as for a body in one piece, they flowed from as early as can be.
   is_after_size = first.time > @sized
   earliest = if is_after_size { @sized } else { @ordered }
   if @bytes <= first.bytes { return earliest }
