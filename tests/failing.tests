@@ -1,5 +1,6 @@
 import playbuffer { Request, Settings, Video }
 import ./rig { Rig, body, roomy, usual_size, video_of }
+import ./script { Script }
 
 const fast = 9_000_000
 
@@ -94,6 +95,23 @@ test "a segment's failures count across a seek and a swipe, and not toward anoth
   expect rig.fail_orders(4) == "0000"
   rig.buffer.seek(0s, rig.now)
   expect rig.fail_orders(2) == "10"
+}
+
+test "fetching ahead doesn't use up the current video's fallback" {
+  var script = Script.new()
+  script.rig.buffer.line_up(video_of(10))
+  for second in 1..=5 {
+    request = script.rig.request()
+    expect not request.is_for_next and request.segment == 0 and request.quality == 0
+    script.idle_until(second * 1s)
+    script.rig.buffer.report_failure(request, script.rig.now)
+  }
+
+  script.rig.buffer.seek(18s, script.rig.now)
+  expect script.fetch_lowest(3, 1s) == "A9 B0 B1" and script.elapsed() == 8s
+  script.rig.buffer.seek(0s, script.rig.now)
+  fallback = script.start()
+  expect not fallback.is_for_next and fallback.segment == 0 and fallback.quality == 1
 }
 
 test "a quality that failed when the signal was lost is fetched once it's back" {

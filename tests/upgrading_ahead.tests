@@ -2,6 +2,7 @@
 
 import playbuffer { Settings, Video }
 import ./rig { Rig, body, roomy, video_of }
+import ./script { Script }
 
 // The best qualities that are within an 80% share of these are 0 and 2.
 const slow = 16_000
@@ -85,6 +86,20 @@ test "it waits until the current video, playing on, won't need the memory" {
 
   request = rig.request()
   expect request.is_for_next and request.is_upgrade and request.segment == 0
+}
+
+test "an upgrade of the opening counts memory in whole chunks" {
+  (memory, starts) = each((63_000, true), (61_500, false))
+  var script = Script.new(plain_video(40), Settings { memory, chunk_size: 1_500 })
+  script.rig.buffer.line_up(Video.new([8_000, 32_000], List.filled(10, 2s)))
+  expect script.fetch_lowest(8, 1s) == "A0 A1 A2 A3 A4 B0 B1 A5"
+  expect script.fetch_lowest(9, 10ms) == "A6 A7 A8 A9 A10 A11 A12 A13 A14"
+  if starts {
+    request = script.fetch(10ms)
+    expect request.is_for_next and request.is_upgrade and request.segment == 0
+  }
+
+  script.idle_until(20s)
 }
 
 test "a quality of the current video that the memory rules out doesn't hold it up" {
