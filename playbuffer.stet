@@ -14,7 +14,8 @@ import ./src/failures { Failures }
 import ./src/next_video { NextVideo }
 import ./src/policy { Choice, Outlook, Work }
 import ./src/record { Record }
-import ./src/speed { Meter, sample_period }
+import ./src/speed { Meter }
+import ./src/speed/samples { sample_period }
 import ./src/timeline { Source, Timeline }
 import ./src/video
 
@@ -179,7 +180,7 @@ pub type Buffer {
   }
 
   // The meter's open sample is a part of the download, so it can't overflow.
-  claim if @download is some(download) { 0 <= @meter.bytes <= download.so_far().bytes.size }
+  claim if @download is some(download) { 0 <= @meter.samples.bytes <= download.so_far().bytes.size }
 
   // The pool is the memory that was given, less any part of a chunk.
   claim @pool.chunk_size == @settings.chunk_size

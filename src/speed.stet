@@ -1,13 +1,8 @@
 // Estimates how long a reply's bytes take to begin, and the speed at which they then flow. Time
 // between downloads counts toward neither.
 
-import ./waits { Waits }
-
-// A sample ends after this long, or with its download.
-pub const sample_period = 500ms
-
-const window = 8
-const short_window = 3
+import ./speed/samples { Samples, sample_period }
+import ./speed/waits { Waits }
 
 // After this long without a download, the samples say little about a mobile connection.
 const stale_after = 4s
@@ -19,8 +14,6 @@ pub const quick_read = 20ms
 const long_gap = 250ms
 
 pub type BodySize = Size where it > 0
-
-data Sample { bytes: Int = 0, time: Duration = 0s }
 
 // All of a body's bytes that came at the earliest time that any did.
 data FirstBytes { bytes: Int, time: MonotonicTime } where bytes > 0
@@ -35,13 +28,8 @@ pub data Held { size: BodySize, flow: Duration }
 // flow was really a wait.
 pub fn Held.longest_flow(self, size: Int) -> Duration { @flow * max(size, @size) / @size }
 
-// `samples` has the newest first. The open sample began at `since`, and has had `bytes` so far.
 pub type Meter {
-  samples: [Sample; window] = [Sample {}; window],
-  since: MonotonicTime = MonotonicTime.distant_past(),
-  pub readonly bytes: Int = 0,
-  wait: Duration = 0s,  // The start of the open sample, which is left out of it as a wait.
-  replaces_samples: Bool = false,
+  pub readonly samples: Samples = Samples.new(),
   waits: Waits = Waits.new(),
 
   // The last body to be measured, if it was held. The next is then expected to be too.
@@ -57,20 +45,8 @@ pub type Meter {
 
 pub fn Meter.new() -> Meter { Meter {} }
 
-// Bytes per second, or 0 before the first sample. It's the lower of a long and a short average, so
-// it falls quickly and rises slowly.
-pub fn Meter.speed(self) -> F64 { min(average(@samples), average(@samples[..short_window])) }
-
-fn average(samples: [Sample]) -> F64 {
-  var bytes = 0.0, time = 0s
-  for sample in samples {
-    bytes += F64(sample.bytes)
-    time += sample.time
-  }
-
-  // A cached reply can arrive within one tick of the caller's clock.
-  bytes / max(time, 1ms).float_seconds()
-}
+// Bytes per second, or 0 before the first sample.
+pub fn Meter.speed(self) -> F64 { @samples.speed() }
 
 pub fn Meter.usual_wait(self) -> Duration { @waits.usual() }
 
@@ -87,14 +63,12 @@ pub fn Meter.wait_left(self, now: MonotonicTime) -> Duration {
 }
 
 // Call this only between downloads.
-pub fn Meter.is_stale(self, now: MonotonicTime) -> Bool { @time_after_wait(now) >= stale_after }
+pub fn Meter.is_stale(self, now: MonotonicTime) -> Bool { @samples.open_time(now) >= stale_after }
 
-// Begins timing a download. Stale samples are kept until there's a new one, as they beat a guess.
+// Begins timing a download.
 pub fn Meter.start(edit self, size: BodySize, now: MonotonicTime) {
-  @replaces_samples = @replaces_samples or @is_stale(now)
-  @since = now
-  @bytes = 0
-  @wait = 0s
+  if @is_stale(now) { @samples.doubt() }
+  @samples.open(now)
   @ordered = now
   @size = size
   @stage = :awaited
@@ -108,8 +82,8 @@ pub fn Meter.note_size(edit self, size: BodySize, now: MonotonicTime) {
 
 // Counts bytes that have arrived. Pass 0 when none have, so that silence is measured too.
 pub fn Meter.count(edit self, bytes: Size, now: MonotonicTime) {
-  proved require @bytes >= 0 and @bytes + bytes <= Int.max_value()
-  claim @bytes == old @bytes + bytes or @bytes == 0
+  proved require @samples.bytes >= 0 and @samples.bytes + bytes <= Int.max_value()
+  claim @samples.bytes == old @samples.bytes + bytes or @samples.bytes == 0
 
   @add_bytes(bytes, now)
   if @stage is :awaited | :sized { @note_waiting(now) }
@@ -124,44 +98,44 @@ pub fn Meter.count(edit self, bytes: Size, now: MonotonicTime) {
     @end_wait(first, start)
   }
 
-  if @time_after_wait(now) >= sample_period { @end_sample(now) }
+  if @samples.open_time(now) >= sample_period { @samples.close(now) }
 }
 
 // Counts a download's last bytes.
 pub fn Meter.finish(edit self, bytes: Size, now: MonotonicTime) {
-  proved require @bytes >= 0 and @bytes + bytes <= Int.max_value()
-  claim @bytes == 0
+  proved require @samples.bytes >= 0 and @samples.bytes + bytes <= Int.max_value()
+  claim @samples.bytes == 0
 
   @add_bytes(bytes, now)
-  :begun(first) = @stage else return @end_sample(now)
-  rest = @bytes - first.bytes
+  :begun(first) = @stage else return @samples.close(now)
+  rest = @samples.bytes - first.bytes
   @end_wait(first, @flow_start(first))
-  @end_sample(now)
+  @samples.close(now)
 
   // A silence, most of the body and then a little more may be early headers on a fast connection,
   // or a block on a slow one. So the sample only lasts until there's another, and the body counts
   // as held, which keeps the next download to what would be in time on the slow reading too.
   if 0 < rest < first.bytes and first.time - @sized > quick_read {
     @held = Held { size: @size, flow: now - @sized }
-    @replaces_samples = true
+    @samples.doubt()
   }
 }
 
 // Counts a download that failed. If none of its bytes came, then all of its time was silence.
 pub fn Meter.break_off(edit self, now: MonotonicTime) {
-  if @stage is :awaited | :sized { @wait = 0s }
+  if @stage is :awaited | :sized { @samples.leave_out_nothing() }
   if @stage is :begun(first) { @end_wait(first, @flow_start(first)) }
-  @end_sample(now)
+  @samples.close(now)
 }
 
 fn Meter.add_bytes(edit self, bytes: Size, now: MonotonicTime) {
-  proved require @bytes >= 0 and @bytes + bytes <= Int.max_value()
+  proved require @samples.bytes >= 0 and @samples.bytes + bytes <= Int.max_value()
 
   if bytes == 0 { return }
-  @bytes += bytes
+  @samples.add_bytes(bytes)
   @heard = now
   if @stage is :sized or (@stage is :begun(first) and now <= first.time) {
-    @stage = :begun(FirstBytes { bytes: @bytes, time: now })
+    @stage = :begun(FirstBytes { bytes: @samples.bytes, time: now })
   }
 }
 
@@ -170,8 +144,8 @@ fn Meter.flow_start(self, first: FirstBytes) -> MonotonicTime {
   // With no others to go by, as for a body in one piece, they flowed from as early as can be.
   is_after_size = first.time > @sized
   earliest = if is_after_size { @sized } else { @ordered }
-  if @bytes <= first.bytes { return earliest }
-  (rest, time) = (@bytes - first.bytes, @heard - first.time)
+  if @samples.bytes <= first.bytes { return earliest }
+  (rest, time) = (@samples.bytes - first.bytes, @heard - first.time)
 
   // Those may be the last few and look slow, so their own time is the limit. But an app that's
   // slow to read again may be waiting for blocks to fill, above all if it had the size before.
@@ -185,13 +159,14 @@ fn Meter.end_wait(edit self, first: FirstBytes, flowed_from: MonotonicTime) {
   end = max(flowed_from, @ordered)
   wait = end - @ordered
   is_overdue = @waits.is_overdue(wait)
-  if @since > end or (is_overdue and @waits.is_empty()) {
+  if @samples.since > end or (is_overdue and @waits.is_empty()) {
     // What was sampled as silence was really flow, or only overdue for want of a usual wait.
-    @replaces_samples = true
-    @since = @ordered
-    @wait = wait
+    @samples.retake_from(@ordered)
+    @samples.leave_out_until(end)
+  } else if is_overdue {
+    @samples.leave_out_nothing()
   } else {
-    @wait = if is_overdue { 0s } else { end - @since }
+    @samples.leave_out_until(end)
   }
 
   @waits.add(wait)
@@ -217,22 +192,8 @@ fn Meter.is_between_pieces(self, now: MonotonicTime) -> Bool {
 fn Meter.note_waiting(edit self, now: MonotonicTime) {
   unseen = @held?.longest_flow(@size) else 0s
   is_overdue = @waits.is_overdue(now - @ordered - unseen * 2)
-  @wait = if is_overdue { 0s } else { max(now - @since, 0s) }
+  if is_overdue { @samples.leave_out_nothing() } else { @samples.leave_out_until(now) }
 
   // Such a body has had long enough, so the signal is taken as lost at once.
-  if is_overdue and @held is not none { @replaces_samples = true }
-}
-
-fn Meter.time_after_wait(self, now: MonotonicTime) -> Duration { now - @since - @wait }
-
-fn Meter.end_sample(edit self, now: MonotonicTime) {
-  if replace(edit @replaces_samples, false) { @samples = [Sample {}; window] }
-  for at in reverse 1..window { @samples[at] = @samples[at - 1] }
-
-  // Callbacks can report their times slightly out of order.
-  time = max(@time_after_wait(now), 0s)
-  @samples[0] = Sample { bytes: @bytes, time }
-  @since += @wait + time
-  @bytes = 0
-  @wait = 0s
+  if is_overdue and @held is not none { @samples.doubt() }
 }
