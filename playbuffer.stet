@@ -179,8 +179,11 @@ pub type Buffer {
       and @next?.video.bitrates == (old @next)?.video.bitrates
   }
 
-  // The meter's open sample is a part of the download, so it can't overflow.
-  claim if @download is some(download) { 0 <= @meter.samples.bytes <= download.so_far().bytes.size }
+  // The meter has counted just the download's bytes, so it can't overflow.
+  claim if @download is some(download) { @meter.received() == download.so_far().bytes.size }
+
+  // A download ends with its last byte.
+  claim if @download is some(download) and download.chain is some(chain) { chain.missing() > 0 }
 
   // The pool is the memory that was given, less any part of a chunk.
   claim @pool.chunk_size == @settings.chunk_size
@@ -607,7 +610,7 @@ pub fn Buffer.next_order(edit self, now: MonotonicTime) -> Order? {
   }
 
   @restart_ahead()
-  if @download is not none { @meter.count(0, now) }
+  if @download is not none { @meter.note_silence(now) }
   prove @is_low() == (old self).is_low()
   prove @timeline.has_whole_rest() == (@position() + @buffered() >= @video.duration())
   if @download is some(download) and @should_abandon(download, now) { @abandon() }
@@ -742,11 +745,12 @@ pub fn Buffer.receive(edit self, request: Request, bytes: [u8], now: MonotonicTi
   edit download = @download else return
   edit chain = download.chain else fail @reject(:no_size)
   if bytes.size > chain.missing() { fail @reject(:too_many_bytes) }
+  if bytes.is_empty() { return @meter.note_silence(now) }
 
   @pool.append(edit chain, bytes)
   @replies =
     proof_only(@replies.with_entry(request.id, Reply { ..reply, bytes: reply.bytes + bytes }))
-  if chain.missing() > 0 { return @meter.count(bytes.size, now) }
+  if chain.missing() > 0 { return @meter.note_bytes(bytes.size, now) }
 
   @meter.finish(bytes.size, now)
   is_ahead = @is_fetching_ahead()
@@ -855,7 +859,7 @@ fn Buffer.should_abandon(self, download: Download, now: MonotonicTime) -> Bool {
     @video.size(segment, quality)
   }
 
-  left = Work { wait: @meter.wait_left(now), bytes: missing }
+  left = Work { wait: @meter.rest_flows_from(now) - now, bytes: missing }
   if is_upgrade {
     return @outlook(now).should_abandon_upgrade(segment, left, age)
   }
@@ -869,7 +873,7 @@ fn Buffer.outlook(self, now: MonotonicTime) -> Outlook {
     failures: @failures,
     speed: @meter.speed(),
     usual_wait: @meter.usual_wait(),
-    held: @meter.held,
+    held: @meter.held(),
 
     // Probes cost data, so there's no more than one while the viewer is paused.
     is_probe_due: @meter.is_stale(now) and @has_played_since_request,

@@ -3,7 +3,8 @@
 import ./chunks { ChunkSize }
 import ./failures { Failures }
 import ./next_video { NextVideo }
-import ./speed { Held, quick_read }
+import ./speed/held { Held }
+import ./speed/timing { quick_read }
 import ./timeline { Timeline }
 import ./video { Quality, Video }
 

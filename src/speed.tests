@@ -1,10 +1,17 @@
 fn at(time: Duration) -> MonotonicTime { MonotonicTime.distant_past() + time }
 
+// Passes on what a read gave, which may be nothing.
+fn Meter.pass_on(edit self, bytes: Size, now: MonotonicTime) {
+  if bytes == 0 { @note_silence(now) } else { @note_bytes(bytes, now) }
+}
+
 // Runs one download at a steady speed, from `start` to `end`.
 fn Meter.run(edit self, bytes_per_second: Size, start: Duration, end: Duration) {
   @start(1_000, at(start))
   @note_size(1_000, at(start))
-  for tick in 1..=(end - start) / 100ms { @count(bytes_per_second / 10, at(start + tick * 100ms)) }
+  for tick in 1..=(end - start) / 100ms {
+    @pass_on(bytes_per_second / 10, at(start + tick * 100ms))
+  }
 }
 
 test "a short pause between downloads isn't counted" {
@@ -57,14 +64,14 @@ test "the last bytes of an abandoned download aren't counted toward the next" {
 // Starts a download, and counts silence every 100 ms for `time`.
 fn Meter.wait_from(edit self, start: Duration, time: Duration) {
   @start(1_000, at(start))
-  for tick in 1..=time / 100ms { @count(0, at(start + tick * 100ms)) }
+  for tick in 1..=time / 100ms { @note_silence(at(start + tick * 100ms)) }
 }
 
 // Runs one download of 1,000 bytes, which flow for 100 ms after the wait, and come in two parts.
 fn Meter.fetch(edit self, start: Duration, wait: Duration) {
   @wait_from(start, wait)
   @note_size(1_000, at(start + wait))
-  @count(500, at(start + wait + 50ms))
+  @note_bytes(500, at(start + wait + 50ms))
   @finish(500, at(start + wait + 100ms))
 }
 
@@ -93,18 +100,19 @@ test "a reply that never begins brings the speed to 0 a second after it's overdu
   var meter = slow_to_reply()
   meter.wait_from(1s, 2.6s)
   expect meter.speed() > 0.0
-  meter.count(0, at(3.7s))
+  meter.note_silence(at(3.7s))
   expect meter.speed() == 0.0
 }
 
 test "what's left of the usual wait runs down, and is gone once bytes come" {
   var meter = slow_to_reply()
   meter.start(1_000, at(1s))
-  expect [1s, 1.2s, 1.6s, 9s].map(time => meter.wait_left(at(time))) == [600ms, 400ms, 0s, 0s]
+  left = [1s, 1.2s, 1.6s, 9s].map(time => meter.rest_flows_from(at(time)) - at(time))
+  expect left == [600ms, 400ms, 0s, 0s]
   meter.note_size(1_000, at(1.1s))
-  expect meter.wait_left(at(1.1s)) == 500ms
-  meter.count(1, at(1.2s))
-  expect meter.wait_left(at(1.2s)) == 0s
+  expect meter.rest_flows_from(at(1.1s)) == at(1.6s)
+  meter.note_bytes(1, at(1.2s))
+  expect meter.rest_flows_from(at(1.2s)) == at(1.2s)
 }
 
 test "a reply that comes whole has no wait, and all of its time is flow" {
@@ -120,7 +128,7 @@ test "a failure before any bytes is all silence, and one after some leaves out t
   var meter = slow_to_reply()
   meter.wait_from(1s, 300ms)
   if has_size { meter.note_size(1_000, at(1.3s)) }
-  meter.count(bytes, at(1.35s))
+  meter.pass_on(bytes, at(1.35s))
   meter.break_off(at(1.4s))
   expect meter.speed() == speed
 }
@@ -139,7 +147,7 @@ test "a steady flow never reads as faster than it is, wherever the app's reads f
   var time = wait.round_up(10ms)
   meter.note_size(1_000, at(time))
   while time < wait + flow {
-    meter.count((time - wait).micros() - given, at(time))
+    meter.pass_on((time - wait).micros() - given, at(time))
     given = (time - wait).micros()
     time += 10ms
   }
@@ -157,11 +165,11 @@ fn after_one_piece() -> Meter {
   var meter = Meter.new()
   meter.wait_from(0s, 100ms)
   meter.note_size(1_000, at(100ms))
-  for tick in 2..=20 { meter.count(0, at(tick * 100ms)) }
+  for tick in 2..=20 { meter.note_silence(at(tick * 100ms)) }
 
   // However many calls pass it on, it's one piece if they give the same time.
   first = each(0, 400)
-  meter.count(first, at(2.1s))
+  meter.pass_on(first, at(2.1s))
   meter.finish(1_000 - first, at(2.1s))
   meter
 }
@@ -175,22 +183,22 @@ test "the next is overdue after twice its time, more if it's larger, and 500 ms"
   (size, overdue) = each((10, 4.7s), (1_000, 4.7s), (3_000, 12.7s))
   var meter = after_one_piece()
   meter.start(size, at(3s))
-  meter.count(0, at(3s + overdue - 1us))
+  meter.note_silence(at(3s + overdue - 1us))
   expect meter.speed() == 500.0 and not meter.is_stale(at(3s + overdue))
-  meter.count(0, at(3s + overdue))
+  meter.note_silence(at(3s + overdue))
   expect meter.speed() == 0.0
 }
 
 test "until then, its bytes are taken to be flowing" {
   var meter = after_one_piece()
   meter.start(1_000, at(3s))
-  expect [3s, 3.1s, 4s].map(time => meter.wait_left(at(time))) == [100ms, 0s, -900ms]
+  expect [3s, 3.1s, 4s].all(time => meter.rest_flows_from(at(time)) == at(3.1s))
 }
 
 test "once a body comes in parts, the next is expected to as well" {
   var meter = after_one_piece()
   meter.fetch(3s, 100ms)
-  expect meter.held is none
+  expect meter.held() is none
 }
 
 test "a wait lasts until the bytes flow, however early the size is given" {
@@ -198,8 +206,8 @@ test "a wait lasts until the bytes flow, however early the size is given" {
   for start in [0s, 1s, 2s] {
     meter.wait_from(start, 0s)
     meter.note_size(1_000, at(start + 50ms))
-    for tick in 1..=6 { meter.count(0, at(start + tick * 100ms)) }
-    meter.count(500, at(start + 650ms))
+    for tick in 1..=6 { meter.note_silence(at(start + tick * 100ms)) }
+    meter.note_bytes(500, at(start + 650ms))
     meter.finish(500, at(start + 700ms))
     expect meter.speed() == 10_000.0 and meter.usual_wait() == 600ms
   }
@@ -211,7 +219,7 @@ test "a block that took long to fill isn't taken for a wait, however short the r
   meter.start(1_000 + rest, at(0s))
   meter.note_size(1_000 + rest, at(100ms))
   for time in 100..1_100 + rest {
-    meter.count(if time == 1_099 { 1_000 } else { 0 }, at((time + 1) * 1ms))
+    meter.pass_on(if time == 1_099 { 1_000 } else { 0 }, at((time + 1) * 1ms))
   }
 
   meter.finish(rest, at(1.1s + rest * 1ms))
@@ -223,8 +231,8 @@ test "nor is one that came with the size, if the next is long in coming" {
   var meter = Meter.new()
   meter.wait_from(0s, 2.1s)
   meter.note_size(2_000 + rest, at(2.1s))
-  meter.count(2_000, at(2.1s))
-  for tick in 1..rest / 100 { meter.count(0, at(2.1s + tick * 100ms)) }
+  meter.note_bytes(2_000, at(2.1s))
+  for tick in 1..rest / 100 { meter.note_silence(at(2.1s + tick * 100ms)) }
   meter.finish(rest, at(2.1s + rest * 1ms))
   expect meter.usual_wait() == 100ms and meter.speed().round() == 1_000.0
 }
@@ -234,7 +242,7 @@ test "a read may be passed on in several calls" {
   meter.start(2_401, at(0s))
   meter.note_size(2_401, at(50ms))
   for time in [650ms, 700ms] {
-    for _ in 0..12 { meter.count(100, at(time)) }
+    for _ in 0..12 { meter.note_bytes(100, at(time)) }
   }
 
   meter.finish(1, at(700ms))
