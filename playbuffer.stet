@@ -10,9 +10,10 @@ pub module
 must only panic explicitly
 
 import ./src/chunks { Chain, Pool }
+import ./src/connection { Work }
 import ./src/failures { Failures }
 import ./src/next_video { NextVideo }
-import ./src/policy { Choice, Outlook, Work }
+import ./src/policy { Choice, Outlook }
 import ./src/record { Record }
 import ./src/speed { Meter }
 import ./src/speed/samples { sample_period }
@@ -859,7 +860,7 @@ fn Buffer.should_abandon(self, download: Download, now: MonotonicTime) -> Bool {
     @video.size(segment, quality)
   }
 
-  left = Work { wait: @meter.rest_flows_from(now) - now, bytes: missing }
+  left = Work.flowing_from(@meter.rest_flows_from(now), missing, now)
   if is_upgrade {
     return @outlook(now).should_abandon_upgrade(segment, left, age)
   }
@@ -871,9 +872,7 @@ fn Buffer.outlook(self, now: MonotonicTime) -> Outlook {
   Outlook {
     video: @video,
     failures: @failures,
-    speed: @meter.speed(),
-    usual_wait: @meter.usual_wait(),
-    held: @meter.held(),
+    connection: @meter.connection(),
 
     // Probes cost data, so there's no more than one while the viewer is paused.
     is_probe_due: @meter.is_stale(now) and @has_played_since_request,

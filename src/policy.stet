@@ -1,12 +1,13 @@
 // Decides what's worth downloading. Nothing here changes any state.
 
 import ./chunks { ChunkSize }
+import ./connection { Connection, Work }
 import ./failures { Failures }
 import ./next_video { NextVideo }
 import ./speed/held { Held }
 import ./speed/timing { quick_read }
 import ./timeline { Timeline }
-import ./video { Quality, Video }
+import ./video { Quality, Video, bytes_per_second }
 
 // The share of a segment's duration that its download may be expected to take. It grows with the
 // buffer, from `empty_share` to `steady_share` at the safety level, and to `full_share` at the full
@@ -37,17 +38,11 @@ const max_patience = 3s
 // A fallback is the second quality, in place of a lowest one that keeps failing.
 pub data Choice { segment: Size, quality: Quality, is_fallback: Bool = false }
 
-// What a download still has to do: wait for its reply, and then take its bytes. A negative wait
-// is time for which they've already been flowing unseen.
-pub data Work { wait: Duration, bytes: Int }
-
 // The facts that a decision rests on.
 pub data Outlook {
   video: read Video,
   failures: read Failures,
-  speed: F64,  // In bytes per second, once a reply has begun.
-  usual_wait: Duration,
-  held: Held? = none,  // The last body, if the app got it in one piece or a few.
+  connection: Connection,
   is_probe_due: Bool,  // The speed should be measured again.
   position: Duration,
   buffered: Duration,
@@ -243,15 +238,15 @@ fn Outlook.can_spare(self, timeline: Timeline, bytes: Size, room: Int) -> Bool {
 // Whether two downloads, each with its own wait, would end before the buffer falls to the safety
 // level.
 fn Outlook.has_time_for(self, first: Size, second: Size) -> Bool {
-  both = Work { wait: @usual_wait * 2, bytes: first + second }
+  both = Work { wait: @connection.usual_wait * 2, bytes: first + second }
 
   // A held body can hide a wait, which a smaller one would have in full.
-  if @held is some(last)
+  if @connection.held is some(last)
       and both.wait + last.longest_flow(first) + last.longest_flow(second) > @buffered {
     return false
   }
 
-  @can_fetch(both, @buffered - max(@safety_level, least_reserve))
+  @connection.can_fetch(both, @buffered - max(@safety_level, least_reserve))
 }
 
 // Whether the current video needs the connection. A download ahead is never late, as nobody knows
@@ -294,8 +289,8 @@ fn Outlook.upgrade_quality(self, segment: Size, stored: Quality) -> Quality? {
   for quality in reverse stored + 1..@video.bitrates.size {
     if not @can_sustain(segment, quality, steady_share) { continue }
     work = @new_download(segment, quality)
-    if not @can_fetch(work, @time_until(segment) / upgrade_margin) { continue }
-    stays_safe = @has_whole_rest or @can_fetch(work, @buffered - @safety_level)
+    if not @connection.can_fetch(work, @time_until(segment) / upgrade_margin) { continue }
+    stays_safe = @has_whole_rest or @connection.can_fetch(work, @buffered - @safety_level)
     return if stays_safe and work.bytes <= @room { quality } else { none }
   }
 
@@ -348,7 +343,7 @@ pub fn Outlook.should_abandon_upgrade(self, segment: Size, left: Work, age: Dura
   proved require segment < @video.spans.size
 
   if not (@is_safe() or @has_whole_rest) { return true }
-  age >= @patience(segment) and not @can_fetch(left, @time_until(segment))
+  age >= @patience(segment) and not @connection.can_fetch(left, @time_until(segment))
 }
 
 // The quality for the next missing segment, or none if it's better to wait for room. `previous` is
@@ -389,8 +384,8 @@ pub fn Outlook.should_abandon_fill(
   if quality == 0 or age < @patience(segment) or @is_in_time(left) { return false }
 
   // While a better quality waits for room, the lowest is still there to fall back on.
-  instead = @new_download(segment, @fill_quality(segment, previous) else 0)
-  @is_sooner(instead, left)
+  instead = @video.size(segment, @fill_quality(segment, previous) else 0)
+  @connection.is_sooner(instead, left)
 }
 
 fn Outlook.patience(self, segment: Size) -> Duration {
@@ -424,8 +419,7 @@ fn blend(low: F64, high: F64, part: Duration, whole: Duration) -> F64 {
 fn Outlook.can_sustain(self, segment: Size, quality: Quality, share: F64) -> Bool {
   proved require @video.has(segment, quality)
 
-  wait_share = @usual_wait.float_seconds() / @video.spans[segment].duration().float_seconds()
-  @bytes_per_second(quality) <= @speed * (share - wait_share) and @can_use(segment, quality)
+  @connection.can_sustain(@video, segment, quality, share) and @can_use(segment, quality)
 }
 
 // Whether a quality above the lowest is worth asking for, at any speed.
@@ -441,28 +435,22 @@ fn Outlook.can_hold(self, segment: Size, quality: Quality) -> Bool {
   proved require @video.has(segment, quality)
 
   must_hold = @safety_level + @video.spans[segment].duration() * 2
-  @bytes_per_second(quality) * must_hold.float_seconds() <= F64(@memory)
+  bytes_per_second(@video.bitrates[quality]) * must_hold.float_seconds() <= F64(@memory)
     and @video.size(segment, quality) <= @memory
-}
-
-fn Outlook.bytes_per_second(self, quality: Quality) -> F64 {
-  proved require quality < @video.bitrates.size
-
-  F64(@video.bitrates[quality]) / 8.0
 }
 
 fn Outlook.new_download(self, segment: Size, quality: Quality) -> Work {
   proved require @video.has(segment, quality)
 
-  Work { wait: @usual_wait, bytes: @video.size(segment, quality) }
+  @connection.new_download(@video.size(segment, quality))
 }
 
 // Whether a download would end before the buffer runs out.
-fn Outlook.is_in_time(self, work: Work) -> Bool { @can_fetch(work, @time_left()) }
+fn Outlook.is_in_time(self, work: Work) -> Bool { @connection.can_fetch(work, @time_left()) }
 
 // The speed is unsure after a held body, so the next has to be in time at its longest too.
 fn Outlook.may_be_late(self, work: Work) -> Bool {
-  last = @held else return false
+  last = @connection.held else return false
 
   // Its size may have been read a little after it began to flow.
   blurred = Held { ..last, flow: last.flow + quick_read }
@@ -472,14 +460,3 @@ fn Outlook.may_be_late(self, work: Work) -> Bool {
 fn Outlook.time_left(self) -> Duration {
   if @buffered == 0s { acceptable_wait } else { @buffered }
 }
-
-fn Outlook.can_fetch(self, work: Work, time: Duration) -> Bool {
-  F64(work.bytes) <= @bytes_in(time - work.wait)
-}
-
-// This compares bytes and not times, so that with no speed at all, the smaller is sooner.
-fn Outlook.is_sooner(self, work: Work, other: Work) -> Bool {
-  F64(work.bytes) + @bytes_in(work.wait - other.wait) < F64(other.bytes)
-}
-
-fn Outlook.bytes_in(self, time: Duration) -> F64 { @speed * time.float_seconds() }

@@ -6,13 +6,12 @@ fn sample_video() -> Video { Video.new([8_000, 32_000, 80_000], List.filled(20, 
 
 const no_failures = Failures.new(sample_video())
 
-fn outlook(video: Video, speed: F64, buffered: Duration) -> Outlook {
+fn outlook(video: Video, speed: F64, buffered: Duration, usual_wait: Duration = 0s) -> Outlook {
   memory = 1_000_000
   Outlook {
     video,
     failures: no_failures,
-    speed,
-    usual_wait: 0s,
+    connection: Connection { speed, usual_wait },
     is_probe_due: false,
     position: 0s,
     buffered,
@@ -152,11 +151,12 @@ test "with a deep buffer, a faster connection never makes an upgrade poorer" (si
   var video = sample_video()
   segment = each(1, 2, 5)
   for at, size in sizes { video.set_size(segment, at + 1, (Int(size) + 1) * 2_000) }
-  facts = Outlook { ..outlook(video, 0.0, 20s), has_whole_rest: each(true, false) }
-  qualities = List.filled_by(
-    50,
-    step => Outlook { ..facts, speed: F64(step * 1_000) }.upgrade_quality(segment, 0) else 0,
-  )
+  has_whole_rest = each(true, false)
+  qualities = List.filled_by(50, step => {
+    facts = Outlook { ..outlook(video, F64(step * 1_000), 20s), has_whole_rest }
+    facts.upgrade_quality(segment, 0) else 0
+  })
+
   expect qualities.is_sorted()
 }
 
@@ -233,7 +233,7 @@ test "a step up is judged from the quality of the segment before" {
 
 // A connection whose replies take 400 ms to begin, which is a fifth of a segment.
 fn slow_to_reply(video: Video, speed: F64, buffered: Duration) -> Outlook {
-  Outlook { ..outlook(video, speed, buffered), usual_wait: 400ms }
+  outlook(video, speed, buffered, usual_wait: 400ms)
 }
 
 test "the usual wait takes its part of a segment's share" {
@@ -246,7 +246,7 @@ test "the usual wait takes its part of a segment's share" {
 
 test "no speed makes up for a wait that takes the whole share" {
   video = sample_video()
-  facts = Outlook { ..outlook(video, 1e12, 30s), usual_wait: 2s }
+  facts = outlook(video, 1e12, 30s, usual_wait: 2s)
   expect facts.fill_quality(5, 2) == 0 and facts.upgrade_quality(5, 0) is none
 }
 

@@ -2,7 +2,8 @@
 // decides what each stretch of a download's time counts as: a wait, flow or silence. Time between
 // downloads counts as none of them.
 
-import ./speed/held { Held, Holding, has_two_readings }
+import ./connection { Connection }
+import ./speed/held { Holding, has_two_readings }
 import ./speed/samples { Samples, sample_period }
 import ./speed/timing { BodySize, FirstBytes, Timing }
 import ./speed/waits { Waits }
@@ -22,12 +23,13 @@ pub type Meter {
 pub fn Meter.new() -> Meter { Meter {} }
 
 // Bytes per second, or 0 before the first sample.
-pub fn Meter.speed(self) -> F64 { @samples.speed() }
+fn Meter.speed(self) -> F64 { @samples.speed() }
 
-pub fn Meter.usual_wait(self) -> Duration { @past_waits.usual() }
+fn Meter.usual_wait(self) -> Duration { @past_waits.usual() }
 
-// The last body to be measured, if it was held.
-pub fn Meter.held(self) -> Held? { @holding.last }
+pub fn Meter.connection(self) -> Connection {
+  Connection { speed: @speed(), usual_wait: @usual_wait(), held: @holding.last }
+}
 
 // The latest download's bytes so far.
 pub spec fn Meter.received(self) -> Int { @reply.received }
@@ -40,7 +42,7 @@ pub fn Meter.rest_flows_from(self, now: MonotonicTime) -> MonotonicTime {
   }
 
   usual_start = @reply.ordered + @usual_wait()
-  if @held() is none { return max(usual_start, now) }
+  if @holding.last is none { return max(usual_start, now) }
   if @reply.stage is :sized { min(usual_start, @reply.sized) } else { usual_start }
 }
 
@@ -113,7 +115,7 @@ fn Meter.keep_waiting(edit self, now: MonotonicTime) {
   @samples.leave_out_nothing()
 
   // A held body has had long enough, so the signal is taken as lost at once.
-  if @held() is not none { @samples.doubt() }
+  if @holding.last is not none { @samples.doubt() }
 }
 
 // Whether a body's next piece may still be on its way. Until a first reply has shown whether bodies

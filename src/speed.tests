@@ -198,7 +198,7 @@ test "until then, its bytes are taken to be flowing" {
 test "once a body comes in parts, the next is expected to as well" {
   var meter = after_one_piece()
   meter.fetch(3s, 100ms)
-  expect meter.held() is none
+  expect meter.connection().held is none
 }
 
 test "a wait lasts until the bytes flow, however early the size is given" {

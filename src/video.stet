@@ -71,6 +71,8 @@ pub fn Video.new(bitrates: [Int], durations: [Duration]) -> Video fails VideoErr
   Video { bitrates, spans, sizes }
 }
 
+pub fn bytes_per_second(bitrate: Int) -> F64 { F64(bitrate) / 8.0 }
+
 fn estimate_size(bitrate: Int, duration: Duration) -> Size? {
   Size.of(try bitrate.mul_div(duration.micros(), 8_000_000, :ceiling))
 }
