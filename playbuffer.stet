@@ -11,13 +11,13 @@ must only panic explicitly
 
 import ./src/chunks { Chain, Pool }
 import ./src/connection { Work }
-import ./src/failures { Failures }
-import ./src/next_video { NextVideo }
 import ./src/policy { Choice, Outlook }
 import ./src/record { Record }
 import ./src/speed { Meter }
 import ./src/speed/samples { sample_period }
-import ./src/timeline { Source, Timeline }
+import ./src/timeline { Source }
+import ./src/track { Role, Track }
+import ./src/tries { Tries }
 import ./src/video
 
 pub type Video = video.Video
@@ -105,7 +105,7 @@ NothingLinedUp is Shown {
 type Download {
   request: Request,
   started: MonotonicTime,
-  is_ahead: Bool,        // It's for the video that's lined up now, so moving on clears this.
+  role: Role,            // The video that it's for. Moving on changes this, but not the request.
   is_fallback: Bool,     // The lowest quality keeps failing, so there's nothing to give way to.
   chain: Chain? = none,  // This is none until the size is known.
 }
@@ -116,11 +116,10 @@ pub spec data Reply { size: Int = 0, bytes: List<u8> = [] }
 pub type Buffer {
   settings: Settings,
   pool: Pool,
-  video: Video,
-  timeline: Timeline,
-  failures: Failures,
   record: Record,
-  next: NextVideo? = none,
+  current: Track,
+  next: Track? = none,
+  tries_ahead: Tries = :first_try,  // At fetching the next video's opening.
   meter: Meter = Meter.new(),
   download: Download? = none,
   to_cancel: Request? = none,  // A download that was dropped, but that the caller is still running.
@@ -132,27 +131,28 @@ pub type Buffer {
   claim every pub method except [play, seek, load, move_on] { @position() == (old self).position() }
 
   // The segment that's being shown is never downloaded, replaced or given up.
-  claim if @download is some(download) and not download.is_ahead {
-    not @timeline.is_showing(download.request.segment)
+  claim if @download is some(download) and download.role is :current {
+    not @current.timeline.is_showing(download.request.segment)
   }
   claim every pub method except [load, move_on] {
-    if (old @timeline).is_mid_segment() {
-      @timeline.source(old @timeline.current) == (old @timeline).source(old @timeline.current)
+    if (old @current.timeline).is_mid_segment() {
+      @current.timeline.source(old @current.timeline.current)
+        == (old @current.timeline).source(old @current.timeline.current)
     }
   }
 
-  // What's stored or being downloaded is a segment and a quality of this video.
-  claim @timeline.is_of(@video) and @failures.is_of(@video)
+  // What's being downloaded is a segment and a quality of this video.
   claim every pub method except [load, move_on] {
-    @video.spans == old @video.spans and @video.bitrates == old @video.bitrates
+    @current.video.spans == old @current.video.spans
+      and @current.video.bitrates == old @current.video.bitrates
   }
-  claim if @download is some(download) and not download.is_ahead {
-    @video.has(download.request.segment, download.request.quality)
+  claim if @download is some(download) and download.role is :current {
+    @current.video.has(download.request.segment, download.request.quality)
   }
 
   // A download ahead is for the first missing segment of the video that's lined up, or improves one
   // that's stored.
-  claim if @download is some(download) and download.is_ahead {
+  claim if @download is some(download) and download.role is :next {
     @next is some(next)
       and next.video.has(download.request.segment, download.request.quality)
       and next.video.spans[download.request.segment].start < @settings.opening
@@ -164,13 +164,13 @@ pub type Buffer {
       }
   }
 
-  // Nothing beyond the opening is stored.
-  claim if @next is some(next) { next.has_only(@settings.opening) }
+  // The next video is stored from its start, with no gap and nothing beyond the opening.
+  claim if @next is some(next) { next.is_unwatched() and next.has_only(@settings.opening) }
 
   // Only moving on makes it the current video's.
   claim every pub method except [move_on] {
     if old @download is some(running) and @is_running(running.request) {
-      @is_fetching_ahead() == running.is_ahead
+      @download?.role == running.role
     }
   }
 
@@ -192,20 +192,20 @@ pub type Buffer {
   claim every pub method { @settings == old @settings }
 
   // Each chunk is in just one place: a segment of either video, the download or the free chain.
-  claim @timeline.accounts_for(@pool, @next_chunks() + (@download?.chain?.chunks else 0))
+  claim @current.timeline.accounts_for(@pool, @next_chunks() + (@download?.chain?.chunks else 0))
   claim if @next is some(next) {
-    next.timeline.is_held_by(@pool) and @timeline.shares_nothing_with(next.timeline)
+    next.timeline.is_held_by(@pool) and @current.timeline.shares_nothing_with(next.timeline)
   }
   claim if @download is some(download) and download.chain is some(chain) {
     @pool.holds(chain)
-      and @timeline.is_apart_from(chain)
+      and @current.timeline.is_apart_from(chain)
       and if @next is some(next) { next.timeline.is_apart_from(chain) }
   }
 
   // A stored segment is the whole of one reply, and the download has all of its own so far.
   claim every segment: Int {
-    if @timeline.source(segment) is some(source) {
-      @reply(source.request_id).is_whole(@timeline.contents(segment))
+    if @current.timeline.source(segment) is some(source) {
+      @reply(source.request_id).is_whole(@current.timeline.contents(segment))
         and source.request_id <= @requests_made
         and source.request_id != @download?.request.id
     }
@@ -215,7 +215,7 @@ pub type Buffer {
       @reply(source.request_id).is_whole(next.timeline.contents(segment))
         and source.request_id <= @requests_made
         and source.request_id != @download?.request.id
-        and source.request_id != @timeline.source(segment)?.request_id
+        and source.request_id != @current.timeline.source(segment)?.request_id
     }
   }
   claim if @download is some(download) {
@@ -258,7 +258,9 @@ pub type Buffer {
 
   // The exceptions have their own claims about what's stored, or start another video.
   claim every pub method except [receive_size, receive, load, move_on] {
-    every segment: Int { @timeline.source(segment) == (old @timeline).source(segment) }
+    every segment: Int {
+      @current.timeline.source(segment) == (old @current.timeline).source(segment)
+    }
   }
   claim every pub method except [receive_size, receive, line_up, withdraw, load, move_on] {
     every segment: Int { @next_source(segment) == (old self).next_source(segment) }
@@ -266,7 +268,7 @@ pub type Buffer {
 
 // Whether this is the video, with the viewer at its start and nothing of it stored or on its way.
 pub spec fn Buffer.is_at_start_of(self, video: Video) -> Bool {
-  identical(@video, video)
+  identical(@current.video, video)
     and @position() == 0s
     and @download is none
     and @next is none
@@ -283,7 +285,7 @@ spec fn Buffer.next_chunks(self) -> Int { @next?.timeline.chunks_stored() else 0
 
 // The chunks that the running download can't have. The next video's never deny the current one.
 spec fn Buffer.chunks_kept(self) -> Int {
-  @timeline.chunks_needed() + if @is_fetching_ahead() { @next_chunks() } else { 0 }
+  @current.timeline.chunks_needed() + if @is_fetching_ahead() { @next_chunks() } else { 0 }
 }
 
 // Whether the next video has lost nothing since `before`, unless it was to the current video, after
@@ -292,14 +294,14 @@ spec fn Buffer.gave_up_next_last(self, before: Buffer) -> Bool {
   every segment: Int {
     @next_source(segment) == before.next_source(segment)
       or (@next_source(segment) is none
-        and @timeline.has_only_run()
+        and @current.timeline.has_only_run()
         and not before.is_fetching_ahead())
   }
 }
 
 // Whether segments are missing, and the buffer is empty or below the safety level.
 spec fn Buffer.is_low(self) -> Bool {
-  @position() + @buffered() < @video.duration()
+  @position() + @buffered() < @current.video.duration()
     and (@buffered() == 0s or @buffered() < @settings.safety_level)
 }
 
@@ -320,31 +322,30 @@ pub fn Buffer.new(take video: Video, settings: Settings = Settings {}) -> Buffer
 
   pool = Pool.new(settings.memory / settings.chunk_size, settings.chunk_size)
   record = Record.new(settings.max_events)
-  failures = Failures.new(video)
-  Buffer { settings, pool, record, failures, timeline: Timeline.new(video.spans), video }
+  Buffer { settings, pool, record, current: Track.new(video) }
 }
 
 // How much of the video has been handed to the player.
 pub fn Buffer.position(self) -> Duration {
   // Other claims use this reader and the next two, and wouldn't notice a slip in one of them.
-  claim result == @timeline.position
+  claim result == @current.timeline.position
 
-  @timeline.position
+  @current.timeline.position
 }
 
 // How long playback could go on without another download.
 pub fn Buffer.buffered(self) -> Duration {
   claim terminates
-  claim result == @timeline.buffered()
+  claim result == @current.timeline.buffered()
 
-  @timeline.buffered()
+  @current.timeline.buffered()
 }
 
 // The quality that a segment is stored in, or none if no complete copy of it is.
 pub fn Buffer.stored_quality(self, segment: Int) -> Quality? {
-  claim result == @timeline.source(segment)?.quality
+  claim result == @current.timeline.source(segment)?.quality
 
-  @timeline.quality(segment)
+  @current.timeline.quality(segment)
 }
 
 // How much of the lined-up video could be played at once after `move_on`.
@@ -369,7 +370,7 @@ pub fn Buffer.next_event(edit self) -> Event? {
 // call it.
 pub fn Buffer.play(edit self, limit: Duration, now: MonotonicTime) -> Playback {
   require limit > 0s
-  spec before = old @timeline
+  spec before = old @current.timeline
 
   claim never allocates
   claim terminates
@@ -377,7 +378,7 @@ pub fn Buffer.play(edit self, limit: Duration, now: MonotonicTime) -> Playback {
   // A slice is given whenever the viewer's segment is stored, and it carries on from the last one.
   claim (result is :show(_)) == (before.source(before.current) is not none)
   claim (result is :ended) == before.is_at_end()
-  claim (result is :ended) == (before.position == @video.duration())
+  claim (result is :ended) == (before.position == @current.video.duration())
   claim if result is :show(slice) {
     slice.start == before.position and slice.start < slice.end and slice.end == @position()
   } else {
@@ -395,23 +396,23 @@ pub fn Buffer.play(edit self, limit: Duration, now: MonotonicTime) -> Playback {
 
   // It's as long as it can be, and tells the decoder when it needs the next segment's bytes.
   claim if result is :show(slice) {
-    slice.end == min(slice.start + limit, @video.spans[slice.segment].end)
-      and slice.opens_segment == (slice.start == @video.spans[slice.segment].start)
+    slice.end == min(slice.start + limit, @current.video.spans[slice.segment].end)
+      and slice.opens_segment == (slice.start == @current.video.spans[slice.segment].start)
   }
 
   // It only drops a download that would replace the segment that it shows.
   claim if old @download is some(running) {
     (@download?.request != running.request)
-      == (not running.is_ahead
+      == (running.role is :current
         and result is :show(slice)
         and slice.segment == running.request.segment)
   }
 
-  if @timeline.is_at_end() { return :ended }
+  if @current.timeline.is_at_end() { return :ended }
 
   // Once a segment begins, it's too late to replace it.
-  if @own_request()?.segment == @timeline.current and @buffered() > 0s { @abandon() }
-  slice = @timeline.advance(limit) else {
+  if @own_request()?.segment == @current.timeline.current and @buffered() > 0s { @abandon() }
+  slice = @current.advance(limit) else {
     @record.note_wait(@position(), now)
     return :waiting
   }
@@ -429,10 +430,10 @@ pub fn Buffer.segment_bytes(self, slice: Slice) -> Pieces fails SliceExpired {
   claim terminates
 
   // A slice reads all of the download that it was cut from while that's stored, and never another.
-  claim succeeds == (@timeline.source(slice.segment)?.request_id == slice.request_id)
+  claim succeeds == (@current.timeline.source(slice.segment)?.request_id == slice.request_id)
   claim if succeeds { @reply(slice.request_id).is_whole(result.unread) }
 
-  @timeline.pieces(@pool, slice) else fail SliceExpired {}
+  @current.timeline.pieces(@pool, slice) else fail SliceExpired {}
 }
 
 // Moves playback to the start of the segment that contains `target`, since a segment can only be
@@ -442,21 +443,21 @@ pub fn Buffer.seek(edit self, target: Duration, now: MonotonicTime) fails Outsid
   claim terminates
 
   // Only a target outside the video is refused, and then nothing changes.
-  claim succeeds == (0s <= target <= @video.duration())
+  claim succeeds == (0s <= target <= @current.video.duration())
   claim if fails { identical(self, old self) }
-  claim if target == @video.duration() { @position() == target }
-  claim every span in @video.spans {
+  claim if target == @current.video.duration() { @position() == target }
+  claim every span in @current.video.spans {
     if span.start <= target < span.end { @position() == span.start }
   }
 
   // A seek alone doesn't cancel a download ahead.
   claim @is_fetching_ahead() == (old self).is_fetching_ahead()
 
-  if not 0s <= target <= @video.duration() { fail OutsideVideo {} }
+  if not 0s <= target <= @current.video.duration() { fail OutsideVideo {} }
   @count_wait(now)
   @record.note_jump(@position(), now)
   @restart_ahead()
-  @timeline.seek(target)
+  @current.seek(target)
   if @own_request() is some(request) and not @is_useful(request) { @abandon() }
 }
 
@@ -478,7 +479,8 @@ pub fn Buffer.line_up(edit self, take video: Video) {
   claim @download?.request == (old self).own_request()
 
   @withdraw()
-  @next = NextVideo.new(video)
+  @next = Track.new(video)
+  @tries_ahead = :first_try
 }
 
 // Gives up the video that's lined up, if there is one, and cancels its download.
@@ -488,10 +490,7 @@ pub fn Buffer.withdraw(edit self) {
   claim @next is none and @download?.request == (old self).own_request()
 
   if @is_fetching_ahead() { @abandon() }
-  if @next.take() is some(next) {
-    (_, timeline, _) = next.into_parts()
-    timeline.release(edit @pool)
-  }
+  if @next.take() is some(next) { next.release(edit @pool) }
 }
 
 // Makes the lined-up video the current one, at its start. What's stored of it stays, and so does a
@@ -506,22 +505,22 @@ pub fn Buffer.move_on(edit self, now: MonotonicTime) fails NothingLinedUp {
 
   // What was ready is what's stored, and no slice of a segment that was stored can read it.
   claim if old @next is some(next) {
-    identical(@video, next.video)
-      and identical(@failures, next.failures)
+    identical(@current.video, next.video)
+      and identical(@current.failures, next.failures)
       and @position() == 0s
       and @buffered() == (old self).next_ready()
       and @next is none
       and every segment: Int {
-        @timeline.source(segment) == next.timeline.source(segment)
-          and if (old @timeline).source(segment) is some(gone) {
-            @timeline.source(segment)?.request_id != gone.request_id
+        @current.timeline.source(segment) == next.timeline.source(segment)
+          and if (old @current.timeline).source(segment) is some(gone) {
+            @current.timeline.source(segment)?.request_id != gone.request_id
           }
       }
   }
 
   // Only a download ahead carries on.
   claim if succeeds and old @download is some(running) {
-    if running.is_ahead {
+    if running.role is :next {
       @own_request() == running.request and @download?.started == running.started
     } else {
       @download is none
@@ -543,7 +542,7 @@ pub fn Buffer.next_order(edit self, now: MonotonicTime) -> Order? {
     if @stored_quality(asked.segment) is some(stored) {
       asked.is_upgrade and asked.quality > stored and @buffered() >= @settings.safety_level
     } else {
-      not asked.is_upgrade and asked.segment == @timeline.run_end()
+      not asked.is_upgrade and asked.segment == @current.timeline.run_end()
     }
   }
 
@@ -569,7 +568,7 @@ pub fn Buffer.next_order(edit self, now: MonotonicTime) -> Order? {
 
   // No download ahead starts or goes on while the buffer is low, and nothing else cancels one here.
   claim not (@is_low() and @is_fetching_ahead())
-  claim if old @download is some(running) and running.is_ahead {
+  claim if old @download is some(running) and running.role is :next {
     result == if @is_low() { some(Order.cancel(running.request)) } else { none }
   }
 
@@ -587,13 +586,13 @@ pub fn Buffer.next_order(edit self, now: MonotonicTime) -> Order? {
   }
 
   // A viewer with nothing to watch is never left without a download.
-  claim if result is none and @position() < @video.duration() and @buffered() == 0s {
+  claim if result is none and @position() < @current.video.duration() and @buffered() == 0s {
     @download is not none
   }
 
   // Any other download isn't judged in its first 500 ms, or at all if it's in the lowest quality
   // or a fallback from that.
-  claim if old @download is some(running) and not running.is_ahead {
+  claim if old @download is some(running) and running.role is :current {
     if now - running.started < 500ms
         or running.is_fallback
         or (running.request.quality == 0 and not running.request.is_upgrade) {
@@ -602,9 +601,10 @@ pub fn Buffer.next_order(edit self, now: MonotonicTime) -> Order? {
   }
 
   // Nor is one dropped for a delay that it has ample time for, unless it's an unsafe upgrade.
-  claim if old @download is some(running) and not running.is_ahead {
+  claim if old @download is some(running) and running.role is :current {
     if now - running.started < 3s
-        and now - running.started < (@video.spans[running.request.segment].start - @position()) / 4
+        and now - running.started
+          < (@current.video.spans[running.request.segment].start - @position()) / 4
         and (not running.request.is_upgrade or @buffered() >= @settings.safety_level) {
       result is none and @is_running(running.request)
     }
@@ -613,25 +613,22 @@ pub fn Buffer.next_order(edit self, now: MonotonicTime) -> Order? {
   @restart_ahead()
   if @download is not none { @meter.note_silence(now) }
   prove @is_low() == (old self).is_low()
-  prove @timeline.has_whole_rest() == (@position() + @buffered() >= @video.duration())
+  prove @current.timeline.has_whole_rest()
+    == (@position() + @buffered() >= @current.video.duration())
   if @download is some(download) and @should_abandon(download, now) { @abandon() }
   if @to_cancel.take() is some(request) { return :cancel(request) }
   if @download is not none { return none }
 
-  (Choice { segment, quality, is_fallback }, is_for_next) = try @choose(now)
-  if not is_for_next { @failures.note_order(segment) }
+  Choice { segment, quality, role, is_fallback } = try @choose(now)
+  edit track = @track(role)
+  track.note_order(segment)
+  is_upgrade = track.timeline.quality(segment) is not none
+  size = track.video.size(segment, quality)
+
   @requests_made += 1
   @has_played_since_request = false
-  stored = if is_for_next { @next?.timeline.quality(segment) } else { @timeline.quality(segment) }
-  size = if is_for_next and @next is some(next) {
-    next.video.size(segment, quality)
-  } else {
-    @video.size(segment, quality)
-  }
-
-  is_upgrade = stored is not none
-  request = Request { id: @requests_made, segment, quality, is_upgrade, is_for_next }
-  @download = Download { request, started: now, is_ahead: is_for_next, is_fallback }
+  request = Request { id: @requests_made, segment, quality, is_upgrade, is_for_next: role is :next }
+  @download = Download { request, started: now, role, is_fallback }
   @meter.start(size, now)
   :fetch(request)
 }
@@ -647,7 +644,8 @@ pub fn Buffer.receive_size(edit self, request: Request, length: Int, now: Monoto
 
   claim never allocates
   claim terminates
-  claim @timeline.keeps_run(old @timeline) and @timeline.gave_up_watched_first(old @timeline)
+  claim @current.timeline.keeps_run(old @current.timeline)
+    and @current.timeline.gave_up_watched_first(old @current.timeline)
   claim @gave_up_next_last(old self)
   claim if (old self).own_request() is none { @next_ready() == (old self).next_ready() }
 
@@ -670,19 +668,14 @@ pub fn Buffer.receive_size(edit self, request: Request, length: Int, now: Monoto
   }
 
   if not @is_running(request) { return }
+  role = @download?.role else return
   if @download?.chain is not none { fail @reject(:size_given_twice) }
   size = Size.of(length) else fail @reject(:bad_size)
   if size == 0 { fail @reject(:bad_size) }
 
-  is_ahead = @is_fetching_ahead()
-  if is_ahead and edit @next is some(next) {
-    next.set_size(request.segment, request.quality, size)
-  } else {
-    @video.set_size(request.segment, request.quality, size)
-  }
-
+  @track(role).set_size(request.segment, request.quality, size)
   if request.quality == 0 and size > @pool.capacity() { fail @reject(:larger_than_memory) }
-  if size > if is_ahead { @room_ahead() } else { @room() } { return @abandon() }
+  if size > @room(role) { return @abandon() }
 
   @meter.note_size(size, now)
   @make_room(@pool.chunks_for(size))
@@ -707,11 +700,11 @@ pub fn Buffer.receive(edit self, request: Request, bytes: [u8], now: MonotonicTi
 
   // A download's last byte stores its segment in its own video. Nothing else that's stored changes.
   claim every segment: Int {
-    @timeline.source(segment)
+    @current.timeline.source(segment)
       == if completes and not was_ahead and segment == request.segment {
         some(Source { request_id: request.id, quality: request.quality })
       } else {
-        (old @timeline).source(segment)
+        (old @current.timeline).source(segment)
       }
   }
 
@@ -744,6 +737,7 @@ pub fn Buffer.receive(edit self, request: Request, bytes: [u8], now: MonotonicTi
 
   if not @is_running(request) { return }
   edit download = @download else return
+  role = download.role
   edit chain = download.chain else fail @reject(:no_size)
   if bytes.size > chain.missing() { fail @reject(:too_many_bytes) }
   if bytes.is_empty() { return @meter.note_silence(now) }
@@ -754,23 +748,11 @@ pub fn Buffer.receive(edit self, request: Request, bytes: [u8], now: MonotonicTi
   if chain.missing() > 0 { return @meter.note_bytes(bytes.size, now) }
 
   @meter.finish(bytes.size, now)
-  is_ahead = @is_fetching_ahead()
-  if not is_ahead { @count_wait(now) }
-  prove completes and @totals().upgrades == (old self).totals().upgrades
+  if role is :current { @count_wait(now) }
   whole = take_chain(edit @download) else return
   source = Source { request_id: request.id, quality: request.quality }
-  if is_ahead and edit @next is some(next) {
-    next.store(edit @pool, request.segment, source, whole)
-    prove next.timeline.buffered() >= (old self).next_ready()
-  } else {
-    @timeline.store(edit @pool, request.segment, source, whole)
-    prove @next_ready() == (old self).next_ready()
-  }
-
-  prove @record.totals.upgrades == (old @record).totals.upgrades
+  @track(role).store(edit @pool, request.segment, source, whole)
   if request.is_upgrade { @record.note_upgrade() }
-  prove @record.totals.upgrades
-    == (old @record).totals.upgrades + if request.is_upgrade { 1 } else { 0 }
 }
 
 // Says that a download broke off or timed out. The next order may ask for its segment again, so to
@@ -794,9 +776,15 @@ pub fn Buffer.report_failure(edit self, request: Request, now: MonotonicTime) {
   @discard_download()
 }
 
+fn Buffer.track(self, role: Role) -> edit Track {
+  require role is :current or @next is not none
+
+  if role is :next and edit @next is some(next) { next } else { @current }
+}
+
 fn Buffer.is_running(self, request: Request) -> Bool { @download?.request == request }
 
-fn Buffer.is_fetching_ahead(self) -> Bool { @download?.is_ahead else false }
+fn Buffer.is_fetching_ahead(self) -> Bool { @download?.role == Role.next }
 
 // The running download's request, if it's for the current video.
 fn Buffer.own_request(self) -> Request? {
@@ -812,42 +800,38 @@ fn Buffer.count_wait(edit self, now: MonotonicTime) {
 // Once the rest of the video is stored, only a seek can change that. So it's enough to look before
 // an order or a seek.
 fn Buffer.restart_ahead(edit self) {
-  if edit @next is some(next) and @timeline.has_whole_rest() { next.restart() }
+  if @next is not none and @current.timeline.has_whole_rest() { @tries_ahead.restart() }
 }
 
 fn Buffer.switch_to_next(edit self, now: MonotonicTime) {
   @count_wait(now)
   @record.note_jump(@position(), now)
   if not @is_fetching_ahead() { @abandon() }
-  if edit @download is some(download) { download.is_ahead = false }
-  if @next.take() is some(next) {
-    (video, timeline, failures) = next.into_parts()
-    replace(edit @timeline, timeline).release(edit @pool)
-    @failures = failures
-    @video = video
-  }
+  if edit @download is some(download) { download.role = :current }
+  if @next.take() is some(next) { replace(edit @current, next).release(edit @pool) }
 }
 
 // Whether a download would extend the run, or replace a part of it that hasn't begun.
 fn Buffer.is_useful(self, request: Request) -> Bool {
-  @timeline.first_unopened() <= request.segment <= @timeline.run_end()
+  @current.timeline.first_unopened() <= request.segment <= @current.timeline.run_end()
 }
 
-// What to download, and whether it's for the next video. That video's missing segments come first,
-// and its upgrades last.
-fn Buffer.choose(self, now: MonotonicTime) -> (Choice, Bool)? {
+// What to download. The next video's missing segments come first, and its upgrades last.
+fn Buffer.choose(self, now: MonotonicTime) -> Choice? {
   outlook = @outlook(now)
-  next = @next else return (try outlook.choose(@timeline), false)
-  (opening, room) = (@settings.opening, @room_ahead())
-  if outlook.choose_ahead(@timeline, next, opening, room) is some(ahead) { return (ahead, true) }
-  if outlook.choose(@timeline) is some(own) { return (own, false) }
-  (try outlook.choose_upgrade_ahead(@timeline, next, opening, room), true)
+  next = @next else return outlook.choose(@current.timeline)
+  if @tries_ahead.is_stopped() { return outlook.choose(@current.timeline) }
+  (opening, room) = (@settings.opening, @room(:next))
+  outlook.choose_ahead(@current.timeline, next, opening, room)
+    else outlook.choose(@current.timeline)
+    else outlook.choose_upgrade_ahead(@current.timeline, next, opening, room)
 }
 
 fn Buffer.should_abandon(self, download: Download, now: MonotonicTime) -> Bool {
-  proved require download.is_ahead or @video.has(download.request.segment, download.request.quality)
+  proved require download.role is :next
+    or @current.video.has(download.request.segment, download.request.quality)
 
-  if download.is_ahead { return @outlook(now).should_abandon_ahead() }
+  if download.role is :next { return @outlook(now).should_abandon_ahead() }
   if download.is_fallback { return false }
   Request { segment, quality, is_upgrade, .. } = download.request
 
@@ -857,7 +841,7 @@ fn Buffer.should_abandon(self, download: Download, now: MonotonicTime) -> Bool {
   missing = if download.chain is some(chain) {
     chain.missing()
   } else {
-    @video.size(segment, quality)
+    @current.video.size(segment, quality)
   }
 
   left = Work.flowing_from(@meter.rest_flows_from(now), missing, now)
@@ -865,37 +849,34 @@ fn Buffer.should_abandon(self, download: Download, now: MonotonicTime) -> Bool {
     return @outlook(now).should_abandon_upgrade(segment, left, age)
   }
 
-  @outlook(now).should_abandon_fill(segment, quality, @timeline.quality(segment - 1), left, age)
+  @outlook(now)
+    .should_abandon_fill(segment, quality, @current.timeline.quality(segment - 1), left, age)
 }
 
 fn Buffer.outlook(self, now: MonotonicTime) -> Outlook {
   Outlook {
-    video: @video,
-    failures: @failures,
+    video: @current.video,
+    failures: @current.failures,
     connection: @meter.connection(),
 
     // Probes cost data, so there's no more than one while the viewer is paused.
     is_probe_due: @meter.is_stale(now) and @has_played_since_request,
     position: @position(),
     buffered: @buffered(),
-    has_whole_rest: @timeline.has_whole_rest(),
+    has_whole_rest: @current.timeline.has_whole_rest(),
     safety_level: @settings.safety_level,
     full_level: @settings.full_level,
     memory: @pool.capacity(),
     chunk_size: @pool.chunk_size,
-    room: @room(),
+    room: @room(:current),
   }
 }
 
-// The bytes that a download could have, once everything outside the run has been given up. That
-// includes the next video's segments.
-fn Buffer.room(self) -> Int {
-  @pool.capacity() - @timeline.chunks_in_run() * @settings.chunk_size
-}
-
-// The bytes that a download ahead could have, since it takes none from the next video.
-fn Buffer.room_ahead(self) -> Int {
-  @room() - (@next?.timeline.chunks_in_run() else 0) * @settings.chunk_size
+// The bytes that a download for a video could have, once everything outside the current one's run
+// has been given up. Only the current video's may have the next one's segments too.
+fn Buffer.room(self, role: Role) -> Int {
+  kept_ahead = if role is :next { @next?.timeline.chunks_in_run() else 0 } else { 0 }
+  @pool.capacity() - (@current.timeline.chunks_in_run() + kept_ahead) * @settings.chunk_size
 }
 
 // Frees chunks for the running download. The next video's go last, and never to a download ahead.
@@ -906,11 +887,11 @@ fn Buffer.make_room(edit self, chunks: Size) {
   claim if chunks <= @pool.chunk_count() - kept { chunks <= @pool.free_chunks }
   claim @gave_up_next_last(old self)
 
-  @timeline.make_room(edit @pool, chunks)
+  @current.make_room(edit @pool, chunks)
   if not @is_fetching_ahead() and edit @next is some(next) {
-    prove next.timeline.shares_nothing_with(@timeline)
-    next.make_room(edit @pool, chunks)
-    prove @timeline.is_held_by(@pool)
+    prove next.timeline.shares_nothing_with(@current.timeline)
+    if next.shorten_run(edit @pool, chunks) { @tries_ahead.stop() }
+    prove @current.timeline.is_held_by(@pool)
   }
 }
 
@@ -923,12 +904,9 @@ fn Buffer.reject(edit self, error: DownloadError) -> DownloadError {
 }
 
 fn Buffer.count_failure(edit self) {
-  Request { segment, quality, .. } = @download?.request else return
-  if @is_fetching_ahead() and edit @next is some(next) {
-    next.count_failure(segment, quality)
-  } else {
-    @failures.add(segment, quality)
-  }
+  Download { request, role, .. } = @download else return
+  @track(role).count_failure(request.segment, request.quality)
+  if role is :next { @tries_ahead.stop() }
 }
 
 // Drops the running download, if there is one, and has the next order cancel it.

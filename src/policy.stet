@@ -3,10 +3,10 @@
 import ./chunks { ChunkSize }
 import ./connection { Connection, Work }
 import ./failures { Failures }
-import ./next_video { NextVideo }
 import ./speed/held { Held }
 import ./speed/timing { quick_read }
 import ./timeline { Timeline }
+import ./track { Role, Track }
 import ./video { Quality, Video, bytes_per_second }
 
 // The share of a segment's duration that its download may be expected to take. It grows with the
@@ -36,7 +36,12 @@ const patience_divisor = 4
 const max_patience = 3s
 
 // A fallback is the second quality, in place of a lowest one that keeps failing.
-pub data Choice { segment: Size, quality: Quality, is_fallback: Bool = false }
+pub data Choice {
+  segment: Size,
+  quality: Quality,
+  role: Role = :current,
+  is_fallback: Bool = false,
+}
 
 // The facts that a decision rests on.
 pub data Outlook {
@@ -59,7 +64,9 @@ pub fn Outlook.choose(self, timeline: Timeline) -> Choice? {
   proved require timeline.is_of(@video)
   proved require @has_whole_rest == (timeline.run_end() == timeline.segment_count())
   claim if result is some(choice) {
-    @video.has(choice.segment, choice.quality) and not timeline.is_showing(choice.segment)
+    choice.role is :current
+      and @video.has(choice.segment, choice.quality)
+      and not timeline.is_showing(choice.segment)
   }
 
   claim if result is some(choice) {
@@ -113,23 +120,24 @@ fn Outlook.is_fallback_due(self, segment: Size) -> Bool {
 pub fn Outlook.choose_ahead(
   self,
   timeline: Timeline,
-  next: NextVideo,
+  next: Track,
   opening: Duration,
   room: Int,
 ) -> Choice? {
   proved require timeline.is_of(@video) and @has_whole_rest == timeline.has_whole_rest()
   proved require @buffered >= 0s
   claim if result is some(choice) {
-    choice.segment == next.timeline.run_end()
+    choice.role is :next
+      and choice.segment == next.timeline.run_end()
       and next.video.has(choice.segment, choice.quality)
       and next.video.spans[choice.segment].start < opening
       and (@has_whole_rest or (@buffered > 0s and @buffered >= @safety_level))
   }
 
-  segment = try next.wanted(opening)
+  segment = try next.first_missing(opening)
   quality = @quality_ahead(next, segment)
   if not @can_spare(timeline, next.video.size(segment, quality), room) { return none }
-  Choice { segment, quality }
+  Choice { segment, quality, role: :next }
 }
 
 // The earliest segment of the next video that a download ahead would now take in a better quality,
@@ -137,23 +145,24 @@ pub fn Outlook.choose_ahead(
 pub fn Outlook.choose_upgrade_ahead(
   self,
   timeline: Timeline,
-  next: NextVideo,
+  next: Track,
   opening: Duration,
   room: Int,
 ) -> Choice? {
   proved require timeline.is_of(@video) and @has_whole_rest == timeline.has_whole_rest()
   proved require 0 <= room <= @room <= @memory
   claim if result is some(choice) {
-    next.video.has(choice.segment, choice.quality)
+    choice.role is :next
+      and next.video.has(choice.segment, choice.quality)
       and next.timeline.quality(choice.segment) is some(stored)
       and choice.quality > stored
-      and next.may_upgrade(opening)
+      and next.first_missing(opening) is none
       and @buffered >= @safety_level
       and (@has_whole_rest or @buffered != 0s)
   }
 
   // No upgrade starts below the safety level, even with the rest of the current video stored.
-  if not @is_safe() or not next.may_upgrade(opening) { return none }
+  if not @is_safe() or next.first_missing(opening) is not none { return none }
 
   // The current video counts the next one's memory as room, and a download ahead doesn't.
   next_bytes = @room - room
@@ -164,7 +173,7 @@ pub fn Outlook.choose_upgrade_ahead(
       if not @can_spare(timeline, size, room) { return none }
       growth = @in_chunks(size) - @in_chunks(next.video.size(segment, stored))
       if not @can_play_on_in(timeline, @memory - next_bytes - growth) { return none }
-      return Choice { segment, quality }
+      return Choice { segment, quality, role: :next }
     }
   }
 
@@ -221,7 +230,7 @@ fn Outlook.most_memory(self, segment: Size) -> Int {
 // The memory that some bytes take, with the unused end of their last chunk.
 fn Outlook.in_chunks(self, bytes: Size) -> Int { bytes.round_up(@chunk_size) }
 
-fn Outlook.quality_ahead(self, next: NextVideo, segment: Size) -> Quality {
+fn Outlook.quality_ahead(self, next: Track, segment: Size) -> Quality {
   proved require segment < next.video.spans.size
 
   Outlook { ..self, video: next.video, failures: next.failures }.steady_quality(segment)
