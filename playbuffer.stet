@@ -11,7 +11,7 @@ must only panic explicitly
 
 import ./src/chunks { Chain, Pool }
 import ./src/connection { Work }
-import ./src/policy { Choice, Outlook }
+import ./src/policy { Choice, Outlook, Purpose }
 import ./src/record { Record }
 import ./src/speed { Meter }
 import ./src/speed/samples { sample_period }
@@ -105,10 +105,11 @@ NothingLinedUp is Shown {
 type Download {
   request: Request,
   started: MonotonicTime,
-  role: Role,            // The video that it's for. Moving on changes this, but not the request.
-  is_fallback: Bool,     // The lowest quality keeps failing, so there's nothing to give way to.
+  role: Role,  // The video that it's for. Moving on changes this, but not the request.
+  purpose: Purpose,
   chain: Chain? = none,  // This is none until the size is known.
 }
+  claim @request.is_upgrade == (@purpose is :upgrade)
 
 // What the caller has given for one request: its size, or 0 until that's known, and its bytes.
 pub spec data Reply { size: Int = 0, bytes: List<u8> = [] }
@@ -594,7 +595,7 @@ pub fn Buffer.next_order(edit self, now: MonotonicTime) -> Order? {
   // or a fallback from that.
   claim if old @download is some(running) and running.role is :current {
     if now - running.started < 500ms
-        or running.is_fallback
+        or running.purpose is :fallback
         or (running.request.quality == 0 and not running.request.is_upgrade) {
       result is none and @is_running(running.request)
     }
@@ -619,16 +620,16 @@ pub fn Buffer.next_order(edit self, now: MonotonicTime) -> Order? {
   if @to_cancel.take() is some(request) { return :cancel(request) }
   if @download is not none { return none }
 
-  Choice { segment, quality, role, is_fallback } = try @choose(now)
+  Choice { role, purpose, segment, quality } = try @choose(now)
   edit track = @track(role)
-  track.note_order(segment)
-  is_upgrade = track.timeline.quality(segment) is not none
+  track.use_up_fallback(segment)
   size = track.video.size(segment, quality)
 
   @requests_made += 1
   @has_played_since_request = false
-  request = Request { id: @requests_made, segment, quality, is_upgrade, is_for_next: role is :next }
-  @download = Download { request, started: now, role, is_fallback }
+  (is_upgrade, is_for_next) = (purpose is :upgrade, role is :next)
+  request = Request { id: @requests_made, segment, quality, is_upgrade, is_for_next }
+  @download = Download { request, started: now, role, purpose }
   @meter.start(size, now)
   :fetch(request)
 }
@@ -832,7 +833,7 @@ fn Buffer.should_abandon(self, download: Download, now: MonotonicTime) -> Bool {
     or @current.video.has(download.request.segment, download.request.quality)
 
   if download.role is :next { return @outlook(now).should_abandon_ahead() }
-  if download.is_fallback { return false }
+  if download.purpose is :fallback { return false }
   Request { segment, quality, is_upgrade, .. } = download.request
 
   // A download isn't judged until there has been time to measure its own speed.

@@ -2,7 +2,7 @@
 
 import ./chunks { ChunkSize }
 import ./connection { Connection, Work }
-import ./failures { Failures }
+import ./failures { Failures, fallback_quality }
 import ./speed/held { Held }
 import ./speed/timing { quick_read }
 import ./timeline { Timeline }
@@ -35,13 +35,11 @@ const least_reserve = 500ms
 const patience_divisor = 4
 const max_patience = 3s
 
-// A fallback is the second quality, in place of a lowest one that keeps failing.
-pub data Choice {
-  segment: Size,
-  quality: Quality,
-  role: Role = :current,
-  is_fallback: Bool = false,
-}
+// A download fills the next missing segment, or upgrades one that's stored. A fallback is a fill in
+// the second quality, in place of a lowest one that keeps failing.
+pub type Purpose = fill | fallback | upgrade
+
+pub data Choice { role: Role = :current, purpose: Purpose, segment: Size, quality: Quality }
 
 // The facts that a decision rests on.
 pub data Outlook {
@@ -71,9 +69,9 @@ pub fn Outlook.choose(self, timeline: Timeline) -> Choice? {
 
   claim if result is some(choice) {
     if timeline.quality(choice.segment) is some(stored) {
-      choice.quality > stored and @buffered >= @safety_level
+      choice.purpose is :upgrade and choice.quality > stored and @buffered >= @safety_level
     } else {
-      choice.segment == timeline.run_end()
+      choice.purpose is not :upgrade and choice.segment == timeline.run_end()
     }
   }
 
@@ -84,11 +82,11 @@ pub fn Outlook.choose(self, timeline: Timeline) -> Choice? {
 
   // A missing segment falls back when that's due and has room, whatever the speed, and only then.
   claim if result is some(choice) {
-    choice.is_fallback
+    (choice.purpose is :fallback)
         == (timeline.quality(choice.segment) is none
           and @is_fallback_due(choice.segment)
           and @video.size(choice.segment, 1) <= @room)
-      and if choice.is_fallback { choice.quality == 1 }
+      and if choice.purpose is :fallback { choice.quality == 1 }
   }
 
   if @is_safe() and @choose_upgrade(timeline) is some(upgrade) { return upgrade }
@@ -98,21 +96,32 @@ pub fn Outlook.choose(self, timeline: Timeline) -> Choice? {
 
   if @buffered >= @full_level { return none }
   segment = timeline.run_end()
+  @choose_fill(segment, timeline.quality(segment - 1))
+}
+
+// How to fetch the next missing segment, or none if it's better to wait for room. `previous` is the
+// quality of the segment before it.
+fn Outlook.choose_fill(self, segment: Size, previous: Quality?) -> Choice? {
+  proved require segment < @video.spans.size
+
   if @is_fallback_due(segment) {
-    if @video.size(segment, 1) <= @room { return Choice { segment, quality: 1, is_fallback: true } }
+    if @video.size(segment, fallback_quality) <= @room {
+      return Choice { purpose: :fallback, segment, quality: fallback_quality }
+    }
 
     // As for any new segment, a safe buffer waits for room, and a low one takes what fits.
     if @is_safe() { return none }
   }
 
-  Choice { segment, quality: try @fill_quality(segment, timeline.quality(segment - 1)) }
+  Choice { purpose: :fill, segment, quality: try @fill_quality(segment, previous) }
 }
 
-// A broken copy can't be told from an outage, so the next quality up gets one try at a time.
 fn Outlook.is_fallback_due(self, segment: Size) -> Bool {
   proved require segment < @video.spans.size
 
-  @failures.is_broken(segment, 0) and @video.bitrates.size > 1 and @can_use(segment, 1)
+  @failures.has_earned_fallback(segment)
+    and fallback_quality < @video.bitrates.size
+    and @can_use(segment, fallback_quality)
 }
 
 // The next video's missing segment to download, if there's time and room for it. `room` is the
@@ -128,6 +137,7 @@ pub fn Outlook.choose_ahead(
   proved require @buffered >= 0s
   claim if result is some(choice) {
     choice.role is :next
+      and choice.purpose is :fill
       and choice.segment == next.timeline.run_end()
       and next.video.has(choice.segment, choice.quality)
       and next.video.spans[choice.segment].start < opening
@@ -137,7 +147,7 @@ pub fn Outlook.choose_ahead(
   segment = try next.first_missing(opening)
   quality = @quality_ahead(next, segment)
   if not @can_spare(timeline, next.video.size(segment, quality), room) { return none }
-  Choice { segment, quality, role: :next }
+  Choice { role: :next, purpose: :fill, segment, quality }
 }
 
 // The earliest segment of the next video that a download ahead would now take in a better quality,
@@ -153,6 +163,7 @@ pub fn Outlook.choose_upgrade_ahead(
   proved require 0 <= room <= @room <= @memory
   claim if result is some(choice) {
     choice.role is :next
+      and choice.purpose is :upgrade
       and next.video.has(choice.segment, choice.quality)
       and next.timeline.quality(choice.segment) is some(stored)
       and choice.quality > stored
@@ -173,7 +184,7 @@ pub fn Outlook.choose_upgrade_ahead(
       if not @can_spare(timeline, size, room) { return none }
       growth = @in_chunks(size) - @in_chunks(next.video.size(segment, stored))
       if not @can_play_on_in(timeline, @memory - next_bytes - growth) { return none }
-      return Choice { segment, quality, role: :next }
+      return Choice { role: :next, purpose: :upgrade, segment, quality }
     }
   }
 
@@ -282,7 +293,7 @@ fn Outlook.choose_upgrade(self, timeline: Timeline) -> Choice? {
   for segment in timeline.first_unopened()..timeline.run_end() {
     if timeline.quality(segment) is some(stored)
         and @upgrade_quality(segment, stored) is some(quality) {
-      return Choice { segment, quality }
+      return Choice { purpose: :upgrade, segment, quality }
     }
   }
 
@@ -330,7 +341,7 @@ fn Outlook.choose_probe(self, timeline: Timeline) -> Choice? {
     if quality == @video.bitrates.size or @time_until(segment) < probe_lead { continue }
     if not @can_use(segment, quality) or @video.size(segment, quality) > @room { continue }
     if best is some(other) and other.quality < quality { continue }
-    best = Choice { segment, quality }
+    best = Choice { purpose: :upgrade, segment, quality }
   }
 
   best
@@ -426,16 +437,16 @@ fn blend(low: F64, high: F64, part: Duration, whole: Duration) -> F64 {
 // Whether a quality can be used, and by its bitrate would download in `share` of the segment's
 // duration.
 fn Outlook.can_sustain(self, segment: Size, quality: Quality, share: F64) -> Bool {
-  proved require @video.has(segment, quality)
+  proved require @video.has(segment, quality) and quality > 0
 
   @connection.can_sustain(@video, segment, quality, share) and @can_use(segment, quality)
 }
 
 // Whether a quality above the lowest is worth asking for, at any speed.
 fn Outlook.can_use(self, segment: Size, quality: Quality) -> Bool {
-  proved require @video.has(segment, quality)
+  proved require @video.has(segment, quality) and quality > 0
 
-  @can_hold(segment, quality) and not @failures.is_broken(segment, quality)
+  @can_hold(segment, quality) and not @failures.is_given_up(segment, quality)
 }
 
 // Whether the memory could hold a safe amount of a quality, beside a segment that's playing and one

@@ -194,10 +194,10 @@ fn timeline_of(video: Video, qualities: [Int]) -> Timeline {
 test "a probe takes the poorest segment one step up, and the furthest among equals" {
   video = sample_video()
   (stored, expected) = each(
-    ([0, 0, 0, 0, 0], some(Choice { segment: 4, quality: 1 })),
-    ([1, 1, 0, 1, 1], Choice { segment: 2, quality: 1 }),
-    ([1, 1, 1, 0, 2], Choice { segment: 3, quality: 1 }),
-    ([2, 2, 1, 1, 2], Choice { segment: 3, quality: 2 }),
+    ([0, 0, 0, 0, 0], some(Choice { purpose: :upgrade, segment: 4, quality: 1 })),
+    ([1, 1, 0, 1, 1], Choice { purpose: :upgrade, segment: 2, quality: 1 }),
+    ([1, 1, 1, 0, 2], Choice { purpose: :upgrade, segment: 3, quality: 1 }),
+    ([2, 2, 1, 1, 2], Choice { purpose: :upgrade, segment: 3, quality: 2 }),
     ([2, 2, 2, 2, 2], none),
   )
   expect outlook(video, 0.0, 10s).choose_probe(timeline_of(video, stored)) == expected
@@ -227,8 +227,10 @@ test "a probe needs room for its segment, and memory for a safe amount of its qu
 test "a step up is judged from the quality of the segment before" {
   video = sample_video()
   deep = outlook(video, 11_000.0, 28s)
-  expect deep.choose(timeline_of(video, [1, 2])) == Choice { segment: 2, quality: 2 }
-  expect deep.choose(timeline_of(video, [2, 1])) == Choice { segment: 2, quality: 1 }
+  expect deep.choose(timeline_of(video, [1, 2]))
+    == Choice { purpose: :fill, segment: 2, quality: 2 }
+  expect deep.choose(timeline_of(video, [2, 1]))
+    == Choice { purpose: :fill, segment: 2, quality: 1 }
 }
 
 // A connection whose replies take 400 ms to begin, which is a fifth of a segment.

@@ -44,10 +44,10 @@ pub fn Track.advance(edit self, limit: Duration) -> Slice? {
 
 pub fn Track.seek(edit self, target: Duration) { @timeline.seek(target) }
 
-pub fn Track.note_order(edit self, segment: Size) {
+pub fn Track.use_up_fallback(edit self, segment: Size) {
   proved require segment < @video.spans.size
 
-  @failures.note_order(segment)
+  @failures.use_up_fallback(segment)
 }
 
 pub fn Track.set_size(edit self, segment: Size, quality: Quality, size: Size) {

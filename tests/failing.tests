@@ -15,9 +15,9 @@ test "a video starts even if its best quality always comes with a bad size" {
     expect rig.order() == :cancel(request)
   }
 
-  fallback = rig.request()
-  expect fallback.quality == 1
-  rig.deliver(fallback, fast)
+  poorer = rig.request()
+  expect poorer.quality == 1
+  rig.deliver(poorer, fast)
 
   // The next video isn't blamed for it.
   rig.buffer.load(video_of(1), rig.now)
