@@ -9,9 +9,10 @@ pub module
 // Every index, sum and `require` is proved, here and in src/. Only a count could overflow, at 2^63.
 must only panic explicitly
 
+import ./src/budget { Budget }
 import ./src/chunks { Chain, Pool }
 import ./src/connection { Work }
-import ./src/policy { Choice, Outlook, Purpose }
+import ./src/policy { Choice, Opening, Outlook, Purpose }
 import ./src/record { Record }
 import ./src/speed { Meter }
 import ./src/speed/samples { sample_period }
@@ -620,7 +621,7 @@ pub fn Buffer.next_order(edit self, now: MonotonicTime) -> Order? {
   if @to_cancel.take() is some(request) { return :cancel(request) }
   if @download is not none { return none }
 
-  Choice { role, purpose, segment, quality } = try @choose(now)
+  Choice { role, purpose, segment, quality } = try @outlook(now).choose(@wanted_opening())
   edit track = @track(role)
   track.use_up_fallback(segment)
   size = track.video.size(segment, quality)
@@ -817,17 +818,6 @@ fn Buffer.is_useful(self, request: Request) -> Bool {
   @current.timeline.first_unopened() <= request.segment <= @current.timeline.run_end()
 }
 
-// What to download. The next video's missing segments come first, and its upgrades last.
-fn Buffer.choose(self, now: MonotonicTime) -> Choice? {
-  outlook = @outlook(now)
-  next = @next else return outlook.choose(@current.timeline)
-  if @tries_ahead.is_stopped() { return outlook.choose(@current.timeline) }
-  (opening, room) = (@settings.opening, @room(:next))
-  outlook.choose_ahead(@current.timeline, next, opening, room)
-    else outlook.choose(@current.timeline)
-    else outlook.choose_upgrade_ahead(@current.timeline, next, opening, room)
-}
-
 fn Buffer.should_abandon(self, download: Download, now: MonotonicTime) -> Bool {
   proved require download.role is :next
     or @current.video.has(download.request.segment, download.request.quality)
@@ -855,29 +845,38 @@ fn Buffer.should_abandon(self, download: Download, now: MonotonicTime) -> Bool {
 }
 
 fn Buffer.outlook(self, now: MonotonicTime) -> Outlook {
+  Settings { safety_level, full_level, .. } = @settings
+  (memory, chunk_size) = (@pool.capacity(), @pool.chunk_size)
   Outlook {
-    video: @current.video,
-    failures: @current.failures,
     connection: @meter.connection(),
+    budget: Budget { memory, chunk_size, safety_level, full_level },
 
     // Probes cost data, so there's no more than one while the viewer is paused.
     is_probe_due: @meter.is_stale(now) and @has_played_since_request,
+    current: @current,
     position: @position(),
     buffered: @buffered(),
     has_whole_rest: @current.timeline.has_whole_rest(),
-    safety_level: @settings.safety_level,
-    full_level: @settings.full_level,
-    memory: @pool.capacity(),
-    chunk_size: @pool.chunk_size,
     room: @room(:current),
   }
 }
 
+// The opening to fetch ahead, unless none is lined up or that has stopped.
+fn Buffer.wanted_opening(self) -> Opening? {
+  track = try @next
+  if @tries_ahead.is_stopped() { return none }
+  Opening { track, length: @settings.opening, memory_used: @next_memory() }
+}
+
 // The bytes that a download for a video could have, once everything outside the current one's run
-// has been given up. Only the current video's may have the next one's segments too.
+// has been given up. Only the current video may take the next one's segments too.
 fn Buffer.room(self, role: Role) -> Int {
-  kept_ahead = if role is :next { @next?.timeline.chunks_in_run() else 0 } else { 0 }
-  @pool.capacity() - (@current.timeline.chunks_in_run() + kept_ahead) * @settings.chunk_size
+  outside_run = @pool.capacity() - @current.timeline.chunks_in_run() * @settings.chunk_size
+  if role is :current { outside_run } else { outside_run - @next_memory() }
+}
+
+fn Buffer.next_memory(self) -> Size {
+  (@next?.timeline.chunks_in_run() else 0) * @settings.chunk_size
 }
 
 // Frees chunks for the running download. The next video's go last, and never to a download ahead.

@@ -1,13 +1,12 @@
 // Decides what's worth downloading. Nothing here changes any state.
 
-import ./chunks { ChunkSize }
+import ./budget { Budget }
 import ./connection { Connection, Work }
-import ./failures { Failures, fallback_quality }
+import ./failures { fallback_quality }
 import ./speed/held { Held }
 import ./speed/timing { quick_read }
-import ./timeline { Timeline }
 import ./track { Role, Track }
-import ./video { Quality, Video, bytes_per_second }
+import ./video { Quality }
 
 // The share of a segment's duration that its download may be expected to take. It grows with the
 // buffer, from `empty_share` to `steady_share` at the safety level, and to `full_share` at the full
@@ -43,69 +42,81 @@ pub data Choice { role: Role = :current, purpose: Purpose, segment: Size, qualit
 
 // The facts that a decision rests on.
 pub data Outlook {
-  video: read Video,
-  failures: read Failures,
   connection: Connection,
+  budget: Budget,
   is_probe_due: Bool,  // The speed should be measured again.
+
+  // The rest are about the video that's being watched.
+  current: read Track,
   position: Duration,
   buffered: Duration,
   has_whole_rest: Bool,  // The buffer reaches the video's end.
-  safety_level: Duration,
-  full_level: Duration,
-  memory: Size,
-  chunk_size: ChunkSize,
-  room: Int,  // The bytes that a download could have now.
-} where failures.is_of(video)
+  room: Int,             // The bytes that its download could have now, including the next video's.
+}
 
-// What to download next, if anything. Upgrades come first, as they only use time that's spare.
-pub fn Outlook.choose(self, timeline: Timeline) -> Choice? {
-  proved require timeline.is_of(@video)
-  proved require @has_whole_rest == (timeline.run_end() == timeline.segment_count())
+// The next video's segments that start within `length`. Those that are stored take `memory_used`.
+pub data Opening { track: read Track, length: Duration, memory_used: Size }
+
+// What to download next, if anything. The opening's missing segments come first, and its upgrades
+// last.
+pub fn Outlook.choose(self, opening: Opening?) -> Choice? {
+  proved require @has_whole_rest == @current.timeline.has_whole_rest() and @buffered >= 0s
+
+  next = opening else return @choose_current()
+  @choose_fill_ahead(next) else @choose_current() else @choose_upgrade_ahead(next)
+}
+
+// What to download of the current video. Upgrades come first, as they only use time that's spare.
+fn Outlook.choose_current(self) -> Choice? {
+  proved require @has_whole_rest == @current.timeline.has_whole_rest()
   claim if result is some(choice) {
     choice.role is :current
-      and @video.has(choice.segment, choice.quality)
-      and not timeline.is_showing(choice.segment)
+      and @current.video.has(choice.segment, choice.quality)
+      and not @current.timeline.is_showing(choice.segment)
   }
 
   claim if result is some(choice) {
-    if timeline.quality(choice.segment) is some(stored) {
-      choice.purpose is :upgrade and choice.quality > stored and @buffered >= @safety_level
+    if @current.timeline.quality(choice.segment) is some(stored) {
+      choice.purpose is :upgrade and choice.quality > stored and @buffered >= @budget.safety_level
     } else {
-      choice.purpose is not :upgrade and choice.segment == timeline.run_end()
+      choice.purpose is not :upgrade and choice.segment == @current.timeline.run_end()
     }
   }
 
   // An empty buffer, which has all the memory to use, never waits.
-  claim if @buffered == 0s and @full_level > 0s and @room == @memory and not @has_whole_rest {
+  claim if @buffered == 0s
+      and @budget.full_level > 0s
+      and @room == @budget.memory
+      and not @has_whole_rest {
     result is not none
   }
 
   // A missing segment falls back when that's due and has room, whatever the speed, and only then.
   claim if result is some(choice) {
     (choice.purpose is :fallback)
-        == (timeline.quality(choice.segment) is none
+        == (@current.timeline.quality(choice.segment) is none
           and @is_fallback_due(choice.segment)
-          and @video.size(choice.segment, 1) <= @room)
+          and @current.video.size(choice.segment, 1) <= @room)
       and if choice.purpose is :fallback { choice.quality == 1 }
   }
 
-  if @is_safe() and @choose_upgrade(timeline) is some(upgrade) { return upgrade }
+  if @is_safe() and @choose_upgrade() is some(upgrade) { return upgrade }
   if @has_whole_rest {
-    return if @is_safe() and @is_probe_due { @choose_probe(timeline) } else { none }
+    return if @is_safe() and @is_probe_due { @choose_probe() } else { none }
   }
 
-  if @buffered >= @full_level { return none }
-  segment = timeline.run_end()
-  @choose_fill(segment, timeline.quality(segment - 1))
+  if @buffered >= @budget.full_level { return none }
+  segment = @current.timeline.run_end()
+  @choose_fill(segment, @current.timeline.quality(segment - 1))
 }
 
 // How to fetch the next missing segment, or none if it's better to wait for room. `previous` is the
 // quality of the segment before it.
 fn Outlook.choose_fill(self, segment: Size, previous: Quality?) -> Choice? {
-  proved require segment < @video.spans.size
+  proved require segment < @current.video.spans.size
 
   if @is_fallback_due(segment) {
-    if @video.size(segment, fallback_quality) <= @room {
+    if @current.video.size(segment, fallback_quality) <= @room {
       return Choice { purpose: :fallback, segment, quality: fallback_quality }
     }
 
@@ -117,73 +128,59 @@ fn Outlook.choose_fill(self, segment: Size, previous: Quality?) -> Choice? {
 }
 
 fn Outlook.is_fallback_due(self, segment: Size) -> Bool {
-  proved require segment < @video.spans.size
+  proved require segment < @current.video.spans.size
 
-  @failures.has_earned_fallback(segment)
-    and fallback_quality < @video.bitrates.size
-    and @can_use(segment, fallback_quality)
+  @current.failures.has_earned_fallback(segment)
+    and fallback_quality < @current.video.bitrates.size
+    and can_use(@current, @budget, segment, fallback_quality)
 }
 
-// The next video's missing segment to download, if there's time and room for it. `room` is the
-// bytes that such a download could have now.
-pub fn Outlook.choose_ahead(
-  self,
-  timeline: Timeline,
-  next: Track,
-  opening: Duration,
-  room: Int,
-) -> Choice? {
-  proved require timeline.is_of(@video) and @has_whole_rest == timeline.has_whole_rest()
-  proved require @buffered >= 0s
+// The opening's first missing segment, if there's time and room for it.
+fn Outlook.choose_fill_ahead(self, opening: Opening) -> Choice? {
+  proved require @has_whole_rest == @current.timeline.has_whole_rest() and @buffered >= 0s
   claim if result is some(choice) {
     choice.role is :next
       and choice.purpose is :fill
-      and choice.segment == next.timeline.run_end()
-      and next.video.has(choice.segment, choice.quality)
-      and next.video.spans[choice.segment].start < opening
-      and (@has_whole_rest or (@buffered > 0s and @buffered >= @safety_level))
+      and choice.segment == opening.track.timeline.run_end()
+      and opening.track.video.has(choice.segment, choice.quality)
+      and opening.track.video.spans[choice.segment].start < opening.length
+      and (@has_whole_rest or (@buffered > 0s and @buffered >= @budget.safety_level))
   }
 
-  segment = try next.first_missing(opening)
-  quality = @quality_ahead(next, segment)
-  if not @can_spare(timeline, next.video.size(segment, quality), room) { return none }
+  next = opening.track
+  segment = try next.first_missing(opening.length)
+  quality = steady_quality(next, segment, @connection, @budget)
+  if not @can_spare(next.video.size(segment, quality), opening) { return none }
   Choice { role: :next, purpose: :fill, segment, quality }
 }
 
-// The earliest segment of the next video that a download ahead would now take in a better quality,
-// if there's time and room for it, and the current video won't need that room later.
-pub fn Outlook.choose_upgrade_ahead(
-  self,
-  timeline: Timeline,
-  next: Track,
-  opening: Duration,
-  room: Int,
-) -> Choice? {
-  proved require timeline.is_of(@video) and @has_whole_rest == timeline.has_whole_rest()
-  proved require 0 <= room <= @room <= @memory
+// The earliest segment of the opening that a download ahead would now take in a better quality, if
+// there's time and room for it, and the current video won't need that room later.
+fn Outlook.choose_upgrade_ahead(self, opening: Opening) -> Choice? {
+  proved require @has_whole_rest == @current.timeline.has_whole_rest()
   claim if result is some(choice) {
     choice.role is :next
       and choice.purpose is :upgrade
-      and next.video.has(choice.segment, choice.quality)
-      and next.timeline.quality(choice.segment) is some(stored)
+      and opening.track.video.has(choice.segment, choice.quality)
+      and opening.track.timeline.quality(choice.segment) is some(stored)
       and choice.quality > stored
-      and next.first_missing(opening) is none
-      and @buffered >= @safety_level
+      and opening.track.first_missing(opening.length) is none
+      and @buffered >= @budget.safety_level
       and (@has_whole_rest or @buffered != 0s)
   }
 
   // No upgrade starts below the safety level, even with the rest of the current video stored.
-  if not @is_safe() or next.first_missing(opening) is not none { return none }
+  next = opening.track
+  if not @is_safe() or next.first_missing(opening.length) is not none { return none }
 
-  // The current video counts the next one's memory as room, and a download ahead doesn't.
-  next_bytes = @room - room
   for segment in 0..next.timeline.run_end() {
-    quality = @quality_ahead(next, segment)
+    quality = steady_quality(next, segment, @connection, @budget)
     if next.timeline.quality(segment) is some(stored) and stored < quality {
       size = next.video.size(segment, quality)
-      if not @can_spare(timeline, size, room) { return none }
-      growth = @in_chunks(size) - @in_chunks(next.video.size(segment, stored))
-      if not @can_play_on_in(timeline, @memory - next_bytes - growth) { return none }
+      if not @can_spare(size, opening) { return none }
+      growth = @budget.in_chunks(size) - @budget.in_chunks(next.video.size(segment, stored))
+      left_for_current = @budget.memory - opening.memory_used - growth
+      if not @budget.can_play_on_in(@current, left_for_current) { return none }
       return Choice { role: :next, purpose: :upgrade, segment, quality }
     }
   }
@@ -191,68 +188,28 @@ pub fn Outlook.choose_upgrade_ahead(
   none
 }
 
-// Whether the rest of the current video would play in this much memory, even with each segment as
-// large as it can be, and a second copy of one for an upgrade.
-fn Outlook.can_play_on_in(self, timeline: Timeline, memory: Int) -> Bool {
-  proved require timeline.is_of(@video) and memory <= 1 << 58
-
-  // `run` is the memory of the segments from `first` to this one.
-  var first = timeline.current, run = 0, largest = 0
-  for segment in timeline.current..@video.spans.size {
-    invariant first <= segment and run == @most_memory_of(first, segment) and run <= 1 << 58
-
-    // A missing one is only ordered below the full level, but a stored one may join the run sooner.
-    if timeline.quality(segment) is none {
-      while first < segment
-          and @video.spans[segment].start - @video.spans[first].end >= @full_level {
-        invariant first <= segment and run == @most_memory_of(first, segment) and run <= 1 << 58
-
-        run -= @most_memory(first)
-        first += 1
-      }
-    }
-
-    size = @most_memory(segment)
-    run += size
-    largest = max(largest, size)
-    if run + largest > memory { return false }
-  }
-
-  true
-}
-
-spec fn Outlook.most_memory_of(self, first: Int, end: Int) -> Int {
-  range_list(first, end).sum(segment => @most_memory(segment))
-}
-
-// What a segment takes in the largest quality that the memory doesn't rule out.
-fn Outlook.most_memory(self, segment: Size) -> Int {
-  proved require segment < @video.spans.size
-  claim 0 <= result <= 1 << 57
-
-  var size = @video.size(segment, 0)
-  for quality in 1..@video.bitrates.size {
-    if @can_hold(segment, quality) { size = max(size, @video.size(segment, quality)) }
-  }
-
-  @in_chunks(size)
-}
-
-// The memory that some bytes take, with the unused end of their last chunk.
-fn Outlook.in_chunks(self, bytes: Size) -> Int { bytes.round_up(@chunk_size) }
-
-fn Outlook.quality_ahead(self, next: Track, segment: Size) -> Quality {
+// The best quality that the connection can sustain, or else the lowest. Nobody knows when the
+// viewer will move on, so their place in the current video has no part in it.
+fn steady_quality(next: Track, segment: Size, connection: Connection, budget: Budget) -> Quality {
   proved require segment < next.video.spans.size
 
-  Outlook { ..self, video: next.video, failures: next.failures }.steady_quality(segment)
+  for quality in reverse 1..next.video.bitrates.size {
+    if connection.can_sustain(next.video, segment, quality, steady_share)
+        and can_use(next, budget, segment, quality) {
+      return quality
+    }
+  }
+
+  0
 }
 
-// Whether the current video can spare the time and the room for a download ahead of this size.
-fn Outlook.can_spare(self, timeline: Timeline, bytes: Size, room: Int) -> Bool {
-  proved require timeline.is_of(@video) and @has_whole_rest == timeline.has_whole_rest()
+// Whether the current video can spare the time for a download ahead of this size, and the room
+// beside what the opening has already.
+fn Outlook.can_spare(self, bytes: Size, opening: Opening) -> Bool {
+  proved require @has_whole_rest == @current.timeline.has_whole_rest()
 
-  if @should_abandon_ahead() or bytes > room { return false }
-  @has_whole_rest or @has_time_for(bytes, @video.size(timeline.run_end(), 0))
+  if @should_abandon_ahead() or opening.memory_used + bytes > @room { return false }
+  @has_whole_rest or @has_time_for(bytes, @current.video.size(@current.timeline.run_end(), 0))
 }
 
 // Whether two downloads, each with its own wait, would end before the buffer falls to the safety
@@ -266,7 +223,7 @@ fn Outlook.has_time_for(self, first: Size, second: Size) -> Bool {
     return false
   }
 
-  @connection.can_fetch(both, @buffered - max(@safety_level, least_reserve))
+  @connection.can_fetch(both, @buffered - max(@budget.safety_level, least_reserve))
 }
 
 // Whether the current video needs the connection. A download ahead is never late, as nobody knows
@@ -275,23 +232,10 @@ pub fn Outlook.should_abandon_ahead(self) -> Bool {
   not @has_whole_rest and (@buffered == 0s or not @is_safe())
 }
 
-// The best quality that the connection can sustain, or else the lowest.
-fn Outlook.steady_quality(self, segment: Size) -> Quality {
-  proved require segment < @video.spans.size
-
-  for quality in reverse 1..@video.bitrates.size {
-    if @can_sustain(segment, quality, steady_share) { return quality }
-  }
-
-  0
-}
-
 // The nearest segment that there's time to upgrade.
-fn Outlook.choose_upgrade(self, timeline: Timeline) -> Choice? {
-  proved require timeline.is_of(@video)
-
-  for segment in timeline.first_unopened()..timeline.run_end() {
-    if timeline.quality(segment) is some(stored)
+fn Outlook.choose_upgrade(self) -> Choice? {
+  for segment in @current.timeline.first_unopened()..@current.timeline.run_end() {
+    if @current.timeline.quality(segment) is some(stored)
         and @upgrade_quality(segment, stored) is some(quality) {
       return Choice { purpose: :upgrade, segment, quality }
     }
@@ -304,13 +248,13 @@ fn Outlook.choose_upgrade(self, timeline: Timeline) -> Choice? {
 // time. If that needs more buffer or room, it waits for them, since settling for less could mean
 // paying for the segment a third time.
 fn Outlook.upgrade_quality(self, segment: Size, stored: Quality) -> Quality? {
-  proved require segment < @video.spans.size
+  proved require segment < @current.video.spans.size
 
-  for quality in reverse stored + 1..@video.bitrates.size {
+  for quality in reverse stored + 1..@current.video.bitrates.size {
     if not @can_sustain(segment, quality, steady_share) { continue }
     work = @new_download(segment, quality)
     if not @connection.can_fetch(work, @time_until(segment) / upgrade_margin) { continue }
-    stays_safe = @has_whole_rest or @connection.can_fetch(work, @buffered - @safety_level)
+    stays_safe = @has_whole_rest or @connection.can_fetch(work, @buffered - @budget.safety_level)
     return if stays_safe and work.bytes <= @room { quality } else { none }
   }
 
@@ -319,16 +263,15 @@ fn Outlook.upgrade_quality(self, segment: Size, stored: Quality) -> Quality? {
 
 // Once the rest of a video is stored, no download is left to show that the connection has improved.
 // So this tries one step up for the poorest segment, and among equals the one with the most time.
-fn Outlook.choose_probe(self, timeline: Timeline) -> Choice? {
-  proved require timeline.is_of(@video)
+fn Outlook.choose_probe(self) -> Choice? {
   claim if result is some(probe) {
-    timeline.first_unopened() <= probe.segment < timeline.run_end()
-      and @may_probe(timeline, probe.segment, probe.quality)
+    @current.timeline.first_unopened() <= probe.segment < @current.timeline.run_end()
+      and @may_probe(probe.segment, probe.quality)
   }
 
-  claim every segment in timeline.first_unopened()..timeline.run_end() {
+  claim every segment in @current.timeline.first_unopened()..@current.timeline.run_end() {
     every quality: Quality {
-      if @may_probe(timeline, segment, quality) {
+      if @may_probe(segment, quality) {
         result is some(probe)
           and (probe.quality < quality or (probe.quality == quality and probe.segment >= segment))
       }
@@ -336,10 +279,14 @@ fn Outlook.choose_probe(self, timeline: Timeline) -> Choice? {
   }
 
   var best: Choice? = none
-  for segment in timeline.first_unopened()..timeline.run_end() {
-    quality = (timeline.quality(segment) else continue) + 1
-    if quality == @video.bitrates.size or @time_until(segment) < probe_lead { continue }
-    if not @can_use(segment, quality) or @video.size(segment, quality) > @room { continue }
+  for segment in @current.timeline.first_unopened()..@current.timeline.run_end() {
+    quality = (@current.timeline.quality(segment) else continue) + 1
+    if quality == @current.video.bitrates.size or @time_until(segment) < probe_lead { continue }
+    if not can_use(@current, @budget, segment, quality)
+        or @current.video.size(segment, quality) > @room {
+      continue
+    }
+
     if best is some(other) and other.quality < quality { continue }
     best = Choice { purpose: :upgrade, segment, quality }
   }
@@ -348,19 +295,19 @@ fn Outlook.choose_probe(self, timeline: Timeline) -> Choice? {
 }
 
 // Whether a quality is one step up for a segment that's 4 s ahead or more, and would fit.
-spec fn Outlook.may_probe(self, timeline: Timeline, segment: Size, quality: Quality) -> Bool {
-  @video.has(segment, quality)
-    and timeline.quality(segment) is some(stored)
+spec fn Outlook.may_probe(self, segment: Size, quality: Quality) -> Bool {
+  @current.video.has(segment, quality)
+    and @current.timeline.quality(segment) is some(stored)
     and quality == stored + 1
-    and @video.spans[segment].start - @position >= 4s
-    and @video.size(segment, quality) <= @room
-    and @can_use(segment, quality)
+    and @current.video.spans[segment].start - @position >= 4s
+    and @current.video.size(segment, quality) <= @room
+    and can_use(@current, @budget, segment, quality)
 }
 
 // Whether to drop an upgrade that has `left` to do, because it will be late or because the
 // connection is needed to keep playback going. `age` is how long it has run.
 pub fn Outlook.should_abandon_upgrade(self, segment: Size, left: Work, age: Duration) -> Bool {
-  proved require segment < @video.spans.size
+  proved require segment < @current.video.spans.size
 
   if not (@is_safe() or @has_whole_rest) { return true }
   age >= @patience(segment) and not @connection.can_fetch(left, @time_until(segment))
@@ -369,9 +316,9 @@ pub fn Outlook.should_abandon_upgrade(self, segment: Size, left: Work, age: Dura
 // The quality for the next missing segment, or none if it's better to wait for room. `previous` is
 // the quality of the segment before it.
 fn Outlook.fill_quality(self, segment: Size, previous: Quality?) -> Quality? {
-  proved require segment < @video.spans.size
+  proved require segment < @current.video.spans.size
 
-  for quality in reverse 1..@video.bitrates.size {
+  for quality in reverse 1..@current.video.bitrates.size {
     // A deep buffer can hold a quality that it wouldn't step up to, so the picture doesn't flicker.
     is_step_up = previous is some(before) and quality > before
     share = if is_step_up { min(@share(), steady_share) } else { @share() }
@@ -385,7 +332,7 @@ fn Outlook.fill_quality(self, segment: Size, previous: Quality?) -> Quality? {
   }
 
   // With nothing buffered, waiting would free no memory, and the size may only be an estimate.
-  if @video.size(segment, 0) <= @room or @buffered == 0s { 0 } else { none }
+  if @current.video.size(segment, 0) <= @room or @buffered == 0s { 0 } else { none }
 }
 
 // Whether to drop the download of the next missing segment, which has `left` to do. Being late
@@ -399,70 +346,66 @@ pub fn Outlook.should_abandon_fill(
   left: Work,
   age: Duration,
 ) -> Bool {
-  proved require segment < @video.spans.size
+  proved require segment < @current.video.spans.size
 
   if quality == 0 or age < @patience(segment) or @is_in_time(left) { return false }
 
   // While a better quality waits for room, the lowest is still there to fall back on.
-  instead = @video.size(segment, @fill_quality(segment, previous) else 0)
+  instead = @current.video.size(segment, @fill_quality(segment, previous) else 0)
   @connection.is_sooner(instead, left)
 }
 
 fn Outlook.patience(self, segment: Size) -> Duration {
-  proved require segment < @video.spans.size
+  proved require segment < @current.video.spans.size
 
   min(@time_until(segment) / patience_divisor, max_patience)
 }
 
-fn Outlook.is_safe(self) -> Bool { @buffered >= @safety_level }
+fn Outlook.is_safe(self) -> Bool { @buffered >= @budget.safety_level }
 
 fn Outlook.time_until(self, segment: Size) -> Duration {
-  proved require segment < @video.spans.size
+  proved require segment < @current.video.spans.size
 
-  @video.spans[segment].start - @position
+  @current.video.spans[segment].start - @position
 }
 
 fn Outlook.share(self) -> F64 {
   if not @is_safe() {
-    return blend(empty_share, steady_share, @buffered, @safety_level)
+    return blend(empty_share, steady_share, @buffered, @budget.safety_level)
   }
 
-  blend(steady_share, full_share, @buffered - @safety_level, @full_level - @safety_level)
+  blend(
+    steady_share,
+    full_share,
+    @buffered - @budget.safety_level,
+    @budget.full_level - @budget.safety_level,
+  )
 }
 
 fn blend(low: F64, high: F64, part: Duration, whole: Duration) -> F64 {
   low + (high - low) * min(part, whole).float_seconds() / whole.float_seconds()
 }
 
-// Whether a quality can be used, and by its bitrate would download in `share` of the segment's
-// duration.
+// Whether a quality above the lowest can be used, and would download within its `share`.
 fn Outlook.can_sustain(self, segment: Size, quality: Quality, share: F64) -> Bool {
-  proved require @video.has(segment, quality) and quality > 0
+  proved require @current.video.has(segment, quality) and quality > 0
 
-  @connection.can_sustain(@video, segment, quality, share) and @can_use(segment, quality)
+  @connection.can_sustain(@current.video, segment, quality, share)
+    and can_use(@current, @budget, segment, quality)
 }
 
 // Whether a quality above the lowest is worth asking for, at any speed.
-fn Outlook.can_use(self, segment: Size, quality: Quality) -> Bool {
-  proved require @video.has(segment, quality) and quality > 0
+fn can_use(track: Track, budget: Budget, segment: Size, quality: Quality) -> Bool {
+  proved require track.video.has(segment, quality) and quality > 0
 
-  @can_hold(segment, quality) and not @failures.is_given_up(segment, quality)
-}
-
-// Whether the memory could hold a safe amount of a quality, beside a segment that's playing and one
-// that's arriving.
-fn Outlook.can_hold(self, segment: Size, quality: Quality) -> Bool {
-  proved require @video.has(segment, quality)
-
-  must_hold = @safety_level + @video.spans[segment].duration() * 2
-  bytes_per_second(@video.bitrates[quality]) * must_hold.float_seconds() <= F64(@memory)
-    and @video.size(segment, quality) <= @memory
+  budget.can_hold(track.video, segment, quality)
+    and not track.failures.is_given_up(segment, quality)
 }
 
 fn Outlook.new_download(self, segment: Size, quality: Quality) -> Work {
-  proved require @video.has(segment, quality)
+  proved require @current.video.has(segment, quality)
 
-  @connection.new_download(@video.size(segment, quality))
+  @connection.new_download(@current.video.size(segment, quality))
 }
 
 // Whether a download would end before the buffer runs out.
