@@ -15,7 +15,6 @@ import ./src/connection { Work }
 import ./src/policy { Choice, Opening, Outlook, Purpose }
 import ./src/record { Record }
 import ./src/speed { Meter }
-import ./src/speed/samples { sample_period }
 import ./src/timeline { Source }
 import ./src/track { Role, Track }
 import ./src/tries { Tries }
@@ -111,6 +110,10 @@ type Download {
   chain: Chain? = none,  // This is none until the size is known.
 }
   claim @request.is_upgrade == (@purpose is :upgrade)
+
+fn Download.choice(self) -> Choice {
+  Choice { role: @role, purpose: @purpose, segment: @request.segment, quality: @request.quality }
+}
 
 // What the caller has given for one request: its size, or 0 until that's known, and its bytes.
 pub spec data Reply { size: Int = 0, bytes: List<u8> = [] }
@@ -412,8 +415,10 @@ pub fn Buffer.play(edit self, limit: Duration, now: MonotonicTime) -> Playback {
 
   if @current.timeline.is_at_end() { return :ended }
 
-  // Once a segment begins, it's too late to replace it.
-  if @own_request()?.segment == @current.timeline.current and @buffered() > 0s { @abandon() }
+  if @download is some(download) and download.choice().is_overtaken(@current.timeline) {
+    @abandon()
+  }
+
   slice = @current.advance(limit) else {
     @record.note_wait(@position(), now)
     return :waiting
@@ -460,7 +465,9 @@ pub fn Buffer.seek(edit self, target: Duration, now: MonotonicTime) fails Outsid
   @record.note_jump(@position(), now)
   @restart_ahead()
   @current.seek(target)
-  if @own_request() is some(request) and not @is_useful(request) { @abandon() }
+  if @download is some(download) and not download.choice().is_useful(@current.timeline) {
+    @abandon()
+  }
 }
 
 // Goes straight to another video, and withdraws any that's lined up. The buffer keeps its memory,
@@ -617,7 +624,7 @@ pub fn Buffer.next_order(edit self, now: MonotonicTime) -> Order? {
   prove @is_low() == (old self).is_low()
   prove @current.timeline.has_whole_rest()
     == (@position() + @buffered() >= @current.video.duration())
-  if @download is some(download) and @should_abandon(download, now) { @abandon() }
+  if @should_abandon(now) { @abandon() }
   if @to_cancel.take() is some(request) { return :cancel(request) }
   if @download is not none { return none }
 
@@ -789,7 +796,7 @@ fn Buffer.is_running(self, request: Request) -> Bool { @download?.request == req
 fn Buffer.is_fetching_ahead(self) -> Bool { @download?.role == Role.next }
 
 // The running download's request, if it's for the current video.
-fn Buffer.own_request(self) -> Request? {
+spec fn Buffer.own_request(self) -> Request? {
   if @is_fetching_ahead() { none } else { @download?.request }
 }
 
@@ -813,35 +820,16 @@ fn Buffer.switch_to_next(edit self, now: MonotonicTime) {
   if @next.take() is some(next) { replace(edit @current, next).release(edit @pool) }
 }
 
-// Whether a download would extend the run, or replace a part of it that hasn't begun.
-fn Buffer.is_useful(self, request: Request) -> Bool {
-  @current.timeline.first_unopened() <= request.segment <= @current.timeline.run_end()
-}
+// Whether the running download, if there is one, should give way.
+fn Buffer.should_abandon(self, now: MonotonicTime) -> Bool {
+  download = @download else return false
+  (choice, age) = (download.choice(), now - download.started)
+  if not choice.is_judged(age) { return false }
 
-fn Buffer.should_abandon(self, download: Download, now: MonotonicTime) -> Bool {
-  proved require download.role is :next
-    or @current.video.has(download.request.segment, download.request.quality)
-
-  if download.role is :next { return @outlook(now).should_abandon_ahead() }
-  if download.purpose is :fallback { return false }
-  Request { segment, quality, is_upgrade, .. } = download.request
-
-  // A download isn't judged until there has been time to measure its own speed.
-  age = now - download.started
-  if age < sample_period { return false }
-  missing = if download.chain is some(chain) {
-    chain.missing()
-  } else {
-    @current.video.size(segment, quality)
-  }
-
+  missing =
+    download.chain?.missing() else @track(choice.role).video.size(choice.segment, choice.quality)
   left = Work.flowing_from(@meter.rest_flows_from(now), missing, now)
-  if is_upgrade {
-    return @outlook(now).should_abandon_upgrade(segment, left, age)
-  }
-
-  @outlook(now)
-    .should_abandon_fill(segment, quality, @current.timeline.quality(segment - 1), left, age)
+  @outlook(now).should_abandon(choice, left, age)
 }
 
 fn Buffer.outlook(self, now: MonotonicTime) -> Outlook {

@@ -1,10 +1,14 @@
 // Decides what's worth downloading. Nothing here changes any state.
 
+part policy/abandoning
+
 import ./budget { Budget }
 import ./connection { Connection, Work }
 import ./failures { fallback_quality }
 import ./speed/held { Held }
+import ./speed/samples { sample_period }
 import ./speed/timing { quick_read }
+import ./timeline { Timeline }
 import ./track { Role, Track }
 import ./video { Quality }
 
@@ -28,11 +32,6 @@ const probe_lead = 4s
 // Estimates are blurred by the time between the app's reads. So a download ahead leaves this much
 // buffered even if the safety level is lower.
 const least_reserve = 500ms
-
-// A reply can be overdue on a fast connection, and until it begins, the speed may read as 0. So
-// a download isn't called late until it has run for a part of the time until its segment plays.
-const patience_divisor = 4
-const max_patience = 3s
 
 // A download fills the next missing segment, or upgrades one that's stored. A fallback is a fill in
 // the second quality, in place of a lowest one that keeps failing.
@@ -226,12 +225,6 @@ fn Outlook.has_time_for(self, first: Size, second: Size) -> Bool {
   @connection.can_fetch(both, @buffered - max(@budget.safety_level, least_reserve))
 }
 
-// Whether the current video needs the connection. A download ahead is never late, as nobody knows
-// when the viewer will move on.
-pub fn Outlook.should_abandon_ahead(self) -> Bool {
-  not @has_whole_rest and (@buffered == 0s or not @is_safe())
-}
-
 // The nearest segment that there's time to upgrade.
 fn Outlook.choose_upgrade(self) -> Choice? {
   for segment in @current.timeline.first_unopened()..@current.timeline.run_end() {
@@ -304,15 +297,6 @@ spec fn Outlook.may_probe(self, segment: Size, quality: Quality) -> Bool {
     and can_use(@current, @budget, segment, quality)
 }
 
-// Whether to drop an upgrade that has `left` to do, because it will be late or because the
-// connection is needed to keep playback going. `age` is how long it has run.
-pub fn Outlook.should_abandon_upgrade(self, segment: Size, left: Work, age: Duration) -> Bool {
-  proved require segment < @current.video.spans.size
-
-  if not (@is_safe() or @has_whole_rest) { return true }
-  age >= @patience(segment) and not @connection.can_fetch(left, @time_until(segment))
-}
-
 // The quality for the next missing segment, or none if it's better to wait for room. `previous` is
 // the quality of the segment before it.
 fn Outlook.fill_quality(self, segment: Size, previous: Quality?) -> Quality? {
@@ -333,32 +317,6 @@ fn Outlook.fill_quality(self, segment: Size, previous: Quality?) -> Quality? {
 
   // With nothing buffered, waiting would free no memory, and the size may only be an estimate.
   if @current.video.size(segment, 0) <= @room or @buffered == 0s { 0 } else { none }
-}
-
-// Whether to drop the download of the next missing segment, which has `left` to do. Being late
-// isn't enough: the quality that would be fetched instead has to be able to arrive sooner, after a
-// wait of its own. Sizes vary, so that may even be a better one.
-pub fn Outlook.should_abandon_fill(
-  self,
-  segment: Size,
-  quality: Quality,
-  previous: Quality?,
-  left: Work,
-  age: Duration,
-) -> Bool {
-  proved require segment < @current.video.spans.size
-
-  if quality == 0 or age < @patience(segment) or @is_in_time(left) { return false }
-
-  // While a better quality waits for room, the lowest is still there to fall back on.
-  instead = @current.video.size(segment, @fill_quality(segment, previous) else 0)
-  @connection.is_sooner(instead, left)
-}
-
-fn Outlook.patience(self, segment: Size) -> Duration {
-  proved require segment < @current.video.spans.size
-
-  min(@time_until(segment) / patience_divisor, max_patience)
 }
 
 fn Outlook.is_safe(self) -> Bool { @buffered >= @budget.safety_level }
