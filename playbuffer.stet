@@ -188,9 +188,6 @@ pub type Buffer {
   // The meter has counted just the download's bytes, so it can't overflow.
   claim if @download is some(download) { @meter.received() == download.so_far().bytes.size }
 
-  // A download ends with its last byte.
-  claim if @download is some(download) and download.chain is some(chain) { chain.missing() > 0 }
-
   // The pool is the memory that was given, less any part of a chunk.
   claim @pool.chunk_size == @settings.chunk_size
   claim @pool.capacity() <= @settings.memory < @pool.capacity() + @settings.chunk_size
@@ -746,22 +743,20 @@ pub fn Buffer.receive(edit self, request: Request, bytes: [u8], now: MonotonicTi
 
   if not @is_running(request) { return }
   edit download = @download else return
-  role = download.role
   edit chain = download.chain else fail @reject(:no_size)
   if bytes.size > chain.missing() { fail @reject(:too_many_bytes) }
-  if bytes.is_empty() { return @meter.note_silence(now) }
 
   @pool.append(edit chain, bytes)
   @replies =
     proof_only(@replies.with_entry(request.id, Reply { ..reply, bytes: reply.bytes + bytes }))
-  if chain.missing() > 0 { return @meter.note_bytes(bytes.size, now) }
-
-  @meter.finish(bytes.size, now)
-  if role is :current { @count_wait(now) }
-  whole = take_chain(edit @download) else return
-  source = Source { request_id: request.id, quality: request.quality }
-  @track(role).store(edit @pool, request.segment, source, whole)
-  if request.is_upgrade { @record.note_upgrade() }
+  if chain.missing() == 0 {
+    @meter.finish(bytes.size, now)
+    @store_download(now)
+  } else if bytes.is_empty() {
+    @meter.note_silence(now)
+  } else {
+    @meter.note_bytes(bytes.size, now)
+  }
 }
 
 // Says that a download broke off or timed out. The next order may ask for its segment again, so to
@@ -873,6 +868,8 @@ fn Buffer.make_room(edit self, chunks: Size) {
 
   proved require @download?.chain is none
   claim if chunks <= @pool.chunk_count() - kept { chunks <= @pool.free_chunks }
+  claim @current.timeline.keeps_run(old @current.timeline) and @buffered() == (old self).buffered()
+  claim @current.timeline.gave_up_watched_first(old @current.timeline)
   claim @gave_up_next_last(old self)
 
   @current.make_room(edit @pool, chunks)
@@ -881,6 +878,34 @@ fn Buffer.make_room(edit self, chunks: Size) {
     if next.shorten_run(edit @pool, chunks) { @tries_ahead.stop() }
     prove @current.timeline.is_held_by(@pool)
   }
+}
+
+// Ends the running download, which is complete, and stores it in the video that it's for.
+fn Buffer.store_download(edit self, now: MonotonicTime) {
+  proved require @download?.chain?.missing() == 0
+  claim @unfinished_request() is none
+  claim @buffered() >= (old self).buffered() and @next_ready() >= (old self).next_ready()
+  claim if old @download is some(done) {
+    @totals().upgrades == (old self).totals().upgrades + if done.request.is_upgrade { 1 } else { 0 }
+  }
+
+  claim if old @download is some(done) {
+    every segment: Int {
+      @next_source(segment)
+        == if done.role is :next and segment == done.request.segment {
+          some(Source { request_id: done.request.id, quality: done.request.quality })
+        } else {
+          (old self).next_source(segment)
+        }
+    }
+  }
+
+  Download { request, role, .. } = @download else return
+  if role is :current { @count_wait(now) }
+  if request.is_upgrade { @record.note_upgrade() }
+  whole = take_chain(edit @download) else return
+  source = Source { request_id: request.id, quality: request.quality }
+  @track(role).store(edit @pool, request.segment, source, whole)
 }
 
 fn Buffer.reject(edit self, error: DownloadError) -> DownloadError {

@@ -80,7 +80,7 @@ pub fn Meter.note_silence(edit self, now: MonotonicTime) {
 }
 
 // Counts a download's last bytes.
-pub fn Meter.finish(edit self, bytes: BodySize, now: MonotonicTime) {
+pub fn Meter.finish(edit self, bytes: Size, now: MonotonicTime) {
   proved require @received() + bytes <= 1 << 56
   claim @received() == (old self).received() + bytes and @samples.bytes == 0
 
@@ -100,7 +100,7 @@ pub fn Meter.break_off(edit self, now: MonotonicTime) {
   @samples.close(now)
 }
 
-fn Meter.add_bytes(edit self, bytes: BodySize, now: MonotonicTime) {
+fn Meter.add_bytes(edit self, bytes: Size, now: MonotonicTime) {
   proved require @received() + bytes <= 1 << 56
 
   @reply.add_bytes(bytes, now)

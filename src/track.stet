@@ -73,6 +73,8 @@ pub fn Track.store(edit self, edit pool: Pool, segment: Size, source: Source, ta
 // Gives up segments outside the run, until `chunks` are free or none is left.
 pub fn Track.make_room(edit self, edit pool: Pool, chunks: Size) {
   proved require @timeline.is_held_by(pool) and @timeline.chunks_elsewhere(pool) >= 0
+  claim @timeline.keeps_run(old @timeline) and @timeline.buffered() == (old @timeline).buffered()
+  claim @timeline.gave_up_watched_first(old @timeline)
 
   @timeline.make_room(edit pool, chunks)
 }

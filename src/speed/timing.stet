@@ -11,7 +11,7 @@ pub const long_gap = 250ms
 pub type BodySize = Size where it > 0
 
 // All of a body's bytes that came at the earliest time that any did.
-pub data FirstBytes { bytes: Int, time: MonotonicTime } where bytes > 0
+pub data FirstBytes { bytes: Size, time: MonotonicTime }
 
 // A reply has `begun` once its first bytes come, and is `flowing` once it's known how long they
 // flowed for.
@@ -43,7 +43,7 @@ pub fn Timing.note_size(edit self, size: BodySize, now: MonotonicTime) {
   @stage = :sized
 }
 
-pub fn Timing.add_bytes(edit self, bytes: BodySize, now: MonotonicTime) {
+pub fn Timing.add_bytes(edit self, bytes: Size, now: MonotonicTime) {
   proved require @received + bytes <= 1 << 56
 
   @received += bytes
