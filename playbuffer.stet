@@ -150,7 +150,7 @@ pub type Buffer {
     }
   }
 
-  // What's being downloaded is a segment and a quality of this video.
+  // The current video keeps its segments and qualities, and its download is for one of them.
   claim every pub method except [load, move_on] {
     @current.video.spans == old @current.video.spans
       and @current.video.bitrates == old @current.video.bitrates
@@ -176,7 +176,7 @@ pub type Buffer {
   // The next video is stored from its start, with no gap and nothing beyond the opening.
   claim if @next is some(next) { next.is_unwatched() and next.has_only(@settings.opening) }
 
-  // Only moving on makes it the current video's.
+  // Only moving on makes a download ahead the current video's.
   claim every pub method except [move_on] {
     if old @download is some(running) and @is_running(running.request) {
       @download?.role == running.role

@@ -83,9 +83,14 @@ pub fn Buffer.next_order(edit self, now: MonotonicTime) -> Order? {
 
   @restart_ahead()
   if @download is not none { @meter.note_silence(now) }
+
+  // Neither step changes what's buffered, so the buffer is as low as it was when the call began.
   prove @is_low() == (old self).is_low()
+
+  // The policy finds the video's end by its segments, and the claims above find it by its time.
   prove @current.timeline.has_whole_rest()
     == (@position() + @buffered() >= @current.video.duration())
+
   if @should_abandon(now) { @abandon() }
   if @to_cancel.take() is some(request) { return :cancel(request) }
   if @download is not none { return none }

@@ -25,6 +25,7 @@ fn Buffer.make_room(edit self, chunks: Size) {
 
   @current.make_room(edit @pool, chunks)
   if not @is_fetching_ahead() and edit @next is some(next) {
+    // The two videos share no chunk, so freeing the next one's can't harm the current one's.
     prove next.timeline.shares_nothing_with(@current.timeline)
     if next.shorten_run(edit @pool, chunks) { @tries_ahead.stop() }
     prove @current.timeline.is_held_by(@pool)
