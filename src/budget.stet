@@ -38,7 +38,8 @@ pub fn Budget.can_play_on_in(self, track: Track, available: Int) -> Bool {
 
     // A missing one is only ordered below the full level, but a stored one may join the run sooner.
     if timeline.quality(segment) is none {
-      while first < segment and video.spans[segment].start - video.spans[first].end >= @full_level {
+      played_by_then = video.spans[segment].start - @full_level
+      while first < segment and video.spans[first].end <= played_by_then {
         invariant first <= segment
           and run == @most_memory_of(video, first, segment)
           and run <= 1 << 58
