@@ -1,9 +1,9 @@
 import playbuffer { Request }
-import ./rig { Rig, body }
+import ./rig { Rig, body, faster, slow }
 
 // Buffers 6 s on a fast connection, and starts on 20,000 bytes of the best quality.
 fn Rig.start_best(edit self) -> Request {
-  @fetch(3, 900_000)
+  @fetch(3, faster)
   request = @request()
   expect request.quality == 2
   request
@@ -13,7 +13,7 @@ test "a download that will be late is replaced by a lower quality" {
   var rig = Rig.new(9)
   request = rig.start_best()
   rig.buffer.receive_size(request, 20_000, rig.now)
-  expect rig.trickle(request, 16_000, 2s) == :cancel(request)
+  expect rig.trickle(request, slow, 2s) == :cancel(request)
 
   retry = rig.request()
   expect retry.segment == request.segment and retry.quality == 0
@@ -50,7 +50,7 @@ test "the lowest quality is never abandoned for being late" {
 
 test "a download isn't judged in its first 500 ms, however late it looks" {
   var rig = Rig.new(9)
-  rig.fetch(1, 900_000)
+  rig.fetch(1, faster)
   request = rig.request()
   rig.buffer.receive_size(request, 900_000, rig.now)
   rig.now += 500ms - 1us
@@ -61,7 +61,7 @@ test "a download isn't judged in its first 500 ms, however late it looks" {
 
 test "with 28 s buffered, a reply that takes 600 ms to begin is waited for" {
   var rig = Rig.new(30)
-  rig.fetch(15, 900_000)
+  rig.fetch(15, faster)
   rig.now += 4s
   rig.watch(2s)
   request = rig.request()
@@ -74,7 +74,7 @@ data Turn { watched: u8, rest: u8, delay: u8 }
 
 test "no download is abandoned for a delay that it has ample time for" (turns: List<Turn>) {
   // These lead to new segments, upgrades and probes.
-  (segments, speed) = each((60, 900_000), (60, 16_000), (15, 16_000))
+  (segments, speed) = each((60, faster), (60, slow), (15, slow))
   var rig = Rig.new(segments)
   rig.fetch(15, speed)
   for turn in turns {
@@ -84,7 +84,7 @@ test "no download is abandoned for a delay that it has ample time for" (turns: L
     time_left = request.segment * 2s - rig.buffer.position()
     delay = min(time_left / 4, 3s) * Int(turn.delay) / 256
     expect rig.trickle(request, 0, delay) is none
-    rig.deliver(request, 900_000)
+    rig.deliver(request, faster)
   }
 }
 

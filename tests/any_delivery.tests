@@ -1,8 +1,9 @@
 // What a viewer gets on a steady connection, for any bitrates and however its replies come.
 
-import playbuffer { Settings, Video }
+import playbuffer { Settings }
 import random
 import ./ride { App, Clip, Link, ride, tick }
+import ./videos { even_video, light_bitrates }
 
 const segments = 16
 
@@ -29,9 +30,7 @@ fn draw_trip(edit rng: random.Rng) -> Trip {
   }
 }
 
-fn Trip.clip(self, letter: u8) -> Clip {
-  Clip { letter, video: Video.new(@bitrates, List.filled(segments, @duration)) }
-}
+fn Trip.clip(self, letter: u8) -> Clip { Clip.new(letter, @bitrates, segments, @duration) }
 
 // Half of the rides have a video lined up, and go on to watch that.
 fn check_no_stall(seed: Int, is_in_blocks: Bool = false) {
@@ -95,7 +94,7 @@ fn Trip.time_for(self, quality: Int) -> Duration {
 fn check_quality(trip: Trip) {
   // At 80%, the buffer gains a fifth of each segment. It's safe once it has gained 8 s.
   settled = 8s * 5 / trip.duration + 1
-  result = ride(Video.new(trip.bitrates, List.filled(settled + 8, trip.duration)), trip.link)
+  result = ride(even_video(trip.bitrates, settled + 8, trip.duration), trip.link)
   for quality, bitrate in trip.bitrates {
     // A tick of the lowest quality is more of a better one, and the wait may be a tick out too.
     blur = tick * bitrate / trip.bitrates[0] + tick
@@ -122,9 +121,9 @@ test "so do bodies in parts, however early their size is given" {
   check_quality(trip)
 }
 
-// These are a fiftieth of the usual bitrates, and of 7 to 49 Mbit/s.
+// With the usual bitrates, these speeds would be 7 to 49 Mbit/s.
 test "so do those that take only a few reads, wherever the reads fall" {
   link = Link { speed: each(7..50) * 20_000, wait: each(600ms, 601ms, 607ms), size_after: 50ms }
-  video = Video.new([5_000, 14_000, 30_000, 60_000], List.filled(12, 2s))
+  video = even_video(light_bitrates, 12)
   expect ride(video, link).played[9..] == [3, 3, 3]
 }

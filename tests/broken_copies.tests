@@ -1,13 +1,10 @@
 // What's fetched when a segment's lowest quality keeps failing.
 
-import playbuffer { Video }
 import random
 import ./ride { App, Clip, Link }
+import ./videos { even_video, light_bitrates, usual_bitrates }
 
-fn one_minute(link: Link) -> App {
-  video = Video.new([250_000, 700_000, 1_500_000, 3_000_000], List.filled(30, 2s))
-  App.new(Clip { letter: 'A', video }, link)
-}
+fn one_minute(link: Link) -> App { App.new(Clip.new('A', usual_bitrates, 30), link) }
 
 test "a segment whose lowest quality always fails plays in the next one up" {
   (speed, start) = each((5_000_000, 1s), (400_000, 4s))
@@ -38,7 +35,7 @@ test "in an outage, the next quality is tried five times, and the lowest is neve
 // The connection is from a little under the lowest bitrate to 100 times that.
 test "whichever copy is broken, both videos play to their ends" {
   var rng = random.new(each(0..200))
-  video = Video.new([5_000, 14_000, 30_000], List.filled(8, (1 + rng.below(6)) * 1s))
+  video = even_video(light_bitrates[..3], 8, (1 + rng.below(6)) * 1s)
   wait = rng.below(60) * 10ms
   link = Link {
     speed: 4_000 << rng.below(8),

@@ -1,12 +1,8 @@
 // Which of the next video's segments are fetched, when, and in which quality.
 
 import playbuffer { Settings }
-import ./rig { Rig, body, roomy, video_of }
-
-// The best qualities that are within an 80% share of these are 0, 1 and 2.
-const slow = 16_000
-const medium = 40_000
-const fast = 200_000
+import ./rig { Rig, body, fast, roomy, slow }
+import ./videos { video_of }
 
 test "the opening is the segments that start within it" {
   (opening, count) = each((0s, 0), (1us, 1), (4s, 2), (4s + 1us, 3), (1h, 5))
@@ -21,7 +17,7 @@ test "the opening is the segments that start within it" {
 }
 
 test "it takes the best quality within an 80% share, or else the lowest" {
-  (speed, quality) = each((4_000, 0), (39_000, 0), (medium, 1), (99_000, 1), (100_000, 2))
+  (speed, quality) = each((4_000, 0), (39_000, 0), (40_000, 1), (99_000, 1), (100_000, 2))
   var rig = Rig.new(1)
   rig.buffer.line_up(video_of(1))
   expect rig.fetch(2, speed)[1].quality == quality

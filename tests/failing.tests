@@ -1,12 +1,11 @@
-import playbuffer { Request, Settings, Video }
-import ./rig { Rig, body, roomy, usual_size, video_of }
+import playbuffer { Request, Settings }
+import ./rig { Rig, body, fastest, roomy, slow, usual_size }
 import ./script { Script }
-
-const fast = 9_000_000
+import ./videos { video_of }
 
 test "a video starts even if its best quality always comes with a bad size" {
   var rig = Rig.new(1)
-  rig.fetch(1, fast)
+  rig.fetch(1, fastest)
   rig.buffer.load(video_of(1), rig.now)
   for _ in 0..5 {
     request = rig.request()
@@ -17,7 +16,7 @@ test "a video starts even if its best quality always comes with a bad size" {
 
   poorer = rig.request()
   expect poorer.quality == 1
-  rig.deliver(poorer, fast)
+  rig.deliver(poorer, fastest)
 
   // The next video isn't blamed for it.
   rig.buffer.load(video_of(1), rig.now)
@@ -48,7 +47,7 @@ fn Rig.fail_orders(edit self, count: Size, fault: Fault = :not_found) -> Text {
 
 test "every fifth failure of the lowest quality, of any kind, is followed by the next quality" {
   var rig = Rig.new(1)
-  rig.fetch(1, 16_000)
+  rig.fetch(1, slow)
   rig.buffer.load(video_of(1), rig.now)
   expect rig.fail_orders(42, each(Fault.all)) == "000001".repeat(5) + "0".repeat(12)
 }
@@ -56,7 +55,7 @@ test "every fifth failure of the lowest quality, of any kind, is followed by the
 test "that's skipped if there's no such quality, or the memory rules it out" {
   (qualities, memory, sixth) = each((1, 48_000, "0"), (2, 47_500, "0"), (2, 48_000, "1"))
   var rig = Rig.new(1, Settings { ..roomy, memory })
-  rig.buffer.load(Video.new([8_000, 32_000][..qualities], [2s]), rig.now)
+  rig.buffer.load(video_of(1, qualities), rig.now)
   expect rig.fail_orders(7) == "00000{sixth}0"
 }
 
@@ -65,7 +64,7 @@ test "without room for it, a safe buffer waits, and a low one tries again five f
   var rig = Rig.new(1, Settings { ..roomy, memory: 48_000 }), video = video_of(9)
   video.set_size(stored, 1, 48_001 - stored * 2_000)
   rig.buffer.load(video, rig.now)
-  rig.fetch(stored, 16_000)
+  rig.fetch(stored, slow)
   expect rig.fail_orders(5) == "00000"
   if rig.buffer.buffered() == 8s {
     expect rig.order() is none
@@ -86,7 +85,7 @@ test "it's never abandoned for being late" {
 
 test "a segment's failures count across a seek and a swipe, and not toward another segment" {
   var rig = Rig.new(1)
-  rig.fetch(1, 16_000)
+  rig.fetch(1, slow)
   rig.buffer.line_up(video_of(2))
   expect rig.fail_orders(2) == "00"
   rig.buffer.move_on(rig.now)
@@ -116,16 +115,16 @@ test "fetching ahead doesn't use up the current video's fallback" {
 
 test "a quality that failed when the signal was lost is fetched once it's back" {
   var rig = Rig.new(15)
-  rig.fetch(5, fast)
+  rig.fetch(5, fastest)
   rig.spoil(rig.request(), :cut_short)
   for _ in 0..20 { rig.spoil(rig.request(), :not_found) }
-  while rig.order() is some(:fetch(request)) { rig.deliver(request, fast) }
+  while rig.order() is some(:fetch(request)) { rig.deliver(request, fastest) }
   expect rig.stored(15) == "022222222222222"
 }
 
 test "a probe isn't spent on a broken quality" {
   var rig = Rig.new(10)
-  rig.fetch(10, 16_000)
+  rig.fetch(10, slow)
   for segment in [9, 9, 9, 9, 9, 8] {
     rig.watch(1ms)
     rig.now += 4s
@@ -166,7 +165,7 @@ test "broken qualities get a few tries each, and the video plays" (faults: [[Fau
       if quality > 0 and faults[segment][quality - 1] is some(fault) {
         rig.spoil(request, fault)
       } else {
-        rig.deliver(request, fast)
+        rig.deliver(request, fastest)
       }
 
       if is_viewer_waiting { rig.watch(rig.buffer.buffered()) }

@@ -1,18 +1,14 @@
 // A viewer watches A over a simulated connection, with B lined up from the start.
 
-import playbuffer { Change, NothingLinedUp, Settings, SliceExpired, Video }
+import playbuffer { Change, NothingLinedUp, Settings, SliceExpired }
 import ./ride { App, Clip, Fetch, Link, names, tick }
+import ./videos { usual_bitrates }
 
-const bitrates: List<Int> = [250_000, 700_000, 1_500_000, 3_000_000]
-const fast = Link { speed: 5_000_000, wait: 0s }
+const good_link = Link { speed: 5_000_000, wait: 0s }
 
-fn clip(letter: u8, segments: Size, qualities: Size = 4) -> Clip {
-  Clip { letter, video: Video.new(bitrates[..qualities], List.filled(segments, 2s)) }
-}
-
-fn feed(segments: Size, link: Link = fast, settings: Settings = Settings {}) -> App {
-  var app = App.new(clip('A', segments), link, settings)
-  app.line_up(clip('B', 10))
+fn feed(segments: Size, link: Link = good_link, settings: Settings = Settings {}) -> App {
+  var app = App.new(Clip.new('A', usual_bitrates, segments), link, settings)
+  app.line_up(Clip.new('B', usual_bitrates, 10))
   app
 }
 
@@ -58,7 +54,8 @@ test "a video that's too short to be safe fetches ahead once it's all stored" {
   app.run_past("B0", 1.2s)
   expect names(app.fetches) == "A0 A1 B0" and app.fetches[2].request.quality == 3
   last = app.fetches[1]
-  expect app.fetches[2].ordered == last.ordered + 2s * bitrates[last.request.quality] / fast.speed
+  expect app.fetches[2].ordered
+    == last.ordered + 2s * usual_bitrates[last.request.quality] / good_link.speed
 
   expect app.buffer.next_ready() == 0s
   app.step()
@@ -110,7 +107,7 @@ test "a seek that leaves the buffer safe doesn't cancel it" {
 test "when the signal is lost, it's canceled as soon as the buffer is below the safety level" {
   var app = feed(30)
   app.run_past("B0", 100ms)
-  app.link = Link { ..fast, lost_from: app.elapsed, lost_until: 18s }
+  app.link = Link { ..good_link, lost_from: app.elapsed, lost_until: 18s }
   while app.buffer.buffered() >= 8s { app.step() }
   expect app.fetches.last()?.name == "B0" and app.fetches_of("B0")[0].canceled is none
 
@@ -131,7 +128,7 @@ test "when the signal is lost, it's canceled as soon as the buffer is below the 
 }
 
 test "with a safety level of 0, an empty buffer still cancels it" {
-  var app = feed(60, fast, Settings { safety_level: 0s })
+  var app = feed(60, good_link, Settings { safety_level: 0s })
   app.run_past("B0", 100ms)
   app.buffer.seek(100s, app.now())
   app.step()
@@ -141,15 +138,15 @@ test "with a safety level of 0, an empty buffer still cancels it" {
 test "with the rest of the video stored, it's never late" {
   var app = feed(2)
   app.run_past("B0", 100ms)
-  app.link = Link { ..fast, lost_from: app.elapsed, lost_until: 60s }
+  app.link = Link { ..good_link, lost_from: app.elapsed, lost_until: 60s }
   app.run_until(65s)
   expect names(app.fetches) == "A0 A1 B0 B1" and app.buffer.next_ready() == 4s
 }
 
 test "the current video takes the next one's memory, from its last segment" {
   settings = Settings { memory: 625_000, chunk_size: 62_500 }
-  var app = App.new(clip('A', 12, qualities: 1), fast, settings)
-  app.line_up(clip('B', 10, qualities: 1))
+  var app = App.new(Clip.new('A', usual_bitrates[..1], 12), good_link, settings)
+  app.line_up(Clip.new('B', usual_bitrates[..1], 10))
   app.is_paused = true
   for (name, ready) in [("A7", 4s), ("A8", 2s), ("A9", 0s)] {
     app.run_past(name, 0s)
@@ -166,7 +163,7 @@ test "the current video takes the next one's memory, from its last segment" {
 }
 
 test "after a failure, it's tried once more, when the rest of the current video is stored" {
-  var app = feed(30, Link { ..fast, fails_ahead: true })
+  var app = feed(30, Link { ..good_link, fails_ahead: true })
   while app.buffer.stored_quality(29) is none {
     expect app.fetches_of("B").size <= 1
     app.step()
@@ -185,7 +182,7 @@ test "after a failure, it's tried once more, when the rest of the current video 
 test "lining up another video cancels the download ahead, and gives up what was ready" {
   var app = feed(30)
   app.run_past("B1", 100ms)
-  app.line_up(clip('C', 1))
+  app.line_up(Clip.new('C', usual_bitrates, 1))
   expect app.buffer.next_ready() == 0s
   replaced = app.elapsed
   app.run_until(30s)
@@ -320,10 +317,10 @@ test "after the swipe, an upgrade is canceled as any other would be below the sa
 
 test "when memory is short, the opening stays ready, and is upgraded later" {
   (top, memory) = each((4_000_000, 16 << 20), (3_000_000, 12 << 20))
-  rates = [250_000, 700_000, 1_500_000, top]
-  current = Clip { letter: 'A', video: Video.new(rates, List.filled(60, 2s)) }
+  rates = usual_bitrates[..3] + [top]
+  current = Clip.new('A', rates, 60)
   var app = App.new(current, Link { speed: 600_000, wait: 0s }, Settings { memory })
-  app.line_up(Clip { letter: 'B', video: Video.new(rates, List.filled(10, 2s)) })
+  app.line_up(Clip.new('B', rates, 10))
   while app.buffer.next_ready() < 4s { app.step() }
   while not app.has_ended {
     if app.elapsed == 20s { app.link.speed = 9_000_000 }

@@ -1,7 +1,6 @@
-import playbuffer { OutsideVideo, Settings, Totals, Video }
-import ./rig { Rig, bitrates, body, roomy, video_of }
-
-const slow = 16_000
+import playbuffer { OutsideVideo, Settings, Totals }
+import ./rig { Rig, body, faster, roomy, slow }
+import ./videos { even_video, video_of }
 
 test "a replay needs no downloads" {
   var rig = Rig.new(2)
@@ -46,7 +45,7 @@ test "going back to what was given up takes memory from the furthest segment" {
 
 test "the next video has all the memory and the known speed, and nothing of the last one" {
   var rig = Rig.new(9, Settings { ..roomy, memory: 120_000 })
-  rig.fetch(5, 900_000)
+  rig.fetch(5, faster)
   unfinished = rig.request()
   rig.buffer.receive_size(unfinished, 20_000, rig.now)
   :show(old_slice) = rig.buffer.play(1s, rig.now) else panic("expected a slice")
@@ -55,7 +54,7 @@ test "the next video has all the memory and the known speed, and nothing of the 
   rig.buffer.receive(unfinished, body(unfinished, 20_000), rig.now)
   expect rig.order() == :cancel(unfinished)
   expect rig.stored(6) == "......" and rig.buffer.position() == 0s
-  rig.fetch(6, 900_000)
+  rig.fetch(6, faster)
   expect rig.stored(6) == "222222"
   expect rig.buffer.segment_bytes(old_slice) fails _
 }
@@ -79,17 +78,16 @@ test "leaving during a stall ends it, and the wait that follows isn't one" {
 }
 
 test "the next video has its own bitrates and sizes, even if its segments are as long" {
-  lengths = List.filled(3, 2s)
-  var heavy = Video.new(bitrates, lengths)
+  var heavy = video_of(3)
   heavy.set_size(0, 2, 900_000)
   (video, quality) = each(
     (video_of(3), 2),
-    (Video.new([8_000], lengths), 0),
-    (Video.new([8_000, 16_000, 24_000, 32_000], lengths), 3),
+    (video_of(3, qualities: 1), 0),
+    (even_video([8_000, 16_000, 24_000, 32_000], 3), 3),
     (heavy, 1),
   )
   var rig = Rig.new(3)
-  rig.fetch(1, 900_000)
+  rig.fetch(1, faster)
   rig.buffer.load(video, rig.now)
   expect rig.request().quality == quality
 }

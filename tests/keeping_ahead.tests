@@ -3,14 +3,16 @@
 import playbuffer { Settings, Video }
 import random
 import ./ride { App, Clip, Link }
+import ./videos { light_bitrates }
 
-const bitrates: List<Int> = [5_000, 14_000, 30_000, 70_000]
+// The top quality takes 8,750 bytes a second, which is what the drawn memory is counted in.
+const top_heavy_bitrates: List<Int> = light_bitrates[..3] + [70_000]
 
 // Half of the videos have segments of one length.
 fn draw_clip(edit rng: random.Rng, letter: u8, segments: Size) -> Clip {
   (shortest, spread) = ((5 + rng.below(30)) * 100ms, [1, 30][rng.below(2)])
   durations = List.filled_by(segments, _ => shortest + rng.below(spread) * 100ms)
-  Clip { letter, video: Video.new(bitrates, durations) }
+  Clip { letter, video: Video.new(top_heavy_bitrates, durations) }
 }
 
 // The signal is weak at first, and then changes every 10 s. The memory holds 10 to 60 s of the top

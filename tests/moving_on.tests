@@ -1,7 +1,6 @@
 import playbuffer { NothingLinedUp, SliceExpired, Totals }
-import ./rig { Rig, body, video_of }
-
-const slow = 16_000
+import ./rig { Rig, body, slow }
+import ./videos { video_of }
 
 test "moving on starts the next video, and gives up the old one and its download" {
   var rig = Rig.new(9)

@@ -1,9 +1,8 @@
 // Apps that get a reply's body all at once, with its size or after it.
 
-import playbuffer { Settings, Video }
+import playbuffer { Settings }
 import ./ride { App, Clip, Link, ride }
-
-const bitrates: List<Int> = [250_000, 700_000, 1_500_000, 3_000_000]
+import ./videos { even_video, usual_bitrates }
 
 // The bytes flow from 100 ms. The size is given then, or else with the body.
 fn each_link(speed: Int) -> Link {
@@ -12,11 +11,11 @@ fn each_link(speed: Int) -> Link {
 
 test "a steady connection that's just enough for the lowest quality doesn't stall" {
   (duration, better, speed) = each((10s, 600_000, 320_000), (3s, 330_000, 350_000))
-  expect ride(Video.new([300_000, better], List.filled(12, duration)), each_link(speed)).stalls == 0
+  expect ride(even_video([300_000, better], 12, duration), each_link(speed)).stalls == 0
 }
 
 test "nor does fetching a long opening, with a low safety level" {
-  video = Video.new([2_400, 6_800, 14_400, 28_800], List.filled(12, 10s))
+  video = even_video([2_400, 6_800, 14_400, 28_800], 12, 10s)
   link = Link { speed: 7_125, wait: 0s, holds_replies: true }
   var app = App.new(Clip { letter: 'A', video }, link, Settings { opening: 30s, safety_level: 1s })
   app.line_up(Clip { letter: 'B', video })
@@ -26,13 +25,13 @@ test "nor does fetching a long opening, with a low safety level" {
 
 test "the best quality within its share plays from segment 3, with at most two cancels" {
   (segments, duration, speed, best) = each((12, 10s, 2_000_000, 2), (30, 6s, 5_000_000, 3))
-  trip = ride(Video.new(bitrates, List.filled(segments, duration)), each_link(speed))
+  trip = ride(even_video(usual_bitrates, segments, duration), each_link(speed))
   expect trip.played[3..].all(quality => quality >= best)
   expect trip.stalls == 0 and trip.cancels <= 2
 }
 
 test "a download that's clearly late is still canceled" {
-  clip = Clip { letter: 'A', video: Video.new(bitrates, List.filled(60, 2s)) }
+  clip = Clip.new('A', usual_bitrates, 60)
   var app = App.new(clip, each_link(9_000_000))
   app.run_until(1s)
   app.link.speed = 400_000
@@ -41,13 +40,13 @@ test "a download that's clearly late is still canceled" {
 }
 
 test "a body in a few large pieces doesn't stall a steady connection either" {
-  video = Video.new([300_000, 345_000], List.filled(12, 10s))
+  video = even_video([300_000, 345_000], 12, 10s)
   link = Link { speed: 325_000, wait: 100ms, size_after: 100ms, block: 128 << 10 }
   expect ride(video, link).stalls == 0
 }
 
 test "nor does a hidden wait, with a full level that's shorter than a segment" {
-  video = Video.new([4_000, 5_000, 6_100, 7_930], List.filled(16, 10s))
+  video = even_video([4_000, 5_000, 6_100, 7_930], 16, 10s)
   link = Link { speed: 125_000, wait: 680ms, holds_replies: true }
   settings = Settings { safety_level: 780ms, full_level: 1s + each(5..40) * 10ms }
   var app = App.new(Clip { letter: 'A', video }, link, settings)
@@ -57,7 +56,7 @@ test "nor does a hidden wait, with a full level that's shorter than a segment" {
 }
 
 test "nor does a size that's read a little after its bytes began to flow" {
-  video = Video.new([4_000, 9_320, 23_113, 45_994], List.filled(16, 4s))
+  video = even_video([4_000, 9_320, 23_113, 45_994], 16, 4s)
   link = Link { speed: 19_112, wait: 82_800us, size_after: 82_800us, holds_replies: true }
   settings = Settings { safety_level: 1s, full_level: 2s + each(0..10) * 10ms }
   var app = App.new(Clip { letter: 'A', video }, link, settings)

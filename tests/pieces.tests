@@ -1,7 +1,7 @@
 // How the times of a body's pieces decide whether it's waited for, and what's ordered next.
 
-import ./rig { video_of }
 import ./script { Script }
+import ./videos { video_of }
 
 test "a download is canceled when the signal is lost between its pieces" {
   var script = Script.new()

@@ -1,7 +1,6 @@
 import playbuffer { Settings, SliceExpired }
-import ./rig { Rig, Seen, body, roomy, video_of }
-
-const slow = 10_000
+import ./rig { Rig, Seen, body, roomy, slow }
+import ./videos { video_of }
 
 test "a segment plays once it's complete, and its first slice has its bytes" {
   var rig = Rig.new(1)

@@ -1,4 +1,4 @@
-import ./rig { Rig }
+import ./rig { Rig, faster }
 
 test "playback starts in the lowest quality, and climbs to what the connection can carry" {
   (speed, expected) =
@@ -15,14 +15,14 @@ test "playback starts in the lowest quality, and climbs to what the connection c
 
 test "the quality drops when the connection slows" {
   var rig = Rig.new(6)
-  rig.fetch(3, 900_000)
+  rig.fetch(3, faster)
   rig.fetch(3, 10_000)
   expect rig.stored(6) == "022200"
 }
 
 test "downloads that keep failing at once bring the quality down, so playback goes on" {
   var rig = Rig.new(6)
-  rig.fetch(1, 900_000)
+  rig.fetch(1, faster)
   for _ in 0..3 {
     request = rig.request()
     expect request.quality == 2

@@ -1,10 +1,10 @@
 import playbuffer { Event, Settings, Switch, Totals }
-import ./rig { Rig, roomy }
+import ./rig { Rig, faster, roomy, slow }
 
 test "the wait for the first picture isn't a stall, and nor is the end" {
   var rig = Rig.new(1)
   expect rig.play(1s) is none
-  rig.fetch(1, 16_000)
+  rig.fetch(1, slow)
   rig.watch(2s)
   expect rig.buffer.play(1s, rig.now) is :ended
 
@@ -37,7 +37,7 @@ test "a stall is recorded once, with its length, and a switch across it is notic
 test "when nobody reads the events, the oldest are lost and the totals are still right" {
   var rig = Rig.new(4, Settings { ..roomy, max_events: 3 })
   for _ in 0..4 {
-    rig.fetch(1, 16_000)
+    rig.fetch(1, slow)
     rig.watch(2s)
     expect rig.play(1s) is none
   }
@@ -48,10 +48,10 @@ test "when nobody reads the events, the oldest are lost and the totals are still
 
 test "upgrades count once they're complete, and abandoned downloads count too" {
   var rig = Rig.new(10)
-  rig.fetch(10, 16_000)
+  rig.fetch(10, slow)
   rig.watch(1s)
   rig.now += 4s
-  rig.fetch(2, 900_000)
+  rig.fetch(2, faster)
   upgrade = rig.request()
   expect rig.trickle(upgrade, 0, 2s) == :cancel(upgrade)
   expect rig.buffer.totals() == Totals { upgrades: 2, abandoned: 1 }
@@ -59,7 +59,7 @@ test "upgrades count once they're complete, and abandoned downloads count too" {
 
 test "a stall doesn't shrink when a call's time is earlier than the one before" {
   var rig = Rig.new(2)
-  rig.fetch(1, 16_000)
+  rig.fetch(1, slow)
   rig.watch(2s)
   expect rig.play(1s) is none
   rig.now += 3s
@@ -68,17 +68,17 @@ test "a stall doesn't shrink when a call's time is earlier than the one before" 
   rig.now -= each(2s, 4s)
   expect rig.play(1s) is none
   expect rig.buffer.totals().stalled_for == 3s
-  rig.fetch(1, 16_000)
+  rig.fetch(1, slow)
   rig.watch(1s)
   expect rig.changes().last() == (2s, :resumed(3s)) and rig.buffer.totals().stalled_for == 3s
 }
 
 test "a viewer who pauses during a stall is only stalled until the segment arrives" {
   var rig = Rig.new(3)
-  rig.fetch(1, 16_000)
+  rig.fetch(1, slow)
   rig.watch(2s)
   expect rig.play(1s) is none
-  rig.fetch(2, 16_000)
+  rig.fetch(2, slow)
   rig.now += 10m
   rig.watch(1s)
   expect rig.buffer.totals().stalled_for == 1s

@@ -2,6 +2,7 @@
 // asks for orders and plays.
 
 import playbuffer { Buffer, Quality, Request, Settings, Slice, Video }
+import ./videos { even_video }
 
 pub const tick = 10ms
 
@@ -22,6 +23,10 @@ pub data Link {
 // A video whose every byte is the letter that names it. Each segment has the size that its bitrate
 // gives.
 pub data Clip { letter: u8, video: Video }
+
+pub fn Clip.new(letter: u8, bitrates: [Int], segments: Size, duration: Duration = 2s) -> Clip {
+  Clip { letter, video: even_video(bitrates, segments, duration) }
+}
 
 // `name` is its clip's letter and its segment, as in "A0". `buffered` is as it was at the order.
 pub data Fetch {

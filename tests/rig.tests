@@ -1,13 +1,16 @@
 // Drives a buffer through its public calls, as an app would.
 
-import playbuffer { Buffer, Change, Order, Quality, Request, Settings, Video }
+import playbuffer { Buffer, Change, Order, Quality, Request, Settings }
+import ./videos { round_bitrates, video_of }
 
-// With 2 s segments, the three qualities take 2,000, 8,000 and 20,000 bytes.
-pub const bitrates: List<Int> = [8_000, 32_000, 80_000]
+// Speeds in bits per second. At `slow`, only the lowest of the round bitrates is within an 80%
+// share, and at the others they all are.
+pub const slow = 16_000
+pub const fast = 200_000
+pub const faster = 900_000
+pub const fastest = 9_000_000
 
 pub const roomy = Settings { memory: 1_000_000, chunk_size: 500 }
-
-pub fn video_of(segments: Size) -> Video { Video.new(bitrates, List.filled(segments, 2s)) }
 
 pub data Rig { buffer: Buffer, now: MonotonicTime }
 
@@ -26,7 +29,7 @@ pub fn Rig.request(edit self) -> Request {
   request
 }
 
-pub fn usual_size(request: Request) -> Size { bitrates[request.quality] / 4 }
+pub fn usual_size(request: Request) -> Size { round_bitrates[request.quality] / 4 }
 
 // Every download has different bytes.
 pub fn body(request: Request, size: Size) -> List<u8> {

@@ -1,9 +1,10 @@
 // Drives a buffer on a timetable. Every 10 ms the app passes on what has come, and asks for orders.
 // Each test says when each piece of a body comes.
 
-import playbuffer { Buffer, Order, Request, Settings, Video }
+import playbuffer { Buffer, Request, Settings, Video }
 import ./ride { tick }
-import ./rig { Rig, body, usual_size, video_of }
+import ./rig { Rig, body, usual_size }
+import ./videos { video_of }
 
 // Unless it `is_playing`, the viewer is paused.
 pub data Script { rig: Rig, is_playing: Bool = false }

@@ -1,10 +1,8 @@
 // What stops fetching ahead, and what starts it again.
 
 import playbuffer { Request, Settings }
-import ./rig { Rig, body, roomy, video_of }
-
-// At this speed, only the lowest quality is within its share.
-const slow = 16_000
+import ./rig { Rig, body, roomy, slow }
+import ./videos { video_of }
 
 // Lines up a video, and fetches until the first order for it. The viewer is paused.
 fn fetch_until_ahead(edit rig: Rig) -> Request {

@@ -1,7 +1,8 @@
 import playbuffer { Settings }
 import sim
 import tasks
-import ./rig { Rig, body, roomy, video_of }
+import ./rig { Rig, body, roomy }
+import ./videos { video_of }
 
 test "the defaults are those in the README" {
   expect Settings {} == Settings {

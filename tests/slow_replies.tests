@@ -1,10 +1,8 @@
 import playbuffer { Video }
 import ./ride { Link, ride }
+import ./videos { even_video, usual_bitrates }
 
-// Its segments take 62,500, 175,000, 375,000 or 750,000 bytes.
-fn two_minutes() -> Video {
-  Video.new([250_000, 700_000, 1_500_000, 3_000_000], List.filled(60, 2s))
-}
+fn two_minutes() -> Video { even_video(usual_bitrates, 60) }
 
 test "at 20 Mbit/s with replies of 600 ms, the best quality plays from the tenth segment" {
   trip = ride(two_minutes(), Link { speed: 20_000_000, wait: 600ms })

@@ -1,10 +1,9 @@
 // What a viewer gets on any steady connection, however slow its replies are.
 
-import playbuffer { Settings, Video }
+import playbuffer { Settings }
 import ./ride { App, Clip, Link, ride, tick }
+import ./videos { even_video, light_bitrates }
 
-// These are a fiftieth of the usual bitrates, so that there are fewer bytes to copy.
-const bitrates: List<Int> = [5_000, 14_000, 30_000, 60_000]
 const segments = 45
 
 type Seconds = Int where 1 <= it <= 6
@@ -15,7 +14,7 @@ fn speed_of(pick: u8) -> Int {
 }
 
 fn download_time(link: Link, quality: Int, duration: Duration) -> Duration {
-  link.wait + duration * bitrates[quality] / link.speed
+  link.wait + duration * light_bitrates[quality] / link.speed
 }
 
 // Only the app's ticks blur what's measured. One tick of a segment is nearly three of the next
@@ -23,10 +22,10 @@ fn download_time(link: Link, quality: Int, duration: Duration) -> Duration {
 const blur = tick * 4
 
 fn check_steady_ride(link: Link, duration: Duration) {
-  trip = ride(Video.new(bitrates, List.filled(segments, duration)), link)
+  trip = ride(even_video(light_bitrates, segments, duration), link)
   if download_time(link, 0, duration) <= duration { expect trip.stalls == 0 }
 
-  for quality in 1..bitrates.size {
+  for quality in 1..light_bitrates.size {
     // At 80%, the buffer gains a fifth of each segment. It's safe once it has gained 8 s.
     if download_time(link, quality, duration) + blur <= duration * 4 / 5 {
       settled = 8s * 5 / duration + 1
@@ -54,9 +53,7 @@ test "so does each of a grid of speeds and waits" {
   check_steady_ride(link, 2s)
 }
 
-fn clip(letter: u8, duration: Duration) -> Clip {
-  Clip { letter, video: Video.new(bitrates, List.filled(16, duration)) }
-}
+fn clip(letter: u8, duration: Duration) -> Clip { Clip.new(letter, light_bitrates, 16, duration) }
 
 // The viewer moves on after `swipe`, and watches the next video to its end, with a third lined up.
 fn check_steady_feed(link: Link, duration: Duration, safety_level: Duration, swipe: Duration) {

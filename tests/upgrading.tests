@@ -1,8 +1,5 @@
 import playbuffer { Request, Settings }
-import ./rig { Rig, body, roomy }
-
-const slow = 16_000
-const fast = 9_000_000
+import ./rig { Rig, body, fastest, roomy, slow }
 
 // Buffers 16 s of the lowest quality, and then the connection improves.
 fn Rig.start_upgrade(edit self) -> Request {
@@ -11,7 +8,7 @@ fn Rig.start_upgrade(edit self) -> Request {
   loop {
     request = @request()
     if request.is_upgrade { return request }
-    @deliver(request, fast)
+    @deliver(request, fastest)
   }
 }
 
@@ -19,7 +16,7 @@ test "poor segments ahead of the viewer are replaced when the connection improve
   var rig = Rig.new(15)
   rig.fetch(6, slow)
   rig.watch(3s)
-  while rig.order() is some(:fetch(request)) { rig.deliver(request, fast) }
+  while rig.order() is some(:fetch(request)) { rig.deliver(request, fastest) }
   expect rig.stored(15) == "002222222222222"
 }
 
@@ -36,7 +33,7 @@ test "no upgrade starts below the safety level, even with nothing else to fetch"
   safety_level = each(20s, 20.001s)
   var rig = Rig.new(10, Settings { ..roomy, safety_level })
   rig.fetch(2, slow)
-  rig.fetch(8, fast)
+  rig.fetch(8, fastest)
   expect rig.stored(2) == "00" and rig.buffer.buffered() == 20s
   expect (rig.order() is some(:fetch(_))) == (safety_level == 20s)
 }
@@ -60,7 +57,7 @@ test "a replacement that's complete at the last moment is played" {
   var rig = Rig.new(30)
   upgrade = rig.start_upgrade()
   rig.watch(upgrade.segment * 2s)
-  rig.deliver(upgrade, fast)
+  rig.deliver(upgrade, fastest)
   opening = try rig.play(1s)
   expect opening.quality == upgrade.quality and opening.bytes[..99] == body(upgrade, 99)
 }
@@ -78,7 +75,7 @@ test "an upgrade gives way after its first 500 ms if the buffer is no longer saf
   var rig = Rig.new(30, Settings { ..roomy, safety_level: 13s })
   rig.fetch(6, slow)
   rig.now += 4s
-  rig.fetch(1, fast)
+  rig.fetch(1, fastest)
   upgrade = rig.request()
   expect upgrade.is_upgrade and rig.buffer.buffered() == 14s
   rig.buffer.receive_size(upgrade, 9_000, rig.now)
@@ -107,8 +104,8 @@ test "with the whole video stored, a probe finds that the connection has improve
   rig.now += 100ms
   probe = rig.request()
   expect probe.is_upgrade and probe.segment == 9 and probe.quality == 1
-  rig.deliver(probe, fast)
-  while rig.order() is some(:fetch(request)) { rig.deliver(request, fast) }
+  rig.deliver(probe, fastest)
+  while rig.order() is some(:fetch(request)) { rig.deliver(request, fastest) }
   expect rig.stored(10) == "0222222222"
 }
 

@@ -1,21 +1,16 @@
 // Which of the next video's segments are upgraded, when, and what a swipe does to such an upgrade.
 
 import playbuffer { Settings, Video }
-import ./rig { Rig, body, roomy, video_of }
+import ./rig { Rig, body, fast, roomy, slow }
 import ./script { Script }
-
-// The best qualities that are within an 80% share of these are 0 and 2.
-const slow = 16_000
-const fast = 200_000
-
-// It has only the lowest quality, so it has no upgrades or probes of its own.
-fn plain_video(segments: Size) -> Video { Video.new([8_000], List.filled(segments, 2s)) }
+import ./videos { even_video, video_of }
 
 // Stores the next video's opening in the lowest quality. The current one's last fetch then shows a
-// fast connection, and leaves it whole or at the full level. The viewer is paused.
+// fast connection, and leaves it whole or at the full level. It has one quality, so it has no
+// upgrades or probes of its own. The viewer is paused.
 fn improved(segments: Size, next: Video = video_of(5), settings: Settings = roomy) -> Rig {
   var rig = Rig.new(1, settings)
-  rig.buffer.load(plain_video(segments), rig.now)
+  rig.buffer.load(video_of(segments, qualities: 1), rig.now)
   rig.buffer.line_up(next)
   rig.fetch(min(segments, settings.full_level / 2s) + 1, slow)
   expect rig.buffer.next_ready() == 4s
@@ -43,7 +38,7 @@ test "it needs time for itself and for the current video's next segment" {
   var next = video_of(5)
   next.set_size(0, 2, size)
   var rig = Rig.new(1, Settings { ..roomy, full_level: 10s })
-  rig.buffer.load(plain_video(20), rig.now)
+  rig.buffer.load(video_of(20, qualities: 1), rig.now)
   rig.buffer.line_up(next)
   rig.fetch(7, slow)
   expect rig.buffer.next_ready() == 4s
@@ -90,8 +85,8 @@ test "it waits until the current video, playing on, won't need the memory" {
 
 test "an upgrade of the opening counts memory in whole chunks" {
   (memory, starts) = each((63_000, true), (61_500, false))
-  var script = Script.new(plain_video(40), Settings { memory, chunk_size: 1_500 })
-  script.rig.buffer.line_up(Video.new([8_000, 32_000], List.filled(10, 2s)))
+  var script = Script.new(video_of(40, qualities: 1), Settings { memory, chunk_size: 1_500 })
+  script.rig.buffer.line_up(video_of(10, qualities: 2))
   expect script.fetch_lowest(8, 1s) == "A0 A1 A2 A3 A4 B0 B1 A5"
   expect script.fetch_lowest(9, 10ms) == "A6 A7 A8 A9 A10 A11 A12 A13 A14"
   if starts {
@@ -104,7 +99,7 @@ test "an upgrade of the opening counts memory in whole chunks" {
 
 test "a quality of the current video that the memory rules out doesn't hold it up" {
   var rig = Rig.new(1, tight)
-  rig.buffer.load(Video.new([8_000, 400_000], List.filled(6, 2s)), rig.now)
+  rig.buffer.load(even_video([8_000, 400_000], 6), rig.now)
   rig.buffer.line_up(video_of(5))
   rig.fetch(7, slow)
   rig.now += 4s
@@ -127,7 +122,7 @@ test "a real size that doesn't fit is canceled, and takes nothing from the openi
 test "none starts while a segment of the opening is missing" {
   var rig = Rig.new(1, tight), next = video_of(5)
   for quality in 0..3 { next.set_size(1, quality, 120_000) }
-  rig.buffer.load(plain_video(6), rig.now)
+  rig.buffer.load(video_of(6, qualities: 1), rig.now)
   rig.buffer.line_up(next)
   rig.fetch(6, slow)
   rig.now += 4s
@@ -138,7 +133,7 @@ test "none starts while a segment of the opening is missing" {
 test "it comes after a probe" {
   // No better quality of the current video is within its share.
   var rig = Rig.new(1)
-  rig.buffer.load(Video.new([8_000, 400_000], List.filled(6, 2s)), rig.now)
+  rig.buffer.load(even_video([8_000, 400_000], 6), rig.now)
   rig.buffer.line_up(video_of(5))
   rig.fetch(7, slow)
   rig.now += 4s
