@@ -26,7 +26,7 @@ fn draw_trip(edit rng: random.Rng) -> Trip {
   Trip {
     bitrates,
     duration,
-    link: Link { speed, wait, size_after, holds_replies: rng.below(3) > 0 },
+    link: Link { speed, wait, size_after, holds_bodies: rng.below(3) > 0 },
   }
 }
 
@@ -40,7 +40,7 @@ fn check_no_stall(seed: Int, is_in_blocks: Bool = false) {
     // A block is up to one and a half segments of the lowest quality.
     block = 1 + rng.below(trip.duration.ms() * 3 / 4)
     size_after = trip.link.size_after else trip.link.wait
-    trip.link = Link { ..trip.link, holds_replies: false, block, size_after }
+    trip.link = Link { ..trip.link, holds_bodies: false, block, size_after }
   }
 
   safety_level = [8s, rng.below(800) * tick][rng.below(2)]
@@ -85,7 +85,7 @@ test "nor with small blocks and a low safety level" { check_no_stall(48_405, is_
 // A wait after the size of a body in one piece is hidden, and may be taken as flow.
 fn Trip.time_for(self, quality: Int) -> Duration {
   falls_between_reads = @duration * @bitrates[0] / @link.speed <= tick
-  is_one_piece = @link.holds_replies or falls_between_reads
+  is_one_piece = @link.holds_bodies or falls_between_reads
   seen = if is_one_piece { @link.size_after else 0s } else { @link.wait }
   hidden = (@link.wait - seen) * @bitrates[quality] / @bitrates[0]
   seen + hidden + @duration * @bitrates[quality] / @link.speed
@@ -110,14 +110,14 @@ fn check_quality(trip: Trip) {
 test "bodies in one piece play in the best quality that's within its share" {
   var rng = random.new(each(0..200))
   var trip = draw_trip(edit rng)
-  trip.link.holds_replies = true
+  trip.link.holds_bodies = true
   check_quality(trip)
 }
 
 test "so do bodies in parts, however early their size is given" {
   var rng = random.new(each(0..200))
   var trip = draw_trip(edit rng)
-  trip.link.holds_replies = false
+  trip.link.holds_bodies = false
   check_quality(trip)
 }
 

@@ -8,7 +8,7 @@ fn one_minute(link: Link) -> App { App.new(Clip.new('A', usual_bitrates, 30), li
 
 test "a segment whose lowest quality always fails plays in the next one up" {
   (speed, start) = each((5_000_000, 1s), (400_000, 4s))
-  var app = one_minute(Link { speed, wait: 0s, broken: (0, 0) })
+  var app = one_minute(Link { speed, wait: 0s, failing: :one_copy((0, 0)) })
   app.run_until(start)
   expect app.shown.first()?.quality == 1
   expect app.fetches_of("A0") == app.fetches[..6] and app.fetches[5].canceled is none
@@ -19,7 +19,7 @@ test "a segment whose lowest quality always fails plays in the next one up" {
 }
 
 test "in an outage, the next quality is tried five times, and the lowest is never given up on" {
-  var app = one_minute(Link { speed: 400_000, wait: 0s, fails_until: 5s })
+  var app = one_minute(Link { speed: 400_000, wait: 0s, failing: :all_until(5s) })
   app.run_until(6.5s)
   expect app.shown.first()?.quality == 0
   orders = app.fetches_of("A0").map(fetch => fetch.request.quality)
@@ -41,8 +41,8 @@ test "whichever copy is broken, both videos play to their ends" {
     speed: 4_000 << rng.below(8),
     wait,
     size_after: [none, some(wait / 2)][rng.below(2)],
-    holds_replies: rng.below(2) == 0,
-    broken: (rng.below(8), [0, 0, 1, 2][rng.below(4)]),
+    holds_bodies: rng.below(2) == 0,
+    failing: :one_copy((rng.below(8), [0, 0, 1, 2][rng.below(4)])),
   }
 
   var app = App.new(Clip { letter: 'A', video }, link)

@@ -163,7 +163,7 @@ test "the current video takes the next one's memory, from its last segment" {
 }
 
 test "after a failure, it's tried once more, when the rest of the current video is stored" {
-  var app = feed(30, Link { ..good_link, fails_ahead: true })
+  var app = feed(30, Link { ..good_link, failing: :downloads_ahead })
   while app.buffer.stored_quality(29) is none {
     expect app.fetches_of("B").size <= 1
     app.step()
@@ -233,7 +233,7 @@ test "when the signal improves, the opening is upgraded last, and plays in the b
 }
 
 test "all of the opening is ready at every moment, whether its upgrades complete or fail" {
-  link = Link { speed: 9_000_000, wait: 0s, fails_upgrades_ahead: each(false, true) }
+  link = Link { speed: 9_000_000, wait: 0s, failing: each(:nothing, :upgrades_ahead) }
   var app = improving_feed(30, link)
   while not app.has_ended {
     app.step()
@@ -268,7 +268,7 @@ test "on a steady connection it's fetched only once, and never probed" {
 }
 
 test "an upgrade that fails is tried once more, when the rest of the current video is stored" {
-  var app = improving_feed(60, Link { speed: 9_000_000, wait: 0s, fails_upgrades_ahead: true })
+  var app = improving_feed(60, Link { speed: 9_000_000, wait: 0s, failing: :upgrades_ahead })
   while app.buffer.stored_quality(59) is none { app.step() }
   expect names(upgrades_ahead(app)) == "B0 B0" and upgrades_ahead(app)[0].buffered >= 30s
   expect app.fetches.last() == upgrades_ahead(app)[1]

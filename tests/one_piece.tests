@@ -6,7 +6,7 @@ import ./videos { even_video, usual_bitrates }
 
 // The bytes flow from 100 ms. The size is given then, or else with the body.
 fn each_link(speed: Int) -> Link {
-  Link { speed, wait: 100ms, size_after: each(none, some(100ms)), holds_replies: true }
+  Link { speed, wait: 100ms, size_after: each(none, some(100ms)), holds_bodies: true }
 }
 
 test "a steady connection that's just enough for the lowest quality doesn't stall" {
@@ -16,7 +16,7 @@ test "a steady connection that's just enough for the lowest quality doesn't stal
 
 test "nor does fetching a long opening, with a low safety level" {
   video = even_video([2_400, 6_800, 14_400, 28_800], 12, 10s)
-  link = Link { speed: 7_125, wait: 0s, holds_replies: true }
+  link = Link { speed: 7_125, wait: 0s, holds_bodies: true }
   var app = App.new(Clip { letter: 'A', video }, link, Settings { opening: 30s, safety_level: 1s })
   app.line_up(Clip { letter: 'B', video })
   app.run_to_end()
@@ -47,7 +47,7 @@ test "a body in a few large pieces doesn't stall a steady connection either" {
 
 test "nor does a hidden wait, with a full level that's shorter than a segment" {
   video = even_video([4_000, 5_000, 6_100, 7_930], 16, 10s)
-  link = Link { speed: 125_000, wait: 680ms, holds_replies: true }
+  link = Link { speed: 125_000, wait: 680ms, holds_bodies: true }
   settings = Settings { safety_level: 780ms, full_level: 1s + each(5..40) * 10ms }
   var app = App.new(Clip { letter: 'A', video }, link, settings)
   app.line_up(Clip { letter: 'B', video })
@@ -57,7 +57,7 @@ test "nor does a hidden wait, with a full level that's shorter than a segment" {
 
 test "nor does a size that's read a little after its bytes began to flow" {
   video = even_video([4_000, 9_320, 23_113, 45_994], 16, 4s)
-  link = Link { speed: 19_112, wait: 82_800us, size_after: 82_800us, holds_replies: true }
+  link = Link { speed: 19_112, wait: 82_800us, size_after: 82_800us, holds_bodies: true }
   settings = Settings { safety_level: 1s, full_level: 2s + each(0..10) * 10ms }
   var app = App.new(Clip { letter: 'A', video }, link, settings)
   app.run_to_end()

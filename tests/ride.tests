@@ -6,18 +6,34 @@ import ./videos { even_video }
 
 pub const tick = 10ms
 
+// Which downloads fail. Those ahead do so after 100 ms, and the others after 50 ms.
+pub type Failing =
+  | nothing
+  | downloads_ahead
+  | upgrades_ahead
+  | one_copy((Size, Quality))  // This segment, in this quality.
+  | all_until(Duration)
+
+// How long a download runs before it fails, or none if it works.
+fn Failing.delay(self, request: Request, now: MonotonicTime) -> Duration? {
+  match self {
+    :downloads_ahead if request.is_for_next => 100ms
+    :upgrades_ahead if request.is_for_next and request.is_upgrade => 100ms
+    :one_copy(broken) if broken == (request.segment, request.quality) => 50ms
+    :all_until(end) if now < MonotonicTime.distant_past() + end => 50ms
+    else => none
+  }
+}
+
 pub data Link {
-  speed: Int,  // In bits per second.
-  wait: Duration,  // From an order until its bytes begin to flow.
+  speed: Int,                    // In bits per second.
+  wait: Duration,                // From an order until its bytes begin to flow.
   size_after: Duration? = none,  // The size is given this early, and not with the first bytes.
-  lost_from: Duration = 0s,  // Nothing moves from this time
-  lost_until: Duration = 0s,  // until this one.
-  holds_replies: Bool = false,  // The app gives a body in one piece, when its last byte has come.
-  block: Size = 1,  // Otherwise it gives whole blocks of this size, and then the rest.
-  fails_ahead: Bool = false,  // Each download for the next video fails after 100 ms.
-  fails_upgrades_ahead: Bool = false,  // Only its upgrades do.
-  broken: (Size, Quality)? = none,  // This copy of a segment fails after 50 ms.
-  fails_until: Duration = 0s,  // So does every download, until this time.
+  lost_from: Duration = 0s,      // Nothing moves from this time
+  lost_until: Duration = 0s,     // until this one.
+  holds_bodies: Bool = false,    // The app gives a body in one piece, when its last byte has come.
+  block: Size = 1,               // Otherwise it gives whole blocks of this size, and then the rest.
+  failing: Failing = :nothing,
 }
 
 // A video whose every byte is the letter that names it. Each segment has the size that its bitrate
@@ -57,17 +73,14 @@ pub data Transfer {
 
 // Passes on what has come, and returns whether the download has ended.
 fn Transfer.pass_on(edit self, edit buffer: Buffer, link: Link, now: MonotonicTime) -> Bool {
-  is_doomed = link.fails_ahead or (link.fails_upgrades_ahead and @request.is_upgrade)
-  if is_doomed and @request.is_for_next and @progress >= 100ms {
-    buffer.report_failure(@request, now)
-    return true
-  }
+  if link.failing.delay(@request, now) is some(delay) {
+    if @progress >= delay {
+      buffer.report_failure(@request, now)
+      return true
+    }
 
-  is_down = now < MonotonicTime.distant_past() + link.fails_until
-  if is_down or link.broken == (@request.segment, @request.quality) {
-    if @progress < 50ms { return false }
-    buffer.report_failure(@request, now)
-    return true
+    // Until then a download ahead gets its bytes, and the others get no reply.
+    if link.failing is :one_copy(_) | :all_until(_) { return false }
   }
 
   if @given is none and link.size_after is some(time) and @progress >= time {
@@ -78,7 +91,7 @@ fn Transfer.pass_on(edit self, edit buffer: Buffer, link: Link, now: MonotonicTi
   if @progress < link.wait { return false }
   flowed = @microbits / 8_000_000
   arrived = if flowed < @size { flowed - flowed % link.block } else { @size }
-  if link.holds_replies and arrived < @size { return false }
+  if link.holds_bodies and arrived < @size { return false }
   if @given is none { buffer.receive_size(@request, @size, now) }
   buffer.receive(@request, List.filled(arrived - (@given else 0), @letter), now)
   @given = arrived

@@ -39,7 +39,7 @@ test "with slow replies, a download gives way when the signal is lost, and the q
 }
 
 test "replies that the app holds back at 400 kbit/s aren't taken for a fast connection" {
-  trip = ride(two_minutes(), Link { speed: 400_000, wait: 0s, holds_replies: true })
+  trip = ride(two_minutes(), Link { speed: 400_000, wait: 0s, holds_bodies: true })
   expect trip.new_qualities().max() == 0 and trip.stalls == 0
 }
 

@@ -93,7 +93,7 @@ test "nor with a safety level of 0" {
 // Such a segment can take longer than the safety level, so a cancel at that level is too late.
 test "nor with segments of 10 s, for an app that only gets a reply once it's whole" {
   (speed, wait) = each((15_384, 6_196_078us), (5_500, 0s), (6_305, 0s), (7_810, 2_505_882us))
-  check_steady_feed(Link { speed, wait, holds_replies: true }, 10s, 8s, 150s)
+  check_steady_feed(Link { speed, wait, holds_bodies: true }, 10s, 8s, 150s)
 }
 
 // A reply that comes whole hides its wait, so the speed reads higher as the segments get larger,
@@ -102,7 +102,7 @@ test "nor does a swipe during an upgrade of the opening" {
   var swipes = 0
   for pick in 0..64 {
     for (safety_level, wait) in [(1s, 0s), (8s, 0s), (1s, 500ms), (8s, 500ms)] {
-      link = Link { speed: speed_of(u8(pick * 3)), wait, holds_replies: true }
+      link = Link { speed: speed_of(u8(pick * 3)), wait, holds_bodies: true }
       if download_time(link, 0, 4s) > 4s { continue }
       var app = App.new(clip('A', 4s), link, Settings { safety_level, opening: 12s })
       app.line_up(clip('B', 4s))
