@@ -2,15 +2,12 @@
 
 import playbuffer { Settings }
 import random
-import ./ride { App, Clip, Link, ride, tick }
+import ./ride { Link, ride, tick }
+import ./trip { Trip, clip_segments }
 import ./videos { even_video, light_bitrates }
 
-const segments = 16
-
-// The bitrates are low, so that there are fewer bytes to copy.
-data Trip { bitrates: List<Int>, duration: Duration, link: Link }
-
-// The lowest quality takes up to a segment's duration, of which any part may be the wait.
+// The lowest quality takes up to a segment's duration, of which any part may be the wait. The
+// bitrates are low, so that there are fewer bytes to copy.
 fn draw_trip(edit rng: random.Rng) -> Trip {
   var bitrates: List<Int> = [4_000]
   most_percent = [20, 60, 200][rng.below(3)]
@@ -30,10 +27,8 @@ fn draw_trip(edit rng: random.Rng) -> Trip {
   }
 }
 
-fn Trip.clip(self, letter: u8) -> Clip { Clip.new(letter, @bitrates, segments, @duration) }
-
 // Half of the rides have a video lined up, and go on to watch that.
-fn check_no_stall(seed: Int, is_in_blocks: Bool = false) {
+fn check_drawn_trip(seed: Int, is_in_blocks: Bool = false) {
   var rng = random.new(seed)
   var trip = draw_trip(edit rng)
   if is_in_blocks {
@@ -45,66 +40,51 @@ fn check_no_stall(seed: Int, is_in_blocks: Bool = false) {
 
   safety_level = [8s, rng.below(800) * tick][rng.below(2)]
   opening = [4s, rng.below(40) * 1s][rng.below(2)]
-  var app = App.new(trip.clip('A'), trip.link, Settings { safety_level, opening })
-  if rng.below(2) == 0 {
-    app.line_up(trip.clip('B'))
-    app.run_until(trip.duration * rng.below(segments * 100) / 100)
-    app.move_on()
-    app.line_up(trip.clip('C'))
+  swipe: Duration? = if rng.below(2) == 0 {
+    trip.duration * rng.below(clip_segments * 100) / 100
+  } else {
+    none
   }
 
-  app.run_to_end()
-  expect app.buffer.totals().stalls == 0
+  trip.check_no_stall(Settings { safety_level, opening }, swipe)
 }
 
-test "there's no stall if the lowest quality alone would have none" { check_no_stall(each(0..300)) }
+test "there's no stall if the lowest quality alone would have none" {
+  check_drawn_trip(each(0..300))
+}
 
 // On these, a long wait after the size was taken for lost signal.
-test "nor is there with early headers" { check_no_stall(each(372, 609, 692, 906)) }
+test "nor is there with early headers" { check_drawn_trip(each(372, 609, 692, 906)) }
 
 test "nor when bodies come in blocks of any size" {
-  check_no_stall(each(0..300), is_in_blocks: true)
+  check_drawn_trip(each(0..300), is_in_blocks: true)
 }
 
 // On these, the first reply's second block was given up on, and its wait was taken as flow.
 test "nor with blocks and early headers" {
-  check_no_stall(each(5_542, 13_791, 16_871), is_in_blocks: true)
+  check_drawn_trip(each(5_542, 13_791, 16_871), is_in_blocks: true)
 }
 
 // On these, the bytes after the first block came at once, which looked like a fast connection.
 test "nor with segments that are just over a block" {
-  check_no_stall(
+  check_drawn_trip(
     each(2_561, 6_755, 8_152, 17_454, 24_367, 28_604, 34_018, 99_770),
     is_in_blocks: true,
   )
 }
 
 // Its samples ended between blocks, so the speed read high enough to fetch ahead too soon.
-test "nor with small blocks and a low safety level" { check_no_stall(48_405, is_in_blocks: true) }
-
-// A wait after the size of a body in one piece is hidden, and may be taken as flow.
-fn Trip.time_for(self, quality: Int) -> Duration {
-  falls_between_reads = @duration * @bitrates[0] / @link.speed <= tick
-  is_one_piece = @link.holds_bodies or falls_between_reads
-  seen = if is_one_piece { @link.size_after else 0s } else { @link.wait }
-  hidden = (@link.wait - seen) * @bitrates[quality] / @bitrates[0]
-  seen + hidden + @duration * @bitrates[quality] / @link.speed
-}
+test "nor with small blocks and a low safety level" { check_drawn_trip(48_405, is_in_blocks: true) }
 
 fn check_quality(trip: Trip) {
-  // At 80%, the buffer gains a fifth of each segment. It's safe once it has gained 8 s.
-  settled = 8s * 5 / trip.duration + 1
-  result = ride(even_video(trip.bitrates, settled + 8, trip.duration), trip.link)
-  for quality, bitrate in trip.bitrates {
-    // A tick of the lowest quality is more of a better one, and the wait may be a tick out too.
-    blur = tick * bitrate / trip.bitrates[0] + tick
-    if trip.time_for(quality) + blur <= trip.duration * 4 / 5 {
-      expect result.played[settled..].all(played => played >= quality)
-    }
-  }
+  // A tick of the lowest quality is more of a better one, and the wait may be a tick out too.
+  seen = trip.check_settled_quality(
+    trip.settled() + 8,
+    quality => tick * trip.bitrates[quality] / trip.bitrates[0] + tick,
+  )
 
   // Only an upgrade may be a gamble.
-  expect result.fetches.all(fetch => fetch.request.is_upgrade or fetch.canceled is none)
+  expect seen.fetches.all(fetch => fetch.request.is_upgrade or fetch.canceled is none)
 }
 
 test "bodies in one piece play in the best quality that's within its share" {

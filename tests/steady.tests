@@ -1,10 +1,9 @@
 // What a viewer gets on any steady connection, however slow its replies are.
 
 import playbuffer { Settings }
-import ./ride { App, Clip, Link, ride, tick }
-import ./videos { even_video, light_bitrates }
-
-const segments = 45
+import ./ride { App, Link, tick }
+import ./trip { Trip }
+import ./videos { light_bitrates }
 
 type Seconds = Int where 1 <= it <= 6
 
@@ -13,8 +12,8 @@ fn speed_of(pick: u8) -> Int {
   (5_000.0 * 1.018.powi(Int(pick))).to_int() else panic("it's small")
 }
 
-fn download_time(link: Link, quality: Int, duration: Duration) -> Duration {
-  link.wait + duration * light_bitrates[quality] / link.speed
+fn light_trip(link: Link, duration: Duration) -> Trip {
+  Trip { bitrates: light_bitrates, duration, link }
 }
 
 // Only the app's ticks blur what's measured. One tick of a segment is nearly three of the next
@@ -22,19 +21,11 @@ fn download_time(link: Link, quality: Int, duration: Duration) -> Duration {
 const blur = tick * 4
 
 fn check_steady_ride(link: Link, duration: Duration) {
-  trip = ride(even_video(light_bitrates, segments, duration), link)
-  if download_time(link, 0, duration) <= duration { expect trip.stalls == 0 }
-
-  for quality in 1..light_bitrates.size {
-    // At 80%, the buffer gains a fifth of each segment. It's safe once it has gained 8 s.
-    if download_time(link, quality, duration) + blur <= duration * 4 / 5 {
-      settled = 8s * 5 / duration + 1
-      expect trip.played[settled..].all(played => played >= quality)
-    }
-
-    if download_time(link, quality, duration) > duration + blur {
-      expect not trip.new_qualities().has(quality)
-    }
+  trip = light_trip(link, duration)
+  seen = trip.check_settled_quality(45, _ => blur)
+  if trip.can_keep_up() { expect seen.stalls == 0 }
+  for quality in 1..trip.bitrates.size {
+    if trip.time_for(quality) > duration + blur { expect not seen.new_qualities().has(quality) }
   }
 }
 
@@ -53,18 +44,9 @@ test "so does each of a grid of speeds and waits" {
   check_steady_ride(link, 2s)
 }
 
-fn clip(letter: u8, duration: Duration) -> Clip { Clip.new(letter, light_bitrates, 16, duration) }
-
-// The viewer moves on after `swipe`, and watches the next video to its end, with a third lined up.
 fn check_steady_feed(link: Link, duration: Duration, safety_level: Duration, swipe: Duration) {
-  if download_time(link, 0, duration) > duration { return }
-  var app = App.new(clip('A', duration), link, Settings { safety_level })
-  app.line_up(clip('B', duration))
-  app.run_until(swipe)
-  app.move_on()
-  app.line_up(clip('C', duration))
-  app.run_to_end()
-  expect app.buffer.totals().stalls == 0
+  trip = light_trip(link, duration)
+  if trip.can_keep_up() { trip.check_no_stall(Settings { safety_level }, swipe) }
 }
 
 test "a video that's lined up causes no stall, before the swipe or after it" (
@@ -102,10 +84,10 @@ test "nor does a swipe during an upgrade of the opening" {
   var swipes = 0
   for pick in 0..64 {
     for (safety_level, wait) in [(1s, 0s), (8s, 0s), (1s, 500ms), (8s, 500ms)] {
-      link = Link { speed: speed_of(u8(pick * 3)), wait, holds_bodies: true }
-      if download_time(link, 0, 4s) > 4s { continue }
-      var app = App.new(clip('A', 4s), link, Settings { safety_level, opening: 12s })
-      app.line_up(clip('B', 4s))
+      trip = light_trip(Link { speed: speed_of(u8(pick * 3)), wait, holds_bodies: true }, 4s)
+      if not trip.can_keep_up() { continue }
+      var app = App.new(trip.clip('A'), trip.link, Settings { safety_level, opening: 12s })
+      app.line_up(trip.clip('B'))
       while not app.has_ended and not is_upgrading_ahead(app) { app.step() }
       if not app.has_ended { swipes += 1 }
       app.move_on()
