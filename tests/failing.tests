@@ -1,5 +1,6 @@
 import playbuffer { Request, Settings }
-import ./rig { Rig, body, fastest, roomy, slow, usual_size }
+import ./faults { Fault, spoil }
+import ./rig { Rig, fastest, roomy, slow }
 import ./script { Script }
 import ./videos { video_of }
 
@@ -38,8 +39,7 @@ fn Rig.fail_orders(edit self, count: Size, fault: Fault = :not_found) -> Text {
 
     // A reply that's quick until it's cut short would earn a better quality by its speed.
     @now += 1s
-    @spoil(request, fault)
-    if fault is not :not_found | :cut_short { expect @order() == :cancel(request) }
+    spoil(edit self, request, fault)
   }
 
   qualities
@@ -116,8 +116,8 @@ test "fetching ahead doesn't use up the current video's fallback" {
 test "a quality that failed when the signal was lost is fetched once it's back" {
   var rig = Rig.new(15)
   rig.fetch(5, fastest)
-  rig.spoil(rig.request(), :cut_short)
-  for _ in 0..20 { rig.spoil(rig.request(), :not_found) }
+  spoil(edit rig, rig.request(), :cut_short)
+  for _ in 0..20 { spoil(edit rig, rig.request(), :not_found) }
   while rig.order() is some(:fetch(request)) { rig.deliver(request, fastest) }
   expect rig.stored(15) == "022222222222222"
 }
@@ -130,25 +130,7 @@ test "a probe isn't spent on a broken quality" {
     rig.now += 4s
     probe = rig.request()
     expect probe.segment == segment
-    rig.spoil(probe, :not_found)
-  }
-}
-
-type Fault = not_found | cut_short | bad_size | no_size | size_given_twice | too_many_bytes
-
-// Answers a request quickly, but in a way that makes it fail.
-fn Rig.spoil(edit self, request: Request, fault: Fault) {
-  size = usual_size(request)
-  @now += 20ms
-  if fault is :cut_short | :size_given_twice | :too_many_bytes {
-    @buffer.receive_size(request, size, @now)
-    @buffer.receive(request, body(request, size - 1), @now)
-  }
-
-  match fault {
-    :not_found | :cut_short => @buffer.report_failure(request, @now)
-    :bad_size | :size_given_twice => expect @buffer.receive_size(request, 0, @now) fails _
-    :no_size | :too_many_bytes => expect @buffer.receive(request, "ab", @now) fails _
+    spoil(edit rig, probe, :not_found)
   }
 }
 
@@ -163,7 +145,7 @@ test "broken qualities get a few tries each, and the video plays" (faults: [[Fau
       asked.push((segment, quality))
       expect asked.count(other => other == (segment, quality)) <= 5
       if quality > 0 and faults[segment][quality - 1] is some(fault) {
-        rig.spoil(request, fault)
+        spoil(edit rig, request, fault)
       } else {
         rig.deliver(request, fastest)
       }

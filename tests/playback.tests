@@ -77,7 +77,7 @@ test "a download that goes wrong is refused and canceled" {
     2 => expect rig.buffer.receive(request, "ab", rig.now) fails :no_size
     3 => {
       rig.buffer.receive_size(request, 1, rig.now)
-      expect rig.buffer.receive_size(request, 1, rig.now) fails :size_given_twice
+      expect rig.buffer.receive_size(request, each(1, 0), rig.now) fails :size_given_twice
     }
     else => {
       rig.buffer.receive_size(request, 1, rig.now)

@@ -1,6 +1,7 @@
 // What stops fetching ahead, and what starts it again.
 
 import playbuffer { Request, Settings }
+import ./faults { Fault, spoil }
 import ./rig { Rig, body, roomy, slow }
 import ./videos { video_of }
 
@@ -14,51 +15,55 @@ fn fetch_until_ahead(edit rig: Rig) -> Request {
   }
 }
 
-type Setback = failure | bad_size | no_size | size_given_twice | too_many_bytes | too_large
-
-fn suffer(edit rig: Rig, request: Request, setback: Setback) {
-  if setback is :size_given_twice | :too_many_bytes { rig.buffer.receive_size(request, 9, rig.now) }
-  match setback {
-    :failure => rig.buffer.report_failure(request, rig.now)
-    :bad_size => expect rig.buffer.receive_size(request, 0, rig.now) fails :bad_size
-    :no_size => expect rig.buffer.receive(request, "x", rig.now) fails :no_size
-    :size_given_twice => expect rig.buffer.receive_size(request, 9, rig.now) fails :size_given_twice
-    :too_many_bytes =>
-      expect rig.buffer.receive(request, body(request, 10), rig.now) fails :too_many_bytes
-    :too_large =>
-      expect rig.buffer.receive_size(request, roomy.memory + 1, rig.now) fails :larger_than_memory
-  }
-
-  if setback is not :failure { expect rig.order() == :cancel(request) }
+// Lines up a video, and has the first download for it fail at once.
+fn fail_ahead(edit rig: Rig, fault: Fault = :not_found) {
+  request = fetch_until_ahead(edit rig)
+  spoil(edit rig, request, fault, delay: 0s)
 }
 
-test "a failure or a refusal stops it until the rest is stored, and a second one for good" {
-  var rig = Rig.new(12)
-  setback = each(Setback.all)
-  suffer(edit rig, fetch_until_ahead(edit rig), setback)
-  while rig.buffer.stored_quality(11) is none { expect not rig.fetch(1, slow)[0].is_for_next }
-
-  // Its size is now known, so a segment that's too large has no room.
-  if setback is not :too_large {
-    again = rig.request()
-    expect again.is_for_next and again.segment == 0
-    suffer(edit rig, again, setback)
+// Fetches the rest of a video, and expects no download ahead meanwhile.
+fn fetch_only_rest(edit rig: Rig, segments: Size) {
+  while rig.buffer.stored_quality(segments - 1) is none {
+    expect not rig.fetch(1, slow)[0].is_for_next
   }
+}
 
+fn expect_none_until_lined_up_anew(edit rig: Rig) {
   expect rig.order() is none
   rig.buffer.line_up(video_of(3))
   expect rig.request().is_for_next
 }
 
+test "a failure or a refusal stops fetching ahead until the rest is stored, and a second for good" {
+  var rig = Rig.new(12)
+  fault = each(Fault.all)
+  fail_ahead(edit rig, fault)
+  fetch_only_rest(edit rig, 12)
+
+  again = rig.request()
+  expect again.is_for_next and again.segment == 0
+  spoil(edit rig, again, fault, delay: 0s)
+  expect_none_until_lined_up_anew(edit rig)
+}
+
+test "a segment of the opening that's larger than the memory isn't asked for again" {
+  var rig = Rig.new(12)
+  request = fetch_until_ahead(edit rig)
+  expect rig.buffer.receive_size(request, roomy.memory + 1, rig.now) fails :larger_than_memory
+  expect rig.order() == :cancel(request)
+  fetch_only_rest(edit rig, 12)
+  expect_none_until_lined_up_anew(edit rig)
+}
+
 test "with the rest already stored, it starts again at once" {
   var rig = Rig.new(2)
-  suffer(edit rig, fetch_until_ahead(edit rig), :failure)
+  fail_ahead(edit rig)
   expect rig.fetch(2, slow).all(request => request.is_for_next) and rig.buffer.next_ready() == 4s
 }
 
 test "once it has started again, a seek away from the end doesn't stop it" {
   var rig = Rig.new(40)
-  suffer(edit rig, fetch_until_ahead(edit rig), :failure)
+  fail_ahead(edit rig)
   rig.buffer.seek(78s, rig.now)
   expect rig.fetch(1, slow)[0].segment == 39
   rig.buffer.seek(0s, rig.now)
@@ -67,7 +72,7 @@ test "once it has started again, a seek away from the end doesn't stop it" {
 
 test "a real size that doesn't fit is canceled, and waits for room, which isn't a setback" {
   var rig = Rig.new(5, Settings { memory: 30_000, chunk_size: 500 })
-  suffer(edit rig, fetch_until_ahead(edit rig), :failure)
+  fail_ahead(edit rig)
   rig.fetch(1, slow)
   request = rig.request()
   rig.buffer.receive_size(request, 18_001, rig.now)
