@@ -89,7 +89,7 @@ test "the first reply's wait is left out of the speed, however long it is" {
   expect meter.speed() == 10_000.0 and meter.usual_wait() == wait
 }
 
-test "a later wait is left out until it's overdue, and then all of it is silence" {
+test "a later reply's wait is left out of the speed until it's overdue, and then it's all silence" {
   (wait, speed) = each((1.7s - 1us, 10_000.0), (1.7s, 2_000.0 / 1.9))
   var meter = slow_to_reply()
   meter.fetch(1s, wait)
@@ -179,7 +179,7 @@ test "a body in one piece flowed from its size, and none of that time is silence
   expect meter.speed() == 500.0 and meter.usual_wait() == 100ms
 }
 
-test "the next is overdue after twice its time, more if it's larger, and 500 ms" {
+test "after a held body, the next is overdue at twice its time, more if it's larger, and 500 ms" {
   (size, overdue) = each((10, 4.7s), (1_000, 4.7s), (3_000, 12.7s))
   var meter = after_one_piece()
   meter.start(size, at(3s))
@@ -189,7 +189,7 @@ test "the next is overdue after twice its time, more if it's larger, and 500 ms"
   expect meter.speed() == 0.0
 }
 
-test "until then, its bytes are taken to be flowing" {
+test "after a held body, the next one's bytes are taken to flow from the end of the usual wait" {
   var meter = after_one_piece()
   meter.start(1_000, at(3s))
   expect [3s, 3.1s, 4s].all(time => meter.rest_flows_from(at(time)) == at(3.1s))
@@ -226,7 +226,7 @@ test "a block that took long to fill isn't taken for a wait, however short the r
   expect meter.usual_wait() == 100ms
 }
 
-test "nor is one that came with the size, if the next is long in coming" {
+test "a block that came with the size isn't taken for a wait, if the next is long in coming" {
   rest = each(300, 1_000, 1_900)  // A byte flows in each millisecond.
   var meter = Meter.new()
   meter.wait_from(0s, 2.1s)

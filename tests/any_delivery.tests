@@ -54,19 +54,21 @@ test "there's no stall if the lowest quality alone would have none" {
 }
 
 // On these, a long wait after the size was taken for lost signal.
-test "nor is there with early headers" { check_drawn_trip(each(372, 609, 692, 906)) }
+test "early headers cause no stall on a steady connection" {
+  check_drawn_trip(each(372, 609, 692, 906))
+}
 
-test "nor when bodies come in blocks of any size" {
+test "bodies in blocks of any size cause no stall on a steady connection" {
   check_drawn_trip(each(0..300), is_in_blocks: true)
 }
 
 // On these, the first reply's second block was given up on, and its wait was taken as flow.
-test "nor with blocks and early headers" {
+test "blocks after early headers cause no stall on a steady connection" {
   check_drawn_trip(each(5_542, 13_791, 16_871), is_in_blocks: true)
 }
 
 // On these, the bytes after the first block came at once, which looked like a fast connection.
-test "nor with segments that are just over a block" {
+test "segments that are just over a block cause no stall on a steady connection" {
   check_drawn_trip(
     each(2_561, 6_755, 8_152, 17_454, 24_367, 28_604, 34_018, 99_770),
     is_in_blocks: true,
@@ -74,7 +76,9 @@ test "nor with segments that are just over a block" {
 }
 
 // Its samples ended between blocks, so the speed read high enough to fetch ahead too soon.
-test "nor with small blocks and a low safety level" { check_drawn_trip(48_405, is_in_blocks: true) }
+test "small blocks and a low safety level cause no stall on a steady connection" {
+  check_drawn_trip(48_405, is_in_blocks: true)
+}
 
 fn check_quality(trip: Trip) {
   // A tick of the lowest quality is more of a better one, and the wait may be a tick out too.
@@ -94,7 +98,7 @@ test "bodies in one piece play in the best quality that's within its share" {
   check_quality(trip)
 }
 
-test "so do bodies in parts, however early their size is given" {
+test "bodies in parts play in the best quality within its share, however early their size is given" {
   var rng = random.new(each(0..200))
   var trip = draw_trip(edit rng)
   trip.link.holds_bodies = false
@@ -102,7 +106,7 @@ test "so do bodies in parts, however early their size is given" {
 }
 
 // With the usual bitrates, these speeds would be 7 to 49 Mbit/s.
-test "so do those that take only a few reads, wherever the reads fall" {
+test "bodies that take only a few reads play in the best quality, wherever the reads fall" {
   link = Link { speed: each(7..50) * 20_000, wait: each(600ms, 601ms, 607ms), size_after: 50ms }
   video = even_video(light_bitrates, 12)
   expect ride(video, link).played[9..] == [3, 3, 3]

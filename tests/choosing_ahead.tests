@@ -4,7 +4,7 @@ import playbuffer { Settings }
 import ./rig { Rig, body, fast, roomy, slow }
 import ./videos { video_of }
 
-test "the opening is the segments that start within it" {
+test "the opening is the segments that start within Settings.opening" {
   (opening, count) = each((0s, 0), (1us, 1), (4s, 2), (4s + 1us, 3), (1h, 5))
   var rig = Rig.new(1, Settings { ..roomy, opening })
   rig.buffer.line_up(video_of(5))
@@ -16,21 +16,21 @@ test "the opening is the segments that start within it" {
   expect rig.order() is none and rig.buffer.next_ready() == count * 2s
 }
 
-test "it takes the best quality within an 80% share, or else the lowest" {
+test "a download ahead takes the best quality within an 80% share, or else the lowest" {
   (speed, quality) = each((4_000, 0), (39_000, 0), (40_000, 1), (99_000, 1), (100_000, 2))
   var rig = Rig.new(1)
   rig.buffer.line_up(video_of(1))
   expect rig.fetch(2, speed)[1].quality == quality
 }
 
-test "it doesn't take a quality that the memory couldn't hold a safe amount of" {
+test "a download ahead doesn't take a quality that the memory couldn't hold a safe amount of" {
   (memory, quality) = each((120_000, 2), (119_500, 1), (47_500, 0))
   var rig = Rig.new(1, Settings { ..roomy, memory })
   rig.buffer.line_up(video_of(1))
   expect rig.fetch(2, fast)[1].quality == quality
 }
 
-test "it needs time for itself and for the current video's next segment, in the lowest quality" {
+test "a download ahead needs time for itself and the current video's next segment at its lowest" {
   // With 10 s buffered, there's time for 4,000 bytes, and the current video's segment takes half.
   (size, is_for_next) = each((2_000, true), (2_001, false))
   var rig = Rig.new(20), next = video_of(1)
@@ -40,7 +40,7 @@ test "it needs time for itself and for the current video's next segment, in the 
   expect rig.request().is_for_next == is_for_next
 }
 
-test "it may start with the buffer full" {
+test "a download ahead may start with the buffer full" {
   var rig = Rig.new(20)
   rig.fetch(15, slow)
   expect rig.order() is none
@@ -48,7 +48,7 @@ test "it may start with the buffer full" {
   expect rig.request().is_for_next
 }
 
-test "it comes before the current video's upgrades, and its own come after them" {
+test "the opening comes before the current video's upgrades, and its own come after them" {
   var rig = Rig.new(5, Settings { ..roomy, opening: 10s })
   rig.fetch(5, slow)
   rig.buffer.line_up(video_of(5))
@@ -72,7 +72,7 @@ test "it comes before the current video's upgrades, and its own come after them"
   expect rig.stored(5) == "22222"
 }
 
-test "it comes before a probe" {
+test "a missing segment of the opening comes before a probe" {
   var rig = Rig.new(6)
   rig.fetch(6, slow)
   rig.watch(1s)
@@ -83,7 +83,7 @@ test "it comes before a probe" {
   expect request.is_for_next == is_lined_up and request.is_upgrade != is_lined_up
 }
 
-test "without room, it doesn't settle for a poorer quality, or hold up a new segment" {
+test "without room, a download ahead doesn't settle for a poorer quality, or hold up a new segment" {
   var rig = Rig.new(20, Settings { ..roomy, memory: 120_000 }), next = video_of(1)
   next.set_size(0, 2, 120_000)
   rig.buffer.line_up(next)
@@ -98,7 +98,7 @@ test "without room, it doesn't settle for a poorer quality, or hold up a new seg
   }
 }
 
-test "its reply counts toward the usual wait" {
+test "the reply to a download ahead counts toward the usual wait" {
   var rig = Rig.new(1, Settings { ..roomy, opening: 8s })
   rig.buffer.line_up(video_of(4))
   rig.fetch(1, fast)

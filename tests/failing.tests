@@ -52,14 +52,14 @@ test "every fifth failure of the lowest quality, of any kind, is followed by the
   expect rig.fail_orders(42, each(Fault.all)) == "000001".repeat(5) + "0".repeat(12)
 }
 
-test "that's skipped if there's no such quality, or the memory rules it out" {
+test "a fallback is skipped if there's no second quality, or the memory rules it out" {
   (qualities, memory, sixth) = each((1, 48_000, "0"), (2, 47_500, "0"), (2, 48_000, "1"))
   var rig = Rig.new(1, Settings { ..roomy, memory })
   rig.buffer.load(video_of(1, qualities), rig.now)
   expect rig.fail_orders(7) == "00000{sixth}0"
 }
 
-test "without room for it, a safe buffer waits, and a low one tries again five failures later" {
+test "without room for a fallback, a safe buffer waits, and a low one tries five failures later" {
   stored = each(3, 4)
   var rig = Rig.new(1, Settings { ..roomy, memory: 48_000 }), video = video_of(9)
   video.set_size(stored, 1, 48_001 - stored * 2_000)
@@ -76,7 +76,7 @@ test "without room for it, a safe buffer waits, and a low one tries again five f
   expect rig.fail_orders(5) == if stored == 4 { "10000" } else { "00001" }
 }
 
-test "it's never abandoned for being late" {
+test "a fallback is never abandoned for being late" {
   var rig = Rig.new(1)
   expect rig.fail_orders(5) == "00000"
   request = rig.request()

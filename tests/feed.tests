@@ -73,7 +73,7 @@ test "a download ahead carries on after the swipe" {
   expect changes(edit app)[0] == :started(200ms)
 }
 
-test "after the swipe, it's late as any new segment's would be" {
+test "after the swipe, a download ahead is late as any new segment's would be" {
   var app = feed(2)
   app.run_past("B0", 600ms)
   app.move_on()
@@ -96,7 +96,7 @@ test "a seek to a missing segment cancels the download ahead, however young it i
   expect names(app.fetches_of("B")) == "B0 B1 B1"
 }
 
-test "a seek that leaves the buffer safe doesn't cancel it" {
+test "a seek that leaves the buffer safe doesn't cancel the download ahead" {
   var app = feed(60)
   app.run_past("B0", 100ms)
   app.buffer.seek(0s, app.now())
@@ -104,7 +104,7 @@ test "a seek that leaves the buffer safe doesn't cancel it" {
   expect names(app.fetches.last_items(2)) == "B0 B1" and app.buffer.totals().abandoned == 0
 }
 
-test "when the signal is lost, it's canceled as soon as the buffer is below the safety level" {
+test "with no signal, a download ahead is canceled as soon as the buffer is below the safety level" {
   var app = feed(30)
   app.run_past("B0", 100ms)
   app.link = Link { ..good_link, lost_from: app.elapsed, lost_until: 18s }
@@ -127,7 +127,7 @@ test "when the signal is lost, it's canceled as soon as the buffer is below the 
   expect app.buffer.next_ready() == 4s and app.buffer.totals().stalls == 0
 }
 
-test "with a safety level of 0, an empty buffer still cancels it" {
+test "with a safety level of 0, an empty buffer still cancels the download ahead" {
   var app = feed(60, good_link, Settings { safety_level: 0s })
   app.run_past("B0", 100ms)
   app.buffer.seek(100s, app.now())
@@ -135,7 +135,7 @@ test "with a safety level of 0, an empty buffer still cancels it" {
   expect names(app.fetches.last_items(2)) == "B0 A50"
 }
 
-test "with the rest of the video stored, it's never late" {
+test "with the rest of the video stored, a download ahead is never late" {
   var app = feed(2)
   app.run_past("B0", 100ms)
   app.link = Link { ..good_link, lost_from: app.elapsed, lost_until: 60s }
@@ -162,7 +162,7 @@ test "the current video takes the next one's memory, from its last segment" {
   expect names(app.fetches[before..]) == "A10 A11 B0 B1"
 }
 
-test "after a failure, it's tried once more, when the rest of the current video is stored" {
+test "a download ahead that fails is tried once more, when the rest of the current video is stored" {
   var app = feed(30, Link { ..good_link, failing: :downloads_ahead })
   while app.buffer.stored_quality(29) is none {
     expect app.fetches_of("B").size <= 1
@@ -243,7 +243,7 @@ test "all of the opening is ready at every moment, whether its upgrades complete
   expect upgrades_ahead(app).size == 2
 }
 
-test "it's upgraded once, to the best quality within its share" {
+test "the opening is upgraded once, to the best quality within its share" {
   var app = improving_feed(30, Link { speed: 2_500_000, wait: 0s })
   app.run_until(50s)
   expect names(app.fetches_of("B")) == "B0 B1 B0 B1"
@@ -254,7 +254,7 @@ test "it's upgraded once, to the best quality within its share" {
   expect app.shown.map(slice => slice.quality) == List.filled(10, 2)
 }
 
-test "on a steady connection it's fetched only once, and never probed" {
+test "on a steady connection the opening is fetched only once, and never probed" {
   (speed, quality) = each((600_000, 0), (5_000_000, 3))
   var app = feed(30, Link { speed, wait: 0s })
   app.run_to_end()
@@ -267,7 +267,7 @@ test "on a steady connection it's fetched only once, and never probed" {
   }
 }
 
-test "an upgrade that fails is tried once more, when the rest of the current video is stored" {
+test "an upgrade ahead that fails is tried once more, when the rest of the current video is stored" {
   var app = improving_feed(60, Link { speed: 9_000_000, wait: 0s, failing: :upgrades_ahead })
   while app.buffer.stored_quality(59) is none { app.step() }
   expect names(upgrades_ahead(app)) == "B0 B0" and upgrades_ahead(app)[0].buffered >= 30s
@@ -281,7 +281,7 @@ test "an upgrade that fails is tried once more, when the rest of the current vid
   expect app.shown[..2].map(slice => slice.quality) == [0, 0]
 }
 
-test "a seek to a missing segment cancels the upgrade, and the opening stays ready" {
+test "a seek to a missing segment cancels an upgrade ahead, and the opening stays ready" {
   var app = improving_feed(60)
   app.run_past("B0", 100ms, count: 2)
   sought = app.elapsed

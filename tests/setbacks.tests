@@ -55,13 +55,13 @@ test "a segment of the opening that's larger than the memory isn't asked for aga
   expect_none_until_lined_up_anew(edit rig)
 }
 
-test "with the rest already stored, it starts again at once" {
+test "with the rest already stored, fetching ahead starts again straight after a failure" {
   var rig = Rig.new(2)
   fail_ahead(edit rig)
   expect rig.fetch(2, slow).all(request => request.is_for_next) and rig.buffer.next_ready() == 4s
 }
 
-test "once it has started again, a seek away from the end doesn't stop it" {
+test "once fetching ahead has started again, a seek away from the end doesn't stop it" {
   var rig = Rig.new(40)
   fail_ahead(edit rig)
   rig.buffer.seek(78s, rig.now)
@@ -70,7 +70,7 @@ test "once it has started again, a seek away from the end doesn't stop it" {
   expect rig.request().is_for_next
 }
 
-test "a real size that doesn't fit is canceled, and waits for room, which isn't a setback" {
+test "a download ahead that doesn't fit is canceled, and waits for room, which isn't a setback" {
   var rig = Rig.new(5, Settings { memory: 30_000, chunk_size: 500 })
   fail_ahead(edit rig)
   rig.fetch(1, slow)

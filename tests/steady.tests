@@ -39,7 +39,7 @@ test "a steady connection plays the best quality that's within its share, with n
 }
 
 // Drawn numbers tend to be small, so these cover the whole range.
-test "so does each of a grid of speeds and waits" {
+test "each of a grid of speeds and waits plays the best quality within its share, with no stall" {
   link = Link { speed: speed_of(u8(each(0..16) * 17)), wait: each(0..14) * 145ms }
   check_steady_ride(link, 2s)
 }
@@ -61,26 +61,26 @@ test "a video that's lined up causes no stall, before the swipe or after it" (
   check_steady_feed(link, duration, 8s * Int(safety) / 255, duration * Int(swipe) / 16)
 }
 
-test "nor does it on a grid of speeds and waits" {
+test "a video that's lined up causes no stall on a grid of speeds and waits" {
   link = Link { speed: speed_of(u8(each(0..16) * 17)), wait: each(0..7) * 290ms }
   check_steady_feed(link, 2s, each(0s, 8s), 21s)
 }
 
 // On these, both downloads were expected just in time, and the second came one tick late.
-test "nor with a safety level of 0" {
+test "a video that's lined up causes no stall with a safety level of 0" {
   (speed, wait, duration) = each((119_694, 58_823us, 1s), (51_752, 2_274_509us, 4s))
   check_steady_feed(Link { speed, wait }, duration, 0s, duration * each(0..16))
 }
 
-// Such a segment can take longer than the safety level, so a cancel at that level is too late.
-test "nor with segments of 10 s, for an app that only gets a reply once it's whole" {
+// A segment this long can take longer than the safety level, so a cancel at that level is too late.
+test "a video that's lined up causes no stall with segments of 10 s that come whole" {
   (speed, wait) = each((15_384, 6_196_078us), (5_500, 0s), (6_305, 0s), (7_810, 2_505_882us))
   check_steady_feed(Link { speed, wait, holds_bodies: true }, 10s, 8s, 150s)
 }
 
 // A reply that comes whole hides its wait, so the speed reads higher as the segments get larger,
 // and the opening is upgraded with no better signal.
-test "nor does a swipe during an upgrade of the opening" {
+test "a swipe during an upgrade of the opening causes no stall" {
   var swipes = 0
   for pick in 0..64 {
     for (safety_level, wait) in [(1s, 0s), (8s, 0s), (1s, 500ms), (8s, 500ms)] {

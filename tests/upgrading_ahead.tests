@@ -19,20 +19,20 @@ fn improved(segments: Size, next: Video = video_of(5), settings: Settings = room
   rig
 }
 
-test "none starts below the safety level, even with the rest of the current video stored" {
+test "no upgrade ahead starts below the safety level, even with the current video's rest stored" {
   var rig = improved(6)
   rig.watch(4s + each(0s, 1us))
   expect (rig.order() is not none) == (rig.buffer.buffered() == 8s)
 }
 
-test "one that has started goes on below the safety level, with the rest stored" {
+test "an upgrade ahead that has started goes on below the safety level, with the rest stored" {
   var rig = improved(6)
   request = rig.request()
   rig.watch(12s)
   expect rig.trickle(request, 0, 1m) is none
 }
 
-test "it needs time for itself and for the current video's next segment" {
+test "an upgrade ahead needs time for itself and for the current video's next segment" {
   // With 10 s buffered, there's time for 50,000 bytes, and the current video's segment takes 2,000.
   (size, starts) = each((48_000, true), (48_001, false))
   var next = video_of(5)
@@ -50,7 +50,7 @@ test "it needs time for itself and for the current video's next segment" {
 
 const tight = Settings { memory: 120_000, chunk_size: 500 }
 
-test "it needs room beside the old copy, and doesn't settle for less or for a later segment" {
+test "an upgrade ahead needs room beside the old copy, and takes no lesser or later one instead" {
   // The current video has 12,000 bytes, and the opening 4,000.
   (size, starts) = each((104_000, true), (104_001, false))
   var next = video_of(5)
@@ -65,7 +65,7 @@ test "it needs room beside the old copy, and doesn't settle for less or for a la
   expect request.is_for_next and request.segment == 0 and request.quality == 2
 }
 
-test "it waits until the current video, playing on, won't need the memory" {
+test "an upgrade ahead waits until the current video, playing on, won't need the memory" {
   // That will have 16 segments of 2,000 bytes at once, and is allowed one more for an upgrade.
   (size, starts) = each((84_000, true), (84_001, false))
   var next = video_of(5)
@@ -97,7 +97,7 @@ test "an upgrade of the opening counts memory in whole chunks" {
   script.idle_until(20s)
 }
 
-test "a quality of the current video that the memory rules out doesn't hold it up" {
+test "a quality of the current video that the memory rules out doesn't hold up an upgrade ahead" {
   var rig = Rig.new(1, tight)
   rig.buffer.load(even_video([8_000, 400_000], 6), rig.now)
   rig.buffer.line_up(video_of(5))
@@ -108,7 +108,7 @@ test "a quality of the current video that the memory rules out doesn't hold it u
   expect request.is_for_next and request.is_upgrade
 }
 
-test "a real size that doesn't fit is canceled, and takes nothing from the opening" {
+test "an upgrade ahead whose real size doesn't fit is canceled, and takes nothing from the opening" {
   var rig = improved(6, settings: tight)
   request = rig.request()
   rig.buffer.receive_size(request, 104_001, rig.now)
@@ -119,7 +119,7 @@ test "a real size that doesn't fit is canceled, and takes nothing from the openi
   expect rig.request().segment == 0
 }
 
-test "none starts while a segment of the opening is missing" {
+test "no upgrade ahead starts while a segment of the opening is missing" {
   var rig = Rig.new(1, tight), next = video_of(5)
   for quality in 0..3 { next.set_size(1, quality, 120_000) }
   rig.buffer.load(video_of(6, qualities: 1), rig.now)
@@ -130,7 +130,7 @@ test "none starts while a segment of the opening is missing" {
   expect rig.buffer.next_ready() == 2s and rig.order() is none
 }
 
-test "it comes after a probe" {
+test "an upgrade ahead comes after a probe" {
   // No better quality of the current video is within its share.
   var rig = Rig.new(1)
   rig.buffer.load(even_video([8_000, 400_000], 6), rig.now)
@@ -157,7 +157,7 @@ test "the current video takes an upgraded segment's memory as it would any other
   expect rig.buffer.buffered() == 30s and rig.buffer.next_ready() == 2s
 }
 
-test "a reply that's refused partway leaves the old copy, and stops the upgrades" {
+test "an upgrade ahead that's refused partway leaves the old copy, and stops the upgrades" {
   var rig = improved(40)
   request = rig.request()
   rig.buffer.receive_size(request, 100, rig.now)
@@ -170,7 +170,7 @@ test "a reply that's refused partway leaves the old copy, and stops the upgrades
   expect rig.stored(3) == "00." and rig.play(2s)?.bytes.size == 2_000
 }
 
-test "after the swipe, it's canceled when its segment begins, and the old copy plays" {
+test "after a swipe, an upgrade ahead is canceled when its segment begins, and the old copy plays" {
   var rig = improved(6)
   request = rig.request()
   rig.buffer.receive_size(request, 20_000, rig.now)
@@ -182,7 +182,7 @@ test "after the swipe, it's canceled when its segment begins, and the old copy p
   expect rig.play(1s)?.quality == 0 and rig.buffer.totals().upgrades == 0
 }
 
-test "after the swipe, it replaces its segment if it's in time, and counts once" {
+test "after a swipe, an upgrade ahead replaces its segment if it's in time, and counts once" {
   var rig = improved(6, video_of(2))
   rig.fetch(1, fast)
   request = rig.request()
@@ -197,7 +197,7 @@ test "after the swipe, it replaces its segment if it's in time, and counts once"
   expect rig.play(2s)?.bytes == body(request, 20_000)
 }
 
-test "after the swipe, it can be late, with its age counted from its order" {
+test "after a swipe, an upgrade ahead can be late, with its age counted from its order" {
   var rig = improved(6, video_of(2))
   rig.fetch(1, fast)
   request = rig.request()
