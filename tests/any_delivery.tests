@@ -98,7 +98,7 @@ test "bodies in one piece play in the best quality that's within its share" {
   check_quality(trip)
 }
 
-test "bodies in parts play in the best quality within its share, however early their size is given" {
+test "bodies in parts play in the best quality within its share, however early their size comes" {
   var rng = random.new(each(0..200))
   var trip = draw_trip(edit rng)
   trip.link.holds_bodies = false

@@ -83,7 +83,7 @@ test "a missing segment of the opening comes before a probe" {
   expect request.is_for_next == is_lined_up and request.is_upgrade != is_lined_up
 }
 
-test "without room, a download ahead doesn't settle for a poorer quality, or hold up a new segment" {
+test "without room, a download ahead takes no poorer quality, and holds up no new segment" {
   var rig = Rig.new(20, Settings { ..roomy, memory: 120_000 }), next = video_of(1)
   next.set_size(0, 2, 120_000)
   rig.buffer.line_up(next)

@@ -104,7 +104,7 @@ test "a seek that leaves the buffer safe doesn't cancel the download ahead" {
   expect names(app.fetches.last_items(2)) == "B0 B1" and app.buffer.totals().abandoned == 0
 }
 
-test "with no signal, a download ahead is canceled as soon as the buffer is below the safety level" {
+test "with no signal, a download ahead is canceled once the buffer is below the safety level" {
   var app = feed(30)
   app.run_past("B0", 100ms)
   app.link = Link { ..good_link, lost_from: app.elapsed, lost_until: 18s }
@@ -162,7 +162,7 @@ test "the current video takes the next one's memory, from its last segment" {
   expect names(app.fetches[before..]) == "A10 A11 B0 B1"
 }
 
-test "a download ahead that fails is tried once more, when the rest of the current video is stored" {
+test "a download ahead that fails is tried once more, when the current video's rest is stored" {
   var app = feed(30, Link { ..good_link, failing: :downloads_ahead })
   while app.buffer.stored_quality(29) is none {
     expect app.fetches_of("B").size <= 1
@@ -267,7 +267,7 @@ test "on a steady connection the opening is fetched only once, and never probed"
   }
 }
 
-test "an upgrade ahead that fails is tried once more, when the rest of the current video is stored" {
+test "an upgrade ahead that fails is tried once more, when the current video's rest is stored" {
   var app = improving_feed(60, Link { speed: 9_000_000, wait: 0s, failing: :upgrades_ahead })
   while app.buffer.stored_quality(59) is none { app.step() }
   expect names(upgrades_ahead(app)) == "B0 B0" and upgrades_ahead(app)[0].buffered >= 30s

@@ -108,7 +108,7 @@ test "a quality of the current video that the memory rules out doesn't hold up a
   expect request.is_for_next and request.is_upgrade
 }
 
-test "an upgrade ahead whose real size doesn't fit is canceled, and takes nothing from the opening" {
+test "an upgrade ahead that doesn't fit is canceled, and takes nothing from the opening" {
   var rig = improved(6, settings: tight)
   request = rig.request()
   rig.buffer.receive_size(request, 104_001, rig.now)
