@@ -37,6 +37,9 @@ pub fn Buffer.next_order(edit self, now: MonotonicTime) -> Order? {
       }
   }
 
+  // Nothing is fetched ahead, or upgraded there, while that has stopped.
+  claim if result is some(:fetch(asked)) and asked.is_for_next { not @tries_ahead.is_stopped() }
+
   // No download ahead starts or goes on while the buffer is low, and nothing else cancels one here.
   claim not (@is_low() and @is_fetching_ahead())
   claim if old @download is some(running) and running.role is :next {
